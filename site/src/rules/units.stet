@@ -1,0 +1,79 @@
+// Lengths and volumes are whole numbers, so that the rules about them can be proved exactly.
+
+// A length is counted in hundredths of a millimeter.
+pub type Length = Int
+
+// A volume is counted in cubic millimeters.
+pub type Volume = Int
+
+pub const mm = 100
+pub const cm = 1000
+pub const inch = 2540
+
+pub const ml = 1000
+pub const liter = 1_000_000
+pub const fluid_ounce = 29_574  // This is the US measure.
+
+const grams_per_ounce = 28.349523125
+
+// How figures are shown. A sheet can be written in any mix of units, whichever of these is chosen.
+pub table Units | label: Str {
+  metric        | "cm"
+  imperial      | "inches"
+}
+
+// Writes a number to at most `places` decimals, with no zeros at the end.
+pub fn decimal(number: F64, places: u8) -> Text {
+  require places <= 15
+
+  text = number.round_to(places).without_exponent()
+  text.strip_suffix(".0") else text
+}
+
+pub fn Units.length(self, length: Length) -> Text {
+  match self {
+    :metric if length.abs() < 2 * cm => "{decimal(F64(length) / F64(mm), 1)} mm"
+    :metric => "{(F64(length) / F64(cm)).round_to(1).to_fixed(1)} cm"
+    :imperial => "{if length < 0 { "-" } else { "" }}{inches(length.abs())} in"
+  }
+}
+
+// A ruler has sixteenths, but a wall needs thirty-seconds for its shrinkage to show.
+fn inches(length: Length) -> Text {
+  var parts = if length < inch { 32 } else { 16 }
+  count = (length * parts + inch / 2) / inch
+  whole = count / parts
+  var rest = count % parts
+  if rest == 0 { return "{whole}" }
+
+  while rest % 2 == 0 {
+    rest /= 2
+    parts /= 2
+  }
+
+  if whole == 0 { "{rest}/{parts}" } else { "{whole} {rest}/{parts}" }
+}
+
+pub fn Units.volume(self, volume: Volume) -> Text {
+  match self {
+    :metric if volume < 2 * liter => "{decimal(F64(volume) / F64(ml), 0)} ml"
+    :metric => "{decimal(F64(volume) / F64(liter), 2)} liters"
+    :imperial => "{decimal(F64(volume) / F64(fluid_ounce), 1)} fl oz"
+  }
+}
+
+pub fn Units.weight(self, grams: Int) -> Text {
+  match self {
+    :metric if grams < 2000 => "{grams} g"
+    :metric => "{decimal(F64(grams) / 1000.0, 1)} kg"
+    :imperial => pounds_and_ounces((F64(grams) / grams_per_ounce).ceil().to_int_clamped())
+  }
+}
+
+fn pounds_and_ounces(ounces: Int) -> Text {
+  if ounces < 16 { return "{ounces} oz" }
+  if ounces % 16 == 0 { "{ounces / 16} lb" } else { "{ounces / 16} lb {ounces % 16} oz" }
+}
+
+// Writes tenths of a percent, so that 125 is "12.5%".
+pub fn percent(thousandths: Int) -> Text { "{decimal(F64(thousandths) / 10.0, 1)}%" }

@@ -1,0 +1,28 @@
+test "a thin length is in millimeters, and a long one in centimeters" {
+  expect Units.metric.length(568) == "5.7 mm"
+  expect Units.metric.length(10 * mm) == "10 mm"
+  expect Units.metric.length(12 * cm) == "12.0 cm"
+  expect Units.metric.length(13_636) == "13.6 cm"
+}
+
+test "inches are the fractions on a ruler" {
+  expect Units.imperial.length(4 * inch) == "4 in"
+  expect Units.imperial.length(11_430) == "4 1/2 in"
+  expect Units.imperial.length(12 * cm) == "4 3/4 in"
+  expect Units.imperial.length(568) == "7/32 in"
+  expect Units.imperial.length(inch - 1) == "1 in"
+  expect Units.imperial.length(-635) == "-1/4 in"
+}
+
+test "volumes and weights" {
+  expect Units.metric.volume(650_400) == "650 ml"
+  expect Units.metric.volume(2_500_000) == "2.5 liters"
+  expect Units.imperial.volume(355 * ml) == "12 fl oz"
+  expect Units.metric.weight(680) == "680 g"
+  expect Units.metric.weight(19_440) == "19.4 kg"
+  expect Units.imperial.weight(110) == "4 oz"
+  expect Units.imperial.weight(680) == "1 lb 8 oz"
+  expect Units.imperial.weight(900) == "2 lb"
+}
+
+expect percent(125) == "12.5%" and percent(100) == "10%"
