@@ -1,0 +1,34 @@
+// Whatever is thrown on a wheel is a stack of circles. A list of them is a profile, which is both
+// what the page draws and what it measures.
+import ./units { Length, Volume }
+
+pub data Ring { height: Length, width: Length }
+
+// The wall at one height, as two diameters.
+pub data Level { height: Length, inside: Length, outside: Length }
+
+pub fn Level.inner_ring(self) -> Ring { Ring { height: @height, width: @inside } }
+
+pub fn Level.outer_ring(self) -> Ring { Ring { height: @height, width: @outside } }
+
+// The volume within a profile whose rings are joined by straight lines. A stretch that runs
+// downward is taken away, so going up the outside of a pot and down the inside measures its clay.
+pub fn volume(rings: [Ring]) -> Volume {
+  var total = 0
+  for at in 1..rings.size {
+    (from, to) = (rings[at - 1], rings[at])
+    area = from.width * from.width + from.width * to.width + to.width * to.width
+    total += (to.height - from.height) * area
+  }
+
+  // Each slice is a cone with its tip cut off, which takes π/12 of that. 355/113 stands for π.
+  total / 1000 * 355 / (113 * 12) / 1000
+}
+
+pub fn widest(rings: [Ring]) -> Length { rings.map(ring => ring.width).max() else 0 }
+
+pub fn highest(rings: [Ring]) -> Length { rings.map(ring => ring.height).max() else 0 }
+
+pub fn lowest(rings: [Ring]) -> Length { rings.map(ring => ring.height).min() else 0 }
+
+pub fn rounded(length: F64) -> Length { length.round().to_int() else panic("a length is finite") }
