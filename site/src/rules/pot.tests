@@ -1,0 +1,47 @@
+import ./measures { Measure }
+import ./profile { highest, lowest, volume, widest }
+
+// A cylinder with an opening of 100 mm, and some other sizes in millimeters.
+fn cylinder(others: [(Measure, Int)]) -> Pot {
+  plain: List<(Measure, Int)> = [(:height, 105), (:base, 110), (:wall, 5), (:opening, 100)]
+  Pot(Sizes { given: Map.of(plain + others, ((measure, size)) => (measure, size * 100)) })
+}
+
+fn blamed(others: [(Measure, Int)]) -> List<Measure> {
+  _ = cylinder(others) catch flaws { return flaws.all.map(flaw => flaw.measure) }
+  []
+}
+
+test "a flat lid is a disk" {
+  expect volume(cylinder([(:ledge, 5), (:seat, 6), (:lid_width, 100)]).lid_section()) == 39_269
+  expect cylinder([]).lid_section().is_empty()
+}
+
+test "a lid has its flange, its dome and its knob" {
+  rings = cylinder([(:lid_width, 112), (:flange, 98), (:dome, 10), (:knob, 25)]).lid_section()
+  expect (lowest(rings), highest(rings), widest(rings)) == (-1000, 3300, 11_200)
+  expect rings.has(Ring { height: -1000, width: 9800 })
+}
+
+test "a lid has to rest on the ledge, inside the opening" {
+  expect blamed([(:ledge, 5), (:seat, 6), (:lid_width, each(91, 100))]).is_empty()
+  expect blamed([(:ledge, 5), (:seat, 6), (:lid_width, each(90, 101))]) == [:lid_width]
+}
+
+test "a lid's other parts have to fit too" {
+  expect blamed([(:lid_width, 112), (:flange, each(10, 101))]) == [:flange]
+  expect blamed([(:lid_width, 112), (:flange, 98), (:height, 14)]) == [:flange]
+  expect blamed([(:lid_width, 112), (:flange, 99), (:base, 40), (:curve, 0)]) == [:flange]
+  expect blamed([(:lid_width, 112), (:knob, 112)]) == [:knob]
+}
+
+test "each conflict is blamed on the measurement that causes it" {
+  expect blamed([(:height, 20), (:floor, 20)]) == [:floor]
+  expect blamed([(:seat, 100)]) == [:seat]
+  expect blamed([(:neck, 100)]) == [:neck]
+  expect blamed([(:belly, 130), (:belly_height, 105)]) == [:belly_height]
+  expect blamed([(:belly_height, 50)]) == [:belly_height]
+  expect blamed([(:foot_width, 90), (:foot_height, 105)]) == [:foot_height]
+  expect blamed([(:foot_width, 40), (:foot_height, 5), (:foot_ring, 20)]) == [:foot_ring]
+  expect blamed([(:foot_width, 111), (:foot_height, 5), (:ledge, 50)]) == [:foot_width, :ledge]
+}
