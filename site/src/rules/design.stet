@@ -1,0 +1,111 @@
+// The fired half of a sheet: from its measurements to a pot. It's never given the clay.
+import ./body { rough_capacity }
+import ./calculation { Calculation, Request }
+import ./figure { Figure }
+import ./measures { Measure, Section }
+import ./pot { Pot }
+import ./problem { Problem, Problems, fail_if_any }
+import ./search
+import ./sheet { Entry }
+import ./sizes { Flaw, Sizes, largest_size }
+import ./units { Length, Units, Volume, cm }
+
+// A measurement, and what it comes to once the pot is fired.
+pub data Measured { entry: Entry, figure: Figure }
+
+pub data Design { pot: Pot, measured: List<Measured> }
+
+pub fn Design.new(headings: Map<Section, Int>, measurements: [Entry]) -> Design {
+  calculation = Calculation(measurements)
+  fail_if_any(omissions(headings, measurements) + measure_all(calculation, none).1)
+  if calculation.request is some(request) {
+    fit(calculation, request)
+  } else {
+    build(calculation, none)
+  }
+}
+
+// What a section lacks is marked at its heading, or on the first line if it has none.
+fn omissions(headings: Map<Section, Int>, measurements: [Entry]) -> List<Problem> {
+  given = measurements.filter_map(entry => entry.measure())
+  Measure.all
+    .filter(measure => measure.is_required() and not given.has(measure))
+    .filter_map(measure => {
+      section = measure.section
+      if section.is_optional() and not headings.has(section) { return none }
+      message = "Under [{section.name}], add a line such as “{measure.title} = {measure.example}”."
+      some(Problem { line: headings.get(section) else 1, fault: :missing, message })
+    })
+}
+
+fn measure_all(calculation: Calculation, fitted: Length?) -> (List<Measured>, List<Problem>) {
+  answers = calculation.answers(fitted)
+  var measured = List<Measured>()
+  var problems = answers.problems
+  for at, entry in calculation.entries {
+    value = answers.values[at] else continue
+    found = Figure(value, entry.measure()?.sort) catch why {
+      problems.push(Problem { line: entry.line, fault: why.fault, message: why.message })
+      continue
+    }
+
+    measured.push(Measured { entry, figure: found })
+  }
+
+  (measured, problems)
+}
+
+fn build(calculation: Calculation, fitted: Length?) -> Design {
+  (measured, problems) = measure_all(calculation, fitted)
+  fail_if_any(problems)
+
+  known = measured.filter_map(item => some((try item.entry.measure(), item.figure.amount())))
+  made = Pot(Sizes { given: Map.of(known, pair => pair) }) catch flaws {
+    fail Problems { all: flaws.all.map(flaw => at_its_line(flaw, calculation.entries)) }
+  }
+
+  Design { pot: made, measured }
+}
+
+// A thickness that isn't on the sheet was taken from the wall, so the wall's line answers for it.
+fn at_its_line(flaw: Flaw, entries: [Entry]) -> Problem {
+  entry = entries.first_where(it => it.measure() == flaw.measure)
+    else entries.first_where(it => it.measure() == Measure.wall)
+    else panic("every pot has a wall")
+  Problem { line: entry.line, fault: flaw.fault, message: flaw.message }
+}
+
+fn fit(calculation: Calculation, request: Request) -> Design {
+  lengths = search.crossings(request.volume, length => capacity_at(calculation, length))
+  if those_that_work(calculation, lengths).first() is some(design) { return design }
+
+  // None of those can be made, so building the first one fails with the reason.
+  if lengths.first() is some(length) { return build(calculation, length) }
+
+  capacities = those_that_work(calculation, search.rungs).map(design => design.pot.body.capacity())
+
+  // If no size works, the fault isn't the request's, and an ordinary size shows whose it is.
+  nearest = capacities.min_by(capacity => (capacity - request.volume).abs())
+    else return build(calculation, 10 * cm)
+  entry = calculation.entries[request.position]
+  message = "Changing the {entry.name} can’t get there. The nearest is about {Units.metric.volume(nearest)}."
+  fail Problems { all: [Problem { line: entry.line, fault: :capacity, message }] }
+}
+
+fn those_that_work(calculation: Calculation, lengths: [Length]) -> List<Design> {
+  lengths.filter_map(length => some(build(calculation, length)) catch _ { none })
+}
+
+// The search passes through sizes that make no sense, so each is held to what can be drawn. The
+// size that it settles on is then built and checked like any other.
+fn capacity_at(calculation: Calculation, fitted: Length) -> Volume {
+  var given = Map<Measure, Int>()
+  for at, found in calculation.answers(fitted).values {
+    measure = calculation.entries[at].measure() else continue
+    value = found else return 0
+    amount = Figure(value, none).amount() catch _ { return 0 }
+    given[measure] = amount.clamp(0, largest_size)
+  }
+
+  rough_capacity(Sizes { given })
+}

@@ -1,0 +1,74 @@
+import ./problem { Fault }
+import ./sheet { Sheet }
+
+const cylinder = """
+  [body]
+  height = 105 mm
+  base = rim opening + 2 * wall
+  wall = 5 mm
+  [rim]
+  opening = 10 cm
+  """
+
+fn design_of(text: Str) -> Design {
+  written = Sheet.read(text)
+  Design(written.headings, written.measurements)
+}
+
+fn marks(text: Str) -> List<(Int, Fault)> {
+  _ = design_of(text) catch problems { return problems.all.map(it => (it.line, it.fault)) }
+  []
+}
+
+test "a height is found for the capacity that's asked for" {
+  // A liter is 127.324 mm deep in a cylinder that's 100 mm wide, and the floor adds 5 mm.
+  pot = design_of(cylinder.replace("105 mm", "to hold 1 l")).pot
+  expect pot.sizes.get(:height) == 13_233
+  expect pot.body.capacity() == 1_000_047
+}
+
+test "a measurement that takes room away can be fitted too" {
+  // Half a liter is 63.662 mm deep, which leaves 16.338 mm of the height for the floor.
+  pot = design_of(cylinder.replace("105 mm", "80 mm\nfloor = to hold 500 ml")).pot
+  expect pot.sizes.get(:floor) == 1633
+}
+
+test "a capacity that can't be reached is marked where it's asked for" {
+  expect marks(cylinder.replace("105 mm", "to hold 100 l")) == [(2, :capacity)]
+  expect marks("{cylinder}\nspare = to hold 1 l") == [(7, :capacity)]
+}
+
+test "a fault that no size would mend isn't blamed on the capacity" {
+  fitted = cylinder.replace("105 mm", "to hold 1 l")
+  expect marks("{fitted}\nledge = 6 cm") == [(7, :wall)]
+  expect marks("{fitted}\nneck = height + 2") == [(7, :unreadable)]
+}
+
+test "an impossible wall is marked at its own line" {
+  expect marks(cylinder.replace("= 5 mm", each("= 0 mm", "= -2 mm", "= 0.9 mm", "= 4 cm")))
+    == [(4, :wall)]
+  expect marks(cylinder.replace("= 5 mm", "= 2 cm\nbelly = 3 cm")) == [(4, :wall)]
+  expect marks(cylinder.replace("= 5 mm", each("= 1 mm", "= 3 cm"))).is_empty()
+}
+
+test "a wall and a circle are marked together" {
+  text = cylinder.replace("= 5 mm", "= 0 mm").replace("10 cm", "base")
+  expect marks(text) == [(3, :circular), (4, :wall), (6, :circular)]
+}
+
+test "a value has to suit its measurement" {
+  expect marks(cylinder.replace("105 mm", "105")) == [(2, :missing)]
+  expect marks(cylinder.replace("105 mm", each("0 cm", "201 cm", "99999999999999999999 cm")))
+    == [(2, :size)]
+  expect marks("{cylinder}\n[body]\ncurve = {each("101%", "5 mm", "to hold 1 l")}") == [(8, :size)]
+}
+
+test "what's missing is marked at its section's heading" {
+  expect marks("{cylinder}\n[lid]\nknob = 2 cm") == [(7, :missing)]
+  expect marks("") == List.filled(4, (1, Fault.missing))
+}
+
+test "the largest pot can be measured" {
+  pot = design_of(cylinder.replace("105 mm", "200 cm").replace("10 cm", "199 cm")).pot
+  expect pot.body.capacity() / 1_000_000 == 6204
+}
