@@ -1,0 +1,65 @@
+// The [clay] section of a sheet: what the pots are made of, and how many there are.
+import ./clay { Allowance, Clay, Shrinkage, Stock }
+import ./problem { Fault, Problem, fail_if_any }
+import ./sheet { Entry }
+import ./tokens { tokenize }
+
+pub type PotCount = Int where 1 <= it <= 100_000
+
+pub data Batch { clay: Clay, pots: PotCount = 1 }
+
+pub table Setting | example: Str  | meaning: Str {
+  name            | "Harbor Buff" | "One of the page’s clays, or your own if you give its shrinkage."
+  shrinkage       | "12%"         | "How much of its wet length the clay has lost once it’s fired."
+  trimming        | "25%"         | "Clay added to each ball for trimming. It’s 25% unless you say."
+  pots            | "12"          | "How many pots are in the order."
+}
+
+// `heading` is the line to mark if the section says too little.
+pub fn Batch.new(entries: [Entry], heading: Int) -> Batch {
+  name = entries.first_where(entry => entry.name == "name")
+  var batch = Batch { clay: Clay { name: name?.value else "your clay", shrinkage: 0 } }
+  var problems = List<Problem>()
+  if Stock.named(batch.clay.name) is some(stock) {
+    batch.clay = batch.clay.swapped_for(stock)
+  } else if not entries.any(entry => entry.name == "shrinkage") {
+    message = "Pick one of the page’s clays, or add a line such as “shrinkage = 12%” under [clay]."
+    problems.push(Problem { line: name?.line else heading, fault: :missing, message })
+  }
+
+  for entry in entries {
+    batch.apply(entry) catch problem { problems.push(problem) }
+  }
+
+  fail_if_any(problems)
+  batch
+}
+
+fn Batch.apply(edit self, entry: Entry) {
+  setting = Setting.from_name(entry.name)
+    else fail refusal(entry, :unknown, "The clay can have a name, shrinkage, trimming and pots.")
+  match setting {
+    :name => if entry.value.is_empty() { fail refusal(entry, :missing, "Give the clay a name.") }
+    :shrinkage => @clay.shrinkage = Shrinkage.of(thousandths(entry))
+      else fail refusal(entry, :size, "Shrinkage can be from 0% to 30%.")
+    :trimming => @clay.trimming = Allowance.of(thousandths(entry))
+      else fail refusal(entry, :size, "Trimming can add from 0% to 200%.")
+    :pots => @pots = pot_count(entry.value)
+      else fail refusal(entry, :size, "Give a whole number of pots, from 1 to 100000.")
+  }
+}
+
+fn pot_count(written: Str) -> PotCount? { PotCount.of(try written.to_int()) }
+
+fn thousandths(entry: Entry) -> Int {
+  found = tokenize(entry.value) catch mistake { fail refusal(entry, :unreadable, mistake.message) }
+  if found is [:number(number)] and number.unit is :percent {
+    return (number.count * 10.0).round().to_int_clamped()
+  }
+
+  fail refusal(entry, :unreadable, "Write this as a percentage, such as 12%.")
+}
+
+fn refusal(entry: Entry, fault: Fault, message: Str) -> Problem {
+  Problem { line: entry.line, fault, message }
+}

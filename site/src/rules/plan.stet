@@ -1,0 +1,74 @@
+// All that a good sheet comes to. The page draws a plan, and nothing else.
+import ./batch { Batch }
+import ./clay { Clay }
+import ./design { Design }
+import ./figure { Figure }
+import ./measures { Measure }
+import ./problem { Problem, Problems, fail_if_any }
+import ./profile { volume }
+import ./sheet { Entry, Sheet }
+import ./units { Length, Volume }
+
+pub data Plan { sheet: Sheet, design: Design, clay: Clay, pots: Int }
+
+pub fn Plan.new(sheet: Sheet) -> Plan fails Problems {
+  claim if succeeds {
+    identical(result.design, Design(sheet.headings, sheet.measurements))
+  }
+
+  var problems = copy sheet.problems
+  fired = some(Design(sheet.headings, sheet.measurements)) catch found {
+    problems += worth_marking(found.all, sheet)
+    none
+  }
+
+  chosen = some(Batch(sheet.clay, sheet.headings.get(:clay) else 1)) catch found {
+    problems += worth_marking(found.all, sheet)
+    none
+  }
+
+  fail_if_any(problems)
+  (some(design), some(batch)) = (fired, chosen) else panic("a part that fails has a problem")
+  Plan { sheet, design, clay: batch.clay, pots: batch.pots }
+}
+
+// A line that can't be read is left out, which makes other lines look wrong. They aren't marked.
+fn worth_marking(problems: [Problem], sheet: Sheet) -> List<Problem> {
+  if sheet.problems.is_empty() { return problems }
+  problems.filter(problem => problem.fault is :unreadable | :circular | :wall)
+}
+
+// Whatever is put in a sheet's [clay] section, the fired pot and every fired figure stay the same.
+pub proof fn the_clay_changes_nothing_that_is_fired(sheet: Sheet, other_clay: List<Entry>) {
+  claim if drawn(sheet) is some(before)
+      and drawn(Sheet { ..sheet, clay: other_clay }) is some(after) {
+    identical(before.design, after.design)
+  }
+}
+
+// The plan of a sheet, if it has no problems.
+pub fn drawn(sheet: Sheet) -> Plan? {
+  some(Plan(sheet)) catch _ { none }
+}
+
+pub fn Plan.has(self, measure: Measure) -> Bool { @design.pot.sizes.has(measure) }
+
+pub fn Plan.fired(self, measure: Measure) -> Length { @design.pot.sizes.get(measure) }
+
+pub fn Plan.wet(self, measure: Measure) -> Length { @clay.wet(@fired(measure)) }
+
+pub fn Plan.capacity(self) -> Volume { @design.pot.body.capacity() }
+
+// These weights are in grams.
+pub fn Plan.body_ball(self) -> Int { @clay.ball_weight(volume(@design.pot.body.section())) }
+
+pub fn Plan.lid_ball(self) -> Int { @clay.ball_weight(volume(@design.pot.lid_section())) }
+
+pub fn Plan.order_weight(self) -> Int { (@body_ball() + @lid_ball()) * @pots }
+
+// An entry is found by its name, since its line may have moved since this plan was made.
+pub fn Plan.figure_for(self, entry: Entry) -> Figure? {
+  @design.measured.first_where(
+    it => it.entry.section == entry.section and it.entry.name == entry.name
+  )?.figure
+}

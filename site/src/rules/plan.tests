@@ -1,0 +1,60 @@
+import ./problem { Fault }
+import ./samples { Sample }
+
+const cylinder =
+  "[body]\nheight = 105 mm\nbase = 11 cm\nwall = 5 mm\n[rim]\nopening = 10 cm\n[clay]\n"
+
+fn marks(text: Str) -> List<(Int, Fault)> {
+  _ = Plan(Sheet.read(text)) catch problems { return problems.all.map(it => (it.line, it.fault)) }
+  []
+}
+
+test "every sample can be made" {
+  for sample in Sample.all {
+    expect Plan(Sheet.read(sample.text)).sheet.title() == sample.title
+  }
+}
+
+test "a potter's own clay gives the wet sizes and the weights" {
+  // The 212.45 ml of fired clay is 414.9 ml wet. That weighs 788.4 g, and 10% more is 867.2 g.
+  plan = Plan(Sheet.read("{cylinder}name = Ditch Blue\nshrinkage = 20%\ntrimming = 10%\npots = 3"))
+  expect (plan.fired(:opening), plan.wet(:opening)) == (10_000, 12_500)
+  expect (plan.body_ball(), plan.lid_ball(), plan.order_weight()) == (870, 0, 2610)
+}
+
+test "a shrinkage that's written down overrides a stock clay's" {
+  expect Plan(Sheet.read("{cylinder}shrinkage = 13.5%\nname = peat black")).clay
+    == Clay { name: "Peat Black", shrinkage: 135, density: 1920 }
+}
+
+test "mistakes about the clay are marked" {
+  expect marks(cylinder) == [(7, :missing)]
+  expect marks("{cylinder}name = Ditch Blue") == [(8, :missing)]
+  expect marks("{cylinder}shrinkage = {each("31%", "100%")}") == [(8, :size)]
+  expect marks("{cylinder}shrinkage = {each("12", "-5%", "")}") == [(8, :unreadable)]
+  expect marks("{cylinder}shrinkage = 9%\npots = 0\ncolor = red") == [(9, :size), (10, :unknown)]
+}
+
+test "a line that can't be read isn't also reported by the lines that need it" {
+  expect marks(Sample.jar.text.replace("opening = 70%", "opening 70%")) == [(22, :unreadable)]
+}
+
+test "whatever numbers a sample is given, it's drawn or marked" (
+  sample: Sample,
+  changes: List<(u8, u16)>,
+) {
+  var lines: List<Text> = sample.text.lines().map(line => "{line}")
+  for (pick, number) in changes[..min(changes.size, 3)] {
+    at = Int(pick) % lines.size
+    (name, some(_)) = lines[at].cut('=') else continue
+    lines[at] = "{name}= {F64(number) / 10.0} mm"
+  }
+
+  plan = Plan(Sheet.read(lines.join("\n"))) catch problems {
+    expect problems.all.all(problem => 1 <= problem.line <= lines.size)
+    return
+  }
+
+  expect plan.capacity() >= 0 and plan.body_ball() > 0
+  expect (plan.lid_ball() > 0) == plan.has(:lid_width)
+}
