@@ -1,0 +1,64 @@
+// Where a pot goes in the picture, and how large it's drawn.
+import ../rules/clay { Clay }
+import ../rules/plan { Plan }
+import ../rules/profile { Ring, highest, lowest, widest }
+import ../rules/units { Length }
+
+pub const picture_height = 520.0
+pub const ground = 474.0
+
+// The lid is drawn lifted off, by this much, so that the gallery shows.
+const lid_gap = 26.0
+
+// `room` is the most width that the pot may take, and `top` is as high as it may reach.
+pub table Layout | width: F64 | axis: F64 | room: F64 | top: F64 {
+  wide           | 780.0      | 375.0     | 410.0     | 10.0
+  compact        | 420.0      | 122.0     | 240.0     | 120.0
+}
+
+pub data Point { x: F64, y: F64 }
+
+// `scale` is the picture's units for each unit of a Length, and `zero` is where heights start from.
+pub data Frame { axis: F64, zero: F64, scale: F64 }
+
+pub fn Frame.for_body(layout: Layout, scale: F64) -> Frame {
+  Frame { axis: layout.axis, zero: ground, scale }
+}
+
+pub fn Frame.for_lid(self, plan: Plan) -> Frame {
+  clearance = plan.wet(:height) - plan.clay.wet(lowest(plan.design.pot.lid_section()))
+  Frame { ..self, zero: @y(clearance) - lid_gap }
+}
+
+pub fn Frame.y(self, height: Length) -> F64 { @zero - F64(height) * @scale }
+
+pub fn Frame.left(self, ring: Ring) -> Point {
+  Point { x: @axis - F64(ring.width) * @scale / 2.0, y: @y(ring.height) }
+}
+
+pub fn Frame.right(self, ring: Ring) -> Point {
+  Point { x: @axis + F64(ring.width) * @scale / 2.0, y: @y(ring.height) }
+}
+
+// A profile and its mirror image, as the points of one polygon.
+pub fn Frame.polygon(self, rings: [Ring]) -> Text {
+  listed(rings.map(ring => @right(ring)) + rings.reversed().map(ring => @left(ring)))
+}
+
+pub fn listed(points: [Point]) -> Text {
+  points.map(point => "{point.x.to_fixed(2)},{point.y.to_fixed(2)}").join(" ")
+}
+
+pub fn when_wet(rings: [Ring], clay: Clay) -> List<Ring> {
+  rings.map(ring => Ring { height: clay.wet(ring.height), width: clay.wet(ring.width) })
+}
+
+// If every pot filled the picture, a larger one would look no larger. So the scale is kept until
+// the pot outgrows the picture, or becomes small in it.
+pub fn steady_scale(previous: F64, plan: Plan, layout: Layout) -> F64 {
+  (body, lid) = (plan.design.pot.body.section(), plan.design.pot.lid_section())
+  width = plan.clay.wet(widest(body + lid))
+  height = plan.clay.wet(highest(body) + highest(lid) - lowest(lid))
+  largest = min(layout.room / F64(width), (ground - layout.top - lid_gap) / F64(height))
+  if 0.72 * largest <= previous <= largest { previous } else { 0.9 * largest }
+}
