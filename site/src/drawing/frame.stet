@@ -11,9 +11,9 @@ pub const ground = 474.0
 const lid_gap = 26.0
 
 // `room` is the most width that the pot may take, and `top` is as high as it may reach.
-pub table Layout | width: F64 | axis: F64 | room: F64 | top: F64 {
-  wide           | 780.0      | 375.0     | 410.0     | 10.0
-  compact        | 420.0      | 122.0     | 240.0     | 120.0
+pub table Layout | width: F64 | axis: F64 | room: F64 | top: F64 | labels_at: F64 {
+  wide           | 760.0      | 370.0     | 440.0     | 4.0      | 632.0
+  compact        | 410.0      | 124.0     | 246.0     | 120.0    | 286.0
 }
 
 pub data Point { x: F64, y: F64 }

@@ -4,6 +4,7 @@ import ../rules/clay { Clay, Stock }
 import ../rules/plan { Plan }
 import ../rules/profile { Ring }
 import ../rules/units { Units, cm, inch }
+import ./annotations { Annotations }
 
 pub view CrossSection(plan: Plan, units: Units, layout: Layout) {
   var previous_scale = 0.0
@@ -35,7 +36,7 @@ pub view CrossSection(plan: Plan, units: Units, layout: Layout) {
         <line x1="0" y1="0" x2="0" y2="5"/>
       </pattern>
     </defs>
-    <line class="ground" x1="0" x2={layout.axis + layout.room / 2.0} y1={ground} y2={ground}/>
+    <path class="ground" d="M {layout.axis - layout.room / 2.0} {ground} h {layout.room}"/>
     <g class="body">
       <polygon class="wet-hollow" points={@frame.polygon(when_wet(pot.body.hollow(), plan.clay))}/>
       <Piece rings={pot.body.section()} clay={plan.clay} frame={@frame}/>
@@ -46,6 +47,7 @@ pub view CrossSection(plan: Plan, units: Units, layout: Layout) {
         <Piece rings={pot.lid_section()} clay={plan.clay} frame={@frame.for_lid(plan)}/>
       </g>
     }
+    <Annotations plan={plan} units={units} frame={@frame} layout={layout}/>
     <Key/>
     <ScaleBar scale={@scale} units={units} right={layout.width - 2.0}/>
   </svg>

@@ -1,0 +1,108 @@
+// The labels on the drawing: what each one measures, and where it goes.
+import ../rules/lid { flange_depth }
+import ../rules/measures { Measure }
+import ../rules/plan { Plan }
+import ../rules/profile { Ring }
+import ../rules/units { Length }
+import ./frame { Frame, Layout, Point, ground }
+
+// Calipers close on the `outside` of a pot, or open against its `inside`.
+pub type Gauge = outside | inside | upright | thickness
+
+// `ring` is where the measurement is taken, on the fired pot.
+pub data Callout { key measure: Measure, title: Text, gauge: Gauge, fired: Length, ring: Ring }
+
+pub fn callouts(plan: Plan) -> List<Callout> {
+  sizes = plan.design.pot.sizes
+  rim = Ring { height: sizes.get(:height), width: sizes.rim_width() }
+  levels = plan.design.pot.body.levels
+  wall = levels[levels.size / 3]
+  in_wall = Ring { height: wall.height, width: (wall.inside + wall.outside) / 2 }
+  in_floor = Ring {
+    height: sizes.floor_height() - sizes.get(:floor) / 2,
+    width: levels[0].inside / 2,
+  }
+
+  [
+    across(plan, :lid_width, "Lid", :outside, sizes.get(:lid_thickness) / 2),
+    across(plan, :flange, "Flange", :outside, -flange_depth(sizes) / 2),
+    across(plan, :opening, "Opening", :inside, rim.height),
+    Callout {
+      measure: :ledge,
+      title: "Inside the ledge",
+      gauge: :inside,
+      fired: sizes.throat(),
+      ring: Ring { height: sizes.seat_height(), width: sizes.throat() },
+    },
+    across(plan, :belly, "Belly", :outside, sizes.get(:belly_height)),
+    across(plan, :base, "Base", :outside, sizes.get(:foot_height)),
+    across(plan, :foot_width, "Foot", :outside, 0),
+    taken_at(plan, :height, "Height", :upright, rim),
+    taken_at(plan, :wall, "Wall", :thickness, in_wall),
+    taken_at(plan, :floor, "Floor", :thickness, in_floor),
+  ].filter(callout => sizes.get(callout.measure) > 0)
+}
+
+fn across(plan: Plan, measure: Measure, title: Str, gauge: Gauge, height: Length) -> Callout {
+  taken_at(plan, measure, title, gauge, Ring { height, width: plan.fired(measure) })
+}
+
+fn taken_at(plan: Plan, measure: Measure, title: Str, gauge: Gauge, ring: Ring) -> Callout {
+  Callout { measure, title, gauge, fired: plan.fired(measure), ring }
+}
+
+// `left` and `right` are the callout's two ends on the wet outline, and `y` is where its words go.
+pub data Label { callout: Callout, left: Point, right: Point, is_on_left: Bool, y: F64 }
+
+// Caliper settings go down the right side, and the others down the left. A compact picture has only
+// the right side, which has no room for the thicknesses.
+pub fn labels(plan: Plan, frame: Frame, layout: Layout) -> List<Label> {
+  shown = callouts(plan).filter(callout => layout is :wide or callout.gauge is not :thickness)
+  all = shown.map(callout => {
+    piece = if callout.measure.section is :lid { frame.for_lid(plan) } else { frame }
+    wet = Ring {
+      height: plan.clay.wet(callout.ring.height),
+      width: plan.clay.wet(callout.ring.width),
+    }
+
+    is_on_left = layout is :wide and callout.gauge is :upright | :thickness
+    Label {
+      callout,
+      left: piece.left(wet),
+      right: piece.right(wet),
+      is_on_left,
+      y: piece.y(wet.height),
+    }
+  })
+
+  in_column(all.filter(label => label.is_on_left), top: 170)
+    + in_column(all.filter(label => not label.is_on_left), top: 50)
+}
+
+fn in_column(unplaced: [Label], top: Int) -> List<Label> {
+  var column = unplaced.sorted_by(label => label.y)
+  wanted = column.map(label => label.y.to_int_clamped(top, 10_000))
+  for at, y in spread(wanted, gap: 52, bottom: ground.to_int_clamped() - 10) {
+    column[at].y = F64(y)
+  }
+
+  column
+}
+
+// Moves labels from where they'd like to be until they're a `gap` apart, and none is past `bottom`.
+fn spread(wanted: [Int], gap: Size, bottom: Int) -> List<Int> {
+  claim result.size == wanted.size and every y in result { y <= bottom }
+  claim every at in 1..result.size { result[at] - result[at - 1] >= gap }
+
+  var placed = List<Int>()
+  for at, y in wanted {
+    invariant if placed.last() is some(above) { above <= bottom - (wanted.size - at) * gap }
+
+    clear = if placed.last() is some(above) { max(y, above + gap) } else { y }
+    placed.push(min(clear, bottom - (wanted.size - 1 - at) * gap))
+  }
+
+  placed
+}
+
+expect spread([10, 12, 50, 99, 100], gap: 10, bottom: 100) == [10, 20, 50, 90, 100]

@@ -1,0 +1,47 @@
+// Helpers that read a page back, and measure its drawing without any help from the page's own code.
+import math { pi }
+import test_tabs { BrowserTab, css }
+
+pub fn number_in(text: Str) -> F64 {
+  text.words().list().filter_map(word => word.to_float()).first() else panic("no number in {text}")
+}
+
+pub fn only_text(tab: BrowserTab, selector: Str) -> Text {
+  [text] = tab.texts(css(selector)) else panic("there isn't just one {selector}")
+  text
+}
+
+// A polygon's corners in centimeters, going by the drawing's scale bar.
+fn corners(tab: BrowserTab, selector: Str) -> List<(F64, F64)> {
+  bar = number_in(tab.attribute(css(".scale-bar rect"), "width") else "")
+  scale = number_in(only_text(tab, ".scale-bar text")) / bar
+  points = tab.attribute(css(selector), "points") else panic("{selector} has no points")
+  points.words().list().map(point => {
+    (x, y) = point.cut(',')
+    (number_in(x) * scale, number_in(y else "") * scale)
+  })
+}
+
+fn extent(values: [F64]) -> F64 { (values.max() else 0.0) - (values.min() else 0.0) }
+
+// The width and height of a polygon, in centimeters.
+pub fn drawn_size(tab: BrowserTab, selector: Str) -> Text {
+  points = corners(tab, selector)
+  "{extent(points.map(it => it.0)).to_fixed(1)} × {extent(points.map(it => it.1)).to_fixed(1)}"
+}
+
+// The milliliters that a polygon sweeps out when it's spun. By Pappus's theorem, that's the area of
+// each triangle times the path of its center.
+pub fn drawn_volume(tab: BrowserTab, selector: Str) -> F64 {
+  points = corners(tab, selector)
+  axis = points.sum(it => it.0) / F64(points.size)
+  right = points[..points.size / 2].map(it => (it.0 - axis, it.1))
+  half = [(0.0, right[0].1)] + right + [(0.0, right[right.size - 1].1)]
+  var total = 0.0
+  for at in 1..half.size {
+    ((x1, y1), (x2, y2)) = (half[at - 1], half[at])
+    total += (x1 * y2 - x2 * y1) / 2.0 * (2.0 * pi * (x1 + x2) / 3.0)
+  }
+
+  total.abs()
+}

@@ -1,0 +1,14 @@
+text { font-size: 13px; fill: var(--foreground) }
+.heading { font-size: 10.5px; font-weight: 700; letter-spacing: 0.05em; text-transform: uppercase; fill: var(--wet) }
+.title { font-weight: 700 }
+.wet { font-size: 19px; font-weight: 700; fill: var(--wet) }
+.fired { font-size: 12px; fill: var(--muted-foreground) }
+
+.leader { fill: none; stroke: var(--muted-foreground); stroke-width: 0.7 }
+.span { stroke: var(--wet); stroke-width: 0.7; stroke-dasharray: 2 4; opacity: 0.7 }
+.jaw { fill: var(--wet) }
+.rule { fill: var(--wet); stroke: var(--wet) }
+
+.capacity .amount { font: 700 30px var(--font-heading) }
+.capacity text { paint-order: stroke; stroke: var(--contents); stroke-width: 5; stroke-linejoin: round }
+.balls circle { fill: var(--wet-clay); stroke: var(--wet); stroke-width: 1.2 }

@@ -1,0 +1,105 @@
+// The words and marks that are laid over the cross section.
+import ../drawing/callouts { Label, labels }
+import ../drawing/frame { Frame, Layout, Point, ground, listed }
+import ../rules/plan { Plan }
+import ../rules/profile { widest }
+import ../rules/units { Units }
+
+pub view Annotations(plan: Plan, units: Units, frame: Frame, layout: Layout) {
+  pot = plan.design.pot
+  reach = F64(plan.clay.wet(widest(pot.body.section() + pot.lid_section()))) * frame.scale / 2.0
+
+  <text class="heading" x={layout.labels_at} y="14">"Caliper settings"</text>
+  for label in labels(plan, frame, layout) key label.callout.measure {
+    <g class="callout callout-{label.callout.measure.name}">
+      <Gauge label={label} outer_left={frame.axis - reach - 14.0}/>
+      <Caption label={label} plan={plan} units={units} layout={layout} reach={reach + 14.0}/>
+    </g>
+  }
+  <Capacity plan={plan} units={units} frame={frame}/>
+  <Balls plan={plan} units={units}/>
+}
+
+view Gauge(label: Label, outer_left: F64) {
+  (left, right) = (label.left, label.right)
+
+  match label.callout.gauge {
+    :outside | :inside => {
+      depth = if label.callout.gauge is :outside { 9.0 } else { -9.0 }
+      <line class="span" x1={left.x} x2={right.x} y1={left.y} y2={right.y}/>
+      <polygon class="jaw" points={jaw(left, -depth)}/>
+      <polygon class="jaw" points={jaw(right, depth)}/>
+    }
+    :upright if label.is_on_left => {
+      <path
+        class="rule"
+        d="M {outer_left} {left.y} l -3.5 9 h 7 z V {ground} l -3.5 -9 h 7 l -3.5 9"
+      />
+    }
+    :upright | :thickness => <circle
+      class="jaw"
+      cx={if label.is_on_left { left.x } else { right.x }}
+      cy={left.y}
+      r="2.8"
+    />
+  }
+}
+
+fn jaw(tip: Point, depth: F64) -> Text {
+  listed([
+    tip,
+    Point { x: tip.x + depth, y: tip.y - 3.5 },
+    Point { x: tip.x + depth, y: tip.y + 3.5 },
+  ])
+}
+
+// A leader runs level until it's `reach` from the axis, which clears the pot, and then to its
+// words.
+view Caption(label: Label, plan: Plan, units: Units, layout: Layout, reach: F64) {
+  (from, side) = if label.is_on_left { (label.left, -1.0) } else { (label.right, 1.0) }
+  x = layout.axis + side * (layout.labels_at - layout.axis)
+  elbow = layout.axis + side * reach
+
+  // The height has a rule at the elbow, which its leader can leave from anywhere.
+  turn = if label.callout.gauge is :upright and label.is_on_left { label.y } else { from.y }
+
+  <path class="leader" d="M {from.x} {from.y} H {elbow} V {turn} L {x - side * 7.0} {label.y}"/>
+  <g
+    transform="translate({x} {label.y})"
+    text-anchor={if label.is_on_left { "end" } else { "start" }}
+  >
+    <text class="title" y="-9">{label.callout.title}</text>
+    <text class="wet" y="10">{units.length(plan.clay.wet(label.callout.fired))}</text>
+    <text class="fired" y="23">"fires to {units.length(label.callout.fired)}"</text>
+  </g>
+}
+
+view Capacity(plan: Plan, units: Units, frame: Frame) {
+  sizes = plan.design.pot.sizes
+  height = sizes.floor_height() + (sizes.seat_height() - sizes.floor_height()) * 2 / 5
+
+  <g class="capacity" transform="translate({frame.axis} {frame.y(height)})" text-anchor="middle">
+    <text class="amount">{units.volume(plan.capacity())}</text>
+    <text y="18">
+      if sizes.get(:seat) > 0 { "up to the gallery" } else { "up to the brim" }
+    </text>
+  </g>
+}
+
+// The balls are in proportion to each other, but not to the pot.
+view Balls(plan: Plan, units: Units) {
+  (body, lid) = (plan.body_ball(), plan.lid_ball())
+  largest = F64(plan.clay.ball_width(max(max(body, lid), 1)))
+  body_radius = 25.0 * F64(plan.clay.ball_width(body)) / largest
+  lid_radius = 25.0 * F64(plan.clay.ball_width(lid)) / largest
+
+  <g class="balls">
+    <text class="heading" y="14">"Ball of clay"</text>
+    <circle cx={1.0 + body_radius} cy={74.0 - body_radius} r={body_radius}/>
+    <text class="wet" y="96">"about {units.weight(body)}"</text>
+    if plan.has(:lid_width) {
+      <circle cx={6.0 + 2.0 * body_radius + lid_radius} cy={74.0 - lid_radius} r={lid_radius}/>
+      <text class="fired" y="111">"and {units.weight(lid)} for the lid"</text>
+    }
+  </g>
+}
