@@ -7,6 +7,7 @@
   --radius: 5px;
   --font-sans: "Franklin Gothic", "Libre Franklin", "Helvetica Neue", Arial, sans-serif;
   --font-heading: "Iowan Old Style", Charter, Georgia, "Times New Roman", serif;
+  --label-font: 700 0.7rem/1.4 var(--font-sans);
   --paper: light-dark(#fbf7ef, #1c1a17);
   --wet: light-dark(#17598a, #8cc4ee);
   --wet-clay: light-dark(#cfe0ea, #274156);
@@ -19,3 +20,23 @@
 .clay-buff { --clay: #d2a56b }
 .clay-black { --clay: #554c48 }
 .clay-porcelain { --clay: #f8f6f1 }
+
+body { background: var(--paper) }
+
+@media screen {
+  .app { display: flex; flex-direction: column; height: 100dvh }
+  .app > main { flex: 1; min-height: 0 }
+}
+
+.workbench { display: flex; flex-direction: column; height: 100%; background: var(--card) }
+
+/* The tray's height is fixed, so that the sheet doesn't jump as problems come and go. */
+.tray {
+  flex: none;
+  height: min(9.25rem, 42%);
+  overflow-y: auto;
+  padding: 0.65rem 0.9rem;
+  border-top: 1px solid var(--foreground);
+  background: var(--paper);
+  font-size: 0.85rem;
+}

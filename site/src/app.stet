@@ -1,13 +1,53 @@
-import ./rules/draft { Draft }
-import ./rules/samples { Sample }
-import ./views/cross_section { CrossSection }
+import extra/panes { Pane, Panes }
+import ./desk
+import ./views/editor { Editor }
+import ./views/explainer { Explainer }
+import ./views/problems { ProblemList }
 
-var draft = Draft(Sample.jar.text)
+const side_by_side = [
+  Pane { label: "Sheet", size: 510, least: 340 },
+  Pane { label: "Drawing", least: 340 },
+]
+
+// On a narrow screen the drawing goes on top, so that it stays in sight while the sheet is changed.
+const stacked = [
+  Pane { label: "Drawing", least: 80 },
+  Pane { label: "Sheet", size: 300, least: 80 },
+]
+
+var window_width = Window.size().0
+
+task follow_window {
+  loop {
+    await Window.wait_for(["resize"])
+    @window_width = Window.size().0
+  }
+}
 
 view Page() {
-  <main class="flow">
-    if @draft.last_good is some(version) {
-      <CrossSection plan={version.plan} units={:metric} layout={:wide}/>
-    }
-  </main>
+  live is_stacked = @window_width < 960
+  live panes = if @is_stacked { stacked } else { side_by_side }
+
+  <div class="app">
+    <main>
+      <Panes key={@is_stacked} panes={@panes} is_stacked={@is_stacked}>
+        view pane(index) {
+          if @panes[index].label == "Sheet" {
+            <Workbench/>
+          } else {
+            <Explainer layout={if @window_width < 600 { :compact } else { :wide }}/>
+          }
+        }
+      </Panes>
+    </main>
+  </div>
+}
+
+view Workbench() {
+  <div class="workbench">
+    <Editor/>
+    <div class="tray">
+      if desk.is_stale { <ProblemList/> }
+    </div>
+  </div>
 }

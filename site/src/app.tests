@@ -1,5 +1,5 @@
 import test_tabs { css, open_tab }
-import ./reading { drawn_volume, only_text }
+import ./reading { cylinder, drawn_size, drawn_volume, margin, only_text, open_sheet, retype }
 
 with test_tabs
 
@@ -9,4 +9,75 @@ test "the page opens on a jar that holds what its sheet asks for" {
   expect (drawn_volume(tab, ".contents") - 650.0).abs() < 0.5
   expect tab.texts(css(".callout .title"))
     == ["Height", "Wall", "Floor", "Lid", "Opening", "Inside the ledge", "Belly", "Base", "Foot"]
+}
+
+test "every figure for a cylinder agrees with the arithmetic" {
+  tab = open_sheet(cylinder)
+  expect only_text(tab, "h1") == "Test jar"
+  expect only_text(tab, ".summary")
+    == "Throw it 14.0 cm tall in your clay. It shrinks 20%, and leaves the kiln at 11.2 cm."
+  expect tab.texts(css(".callout text")) == [
+    "Height", "14.0 cm", "fires to 11.2 cm",
+    "Wall", "5 mm", "fires to 4 mm",
+    "Floor", "5 mm", "fires to 4 mm",
+    "Lid", "12.0 cm", "fires to 9.6 cm",
+    "Opening", "10.0 cm", "fires to 8.0 cm",
+    "Base", "11.0 cm", "fires to 8.8 cm",
+  ]
+  expect margin(tab, 7) == ["8.8 cm", "11.0 cm"]
+
+  // It holds π × 4² × 10.8 ml. Wet, its body has 270.2 ml of clay and its lid has 56.5 ml, which
+  // weigh 1.9 g each, and a quarter more is added for trimming.
+  expect only_text(tab, ".capacity .amount") == "543 ml"
+  expect tab.texts(css(".balls text"))[1..] == ["about 650 g", "and 140 g for the lid"]
+  expect margin(tab, 4) == ["7.9 kg of clay"]
+}
+
+test "the drawing is true to its scale bar" {
+  tab = open_sheet(cylinder)
+  expect drawn_size(tab, ".body .fired") == "8.8 × 11.2"
+  expect drawn_size(tab, ".body .wet") == "11.0 × 14.0"
+  expect drawn_size(tab, ".contents") == "8.0 × 10.8"
+  expect drawn_size(tab, ".lid .fired") == "9.6 × 0.4"
+  expect drawn_size(tab, ".lid .wet") == "12.0 × 0.5"
+}
+
+test "the lid follows the opening" {
+  tab = open_sheet(cylinder)
+  retype(tab, "opening = 8 cm", "opening = 10 cm")
+  expect margin(tab, 12) == ["11.6 cm", "14.5 cm"]
+  expect drawn_size(tab, ".lid .fired") == "11.6 × 0.4"
+}
+
+test "an impossible wall is marked at its line, and the last good drawing stays" {
+  tab = open_sheet(cylinder)
+  retype(
+    tab,
+    "11.2 cm\nbase = rim opening + 2 * wall\nwall = 4 mm",
+    "20 cm\nbase = 9 cm\nwall = 0 mm",
+  )
+  expect tab.count(css("li.problem")) == 1 and margin(tab, 8) == ["impossible wall"]
+  expect tab.is_visible("This comes to 0 mm. Clay under 1 mm thick won’t stand.")
+  expect tab.is_visible("Last good drawing") and drawn_size(tab, ".body .fired") == "8.8 × 11.2"
+
+  retype(tab, "wall = 0 mm", "wall = 5 mm")
+  expect tab.count(css("li.problem")) == 0 and not tab.is_visible("Last good drawing")
+  expect drawn_size(tab, ".body .fired") == "9.0 × 20.0"
+}
+
+test "a circle is marked at each of its lines, and there's a way back" {
+  tab = open_sheet(cylinder)
+  retype(tab, "opening = 8 cm", "opening = lid width")
+  expect tab.count(css("li.problem")) == 2
+  expect margin(tab, 10) == ["circular"] and margin(tab, 12) == ["circular"]
+  expect only_text(tab, ".capacity .amount") == "543 ml"
+
+  tab.click("Line 10")
+  expect tab.is_focused("Making sheet") and tab.count(css("#line-10.current")) == 1
+  tab.click("Back to the last good sheet")
+  expect tab.value("Making sheet") == cylinder
+}
+
+test "a misspelled name is pointed out" {
+  expect margin(open_sheet("{cylinder}\nnob = 2 cm"), 13) == ["not used by anything"]
 }

@@ -1,6 +1,6 @@
 // Helpers that read a page back, and measure its drawing without any help from the page's own code.
 import math { pi }
-import test_tabs { BrowserTab, css }
+import test_tabs { BrowserTab, css, open_tab }
 
 pub fn number_in(text: Str) -> F64 {
   text.words().list().filter_map(word => word.to_float()).first() else panic("no number in {text}")
@@ -45,3 +45,34 @@ pub fn drawn_volume(tab: BrowserTab, selector: Str) -> F64 {
 
   total.abs()
 }
+
+// A jar whose figures are easy to work out by hand. It's a plain cylinder, and its wet sizes are a
+// quarter larger than its fired ones.
+pub const cylinder = """
+  # Test jar
+  [clay]
+  shrinkage = 20%
+  pots = 10
+  [body]
+  height = 11.2 cm
+  base = rim opening + 2 * wall
+  wall = 4 mm
+  [rim]
+  opening = 8 cm
+  [lid]
+  width = rim opening + 16 mm
+  """
+
+pub fn open_sheet(text: Str) -> BrowserTab {
+  tab = open_tab("/")
+  tab.type("Making sheet", text)
+  tab
+}
+
+pub fn retype(tab: BrowserTab, from: Str, to: Str) {
+  text = tab.value("Making sheet")
+  if not text.contains(from) { panic("the sheet doesn't have {from}") }
+  tab.type("Making sheet", text.replace(from, to))
+}
+
+pub fn margin(tab: BrowserTab, line: Int) -> List<Text> { tab.texts(css("#line-{line} > span")) }

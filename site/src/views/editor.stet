@@ -1,0 +1,92 @@
+// The sheet's text, with what each line comes to in the margin beside it.
+import browser
+import icons { Icon }
+import extra/code_view { CodeField }
+import ../desk
+import ../rules/plan { Plan }
+import ../rules/sheet { Entry, lines_of }
+import ../rules/units { decimal, percent }
+
+pub view Editor() {
+  // The field needs a var of its own, which follows any change that's made from elsewhere.
+  var text = desk.draft.text
+
+  task follow_draft {
+    restart on desk.draft.text
+
+    @text = desk.draft.text
+  }
+
+  <div class="editor">
+    <div class="column-heads" aria-hidden="true">
+      <span>"Making sheet, in fired sizes"</span>
+      <span>"Fired"</span>
+      <span class="wet">"Wet"</span>
+    </div>
+    <div class="page">
+      <CodeField
+        id="sheet"
+        aria-label="Making sheet"
+        language="ini"
+        value={edit @text}
+        on.input={
+          desk.write(@text)
+          follow_caret()
+        }
+        on.keyup={follow_caret()}
+        on.click={follow_caret()}
+      />
+      <Margin/>
+    </div>
+  </div>
+}
+
+fn follow_caret() {
+  field = document.get_element_by_id("sheet")?.as<HTMLTextAreaElement>() else return
+  desk.choose_line(lines_of(String.slice(field.value, 0, field.selection_end)).size)
+}
+
+// Each row lies behind its line of the text, so its color marks the whole line.
+view Margin() {
+  live sources = desk.calculation.sources(desk.current_line)
+  live headings = desk.sheet.headings.values()
+
+  <ol class="margin" class.stale={desk.is_stale} aria-label="What each line comes to">
+    for line in 1..=lines_of(desk.draft.text).size {
+      problem = desk.draft.problems.first_where(it => it.line == line)
+      <li
+        id="line-{line}"
+        class.heading={@headings.has(line)}
+        class.current={line == desk.current_line}
+        class.source={@sources.has(line)}
+        class.problem={problem is not none}
+      >
+        if problem is some(found) {
+          <span class="flag"><Icon name={icons.triangle_alert}/>{found.fault.label}</span>
+        } else if desk.calculation.is_unused(line) {
+          <span class="remark unused">"not used by anything"</span>
+        } else if desk.sheet.entry_at(line) is some(entry) and desk.plan is some(plan) {
+          <Figures entry={entry} plan={plan}/>
+        }
+      </li>
+    }
+  </ol>
+}
+
+view Figures(entry: Entry, plan: Plan) {
+  match (plan.figure_for(entry), entry.full_name()) {
+    (some(:length(fired)), _) => {
+      <span class="fired">{desk.units.length(fired)}</span>
+      <span class="wet">{desk.units.length(plan.clay.wet(fired))}</span>
+    }
+    (some(:number(share)), "body curve") => <span class="fired">{percent(share)}</span>
+    (some(:number(thousandths)), _) => <span class="fired">
+      {decimal(F64(thousandths) / 1000.0, 3)}
+    </span>
+    (none, "clay name") => <span class="remark">"shrinks {percent(plan.clay.shrinkage)}"</span>
+    (none, "clay pots") => <span class="remark">
+      "{desk.units.weight(plan.order_weight())} of clay"
+    </span>
+    else => {}
+  }
+}
