@@ -40,3 +40,5 @@ body { background: var(--paper) }
   background: var(--paper);
   font-size: 0.85rem;
 }
+
+.swatch { display: inline-block; flex: none; width: 0.95rem; height: 0.95rem; border: 1px solid var(--muted-foreground); border-radius: 50%; background: var(--clay) }

@@ -1,4 +1,6 @@
 import extra/panes { Pane, Panes }
+import widgets/toasts
+import widgets/tooltips
 import ./desk
 import ./views/editor { Editor }
 import ./views/explainer { Explainer }
@@ -40,6 +42,8 @@ view Page() {
         }
       </Panes>
     </main>
+    <toasts.ToastList/>
+    <tooltips.Tooltips/>
   </div>
 }
 

@@ -3,12 +3,14 @@ import ../desk
 import ../drawing/frame { Layout }
 import ../rules/plan { Plan }
 import ../rules/units { percent }
+import ./controls { Controls }
 import ./cross_section { CrossSection }
 
 pub view Explainer(layout: Layout) {
   <article class="explainer">
     if desk.plan is some(plan) {
       <Headline plan={plan}/>
+      <Controls/>
       <figure>
         if desk.is_stale { <p class="stamp">"Last good drawing"</p> }
         <CrossSection plan={plan} units={desk.units} layout={layout}/>

@@ -1,0 +1,86 @@
+// The changes that the page's controls make to a sheet. The text is the only record of a pot, so
+// each control rewrites a line of it, and leaves the rest as the potter wrote it.
+import ./calculation { Calculation }
+import ./clay { Stock }
+import ./measures { Measure, Section }
+import ./sheet { Entry, Sheet, lines_of }
+import ./units { Units, Volume, fluid_ounce, ml, percent }
+
+// Replaces what follows an entry's equals sign, and keeps its note.
+pub fn with_value(text: Str, line: Int, value: Str) -> Text {
+  var lines = editable_lines(text)
+  (content, note) = lines[line - 1].cut('#')
+  ending = if note is some(words) { "  #{words}" } else { "" }
+  lines[line - 1] = "{content.cut('=').0}= {value}{ending}"
+  lines.join("\n")
+}
+
+// Adds an entry after the last one in its section, and adds the section if there's none.
+pub fn with_entry(text: Str, section: Section, name: Str, value: Str) -> Text {
+  written = Sheet.read(text)
+  heading = written.headings.get(section)
+    else return "{text.trim_end()}\n\n[{section.name}]\n{name} = {value}\n".trim_start()
+  last = (written.clay + written.measurements).last_where(entry => entry.section == section)
+  var lines = editable_lines(text)
+  lines.insert(last?.line else heading, "{name} = {value}")
+  lines.join("\n")
+}
+
+fn editable_lines(text: Str) -> List<Text> { lines_of(text).map(line => "{line}") }
+
+// A shrinkage that's written down belongs to the old clay, so it's replaced too.
+pub fn with_clay(text: Str, stock: Stock) -> Text {
+  written = Sheet.read(text)
+  var changed: Text = text
+  if written.clay_entry("shrinkage") is some(entry) {
+    changed = with_value(changed, entry.line, percent(stock.shrinkage))
+  }
+
+  match written.clay_entry("name") {
+    some(entry) => with_value(changed, entry.line, stock.title)
+    none => with_entry(changed, :clay, "name", stock.title)
+  }
+}
+
+// The measurement that gives way when a capacity is asked for. Unless the sheet has chosen one,
+// it's a main size that follows no other, so that the pot keeps the proportions that it was given.
+pub fn capacity_entry(written: Sheet) -> Entry? {
+  calculation = Calculation(written.measurements)
+  if calculation.request is some(request) { return written.measurements[request.position] }
+
+  main_sizes = [Measure.height, Measure.belly, Measure.opening, Measure.base].filter_map(
+    it => written.entry_for(it)
+  )
+  main_sizes.first_where(entry => calculation.sources(entry.line).is_empty())
+    else try main_sizes.first()
+}
+
+// The next round capacity above this one.
+pub fn a_little_more(capacity: Volume, units: Units) -> Volume {
+  require capacity >= 0
+  claim result > capacity
+
+  step = capacity_step(capacity, units)
+  ((capacity + step / 2) / step + 1) * step
+}
+
+// The next round capacity below this one, if there is one.
+pub fn a_little_less(capacity: Volume, units: Units) -> Volume? {
+  require capacity >= 0
+  claim if result is some(less) { 0 < less < capacity }
+
+  step = capacity_step(capacity - 1, units)
+  steps = (capacity + step / 2) / step - 1
+  if steps > 0 { steps * step } else { none }
+}
+
+fn capacity_step(capacity: Volume, units: Units) -> Volume {
+  least = if units is :metric { 5 * ml } else { fluid_ounce / 2 }
+  least * match capacity / least {
+    2000.. => 200
+    400.. => 20
+    80.. => 10
+    20.. => 2
+    else => 1
+  }
+}

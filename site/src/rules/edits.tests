@@ -1,0 +1,51 @@
+import ./plan { Plan }
+import ./samples { Sample }
+
+test "a new value keeps the line's name and note" {
+  expect with_value("[body]\n  Wall = 5 mm  # even = good\n", 2, "6 mm")
+    == "[body]\n  Wall = 6 mm  # even = good\n"
+}
+
+test "an entry goes at the end of its section, which is added if need be" {
+  expect with_entry("[rim]\nopening = 8 cm\n\n[lid]", :rim, "neck", "1 cm")
+    == "[rim]\nopening = 8 cm\nneck = 1 cm\n\n[lid]"
+  expect with_entry("[rim]\n", :lid, "dome", "1 cm") == "[rim]\n\n[lid]\ndome = 1 cm\n"
+}
+
+test "switching clay leaves every fired measurement alone" {
+  for sample in Sample.all {
+    before = Plan(Sheet.read(sample.text))
+    for stock in Stock.all {
+      after = Plan(Sheet.read(with_clay(sample.text, stock)))
+      expect after.design == before.design
+      expect (after.clay.shrinkage, after.clay.trimming) == (stock.shrinkage, before.clay.trimming)
+    }
+  }
+}
+
+test "switching from a potter's own clay takes the new shrinkage" {
+  expect with_clay("[clay]\nshrinkage = 20%", :red)
+    == "[clay]\nshrinkage = 9.5%\nname = Brickfield Red"
+}
+
+test "a capacity changes the measurement that the others follow" {
+  expect capacity_entry(Sheet.read(Sample.beaker.text))?.name == "height"
+  expect capacity_entry(Sheet.read(Sample.bowl.text))?.name == "opening"
+  expect capacity_entry(Sheet.read(Sample.bowl.text.replace("to hold 1.1 l", "17 cm")))?.name
+    == "opening"
+}
+
+test "capacities go in round steps, which lead back the way they came" {
+  expect a_little_more(650 * ml, :metric) == 700 * ml
+    and a_little_less(543 * ml, :metric) == 500 * ml
+  expect a_little_more(12 * fluid_ounce, :imperial) == 13 * fluid_ounce
+  expect a_little_less(5 * ml, :metric) is none
+
+  shown = each(Units.metric, Units.imperial)
+  var capacity = a_little_more(0, shown)
+  for _ in 0..200 {
+    more = a_little_more(capacity, shown)
+    expect a_little_less(more, shown) == capacity
+    capacity = more
+  }
+}

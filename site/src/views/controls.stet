@@ -1,0 +1,48 @@
+// The two things that a potter most often tries: another clay, and another capacity.
+import icons { Icon }
+import ../desk
+import ../rules/clay { Stock }
+import ../rules/edits { a_little_less, a_little_more }
+import ../rules/units { percent }
+
+pub view Controls() {
+  <div class="controls">
+    <CapacityStepper/>
+    <ClayPicker/>
+  </div>
+}
+
+view CapacityStepper() {
+  live less = if desk.capacity is some(now) { a_little_less(now, desk.units) } else { none }
+  live more = desk.capacity.map(now => a_little_more(now, desk.units))
+
+  <div class="group" role="group" aria-label="Capacity">
+    <span class="name">"Hold"</span>
+    <button class="small" disabled={@less is none} on.click={desk.ask_for(@less else return)}>
+      <Icon name={icons.minus}/>"A little less"
+    </button>
+    <button class="small" disabled={@more is none} on.click={desk.ask_for(@more else return)}>
+      <Icon name={icons.plus}/>"A little more"
+    </button>
+  </div>
+}
+
+view ClayPicker() {
+  live chosen = Stock.named(desk.sheet.clay_entry("name")?.value else "")
+
+  <div class="group" role="group" aria-label="Clay">
+    <span class="name">"Clay"</span>
+    for stock in Stock.all {
+      <button
+        class="small ghost"
+        aria-label={stock.title}
+        aria-pressed={@chosen == stock}
+        data-tip="{stock.title}, which shrinks {percent(stock.shrinkage)}"
+        on.click={desk.switch_clay(stock)}
+      >
+        <span class="swatch clay-{stock.name}"></span>
+        {percent(stock.shrinkage)}
+      </button>
+    }
+  </div>
+}

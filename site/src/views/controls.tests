@@ -1,0 +1,52 @@
+import test_tabs { css, open_tab }
+import ../reading {
+  cylinder, drawn_size, drawn_volume, margin, number_in, only_text, open_sheet, retype,
+}
+
+with test_tabs
+
+test "another clay changes the wet figures, and no fired one" {
+  tab = open_sheet(cylinder)
+  fired = tab.texts(css(".margin .fired, .callout .fired, .capacity"))
+  tab.click("Moon Porcelain")
+
+  // These are 11.2, 0.4, 0.4, 9.6, 8 and 8.8 cm, divided by 0.83.
+  expect tab.texts(css(".callout .wet"))
+    == ["13.5 cm", "4.8 mm", "4.8 mm", "11.6 cm", "9.6 cm", "10.6 cm"]
+  expect tab.texts(css(".margin .fired, .callout .fired, .capacity")) == fired
+  expect drawn_size(tab, ".body .fired") == "8.8 × 11.2"
+    and drawn_size(tab, ".body .wet") == "10.6 × 13.5"
+  expect tab.attribute("Moon Porcelain", "aria-pressed") == "true"
+}
+
+test "a little more capacity redraws the jar and its lid, at the same scale" {
+  tab = open_tab("/")
+  lid = number_in(only_text(tab, ".callout-lid_width .wet"))
+  scale = tab.attribute(css(".scale-bar rect"), "width")
+  tab.click("A little more")
+  tab.click("A little more")
+
+  expect tab.value("Making sheet").contains("height = to hold 750 ml\n")
+  expect only_text(tab, ".capacity .amount") == "750 ml"
+  expect (drawn_volume(tab, ".contents") - 750.0).abs() < 0.5
+  expect number_in(only_text(tab, ".callout-lid_width .wet")) > lid
+  expect tab.attribute(css(".scale-bar rect"), "width") == scale
+}
+
+test "a sheet with a fixed height can be asked for less" {
+  tab = open_sheet(cylinder)
+  tab.click("A little less")
+  expect tab.is_visible("The height on line 6 now follows the capacity.")
+
+  // Half a liter is 9.95 cm deep, above a floor of 4 mm.
+  expect margin(tab, 6) == ["10.3 cm", "12.9 cm"]
+}
+
+test "a half-written request isn't overwritten, but one that's out of reach can be stepped back" {
+  tab = open_sheet(cylinder.replace("11.2 cm", "to hold 9"))
+  expect tab.is_disabled("A little more")
+  retype(tab, "to hold 9", "to hold 11 l")
+  expect margin(tab, 6) == ["out of reach"]
+  tab.click("A little less")
+  expect only_text(tab, ".capacity .amount") == "10 liters"
+}
