@@ -30,15 +30,4 @@ body { background: var(--paper) }
 
 .workbench { display: flex; flex-direction: column; height: 100%; background: var(--card) }
 
-/* The tray's height is fixed, so that the sheet doesn't jump as problems come and go. */
-.tray {
-  flex: none;
-  height: min(9.25rem, 42%);
-  overflow-y: auto;
-  padding: 0.65rem 0.9rem;
-  border-top: 1px solid var(--foreground);
-  background: var(--paper);
-  font-size: 0.85rem;
-}
-
 .swatch { display: inline-block; flex: none; width: 0.95rem; height: 0.95rem; border: 1px solid var(--muted-foreground); border-radius: 50%; background: var(--clay) }

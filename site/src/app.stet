@@ -1,10 +1,9 @@
 import extra/panes { Pane, Panes }
 import widgets/toasts
 import widgets/tooltips
-import ./desk
 import ./views/editor { Editor }
 import ./views/explainer { Explainer }
-import ./views/problems { ProblemList }
+import ./views/inspector { Inspector }
 
 const side_by_side = [
   Pane { label: "Sheet", size: 510, least: 340 },
@@ -50,8 +49,6 @@ view Page() {
 view Workbench() {
   <div class="workbench">
     <Editor/>
-    <div class="tray">
-      if desk.is_stale { <ProblemList/> }
-    </div>
+    <Inspector/>
   </div>
 }

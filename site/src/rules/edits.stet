@@ -1,5 +1,6 @@
 // The changes that the page's controls make to a sheet. The text is the only record of a pot, so
 // each control rewrites a line of it, and leaves the rest as the potter wrote it.
+import ./batch { Setting }
 import ./calculation { Calculation }
 import ./clay { Stock }
 import ./measures { Measure, Section }
@@ -20,10 +21,22 @@ pub fn with_entry(text: Str, section: Section, name: Str, value: Str) -> Text {
   written = Sheet.read(text)
   heading = written.headings.get(section)
     else return "{text.trim_end()}\n\n[{section.name}]\n{name} = {value}\n".trim_start()
-  last = (written.clay + written.measurements).last_where(entry => entry.section == section)
+  last = written.entries_in(section).last()
   var lines = editable_lines(text)
   lines.insert(last?.line else heading, "{name} = {value}")
   lines.join("\n")
+}
+
+// The lines that a section could still be given, each as a name and a value to start from.
+pub fn additions(written: Sheet, section: Section) -> List<(Text, Text)> {
+  possible: List<(Text, Text)> = if section is :clay {
+    Setting.all.map(setting => ("{setting.name}", "{setting.example}"))
+  } else {
+    Measure.all.filter(it => it.section == section).map(it => ("{it.title}", "{it.example}"))
+  }
+
+  given = written.entries_in(section).map(entry => entry.name)
+  possible.filter(((name, _)) => not given.has(name))
 }
 
 fn editable_lines(text: Str) -> List<Text> { lines_of(text).map(line => "{line}") }

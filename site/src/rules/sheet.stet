@@ -114,6 +114,14 @@ pub fn Sheet.entry_at(self, line: Int) -> Entry? {
   (@clay + @measurements).first_where(entry => entry.line == line)
 }
 
+pub fn Sheet.section_at(self, line: Int) -> Section? {
+  @headings.keys().last_where(section => @headings[section] <= line)
+}
+
+pub fn Sheet.entries_in(self, section: Section) -> List<Entry> {
+  (@clay + @measurements).filter(entry => entry.section == section)
+}
+
 pub fn Sheet.entry_for(self, measure: Measure) -> Entry? {
   @measurements.first_where(entry => entry.measure() == measure)
 }

@@ -12,3 +12,12 @@ text { font-size: 13px; fill: var(--foreground) }
 .capacity .amount { font: 700 30px var(--font-heading) }
 .capacity text { paint-order: stroke; stroke: var(--contents); stroke-width: 5; stroke-linejoin: round }
 .balls circle { fill: var(--wet-clay); stroke: var(--wet); stroke-width: 1.2 }
+
+.callout { cursor: pointer; outline: 0 }
+.callout rect { fill: transparent }
+.callout:focus-visible rect { stroke: var(--wet); stroke-width: 2 }
+
+@media screen {
+  .callout:is(:hover, .current) rect { fill: var(--wet-clay); fill-opacity: 0.55 }
+  .callout:is(:hover, .current) :is(.span, .leader) { stroke: var(--wet); stroke-width: 1.5; stroke-dasharray: none; opacity: 1 }
+}

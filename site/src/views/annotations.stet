@@ -1,4 +1,5 @@
 // The words and marks that are laid over the cross section.
+import ../desk
 import ../drawing/callouts { Label, labels }
 import ../drawing/frame { Frame, Layout, Point, ground, listed }
 import ../rules/plan { Plan }
@@ -11,7 +12,16 @@ pub view Annotations(plan: Plan, units: Units, frame: Frame, layout: Layout) {
 
   <text class="heading" x={layout.labels_at} y="14">"Caliper settings"</text>
   for label in labels(plan, frame, layout) key label.callout.measure {
-    <g class="callout callout-{label.callout.measure.name}">
+    measure = label.callout.measure
+    <g
+      class="callout callout-{measure.name}"
+      class.current={desk.current_measure == measure}
+      role="button"
+      tabindex="0"
+      on.click={desk.choose_measure(measure)}
+      on.keydown.enter={desk.choose_measure(measure)}
+      on.keydown.space.prevent={desk.choose_measure(measure)}
+    >
       <Gauge label={label} outer_left={frame.axis - reach - 14.0}/>
       <Caption label={label} plan={plan} units={units} layout={layout} reach={reach + 14.0}/>
     </g>
@@ -68,6 +78,7 @@ view Caption(label: Label, plan: Plan, units: Units, layout: Layout, reach: F64)
     transform="translate({x} {label.y})"
     text-anchor={if label.is_on_left { "end" } else { "start" }}
   >
+    <rect x={if label.is_on_left { -106 } else { -6 }} y="-23" width="112" height="51" rx="4"/>
     <text class="title" y="-9">{label.callout.title}</text>
     <text class="wet" y="10">{units.length(plan.clay.wet(label.callout.fired))}</text>
     <text class="fired" y="23">"fires to {units.length(label.callout.fired)}"</text>

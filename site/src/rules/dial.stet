@@ -1,0 +1,51 @@
+// The first number on a line, as something that can be turned up or down in notches.
+import ./profile { rounded }
+import ./quantity { Unit }
+import ./sheet { Entry }
+import ./tokens { tokenize }
+import ./units { Units, decimal }
+
+pub type Dial {
+  pub readonly notches: Int,
+  pub readonly unit: Unit,
+  notch: F64,
+  before: Text,
+  after: Text,
+}
+
+table notch_of(unit: Unit) -> F64 {
+  :bare or :liter => 0.05
+  :percent        => 0.5
+  :mm or :ounce   => 0.5
+  :cm             => 0.1
+  :inch           => 0.0625
+  :ml             => 10.0
+}
+
+pub fn Dial.of(entry: Entry) -> Dial? {
+  if entry.full_name() == "clay name" { return none }
+  found = tokenize(entry.value) catch _ { return none }
+  some(:number(number)) = found.first_where(token => token is :number(_)) else return none
+  notch = if entry.full_name() == "clay pots" { 1.0 } else { notch_of(number.unit) }
+
+  Dial {
+    notches: try (number.count / notch).round().to_int(0, 1_000_000),
+    unit: number.unit,
+    notch,
+    before: entry.value[..number.start],
+    after: entry.value[number.end..],
+  }
+}
+
+// The number and its unit, as they'd be written at a setting.
+pub fn Dial.reading(self, notches: Int) -> Text {
+  count = F64(notches) * @notch
+  if @unit is :inch {
+    return Units.imperial.length(rounded(@unit.quantity(count).amount))
+  }
+
+  "{decimal(count, 2)}{@unit.suffix}"
+}
+
+// The line's whole value at a setting. The rest of its formula is kept.
+pub fn Dial.turned_to(self, notches: Int) -> Text { "{@before}{@reading(notches)}{@after}" }

@@ -1,0 +1,99 @@
+// The tray under the sheet, which adjusts and explains the current line.
+import icons { Icon }
+import ../desk
+import ../rules/batch { Setting }
+import ../rules/dial { Dial }
+import ../rules/edits { additions }
+import ../rules/measures { Section, meaning }
+import ../rules/sheet { Entry }
+import ./problems { ProblemList }
+
+pub view Inspector() {
+  live entry = desk.sheet.entry_at(desk.current_line)
+  live section = @entry?.section else desk.sheet.section_at(desk.current_line)
+
+  <div class="tray">
+    // The slider stays while there's a problem, so that a drag which goes too far can come back.
+    if @entry is some(entry) {
+      <div class="adjust">
+        <h2>{entry.full_name()}</h2>
+        if Dial.of(entry) is some(found) {
+          <Slider key={(entry.line, found.unit)} entry={entry} dial={found}/>
+        }
+      </div>
+    }
+    if desk.is_stale {
+      <ProblemList/>
+    } else {
+      <p>
+        if @entry is some(entry) { {explanation(entry)} } else { <Welcome/> }
+      </p>
+      if @section is some(section) { <Additions section={section}/> }
+    }
+  </div>
+}
+
+view Welcome() {
+  <b>"Write the sizes that you want out of the kiln. "</b>
+  "One can follow another, as in " <code>"rim opening - 2 mm"</code>
+  ". Pick a line, or a label on the drawing, to adjust it with a slider."
+}
+
+fn explanation(entry: Entry) -> Text {
+  if entry.measure() is some(measure) { return meaning(measure) }
+  if entry.section is :clay and Setting.from_name(entry.name) is some(it) { return it.meaning }
+  "This is a name of your own. It changes the drawing only if another line uses it."
+}
+
+view Slider(entry: Entry, dial: Dial) {
+  // The slider is centered on the line's number, except that its ends stay put while it's in use.
+  var held_center: Int? = none
+  live center = @held_center else dial.notches
+  live reach = max(@center / 2, 10)
+
+  fn turn_to(notches: Int) { desk.adjust(entry.line, dial.turned_to(notches)) }
+
+  <button
+    class="small icon"
+    aria-label="Decrease"
+    disabled={dial.notches == 0}
+    on.click={turn_to(dial.notches - 1)}
+  >
+    <Icon name={icons.minus}/>
+  </button>
+  <input
+    type="range"
+    aria-label="Adjust {entry.full_name()}"
+    aria-valuetext={dial.reading(dial.notches)}
+    min={max(@center - @reach, 0)}
+    max={@center + @reach}
+    value={dial.notches}
+    on.input={
+      @held_center = @center
+      turn_to(value)
+    }
+    on.blur={@held_center = none}
+  />
+  <button class="small icon" aria-label="Increase" on.click={turn_to(dial.notches + 1)}>
+    <Icon name={icons.plus}/>
+  </button>
+}
+
+view Additions(section: Section) {
+  live offered = additions(desk.sheet, section)
+
+  if not @offered.is_empty() {
+    <div class="additions">
+      <span class="muted">"Add to the {section.name}:"</span>
+      for (name, example) in @offered key name {
+        <button
+          class="small"
+          aria-label="Add {name}"
+          on.click={desk.add_entry(section, name, example)}
+        >
+          {name}
+        </button>
+      }
+    </div>
+  }
+}

@@ -1,0 +1,47 @@
+import test_tabs { css, open_tab }
+import ../reading { cylinder, drawn_size, margin, only_text, open_sheet, retype }
+
+with test_tabs
+
+test "a label on the drawing leads to its line, which can be adjusted" {
+  tab = open_sheet(cylinder)
+  tab.click(css(".callout-lid_width .wet"))
+  expect tab.count(css("#line-12.current")) == 1 and tab.count(css("#line-10.source")) == 1
+
+  tab.click("Increase")
+  expect tab.value("Making sheet").ends_with("width = rim opening + 16.5 mm")
+  tab.type("Adjust lid width", "40")
+  expect margin(tab, 12) == ["10.0 cm", "12.5 cm"]
+}
+
+test "a slider that's dragged too far can be dragged back" {
+  tab = open_sheet(cylinder)
+  tab.click(css(".callout-wall .wet"))
+  track = tab.bounding_box("Adjust body wall")
+  tab.point_at("Adjust body wall", track.width * 0.45, track.height / 2.0)
+  tab.pointer_down()
+  tab.point_at("Adjust body wall", 1.0, track.height / 2.0)
+  expect margin(tab, 8) == ["impossible wall"]
+
+  tab.point_at("Adjust body wall", track.width - 1.0, track.height / 2.0)
+  tab.pointer_up()
+  expect margin(tab, 8) == ["9 mm", "11.3 mm"]
+}
+
+test "the slider follows the caret, and a number that's typed" {
+  tab = open_sheet(cylinder)
+  retype(tab, "16 mm", "90 mm")
+  expect tab.value("Adjust lid width") == "180"
+  tab.press("up")
+  tab.press("up")
+  expect tab.value("Adjust rim opening") == "80"
+    and tab.is_visible("Across the inside of the mouth.")
+}
+
+test "a section offers the measurements that it doesn't have yet" {
+  tab = open_sheet(cylinder)
+  expect tab.texts(css(".additions button")) == ["thickness", "dome", "knob", "flange"]
+  tab.click("Add dome")
+  expect drawn_size(tab, ".lid .fired") == "9.6 × 1.4"
+  expect tab.texts(css(".additions button")) == ["thickness", "knob", "flange"]
+}
