@@ -26,6 +26,7 @@ body { background: var(--paper) }
 @media screen {
   .app { display: flex; flex-direction: column; height: 100dvh }
   .app > main { flex: 1; min-height: 0 }
+  .open-sheet { height: 100%; margin: 0; padding: 0 }
 }
 
 .workbench { display: flex; flex-direction: column; height: 100%; background: var(--card) }

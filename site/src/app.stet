@@ -1,9 +1,12 @@
 import extra/panes { Pane, Panes }
+import widgets/tabs
 import widgets/toasts
 import widgets/tooltips
+import ./desk
 import ./views/editor { Editor }
 import ./views/explainer { Explainer }
 import ./views/inspector { Inspector }
+import ./views/masthead { Masthead }
 
 const side_by_side = [
   Pane { label: "Sheet", size: 510, least: 340 },
@@ -26,29 +29,25 @@ task follow_window {
 }
 
 view Page() {
-  live is_stacked = @window_width < 960
-  live panes = if @is_stacked { stacked } else { side_by_side }
-
   <div class="app">
-    <main>
-      <Panes key={@is_stacked} panes={@panes} is_stacked={@is_stacked}>
-        view pane(index) {
-          if @panes[index].label == "Sheet" {
-            <Workbench/>
-          } else {
-            <Explainer layout={if @window_width < 600 { :compact } else { :wide }}/>
-          }
-        }
-      </Panes>
-    </main>
+    <Masthead/>
+    <main><tabs.Panel id="sheets" class="open-sheet"><Workspace/></tabs.Panel></main>
     <toasts.ToastList/>
     <tooltips.Tooltips/>
   </div>
 }
 
-view Workbench() {
-  <div class="workbench">
-    <Editor/>
-    <Inspector/>
-  </div>
+view Workspace() {
+  live is_stacked = @window_width < 960
+  live panes = if @is_stacked { stacked } else { side_by_side }
+
+  <Panes key={@is_stacked} panes={@panes} is_stacked={@is_stacked}>
+    view pane(index) {
+      if @panes[index].label == "Sheet" {
+        <div class="workbench" key={desk.open_id}><Editor/><Inspector/></div>
+      } else {
+        <Explainer key={desk.open_id} layout={if @window_width < 600 { :compact } else { :wide }}/>
+      }
+    }
+  </Panes>
 }

@@ -1,15 +1,21 @@
 // The page's state: the sheet that's open, and the line that's being looked at.
+import storage
 import widgets/toasts
 import ./rules/calculation { Calculation }
 import ./rules/clay { Stock }
 import ./rules/draft { Draft }
 import ./rules/edits
 import ./rules/measures { Measure, Section }
-import ./rules/samples { Sample }
 import ./rules/sheet { Sheet, lines_of }
+import ./rules/shelf { Saved, Shelf }
 import ./rules/units { Units, Volume }
 
-pub var draft = Draft(Sample.jar.text)
+live stored = storage.slot("shelf", Shelf.of_samples(), on.outside_change: catch_up())
+live last_opened = storage.slot("last-opened", 0)
+
+pub live all_sheets = @stored.value
+pub var open_id = @all_sheets.find_or_first(@last_opened.value).id
+pub var draft = draft_of(@all_sheets.find_or_first(@open_id))
 pub var units = Units.metric
 
 // It's 0 until a line has been chosen.
@@ -30,7 +36,51 @@ pub live capacity = if @calculation.request is some(request) {
   @plan?.capacity()
 }
 
-pub fn write(text: Str) { @draft.rewrite(text) }
+fn draft_of(saved: Saved) -> Draft { Draft(saved.text, good_text: saved.good_text) }
+
+fn as_saved() -> Saved {
+  Saved { id: @open_id, text: @draft.text, good_text: @draft.last_good?.text else @draft.text }
+}
+
+pub fn open(id: Int) {
+  saved = @all_sheets.find_or_first(id)
+  if saved == as_saved() { return }
+
+  @open_id = saved.id
+  @draft = draft_of(saved)
+  @current_line = 0
+  @last_opened.set(saved.id)
+}
+
+// The sheet that's open may have been deleted, or changed in another tab.
+fn catch_up() { open(@open_id) }
+
+pub fn add_sheet(text: Str, good_text: Text? = none) {
+  open(@stored.change(it => it.add(text, good_text else text)))
+}
+
+pub fn duplicate() {
+  saved = as_saved()
+  add_sheet(saved.text, good_text: saved.good_text)
+}
+
+pub action delete() {
+  overlap if running
+
+  (id, title) = (@open_id, @sheet.title())
+  removed = @stored.change(it => it.remove(id)) else return
+  catch_up()
+  if await toasts.show_with_button("Deleted “{title}”.", "Bring it back") {
+    @stored.change(it => it.put(removed))
+    open(id)
+  }
+}
+
+pub fn write(text: Str) {
+  @draft.rewrite(text)
+  saved = as_saved()
+  @stored.change(it => it.put(saved))
+}
 
 pub fn adjust(line: Int, value: Str) { write(edits.with_value(@draft.text, line, value)) }
 

@@ -63,16 +63,21 @@ pub const cylinder = """
   width = rim opening + 16 mm
   """
 
+fn paste_over(tab: BrowserTab, text: Str) {
+  tab.press_in("Making sheet", "ctrl+a")
+  tab.paste("Making sheet", text)
+}
+
 pub fn open_sheet(text: Str) -> BrowserTab {
   tab = open_tab("/")
-  tab.type("Making sheet", text)
+  paste_over(tab, text)
   tab
 }
 
 pub fn retype(tab: BrowserTab, from: Str, to: Str) {
   text = tab.value("Making sheet")
   if not text.contains(from) { panic("the sheet doesn't have {from}") }
-  tab.type("Making sheet", text.replace(from, to))
+  paste_over(tab, text.replace(from, to))
 }
 
 pub fn margin(tab: BrowserTab, line: Int) -> List<Text> { tab.texts(css("#line-{line} > span")) }

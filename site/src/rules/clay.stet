@@ -23,6 +23,9 @@ pub fn Stock.named(name: Str) -> Stock? {
 
 pub data Clay { name: Text, shrinkage: Shrinkage, density: Size = 1900, trimming: Allowance = 250 }
 
+// The stock clay whose color this one is drawn in.
+pub fn Clay.likeness(self) -> Stock { Stock.named(@name) else Stock.buff }
+
 // The same allowance for trimming, with another clay.
 pub fn Clay.swapped_for(self, stock: Stock) -> Clay {
   Clay {

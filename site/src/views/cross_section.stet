@@ -1,6 +1,6 @@
 // The picture of the fired pot inside its wet outline.
 import ../drawing/frame { Frame, Layout, ground, picture_height, steady_scale, when_wet }
-import ../rules/clay { Clay, Stock }
+import ../rules/clay { Clay }
 import ../rules/plan { Plan }
 import ../rules/profile { Ring }
 import ../rules/units { Units, cm, inch }
@@ -20,7 +20,7 @@ pub view CrossSection(plan: Plan, units: Units, layout: Layout) {
   pot = plan.design.pot
 
   <svg
-    class="cross-section clay-{(Stock.named(plan.clay.name) else Stock.buff).name}"
+    class="cross-section clay-{plan.clay.likeness().name}"
     viewBox="0 0 {layout.width} {picture_height}"
     role="group"
     aria-label="Cross section of the fired pot inside its wet outline"

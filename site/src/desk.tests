@@ -1,0 +1,65 @@
+import test_tabs { css, open_tab, role }
+import ./reading { cylinder, drawn_size, margin, only_text, open_sheet, retype }
+
+with test_tabs
+
+test "each sheet keeps its own text and drawing, through a reload" {
+  tab = open_sheet(cylinder)
+  retype(tab, "wall = 4 mm", "wall = 0 mm")
+  tab.click(role(:tab, "Noodle bowl"))
+  tab.reload()
+  expect only_text(tab, "h1") == "Noodle bowl" and only_text(tab, ".capacity .amount") == "1100 ml"
+
+  tab.click(role(:tab, "Test jar"))
+  expect margin(tab, 8) == ["impossible wall"] and drawn_size(tab, ".body .fired") == "8.8 × 11.2"
+}
+
+test "a duplicate is changed without changing its original" {
+  tab = open_sheet(cylinder)
+  tab.click("More")
+  tab.click("Duplicate this sheet")
+  retype(tab, "Test jar", "Second jar")
+  tab.click("New")
+  tab.click(role(:menuitem, "Plain beaker"))
+  expect tab.texts(role(:tab))
+    == ["Test jar", "Noodle bowl", "Tea caddy", "Table carafe", "Second jar", "Plain beaker"]
+}
+
+test "a deleted sheet can be brought back, and the last one can't be deleted" {
+  tab = open_sheet(cylinder)
+  tab.click("More")
+  tab.click("Delete this sheet")
+  expect only_text(tab, "h1") == "Noodle bowl"
+  tab.click("Bring it back")
+  expect tab.value("Making sheet") == cylinder and tab.texts(role(:tab))[0] == "Test jar"
+
+  for _ in 0..3 {
+    tab.click("More")
+    tab.click("Delete this sheet")
+  }
+
+  tab.click("More")
+  expect tab.count(role(:tab)) == 1 and tab.is_disabled("Delete this sheet")
+}
+
+test "two tabs share their sheets, and neither loses the other's work" {
+  first = open_sheet(cylinder)
+  second = open_tab("/")
+  retype(second, "11.2 cm", "12 cm")
+  expect margin(first, 6) == ["12.0 cm", "15.0 cm"]
+
+  second.click(role(:tab, "Tea caddy"))
+  retype(second, "Tea caddy", "Salt pot")
+  retype(first, "Test jar", "Jam jar")
+  second.reload()
+  expect second.texts(role(:tab)) == ["Jam jar", "Noodle bowl", "Salt pot", "Table carafe"]
+}
+
+test "work goes on when the browser has no room to save it" {
+  tab = open_tab("/")
+  tab.set_storage_full(true)
+  tab.type("Making sheet", cylinder)
+  tab.click(role(:tab, "Noodle bowl"))
+  tab.click(role(:tab, "Test jar"))
+  expect tab.value("Making sheet") == cylinder
+}

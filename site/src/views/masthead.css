@@ -1,0 +1,17 @@
+.masthead { display: flex; align-items: center; gap: 0 1.25rem; padding-inline: 0.9rem; border-bottom: 3px double var(--foreground) }
+.name { margin: 0; padding-block: 0.4rem; font: 700 1.45rem/1 var(--font-heading); color: var(--wet); white-space: nowrap }
+.name small { display: block; font: 700 0.58rem/1.5 var(--font-sans); letter-spacing: 0.03em; text-transform: uppercase; color: var(--foreground) }
+
+.shelf, .tools { display: flex; align-items: center; gap: 0.25rem }
+.shelf { flex: 1; min-width: 0; gap: 0.6rem }
+.shelf :global([role=tablist]) { min-width: 0; overflow-x: auto; border: 0; box-shadow: none }
+.tools { margin-inline-start: auto }
+
+@media (width < 960px) {
+  .masthead { flex-wrap: wrap; column-gap: 0.25rem }
+  .shelf { order: 1; flex-basis: 100% }
+}
+
+@media print {
+  .masthead { display: none }
+}

@@ -1,0 +1,64 @@
+// The bar along the top, with a tab for each sheet.
+import icons { Icon }
+import widgets/menus
+import widgets/tabs
+import ../desk
+import ../rules/samples { Sample }
+import ./thumbnail { Thumbnail, ThumbnailOf }
+
+pub view Masthead() {
+  <header class="masthead">
+    <p class="name">"Wet Size" <small>"Throwing sheets"</small></p>
+    <div class="shelf">
+      <SheetTabs/>
+      <NewMenu/>
+    </div>
+    <div class="tools">
+      <SheetMenu/>
+    </div>
+  </header>
+}
+
+view SheetTabs() {
+  live ids = desk.all_sheets.sheets.map(saved => saved.id)
+
+  <tabs.Tabs
+    id="sheets"
+    aria-label="Sheets"
+    items={@ids}
+    selected={desk.open_id}
+    on.select={desk.open(value)}
+  >
+    view label(id) {
+      // The open sheet changes at every key, and its plan has been worked out already.
+      if id == desk.open_id {
+        <Thumbnail plan={desk.plan}/>
+      } else {
+        <ThumbnailOf text={desk.all_sheets.find_or_first(id).good_text}/>
+      }
+    }
+  </tabs.Tabs>
+}
+
+view NewMenu() {
+  <menus.Menu class="ghost small">
+    view label() { <Icon name={icons.plus}/>"New" }
+    for sample in Sample.all {
+      <menus.MenuItem on.click={desk.add_sheet(sample.text)}>
+        <ThumbnailOf text={sample.text}/>
+      </menus.MenuItem>
+    }
+  </menus.Menu>
+}
+
+view SheetMenu() {
+  <menus.Menu class="ghost small icon" aria-label="More">
+    view label() { <Icon name={icons.ellipsis}/> }
+    <menus.MenuItem on.click={desk.duplicate()}>
+      <Icon name={icons.files}/>"Duplicate this sheet"
+    </menus.MenuItem>
+    <menus.MenuItem disabled={desk.all_sheets.sheets.size == 1} on.click={desk.delete()}>
+      <Icon name={icons.trash}/>"Delete this sheet"
+    </menus.MenuItem>
+  </menus.Menu>
+}
