@@ -28,8 +28,20 @@ task follow_window {
   }
 }
 
+// The field's own Undo knows nothing of what the buttons have changed, so the page takes its keys.
+fn undo_by_key(press: KeyEvent) {
+  if press.alt or not (press.ctrl or press.meta) { return }
+  match (press.key.lower_ascii(), press.shift) {
+    ("z", false) => desk.step_back()
+    ("z", true) | ("y", false) => desk.step_forward()
+    else => return
+  }
+
+  press.prevent_default()
+}
+
 view Page() {
-  <div class="app">
+  <div class="app" on.keydown={undo_by_key(event)}>
     <Masthead/>
     <main><tabs.Panel id="sheets" class="open-sheet"><Workspace/></tabs.Panel></main>
     <toasts.ToastList/>

@@ -1,5 +1,6 @@
 // The page's state: the sheet that's open, and the line that's being looked at.
 import storage
+import extra/undo
 import widgets/toasts
 import ./rules/calculation { Calculation }
 import ./rules/clay { Stock }
@@ -12,11 +13,16 @@ import ./rules/units { Units, Volume }
 
 live stored = storage.slot("shelf", Shelf.of_samples(), on.outside_change: catch_up())
 live last_opened = storage.slot("last-opened", 0)
+live shows_inches = storage.slot("shows-inches", false)
 
 pub live all_sheets = @stored.value
 pub var open_id = @all_sheets.find_or_first(@last_opened.value).id
 pub var draft = draft_of(@all_sheets.find_or_first(@open_id))
-pub var units = Units.metric
+pub live units = if @shows_inches.value { Units.imperial } else { Units.metric }
+
+var history = undo.History<Text>.new()
+pub live can_undo = @history.can_undo()
+pub live can_redo = @history.can_redo()
 
 // It's 0 until a line has been chosen.
 pub var current_line = 0
@@ -49,6 +55,8 @@ pub fn open(id: Int) {
   @open_id = saved.id
   @draft = draft_of(saved)
   @current_line = 0
+  @history.clear()
+  keep_step_open.stop()
   @last_opened.set(saved.id)
 }
 
@@ -76,13 +84,46 @@ pub action delete() {
   }
 }
 
+// Changes the sheet, as one step for Undo.
 pub fn write(text: Str) {
+  keep_step_open.stop()
+  if text == @draft.text { return }
+  @history.record(@draft.text)
+  show(text)
+}
+
+// The same, except that a burst of typing or the drag of a slider is all one step.
+pub fn keep_writing(text: Str) {
+  if text == @draft.text { return }
+  if keep_step_open.running { show(text) } else { write(text) }
+  keep_step_open()
+}
+
+action keep_step_open() {
+  restart if running
+
+  await sleep(1s)
+}
+
+pub fn step_back() {
+  var text = copy @draft.text
+  keep_step_open.stop()
+  if @history.undo(edit text) { show(text) }
+}
+
+pub fn step_forward() {
+  var text = copy @draft.text
+  keep_step_open.stop()
+  if @history.redo(edit text) { show(text) }
+}
+
+fn show(text: Str) {
   @draft.rewrite(text)
   saved = as_saved()
   @stored.change(it => it.put(saved))
 }
 
-pub fn adjust(line: Int, value: Str) { write(edits.with_value(@draft.text, line, value)) }
+pub fn adjust(line: Int, value: Str) { keep_writing(edits.with_value(@draft.text, line, value)) }
 
 pub fn add_entry(section: Section, name: Str, value: Str) {
   write(edits.with_entry(@draft.text, section, name, value))
@@ -100,6 +141,8 @@ pub fn ask_for(volume: Volume) {
   write(edits.with_value(@draft.text, entry.line, "to hold {@units.volume(volume)}"))
   @current_line = entry.line
 }
+
+pub fn choose_units(chosen: Units) { @shows_inches.set(chosen is :imperial) }
 
 pub fn choose_line(line: Int) { @current_line = line }
 

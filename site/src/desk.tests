@@ -1,4 +1,4 @@
-import test_tabs { css, open_tab, role }
+import test_tabs { css, open_tab, role, wait }
 import ./reading { cylinder, drawn_size, margin, only_text, open_sheet, retype }
 
 with test_tabs
@@ -62,4 +62,47 @@ test "work goes on when the browser has no room to save it" {
   tab.click(role(:tab, "Noodle bowl"))
   tab.click(role(:tab, "Test jar"))
   expect tab.value("Making sheet") == cylinder
+}
+
+test "a burst of typing is one step to undo, and so is each button" {
+  tab = open_sheet(cylinder)
+  wait(2s)
+  for key in ["+", "2", "m", "m"] { tab.press(key) }
+  tab.click("Peat Black")
+  tab.click("Peat Black")
+
+  tab.click("Undo")
+  expect tab.value("Making sheet") == "{cylinder}+2mm"
+  tab.press_in("Making sheet", "ctrl+z")
+  expect tab.value("Making sheet") == cylinder and margin(tab, 12) == ["9.6 cm", "12.0 cm"]
+  tab.click("Redo")
+  expect margin(tab, 12) == ["9.8 cm", "12.3 cm"]
+}
+
+test "an undo leaves the caret where the change was" {
+  tab = open_sheet(cylinder)
+  wait(2s)
+  retype(tab, "pots = 10", "pots = 25")
+  tab.press("ctrl+z")
+  tab.press("0")
+  expect tab.value("Making sheet") == cylinder.replace("pots = 10", "pots = 100")
+}
+
+test "one sheet's changes can't be undone into another" {
+  tab = open_sheet(cylinder)
+  expect tab.is_enabled("Undo")
+  tab.click(role(:tab, "Tea caddy"))
+  tab.press("ctrl+z")
+  expect tab.is_disabled("Undo") and only_text(tab, "h1") == "Tea caddy"
+}
+
+test "figures can be shown in inches, which leaves the sheet as it's written" {
+  tab = open_sheet(cylinder)
+  tab.click("inches")
+  tab.reload()
+  expect margin(tab, 10) == ["3 1/8 in", "3 15/16 in"] and tab.value("Making sheet") == cylinder
+  expect only_text(tab, ".capacity .amount") == "18.4 fl oz" and tab.is_visible("about 1 lb 7 oz")
+  expect drawn_size(tab, ".body .wet") == "4.3 × 5.5"
+  tab.click("A little more")
+  expect only_text(tab, ".capacity .amount") == "19 fl oz"
 }

@@ -39,6 +39,19 @@ pub fn additions(written: Sheet, section: Section) -> List<(Text, Text)> {
   possible.filter(((name, _)) => not given.has(name))
 }
 
+// The new text, as far as the end of what has changed in it.
+pub fn through_change(before: Str, after: Str) -> Text {
+  most = min(before.size, after.size)
+  var same_start = 0, same_end = 0
+  while same_start < most and before[same_start] == after[same_start] { same_start += 1 }
+  while same_start + same_end < most
+      and before[before.size - 1 - same_end] == after[after.size - 1 - same_end] {
+    same_end += 1
+  }
+
+  after.first_bytes(after.size - same_end)
+}
+
 fn editable_lines(text: Str) -> List<Text> { lines_of(text).map(line => "{line}") }
 
 // A shrinkage that's written down belongs to the old clay, so it's replaced too.

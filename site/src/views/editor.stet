@@ -3,6 +3,7 @@ import browser
 import icons { Icon }
 import extra/code_view { CodeField }
 import ../desk
+import ../rules/edits { through_change }
 import ../rules/plan { Plan }
 import ../rules/sheet { Entry, lines_of }
 import ../rules/units { decimal, percent }
@@ -13,6 +14,13 @@ pub view Editor() {
 
   task follow_draft {
     restart on desk.draft.text
+
+    if @text == desk.draft.text { return }
+
+    // Replacing the text would send the caret to the very end.
+    if document.active_element?.id == "sheet" {
+      Window.place_caret("sheet", through_change(@text, desk.draft.text))
+    }
 
     @text = desk.draft.text
   }
@@ -30,7 +38,7 @@ pub view Editor() {
         language="ini"
         value={edit @text}
         on.input={
-          desk.write(@text)
+          desk.keep_writing(@text)
           follow_caret()
         }
         on.keyup={follow_caret()}

@@ -4,6 +4,7 @@ import widgets/menus
 import widgets/tabs
 import ../desk
 import ../rules/samples { Sample }
+import ../rules/units { Units }
 import ./thumbnail { Thumbnail, ThumbnailOf }
 
 pub view Masthead() {
@@ -14,6 +15,25 @@ pub view Masthead() {
       <NewMenu/>
     </div>
     <div class="tools">
+      <UnitSwitch/>
+      <button
+        class="ghost small icon"
+        aria-label="Undo"
+        data-tip="Undo"
+        disabled={not desk.can_undo}
+        on.click={desk.step_back()}
+      >
+        <Icon name={icons.undo_2}/>
+      </button>
+      <button
+        class="ghost small icon"
+        aria-label="Redo"
+        data-tip="Redo"
+        disabled={not desk.can_redo}
+        on.click={desk.step_forward()}
+      >
+        <Icon name={icons.redo_2}/>
+      </button>
       <SheetMenu/>
     </div>
   </header>
@@ -49,6 +69,20 @@ view NewMenu() {
       </menus.MenuItem>
     }
   </menus.Menu>
+}
+
+view UnitSwitch() {
+  <div class="segmented" role="group" aria-label="Units">
+    for choice in Units.all {
+      <button
+        class="small"
+        aria-pressed={desk.units == choice}
+        on.click={desk.choose_units(choice)}
+      >
+        {choice.label}
+      </button>
+    }
+  </div>
 }
 
 view SheetMenu() {
