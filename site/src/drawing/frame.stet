@@ -4,8 +4,8 @@ import ../rules/plan { Plan }
 import ../rules/profile { Ring, highest, lowest, widest }
 import ../rules/units { Length }
 
-pub const picture_height = 520.0
-pub const ground = 474.0
+pub const picture_height = 590.0
+pub const ground = 544.0
 
 // The lid is drawn lifted off, by this much, so that the gallery shows.
 const lid_gap = 26.0

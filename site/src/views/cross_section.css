@@ -1,4 +1,8 @@
 svg { display: block; width: 100%; font-family: var(--font-sans) }
+@media screen {
+  svg { max-height: max(100dvh - 13rem, 28rem) }
+}
+
 polygon { stroke-linejoin: round }
 text { font-size: 13px; fill: var(--muted-foreground) }
 

@@ -5,6 +5,11 @@ h1 { margin: 0; font: 700 2rem/1.15 var(--font-heading); overflow-wrap: anywhere
 
 figure { position: relative; margin: 0.8rem 0 0 }
 
+section, footer { margin-top: 1.5rem; padding-top: 0.5rem; border-top: 2px solid var(--foreground) }
+h2 { display: flex; flex-wrap: wrap; align-items: baseline; gap: 0 0.75rem; margin: 0 0 0.7rem; font: 700 1.35rem var(--font-heading) }
+h2 small, footer { font: 400 0.8rem/1.45 var(--font-sans); letter-spacing: 0; color: var(--muted-foreground) }
+footer { border-top: 1px solid var(--border) }
+
 .stamp {
   position: absolute;
   z-index: 1;

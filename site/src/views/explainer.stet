@@ -3,8 +3,10 @@ import ../desk
 import ../drawing/frame { Layout }
 import ../rules/plan { Plan }
 import ../rules/units { percent }
+import ./clay_table { ClayTable }
 import ./controls { Controls }
 import ./cross_section { CrossSection }
+import ./steps { Steps }
 
 pub view Explainer(layout: Layout) {
   <article class="explainer">
@@ -15,6 +17,19 @@ pub view Explainer(layout: Layout) {
         if desk.is_stale { <p class="stamp">"Last good drawing"</p> }
         <CrossSection plan={plan} units={desk.units} layout={layout}/>
       </figure>
+      <section>
+        <h2>"At the wheel" <small>"All sizes are wet. {plan.sheet.introduction()}"</small></h2>
+        <Steps plan={plan} units={desk.units}/>
+      </section>
+      <section class="other-clays">
+        <h2>"In another clay" <small>"The fired pot is the same in each."</small></h2>
+        <ClayTable plan={plan}/>
+      </section>
+      <footer>
+        "A wet size is the fired size ÷ (100% − shrinkage). The capacity is the volume of the shaded "
+        "inside, before glazing. A ball is the clay in the section at its wet size, plus an allowance "
+        "for trimming. The page’s clays are made up, so fire a test bar of your own."
+      </footer>
     } else {
       <p class="empty">"The drawing will appear once the marked lines are mended."</p>
     }
