@@ -21,12 +21,20 @@
 .clay-black { --clay: #554c48 }
 .clay-porcelain { --clay: #f8f6f1 }
 
-body { background: var(--paper) }
+html, body { background: var(--paper) }
+body { --background: var(--paper) }
 
 @media screen {
   .app { display: flex; flex-direction: column; height: 100dvh }
   .app > main { flex: 1; min-height: 0 }
   .open-sheet { height: 100%; margin: 0; padding: 0 }
+}
+
+/* A printout is the explainer alone, to pin up by the wheel. */
+@media print {
+  :root { --paper: white }
+  .app .panes, .app .pane { display: block; height: auto; overflow: visible }
+  .app .pane:has(.workbench), .app .panes-divider { display: none }
 }
 
 .workbench { display: flex; flex-direction: column; height: 100%; background: var(--card) }

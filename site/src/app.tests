@@ -81,3 +81,25 @@ test "a circle is marked at each of its lines, and there's a way back" {
 test "a misspelled name is pointed out" {
   expect margin(open_sheet("{cylinder}\nnob = 2 cm"), 13) == ["not used by anything"]
 }
+
+test "a phone shows the whole drawing above the sheet" {
+  tab = open_tab("/")
+  tab.resize(390, 800)
+  drawing = tab.bounding_box(css(".cross-section"))
+  expect drawing.y + drawing.height <= tab.bounding_box(css(".workbench")).y
+  expect not tab.overflows_horizontally(css("html"))
+}
+
+test "the margin's rows stay level with the sheet's lines" {
+  tab = open_sheet(cylinder + "\n".repeat(100))
+  (field, last) = (tab.bounding_box("Making sheet"), tab.bounding_box(css("#line-112")))
+  expect 0.0 <= field.y + field.height - (last.y + last.height) <= 8.0
+}
+
+test "a printout has the drawing and the notes, but not the editor" {
+  tab = open_tab("/")
+  expect tab.is_visible("Making sheet")
+  tab.set_printing(true)
+  expect tab.is_visible(css(".cross-section")) and tab.is_visible("Trim when leather hard.")
+  expect not tab.is_visible("Making sheet")
+}

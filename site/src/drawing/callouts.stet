@@ -2,9 +2,9 @@
 import ../rules/lid { flange_depth }
 import ../rules/measures { Measure }
 import ../rules/plan { Plan }
-import ../rules/profile { Ring }
+import ../rules/profile { Ring, highest }
 import ../rules/units { Length }
-import ./frame { Frame, Layout, Point, ground }
+import ./frame { Frame, Layout, Point }
 
 // Calipers close on the `outside` of a pot, or open against its `inside`.
 pub type Gauge = outside | inside | upright | thickness
@@ -75,14 +75,23 @@ pub fn labels(plan: Plan, frame: Frame, layout: Layout) -> List<Label> {
     }
   })
 
-  in_column(all.filter(label => label.is_on_left), top: 170)
-    + in_column(all.filter(label => not label.is_on_left), top: 50)
+  in_column(all.filter(label => label.is_on_left), layout, top: 170)
+    + in_column(all.filter(label => not label.is_on_left), layout, top: 50)
 }
 
-fn in_column(unplaced: [Label], top: Int) -> List<Label> {
+// How much of the picture's top is left empty by a low pot, and can be cut off. It changes in large
+// steps, so that the picture seldom moves while a size is being adjusted.
+pub fn spare_sky(plan: Plan, frame: Frame, layout: Layout) -> F64 {
+  lid_top = frame.for_lid(plan).y(plan.clay.wet(highest(plan.design.pot.lid_section())))
+  top = min(lid_top, labels(plan, frame, layout).map(label => label.y).min() else lid_top)
+  max(((top - 150.0) / 80.0).floor() * 80.0, 0.0)
+}
+
+fn in_column(unplaced: [Label], layout: Layout, top: Int) -> List<Label> {
+  gap: Size = if layout is :wide { 52 } else { 40 }
   var column = unplaced.sorted_by(label => label.y)
   wanted = column.map(label => label.y.to_int_clamped(top, 10_000))
-  for at, y in spread(wanted, gap: 52, bottom: ground.to_int_clamped() - 10) {
+  for at, y in spread(wanted, gap, bottom: layout.ground().to_int_clamped() - 10) {
     column[at].y = F64(y)
   }
 

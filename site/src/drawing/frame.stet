@@ -4,17 +4,16 @@ import ../rules/plan { Plan }
 import ../rules/profile { Ring, highest, lowest, widest }
 import ../rules/units { Length }
 
-pub const picture_height = 590.0
-pub const ground = 544.0
-
 // The lid is drawn lifted off, by this much, so that the gallery shows.
 const lid_gap = 26.0
 
 // `room` is the most width that the pot may take, and `top` is as high as it may reach.
-pub table Layout | width: F64 | axis: F64 | room: F64 | top: F64 | labels_at: F64 {
-  wide           | 760.0      | 370.0     | 440.0     | 4.0      | 632.0
-  compact        | 410.0      | 124.0     | 246.0     | 120.0    | 286.0
+pub table Layout | width: F64 | height: F64 | axis: F64 | room: F64 | top: F64 | labels_at: F64 {
+  wide           | 760.0      | 590.0       | 370.0     | 440.0     | 4.0      | 632.0
+  compact        | 410.0      | 410.0       | 140.0     | 256.0     | 84.0     | 300.0
 }
+
+pub fn Layout.ground(self) -> F64 { @height - 46.0 }
 
 pub data Point { x: F64, y: F64 }
 
@@ -22,7 +21,7 @@ pub data Point { x: F64, y: F64 }
 pub data Frame { axis: F64, zero: F64, scale: F64 }
 
 pub fn Frame.for_body(layout: Layout, scale: F64) -> Frame {
-  Frame { axis: layout.axis, zero: ground, scale }
+  Frame { axis: layout.axis, zero: layout.ground(), scale }
 }
 
 pub fn Frame.for_lid(self, plan: Plan) -> Frame {
@@ -59,6 +58,6 @@ pub fn steady_scale(previous: F64, plan: Plan, layout: Layout) -> F64 {
   (body, lid) = (plan.design.pot.body.section(), plan.design.pot.lid_section())
   width = plan.clay.wet(widest(body + lid))
   height = plan.clay.wet(highest(body) + highest(lid) - lowest(lid))
-  largest = min(layout.room / F64(width), (ground - layout.top - lid_gap) / F64(height))
+  largest = min(layout.room / F64(width), (layout.ground() - layout.top - lid_gap) / F64(height))
   if 0.72 * largest <= previous <= largest { previous } else { 0.9 * largest }
 }

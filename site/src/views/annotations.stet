@@ -1,16 +1,16 @@
 // The words and marks that are laid over the cross section.
 import ../desk
 import ../drawing/callouts { Label, labels }
-import ../drawing/frame { Frame, Layout, Point, ground, listed }
+import ../drawing/frame { Frame, Layout, Point, listed }
 import ../rules/plan { Plan }
 import ../rules/profile { widest }
 import ../rules/units { Units }
 
-pub view Annotations(plan: Plan, units: Units, frame: Frame, layout: Layout) {
+pub view Annotations(plan: Plan, units: Units, frame: Frame, layout: Layout, top: F64) {
   pot = plan.design.pot
   reach = F64(plan.clay.wet(widest(pot.body.section() + pot.lid_section()))) * frame.scale / 2.0
 
-  <text class="heading" x={layout.labels_at} y="14">"Caliper settings"</text>
+  <text class="heading" x={layout.labels_at} y={top + 14.0}>"Caliper settings"</text>
   for label in labels(plan, frame, layout) key label.callout.measure {
     measure = label.callout.measure
     <g
@@ -22,15 +22,15 @@ pub view Annotations(plan: Plan, units: Units, frame: Frame, layout: Layout) {
       on.keydown.enter={desk.choose_measure(measure)}
       on.keydown.space.prevent={desk.choose_measure(measure)}
     >
-      <Gauge label={label} outer_left={frame.axis - reach - 14.0}/>
+      <Gauge label={label} outer_left={frame.axis - reach - 14.0} ground={frame.zero}/>
       <Caption label={label} plan={plan} units={units} layout={layout} reach={reach + 14.0}/>
     </g>
   }
   <Capacity plan={plan} units={units} frame={frame}/>
-  <Balls plan={plan} units={units}/>
+  <g transform="translate(0 {top})"><Balls plan={plan} units={units}/></g>
 }
 
-view Gauge(label: Label, outer_left: F64) {
+view Gauge(label: Label, outer_left: F64, ground: F64) {
   (left, right) = (label.left, label.right)
 
   match label.callout.gauge {
@@ -78,10 +78,18 @@ view Caption(label: Label, plan: Plan, units: Units, layout: Layout, reach: F64)
     transform="translate({x} {label.y})"
     text-anchor={if label.is_on_left { "end" } else { "start" }}
   >
-    <rect x={if label.is_on_left { -106 } else { -6 }} y="-23" width="112" height="51" rx="4"/>
+    <rect
+      x={if label.is_on_left { -106 } else { -6 }}
+      y="-23"
+      width="112"
+      height={if layout is :wide { 51 } else { 39 }}
+      rx="4"
+    />
     <text class="title" y="-9">{label.callout.title}</text>
     <text class="wet" y="10">{units.length(plan.clay.wet(label.callout.fired))}</text>
-    <text class="fired" y="23">"fires to {units.length(label.callout.fired)}"</text>
+    if layout is :wide {
+      <text class="fired" y="23">"fires to {units.length(label.callout.fired)}"</text>
+    }
   </g>
 }
 

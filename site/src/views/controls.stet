@@ -17,7 +17,7 @@ view CapacityStepper() {
   live more = desk.capacity.map(now => a_little_more(now, desk.units))
 
   <div class="group" role="group" aria-label="Capacity">
-    <span class="name">"Hold"</span>
+    <span class="name">"Capacity"</span>
     <button class="small" disabled={@less is none} on.click={desk.ask_for(@less else return)}>
       <Icon name={icons.minus}/>"A little less"
     </button>

@@ -14,3 +14,7 @@ text { font-size: 13px; fill: var(--muted-foreground) }
 pattern line { stroke: #0006; stroke-width: 1 }
 .contents { fill: var(--contents); stroke: var(--foreground); stroke-width: 0.5 }
 .scale-bar rect { fill: var(--foreground) }
+
+@media screen and (width < 960px) {
+  svg { max-height: max(100dvh - 26rem, 19rem) }
+}

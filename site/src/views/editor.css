@@ -47,3 +47,8 @@
 .unused { color: light-dark(#8a5a00, #e6b450); font-style: italic }
 .flag { display: flex; gap: 0.3rem; align-items: center; justify-content: end; color: var(--problem); font-weight: 700 }
 .stale :is(.fired, .wet, .remark) { opacity: 0.45 }
+
+@media (width < 600px) {
+  .editor { --figure: 3.6rem }
+  .page :global(.code-lines), .margin li { font-size: 12px }
+}

@@ -25,3 +25,17 @@ footer { border-top: 1px solid var(--border) }
   text-transform: uppercase;
   rotate: -4deg;
 }
+
+/* Above the sheet there's room for only one thing, so the picture comes first. */
+@media screen and (width < 960px) {
+  .explainer { display: grid; grid-template-columns: minmax(0, 1fr); padding-top: 0 }
+  figure { order: -2; margin: 0.4rem 0 0.2rem }
+  .explainer > :global(.controls) { order: -1; margin-bottom: 0.9rem }
+  h1 { font-size: 1.5rem }
+  .stamp { left: 29% }
+}
+
+@media print {
+  .explainer { padding: 0 }
+  .other-clays { display: none }
+}

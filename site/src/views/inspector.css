@@ -4,7 +4,7 @@
   flex: none;
   align-content: start;
   gap: 0.4rem;
-  height: min(9rem, 42%);
+  height: min(8.5rem, 36%);
   overflow-y: auto;
   padding: 0.6rem 0.9rem;
   border-top: 1px solid var(--foreground);

@@ -34,6 +34,14 @@ pub view Masthead() {
       >
         <Icon name={icons.redo_2}/>
       </button>
+      <button
+        class="ghost small icon wide-only"
+        aria-label="Print"
+        data-tip="Print"
+        on.click={Window.print()}
+      >
+        <Icon name={icons.printer}/>
+      </button>
       <SheetMenu/>
     </div>
   </header>
