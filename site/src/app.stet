@@ -3,6 +3,7 @@ import widgets/tabs
 import widgets/toasts
 import widgets/tooltips
 import ./desk
+import ./files
 import ./views/editor { Editor }
 import ./views/explainer { Explainer }
 import ./views/inspector { Inspector }
@@ -41,7 +42,11 @@ fn undo_by_key(press: KeyEvent) {
 }
 
 view Page() {
-  <div class="app" on.keydown={undo_by_key(event)}>
+  <div
+    class="app"
+    on.keydown={undo_by_key(event)}
+    on.drop={for file in event.files { files.open_sheet(file) }}
+  >
     <Masthead/>
     <main><tabs.Panel id="sheets" class="open-sheet"><Workspace/></tabs.Panel></main>
     <toasts.ToastList/>

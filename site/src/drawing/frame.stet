@@ -24,9 +24,9 @@ pub fn Frame.for_body(layout: Layout, scale: F64) -> Frame {
   Frame { axis: layout.axis, zero: layout.ground(), scale }
 }
 
-pub fn Frame.for_lid(self, plan: Plan) -> Frame {
+pub fn Frame.for_lid(self, plan: Plan, gap: F64 = lid_gap) -> Frame {
   clearance = plan.wet(:height) - plan.clay.wet(lowest(plan.design.pot.lid_section()))
-  Frame { ..self, zero: @y(clearance) - lid_gap }
+  Frame { ..self, zero: @y(clearance) - gap }
 }
 
 pub fn Frame.y(self, height: Length) -> F64 { @zero - F64(height) * @scale }

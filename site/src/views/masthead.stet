@@ -1,10 +1,9 @@
 // The bar along the top, with a tab for each sheet.
 import icons { Icon }
-import widgets/menus
 import widgets/tabs
 import ../desk
-import ../rules/samples { Sample }
 import ../rules/units { Units }
+import ./sheet_menus { NewMenu, SheetMenu }
 import ./thumbnail { Thumbnail, ThumbnailOf }
 
 pub view Masthead() {
@@ -68,17 +67,6 @@ view SheetTabs() {
   </tabs.Tabs>
 }
 
-view NewMenu() {
-  <menus.Menu class="ghost small">
-    view label() { <Icon name={icons.plus}/>"New" }
-    for sample in Sample.all {
-      <menus.MenuItem on.click={desk.add_sheet(sample.text)}>
-        <ThumbnailOf text={sample.text}/>
-      </menus.MenuItem>
-    }
-  </menus.Menu>
-}
-
 view UnitSwitch() {
   <div class="segmented" role="group" aria-label="Units">
     for choice in Units.all {
@@ -91,16 +79,4 @@ view UnitSwitch() {
       </button>
     }
   </div>
-}
-
-view SheetMenu() {
-  <menus.Menu class="ghost small icon" aria-label="More">
-    view label() { <Icon name={icons.ellipsis}/> }
-    <menus.MenuItem on.click={desk.duplicate()}>
-      <Icon name={icons.files}/>"Duplicate this sheet"
-    </menus.MenuItem>
-    <menus.MenuItem disabled={desk.all_sheets.sheets.size == 1} on.click={desk.delete()}>
-      <Icon name={icons.trash}/>"Delete this sheet"
-    </menus.MenuItem>
-  </menus.Menu>
 }

@@ -1,0 +1,62 @@
+// The menus that make a sheet, and that do something with the open one.
+import browser
+import icons { Icon }
+import widgets/menus
+import ../desk
+import ../files
+import ../rules/samples { Sample }
+import ./thumbnail { ThumbnailOf }
+
+pub view NewMenu() {
+  // A new key replaces the field, so that the same file can be chosen again.
+  var files_chosen = 0
+
+  <input
+    id="sheet-file"
+    type="file"
+    accept=".txt,text/plain"
+    aria-label="Sheet to open"
+    hidden
+    key={@files_chosen}
+    on.change={
+      for file in event.files { files.open_sheet(file) }
+      @files_chosen += 1
+    }
+  />
+  <menus.Menu class="ghost small">
+    view label() { <Icon name={icons.plus}/>"New" }
+    for sample in Sample.all {
+      <menus.MenuItem on.click={desk.add_sheet(sample.text)}>
+        <ThumbnailOf text={sample.text}/>
+      </menus.MenuItem>
+    }
+    <menus.MenuItem on.click={choose_file()}>
+      <Icon name={icons.folder_open}/>"Open a file…"
+    </menus.MenuItem>
+  </menus.Menu>
+}
+
+action choose_file() {
+  skip if running
+
+  field = document.get_element_by_id("sheet-file")?.as<HTMLElement>() else return
+  await field.click()
+}
+
+pub view SheetMenu() {
+  <menus.Menu class="ghost small icon" aria-label="More">
+    view label() { <Icon name={icons.ellipsis}/> }
+    <menus.MenuItem disabled={desk.is_stale} on.click={files.download_template()}>
+      <Icon name={icons.scissors}/>"Download a full-size template"
+    </menus.MenuItem>
+    <menus.MenuItem on.click={files.download_sheet()}>
+      <Icon name={icons.download}/>"Download this sheet"
+    </menus.MenuItem>
+    <menus.MenuItem on.click={desk.duplicate()}>
+      <Icon name={icons.files}/>"Duplicate this sheet"
+    </menus.MenuItem>
+    <menus.MenuItem disabled={desk.all_sheets.sheets.size == 1} on.click={desk.delete()}>
+      <Icon name={icons.trash}/>"Delete this sheet"
+    </menus.MenuItem>
+  </menus.Menu>
+}
