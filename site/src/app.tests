@@ -103,3 +103,16 @@ test "a printout has the drawing and the notes, but not the editor" {
   expect tab.is_visible(css(".cross-section")) and tab.is_visible("Trim when leather hard.")
   expect not tab.is_visible("Making sheet")
 }
+
+test "the guide lists every line that the drawing uses" {
+  tab = open_tab("/")
+  tab.click("How to write a sheet")
+  expect tab.count(css("dialog dt")) == 24
+  tab.click("Close")
+  expect tab.count(css("dialog dt")) == 0
+}
+
+test "clicking and typing at random breaks nothing" {
+  set_time_limit(120s)
+  open_tab("/").run_random_steps(60)
+}

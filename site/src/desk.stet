@@ -127,7 +127,16 @@ pub fn adjust(line: Int, value: Str) { keep_writing(edits.with_value(@draft.text
 
 pub fn add_entry(section: Section, name: Str, value: Str) {
   write(edits.with_entry(@draft.text, section, name, value))
-  if @sheet.entries_in(section).last() is some(added) { go_to_line(added.line) }
+  go_to_end_of(section)
+}
+
+pub fn add_part(section: Section) {
+  write(edits.with_part(@draft.text, section))
+  go_to_end_of(section)
+}
+
+fn go_to_end_of(section: Section) {
+  if @sheet.entries_in(section).last() is some(entry) { go_to_line(entry.line) }
 }
 
 pub fn switch_clay(stock: Stock) { write(edits.with_clay(@draft.text, stock)) }
@@ -149,6 +158,10 @@ pub fn choose_line(line: Int) { @current_line = line }
 // A measurement that isn't on the sheet leads to its section, where it can be added.
 pub fn choose_measure(measure: Measure) {
   line = @sheet.entry_for(measure)?.line else @sheet.headings.get(measure.section) else return
+  reveal_line(line)
+}
+
+pub fn reveal_line(line: Int) {
   @current_line = line
   Window.scroll_into_view("line-{line}")
 }
@@ -156,8 +169,7 @@ pub fn choose_measure(measure: Measure) {
 // Puts the caret at the end of a line, ready to change it.
 pub fn go_to_line(line: Int) {
   lines = lines_of(@draft.text)
-  @current_line = line
   Window.focus("sheet")
   Window.place_caret("sheet", lines[..line].join("\n"))
-  Window.scroll_into_view("line-{line}")
+  reveal_line(line)
 }

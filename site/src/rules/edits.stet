@@ -27,6 +27,19 @@ pub fn with_entry(text: Str, section: Section, name: Str, value: Str) -> Text {
   lines.join("\n")
 }
 
+// Gives a pot a plain foot or lid, which follows the sizes that are already there.
+pub fn with_part(text: Str, section: Section) -> Text {
+  has_gallery = Sheet.read(text).entry_for(:seat) is not none
+  var changed: Text = text
+  for measure in Measure.all.filter(it => it.section == section and it.is_required()) {
+    sits_on_top = measure is :lid_width and not has_gallery
+    value = if sits_on_top { "rim opening + 3 * body wall" } else { measure.example }
+    changed = with_entry(changed, section, measure.title, value)
+  }
+
+  changed
+}
+
 // The lines that a section could still be given, each as a name and a value to start from.
 pub fn additions(written: Sheet, section: Section) -> List<(Text, Text)> {
   possible: List<(Text, Text)> = if section is :clay {

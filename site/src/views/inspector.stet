@@ -26,9 +26,13 @@ pub view Inspector() {
       <ProblemList/>
     } else {
       <p>
-        if @entry is some(entry) { {explanation(entry)} } else { <Welcome/> }
+        if @entry is some(entry) {
+          {explanation(entry)} <Sources line={entry.line}/>
+        } else {
+          <Welcome/>
+        }
       </p>
-      if @section is some(section) { <Additions section={section}/> }
+      if @section is some(section) { <Additions section={section}/> } else { <MissingParts/> }
     }
   </div>
 }
@@ -43,6 +47,27 @@ fn explanation(entry: Entry) -> Text {
   if entry.measure() is some(measure) { return meaning(measure) }
   if entry.section is :clay and Setting.from_name(entry.name) is some(it) { return it.meaning }
   "This is a name of your own. It changes the drawing only if another line uses it."
+}
+
+view Sources(line: Int) {
+  sources = desk.calculation.sources(line).filter_map(source => desk.sheet.entry_at(source))
+
+  if sources.is_empty() { return }
+
+  " It follows "
+  for at, source in sources key at {
+    if at > 0 { " and " }
+    <button class="link" on.click={desk.reveal_line(source.line)}>{source.full_name()}</button>
+  }
+  "."
+}
+
+view MissingParts() {
+  <div class="additions">
+    for section in Section.all if section.is_optional() and not desk.sheet.headings.has(section) {
+      <button class="small" on.click={desk.add_part(section)}>"Give it a {section.name}"</button>
+    }
+  </div>
 }
 
 view Slider(entry: Entry, dial: Dial) {

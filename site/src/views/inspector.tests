@@ -45,3 +45,18 @@ test "a section offers the measurements that it doesn't have yet" {
   expect drawn_size(tab, ".lid .fired") == "9.6 × 1.4"
   expect tab.texts(css(".additions button")) == ["thickness", "knob", "flange"]
 }
+
+test "a line leads to the measurements that it follows" {
+  tab = open_sheet(cylinder)
+  tab.click("rim opening")
+  expect tab.count(css("#line-10.current")) == 1
+}
+
+test "a pot that has no lid is offered one" {
+  tab = open_tab("/")
+  tab.click("Table carafe")
+  tab.click("Give it a lid")
+
+  // The opening is 46 mm, and three walls are 16.5 mm. Brickfield Red shrinks by 9.5%.
+  expect only_text(tab, ".callout-lid_width .wet") == "6.9 cm"
+}

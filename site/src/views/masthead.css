@@ -9,6 +9,7 @@
 
 @media (width < 960px) {
   .masthead { flex-wrap: wrap; column-gap: 0.25rem }
+  .tools { gap: 0 }
   .shelf { order: 1; flex-basis: 100% }
 }
 

@@ -3,6 +3,7 @@ import icons { Icon }
 import widgets/tabs
 import ../desk
 import ../rules/units { Units }
+import ./guide { Guide }
 import ./sheet_menus { NewMenu, SheetMenu }
 import ./thumbnail { Thumbnail, ThumbnailOf }
 
@@ -13,37 +14,31 @@ pub view Masthead() {
       <SheetTabs/>
       <NewMenu/>
     </div>
-    <div class="tools">
-      <UnitSwitch/>
-      <button
-        class="ghost small icon"
-        aria-label="Undo"
-        data-tip="Undo"
-        disabled={not desk.can_undo}
-        on.click={desk.step_back()}
-      >
-        <Icon name={icons.undo_2}/>
-      </button>
-      <button
-        class="ghost small icon"
-        aria-label="Redo"
-        data-tip="Redo"
-        disabled={not desk.can_redo}
-        on.click={desk.step_forward()}
-      >
-        <Icon name={icons.redo_2}/>
-      </button>
-      <button
-        class="ghost small icon wide-only"
-        aria-label="Print"
-        data-tip="Print"
-        on.click={Window.print()}
-      >
-        <Icon name={icons.printer}/>
-      </button>
-      <SheetMenu/>
-    </div>
+    <Tools/>
   </header>
+}
+
+view Tools() {
+  var shows_guide = false
+
+  <div class="tools">
+    <UnitSwitch/>
+    <Tool label="Undo" disabled={not desk.can_undo} on.click={desk.step_back()}>
+      <Icon name={icons.undo_2}/>
+    </Tool>
+    <Tool label="Redo" disabled={not desk.can_redo} on.click={desk.step_forward()}>
+      <Icon name={icons.redo_2}/>
+    </Tool>
+    <Tool label="How to write a sheet" on.click={@shows_guide = true}>
+      <Icon name={icons.circle_question_mark}/>
+    </Tool>
+    <SheetMenu/>
+  </div>
+  if @shows_guide { <Guide on.close={@shows_guide = false}/> }
+}
+
+view Tool(label: Str, children: view(), ...button) {
+  <button class="ghost small icon" aria-label={label} data-tip={label} ...>children()</button>
 }
 
 view SheetTabs() {

@@ -46,6 +46,9 @@ action choose_file() {
 pub view SheetMenu() {
   <menus.Menu class="ghost small icon" aria-label="More">
     view label() { <Icon name={icons.ellipsis}/> }
+    <menus.MenuItem on.click={Window.print()}>
+      <Icon name={icons.printer}/>"Print for the wheel"
+    </menus.MenuItem>
     <menus.MenuItem disabled={desk.is_stale} on.click={files.download_template()}>
       <Icon name={icons.scissors}/>"Download a full-size template"
     </menus.MenuItem>

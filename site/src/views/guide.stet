@@ -1,0 +1,59 @@
+// How to write a sheet. The lists come from the same tables that the sheet is read by.
+import extra/code_view
+import widgets/dialog
+import ../rules/batch { Setting }
+import ../rules/measures { Measure, Section, meaning }
+
+const example = """
+  [body]
+  height = to hold 350 ml
+  base = 3/4 of rim opening
+  wall = 3/16 in  # thin, for tea
+  """
+
+pub view Guide(on.close) {
+  <dialog.Sheet side={:right} aria-label="How to write a sheet" on.close={on.close()}>
+    <div class="guide">
+      <header>
+        <h2>"How to write a sheet"</h2>
+        <button class="small" on.click={on.close()}>"Close"</button>
+      </header>
+      <code_view.Lines text={example} language="ini" line_numbers={false}/>
+      <Basics/>
+      for section in Section.all { <Vocabulary section={section}/> }
+    </div>
+  </dialog.Sheet>
+}
+
+view Basics() {
+  <p>
+    <b>"Every size is a fired size, "</b>
+    "in mm, cm or in. Whatever follows # is a working note, and the first note is the title."
+  </p>
+  <p>
+    <b>"One size can follow another. "</b>
+    "Name it, with its section in front if two share the name, and use + - * / and “% of”. "
+    "You can make up names of your own too."
+  </p>
+  <p>
+    <b>"One size can say “to hold”, "</b>
+    "with ml, l or fl oz. It’s then worked out for you, along with all that follow it."
+  </p>
+}
+
+view Vocabulary(section: Section) {
+  <h3>
+    "[{section.name}] " if section.is_optional() { <small>"can be left out"</small> }
+  </h3>
+  <dl>
+    if section is :clay {
+      for setting in Setting.all { <dt>{setting.name}</dt> <dd>{setting.meaning}</dd> }
+    }
+    for measure in Measure.all if measure.section == section {
+      <dt>{measure.title}</dt>
+      <dd>
+        {meaning(measure)} if measure.is_required() { " This one is needed." }
+      </dd>
+    }
+  </dl>
+}
