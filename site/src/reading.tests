@@ -11,10 +11,14 @@ pub fn only_text(tab: BrowserTab, selector: Str) -> Text {
   text
 }
 
-// A polygon's corners in centimeters, going by the drawing's scale bar.
-fn corners(tab: BrowserTab, selector: Str) -> List<(F64, F64)> {
+// The centimeters that one of the drawing's units stands for, going by its scale bar.
+pub fn scale_of(tab: BrowserTab) -> F64 {
   bar = number_in(tab.attribute(css(".scale-bar rect"), "width") else "")
-  scale = number_in(only_text(tab, ".scale-bar text")) / bar
+  number_in(only_text(tab, ".scale-bar text")) / bar
+}
+
+fn corners(tab: BrowserTab, selector: Str) -> List<(F64, F64)> {
+  scale = scale_of(tab)
   points = tab.attribute(css(selector), "points") else panic("{selector} has no points")
   points.words().list().map(point => {
     (x, y) = point.cut(',')

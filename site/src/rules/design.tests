@@ -72,3 +72,8 @@ test "the largest pot can be measured" {
   pot = design_of(cylinder.replace("105 mm", "200 cm").replace("10 cm", "199 cm")).pot
   expect pot.body.capacity() / 1_000_000 == 6204
 }
+
+test "a fraction that's too long to work out is marked" {
+  nines = "9".repeat(400)
+  expect marks(cylinder.replace("105 mm", "{nines}/{nines} in")).map(mark => mark.0) == [2]
+}

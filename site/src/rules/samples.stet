@@ -76,7 +76,7 @@ const bowl = """
 
 const caddy = """
   # Tea caddy
-  # The lid sits on top, held by a flange.
+  # Its lid is held by a flange.
 
   [clay]
   name = Moon Porcelain

@@ -32,18 +32,19 @@ pub view Editor() {
       <span class="wet">"Wet"</span>
     </div>
     <div class="page">
-      <CodeField
-        id="sheet"
-        aria-label="Making sheet"
-        language="ini"
-        value={edit @text}
-        on.input={
-          desk.keep_writing(@text)
-          follow_caret()
-        }
-        on.keyup={follow_caret()}
-        on.click={follow_caret()}
-      />
+      <div role="presentation" on.click={follow_caret()}>
+        <CodeField
+          id="sheet"
+          aria-label="Making sheet"
+          language="ini"
+          value={edit @text}
+          on.input={
+            desk.keep_writing(@text)
+            follow_caret()
+          }
+          on.keyup={follow_caret()}
+        />
+      </div>
       <Margin/>
     </div>
   </div>
@@ -68,6 +69,7 @@ view Margin() {
         class.current={line == desk.current_line}
         class.source={@sources.has(line)}
         class.problem={problem is not none}
+        on.pointerup={desk.choose_line(line)}
       >
         if problem is some(found) {
           <span class="flag"><Icon name={icons.triangle_alert}/>{found.fault.label}</span>

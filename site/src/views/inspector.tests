@@ -60,3 +60,14 @@ test "a pot that has no lid is offered one" {
   // The opening is 46 mm, and three walls are 16.5 mm. Brickfield Red shrinks by 9.5%.
   expect only_text(tab, ".callout-lid_width .wet") == "6.9 cm"
 }
+
+test "a click picks a line, in the margin or in the text" {
+  tab = open_sheet(cylinder)
+  tab.click(css("#line-8 .wet"))
+  expect tab.is_visible("Adjust body wall")
+
+  tab.point_at("Making sheet", 100.0, 115.0)
+  tab.pointer_down()
+  tab.pointer_up()
+  expect tab.is_visible("Adjust body height")
+}

@@ -13,6 +13,12 @@
   .shelf { order: 1; flex-basis: 100% }
 }
 
+@media (width < 430px) {
+  .masthead { padding-inline: 0.75rem 0.25rem }
+  .name { font-size: 1.2rem }
+  .name small { display: none }
+}
+
 @media print {
   .masthead { display: none }
 }

@@ -1,0 +1,61 @@
+import test_tabs { BrowserTab, css, open_tab, role }
+import ../reading { drawn_size, drawn_volume, number_in, only_text, open_sheet }
+
+with test_tabs
+
+// How far apart a callout's two jaws are drawn, going by the scale bar.
+fn jaw_gap(tab: BrowserTab, name: Str) -> Text {
+  [left, right] = ["x1", "x2"].map(
+    end => number_in(tab.attribute(css(".callout-{name} .span"), end) else "")
+  ) else panic("a span has two ends")
+  "{((right - left) * reading.scale_of(tab)).to_fixed(1)} cm"
+}
+
+test "each caliper setting says, and spans, its wet width" {
+  tab = open_sheet("""
+    [clay]
+    shrinkage = 20%
+    [body]
+    height = 12 cm
+    base = 7.2 cm
+    belly = 12 cm
+    wall = 4 mm
+    floor = 8 mm
+    [foot]
+    width = 6.4 cm
+    height = 6 mm
+    [rim]
+    opening = 8.8 cm
+    ledge = 6 mm
+    seat = 1 cm
+    [lid]
+    width = 8.4 cm
+    flange = 6.8 cm
+    """)
+
+  expected = [
+    ("lid_width", "10.5 cm"), ("flange", "8.5 cm"), ("opening", "11.0 cm"), ("ledge", "9.5 cm"),
+    ("belly", "15.0 cm"), ("base", "9.0 cm"), ("foot_width", "8.0 cm"),
+  ]
+  for (name, width) in expected {
+    expect only_text(tab, ".callout-{name} .wet") == width and jaw_gap(tab, name) == width
+  }
+
+  expect only_text(tab, ".callout-floor .wet") == "10 mm"
+  expect drawn_size(tab, ".contents") == "11.2 × 9.6" and tab.is_visible("up to the gallery")
+}
+
+test "every sample's capacity is the volume of the inside that's drawn" {
+  tab = open_tab("/")
+  for title in tab.texts(role(:tab)) {
+    tab.click(role(:tab, title))
+    expect (drawn_volume(tab, ".contents") - number_in(only_text(tab, ".capacity .amount"))).abs()
+      < 0.6
+  }
+}
+
+test "the jar's ball is the wet clay that's drawn, and a quarter more" {
+  tab = open_tab("/")
+  grams = drawn_volume(tab, ".body .wet") * 1.9 * 1.25
+  expect only_text(tab, ".balls .wet") == "about {((grams / 10.0).ceil() * 10.0).to_fixed(0)} g"
+}
