@@ -11,6 +11,13 @@ fn jaw_gap(tab: BrowserTab, name: Str) -> Text {
   "{((right - left) * reading.scale_of(tab)).to_fixed(1)} cm"
 }
 
+// How far above the foot a callout's jaws are drawn, in centimeters.
+fn jaw_height(tab: BrowserTab, name: Str) -> Text {
+  foot = number_in(tab.attribute(css(".callout-foot_width .span"), "y1") else "")
+  jaws = number_in(tab.attribute(css(".callout-{name} .span"), "y1") else "")
+  ((foot - jaws) * reading.scale_of(tab)).to_fixed(2)
+}
+
 test "each caliper setting says, and spans, its wet width" {
   tab = open_sheet("""
     [clay]
@@ -41,6 +48,8 @@ test "each caliper setting says, and spans, its wet width" {
     expect only_text(tab, ".callout-{name} .wet") == width and jaw_gap(tab, name) == width
   }
 
+  expect ["base", "belly", "ledge", "opening"].map(name => jaw_height(tab, name))
+    == ["0.75", "7.25", "13.75", "15.00"]
   expect only_text(tab, ".callout-floor .wet") == "10 mm"
   expect drawn_size(tab, ".contents") == "11.2 × 9.6" and tab.is_visible("up to the gallery")
 }
