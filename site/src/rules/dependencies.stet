@@ -55,22 +55,17 @@ pub fn circle_through(needs: [List<Size>], start: Size) -> List<Size>? {
   var at = 0
   while at < reached.size {
     invariant reached.size == chains.size and reached.has(start)
-    invariant every i, chain in chains {
-      is_chain(needs, start, chain) and chain.last() == reached[i]
-    }
 
+    // What has been visited leads only to what has been reached, and never back to the start.
     invariant every item in reached[..at] { leads_within(needs[item], reached, start) }
 
     needed = needs[reached[at]]
     if needed.has(start) { return chains[at] }
-    spec current = reached[at]
     for index, next in needed {
-      invariant reached.size == chains.size and reached.has(start) and reached.get(at) == current
       invariant every i, chain in chains {
         is_chain(needs, start, chain) and chain.last() == reached[i]
       }
 
-      invariant every item in reached[..at] { leads_within(needs[item], reached, start) }
       invariant leads_within(needed[..index], reached, start)
 
       if next >= needs.size { panic("a formula names only measurements that exist") }
