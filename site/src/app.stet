@@ -9,8 +9,10 @@ import ./views/explainer { Explainer }
 import ./views/inspector { Inspector }
 import ./views/masthead { Masthead }
 
+const sheet_width = 510
+
 const side_by_side = [
-  Pane { label: "Sheet", size: 510, least: 340 },
+  Pane { label: "Sheet", size: sheet_width, least: 340 },
   Pane { label: "Drawing", least: 340 },
 ]
 
@@ -56,6 +58,7 @@ view Page() {
 
 view Workspace() {
   live is_stacked = @window_width < 960
+  live drawing_width = if @is_stacked { @window_width } else { @window_width - sheet_width }
   live panes = if @is_stacked { stacked } else { side_by_side }
 
   <Panes key={@is_stacked} panes={@panes} is_stacked={@is_stacked}>
@@ -63,7 +66,7 @@ view Workspace() {
       if @panes[index].label == "Sheet" {
         <div class="workbench" key={desk.open_id}><Editor/><Inspector/></div>
       } else {
-        <Explainer key={desk.open_id} layout={if @window_width < 600 { :compact } else { :wide }}/>
+        <Explainer key={desk.open_id} layout={if @drawing_width < 600 { :compact } else { :wide }}/>
       }
     }
   </Panes>

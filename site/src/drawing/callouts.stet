@@ -2,7 +2,7 @@
 import ../rules/lid { flange_depth }
 import ../rules/measures { Measure }
 import ../rules/plan { Plan }
-import ../rules/profile { Ring, highest }
+import ../rules/profile { Ring }
 import ../rules/units { Length }
 import ./frame { Frame, Layout, Point }
 
@@ -82,8 +82,8 @@ pub fn labels(plan: Plan, frame: Frame, layout: Layout) -> List<Label> {
 // How much of the picture's top is left empty by a low pot, and can be cut off. It changes in large
 // steps, so that the picture seldom moves while a size is being adjusted.
 pub fn spare_sky(plan: Plan, frame: Frame, layout: Layout) -> F64 {
-  lid_top = frame.for_lid(plan).y(plan.clay.wet(highest(plan.design.pot.lid_section())))
-  top = min(lid_top, labels(plan, frame, layout).map(label => label.y).min() else lid_top)
+  summit = frame.summit(plan)
+  top = min(summit, labels(plan, frame, layout).map(label => label.y).min() else summit)
   max(((top - 150.0) / 80.0).floor() * 80.0, 0.0)
 }
 

@@ -29,6 +29,11 @@ pub fn Frame.for_lid(self, plan: Plan, gap: F64 = lid_gap) -> Frame {
   Frame { ..self, zero: @y(clearance) - gap }
 }
 
+// The top of the wet lid, or of the gap where one would be.
+pub fn Frame.summit(self, plan: Plan) -> F64 {
+  @for_lid(plan).y(plan.clay.wet(highest(plan.design.pot.lid_section())))
+}
+
 pub fn Frame.y(self, height: Length) -> F64 { @zero - F64(height) * @scale }
 
 pub fn Frame.left(self, ring: Ring) -> Point {

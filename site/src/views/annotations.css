@@ -10,7 +10,7 @@ text { font-size: 13px; fill: var(--foreground) }
 .rule { fill: var(--wet); stroke: var(--wet) }
 
 .capacity .amount { font: 700 30px var(--font-heading) }
-.capacity text { paint-order: stroke; stroke: var(--contents); stroke-width: 5; stroke-linejoin: round }
+.inside text { paint-order: stroke; stroke: var(--contents); stroke-width: 5; stroke-linejoin: round }
 .balls circle { fill: var(--wet-clay); stroke: var(--wet); stroke-width: 1.2 }
 
 .callout { cursor: pointer; outline: 0 }

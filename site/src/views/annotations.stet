@@ -95,9 +95,17 @@ view Caption(label: Label, plan: Plan, units: Units, layout: Layout, reach: F64)
 
 view Capacity(plan: Plan, units: Units, frame: Frame) {
   sizes = plan.design.pot.sizes
-  height = sizes.floor_height() + (sizes.seat_height() - sizes.floor_height()) * 2 / 5
+  (floor, seat) = (frame.y(sizes.floor_height()), frame.y(sizes.seat_height()))
 
-  <g class="capacity" transform="translate({frame.axis} {frame.y(height)})" text-anchor="middle">
+  // A plate is too shallow to hold the words, so they go above it.
+  y = if floor - seat < 60.0 { frame.summit(plan) - 24.0 } else { floor - 0.4 * (floor - seat) }
+
+  <g
+    class="capacity"
+    class.inside={y > seat}
+    transform="translate({frame.axis} {y})"
+    text-anchor="middle"
+  >
     <text class="amount">{units.volume(plan.capacity())}</text>
     <text y="18">
       if sizes.get(:seat) > 0 { "up to the gallery" } else { "up to the brim" }

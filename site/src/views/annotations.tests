@@ -68,3 +68,8 @@ test "the jar's ball is the wet clay that's drawn, and a quarter more" {
   grams = drawn_volume(tab, ".body .wet") * 1.9 * 1.25
   expect only_text(tab, ".balls .wet") == "about {((grams / 10.0).ceil() * 10.0).to_fixed(0)} g"
 }
+
+test "a plate's capacity is written clear of it" {
+  tab = open_sheet(reading.cylinder.replace("11.2 cm", "12 mm"))
+  expect not tab.bounding_box(css(".capacity")).overlaps(tab.bounding_box(css(".body .wet")))
+}

@@ -31,7 +31,8 @@
 /* The field is clear, and its lines are exactly as tall as the margin's rows behind them. */
 .page { position: relative; isolation: isolate; padding-inline-end: calc(2 * var(--figure) + 0.75rem); --code-max-height: none }
 .page :global(.viewer-frame) { border: 0; border-radius: 0; outline: 0; box-shadow: none; background: none }
-.page :global(.code-lines) { outline: 0; box-shadow: none; border-radius: 0; background: none; font-size: 13px; line-height: var(--line) }
+.page :global(.code-lines) { outline: 0; background: none; font-size: 13px; line-height: var(--line) }
+.page :global(textarea) { outline: 0; box-shadow: none }
 
 .margin { position: absolute; inset: 8px 0 auto; z-index: -1; margin: 0; padding: 0; list-style: none }
 .margin li { height: var(--line); margin: 0; font-size: 13px; line-height: var(--line); font-variant-numeric: tabular-nums }

@@ -14,7 +14,7 @@
 }
 
 @media (width < 430px) {
-  .masthead { padding-inline: 0.75rem 0.25rem }
+  .masthead { padding: 0.25rem 0.25rem 0 0.75rem }
   .name { font-size: 1.2rem }
   .name small { display: none }
 }
