@@ -39,7 +39,7 @@ server, and keeps your sheets in the browser.
   also just rewrite a line, so Undo takes any of it back.
 - The five clays are made up. For your own, write its `shrinkage` under `[clay]`.
 - The **…** menu prints the drawing with your notes, and downloads the sheet or a full-size template
-  of the wet pot. Drop a downloaded sheet on the page to open it.
+  of the wet pot. To bring a sheet back, press **Open** or drop its file on the page.
 
 ## The rules that it keeps
 
@@ -87,11 +87,11 @@ A ball's weight is an estimate, and is only tested. So are undo, files and the s
 site/src/rules goes from text to a plan, and has no vars or views. site/src/drawing lays a plan out,
 site/src/desk.stet has the state, and site/src/views has the views.
 
-It uses Stet's look, code_view, panes, data_table, undo, tabs, menus, dialog, toasts, tooltips and
-icons. These parts might have fitted, and were left:
+It uses Stet's look, code_view, panes, data_table, undo, tabs, menus, dialog, toasts, tooltips,
+icons and the file button from uploads. These parts might have fitted, and were left:
 
 - zoomable, since the drawing is laid out again for a phone, where a drag on it has to scroll.
 - shortcuts, since the only keys are Undo and Redo, and it leaves those to a text field.
 - combobox, since a sheet has few names, and a list at the caret would cover them.
 - sortable, since the sheets are tabs, in the order that they were made.
-- uploads, since a sheet is read in the page and is never sent anywhere.
+- the drop zone in uploads, since it also takes pastes, and those belong to the sheet.

@@ -3,8 +3,8 @@
 .name small { display: block; font: 700 0.58rem/1.5 var(--font-sans); letter-spacing: 0.03em; text-transform: uppercase; color: var(--foreground) }
 
 .shelf, .tools { display: flex; align-items: center; gap: 0.25rem }
-.shelf { flex: 1; min-width: 0; gap: 0.6rem }
-.shelf :global([role=tablist]) { min-width: 0; overflow-x: auto; border: 0; box-shadow: none }
+.shelf { flex: 1; min-width: 0; gap: 0 }
+.shelf :global([role=tablist]) { min-width: 0; margin-inline-end: 0.6rem; overflow-x: auto; border: 0; box-shadow: none }
 .tools { margin-inline-start: auto }
 
 @media (width < 960px) {

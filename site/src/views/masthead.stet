@@ -1,7 +1,9 @@
 // The bar along the top, with a tab for each sheet.
 import icons { Icon }
+import uploads
 import widgets/tabs
 import ../desk
+import ../files
 import ../rules/units { Units }
 import ./guide { Guide }
 import ./sheet_menus { NewMenu, SheetMenu }
@@ -13,6 +15,13 @@ pub view Masthead() {
     <div class="shelf">
       <SheetTabs/>
       <NewMenu/>
+      <uploads.FileButton
+        class="ghost small"
+        accept=".txt,text/plain"
+        on.files={for file in value { files.open_sheet(file) }}
+      >
+        "Open"
+      </uploads.FileButton>
     </div>
     <Tools/>
   </header>

@@ -1,5 +1,4 @@
 // The menus that make a sheet, and that do something with the open one.
-import browser
 import icons { Icon }
 import widgets/menus
 import ../desk
@@ -8,21 +7,6 @@ import ../rules/samples { Sample }
 import ./thumbnail { ThumbnailOf }
 
 pub view NewMenu() {
-  // A new key replaces the field, so that the same file can be chosen again.
-  var files_chosen = 0
-
-  <input
-    id="sheet-file"
-    type="file"
-    accept=".txt,text/plain"
-    aria-label="Sheet to open"
-    hidden
-    key={@files_chosen}
-    on.change={
-      for file in event.files { files.open_sheet(file) }
-      @files_chosen += 1
-    }
-  />
   <menus.Menu class="ghost small">
     view label() { <Icon name={icons.plus}/>"New" }
     for sample in Sample.all {
@@ -30,17 +14,7 @@ pub view NewMenu() {
         <ThumbnailOf text={sample.text}/>
       </menus.MenuItem>
     }
-    <menus.MenuItem on.click={choose_file()}>
-      <Icon name={icons.folder_open}/>"Open a file…"
-    </menus.MenuItem>
   </menus.Menu>
-}
-
-action choose_file() {
-  skip if running
-
-  field = document.get_element_by_id("sheet-file")?.as<HTMLElement>() else return
-  await field.click()
 }
 
 pub view SheetMenu() {
