@@ -87,6 +87,7 @@ test "a phone shows the whole drawing above the sheet" {
   tab.resize(390, 800)
   drawing = tab.bounding_box(css(".cross-section"))
   expect drawing.y + drawing.height <= tab.bounding_box(css(".workbench")).y
+  expect not tab.bounding_box(css(".balls")).overlaps(tab.bounding_box(css(".lid .wet")))
   expect not tab.overflows_horizontally(css("html"))
 }
 

@@ -27,7 +27,7 @@ pub view Annotations(plan: Plan, units: Units, frame: Frame, layout: Layout, top
     </g>
   }
   <Capacity plan={plan} units={units} frame={frame}/>
-  <g transform="translate(0 {top})"><Balls plan={plan} units={units}/></g>
+  <g transform="translate(0 {top})"><Balls plan={plan} units={units} layout={layout}/></g>
 }
 
 view Gauge(label: Label, outer_left: F64, ground: F64) {
@@ -114,19 +114,26 @@ view Capacity(plan: Plan, units: Units, frame: Frame) {
 }
 
 // The balls are in proportion to each other, but not to the pot.
-view Balls(plan: Plan, units: Units) {
+view Balls(plan: Plan, units: Units, layout: Layout) {
   (body, lid) = (plan.body_ball(), plan.lid_ball())
   largest = F64(plan.clay.ball_width(max(max(body, lid), 1)))
   body_radius = 25.0 * F64(plan.clay.ball_width(body)) / largest
   lid_radius = 25.0 * F64(plan.clay.ball_width(lid)) / largest
 
+  // In a compact picture the pot comes right up to the balls, so their weights go beside them.
+  (x, y) = if layout is :wide {
+    (0.0, 96.0)
+  } else {
+    (14.0 + 2.0 * (body_radius + lid_radius), 54.0)
+  }
+
   <g class="balls">
     <text class="heading" y="14">"Ball of clay"</text>
     <circle cx={1.0 + body_radius} cy={74.0 - body_radius} r={body_radius}/>
-    <text class="wet" y="96">"about {units.weight(body)}"</text>
+    <text class="wet" x={x} y={y}>"about {units.weight(body)}"</text>
     if plan.has(:lid_width) {
       <circle cx={6.0 + 2.0 * body_radius + lid_radius} cy={74.0 - lid_radius} r={lid_radius}/>
-      <text class="fired" y="111">"and {units.weight(lid)} for the lid"</text>
+      <text class="fired" x={x} y={y + 15.0}>"and {units.weight(lid)} for the lid"</text>
     }
   </g>
 }
