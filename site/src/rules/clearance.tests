@@ -1,0 +1,54 @@
+// The least distance between two profiles that don't cross, worked out in the plain way.
+pub fn distance(first: [Ring], second: [Ring]) -> F64 {
+  distances =
+    first.map(ring => distance_to(second, ring)) + second.map(ring => distance_to(first, ring))
+  distances.min() else panic("a profile has rings")
+}
+
+pub fn distance_to(rings: [Ring], ring: Ring) -> F64 {
+  points = rings.map(it => (F64(it.width - ring.width) / 2.0, F64(it.height - ring.height)))
+  var least = 1e18
+  for at in 1..points.size {
+    (x, y) = points[at - 1]
+    (run, rise) = (points[at].0 - x, points[at].1 - y)
+    along = (-(x * run + y * rise) / max(run * run + rise * rise, 1e-9)).clamp(0.0, 1.0)
+    least = min(least, (x + along * run).hypot(y + along * rise))
+  }
+
+  least
+}
+
+fn line(from: (Int, Int), to: (Int, Int)) -> List<Ring> {
+  [from, to].map(((radius, height)) => Ring { height, width: 2 * radius })
+}
+
+test "a gap is measured square to a line that leans" {
+  // These are 500 apart on the level, and lean by 4 in 3.
+  (inner, outer) = (line((0, 0), (4000, 3000)), line((500, 0), (4500, 3000)))
+  expect pinch(inner, outer, 300) is none
+  expect pinch(inner, outer, 301) is not none
+}
+
+test "lines that cross have no gap, however far apart their ends are" {
+  expect pinch(line((0, 0), (900, 900)), line((900, 0), (0, 900)), 1) is not none
+}
+
+test "the largest pot doesn't overflow" {
+  expect pinch(line((0, 0), (0, 200_000)), line((103_000, 0), (103_000, 200_000)), 3000) is none
+}
+
+fn straddles(first: [Ring], second: [Ring]) -> Bool {
+  (run, rise) = (first[1].width - first[0].width, first[1].height - first[0].height)
+  sides = second.map(it => run * (it.height - first[0].height) - rise * (it.width - first[0].width))
+  sides[0] * sides[1] < 0
+}
+
+test "a pinch is found just when two lines are nearer than the gap" (ends: [(u8, u8); 4]) {
+  rings = ends.map(((width, height)) => Ring { height, width })
+  (first, second) = (rings[..2], rings[2..])
+  do_cross = straddles(first, second) and straddles(second, first)
+  gap = if do_cross { 0 } else { (distance(first, second) + 1e-9).floor().to_int_clamped() }
+
+  expect gap == 0 or pinch(first, second, gap) is none
+  expect pinch(first, second, gap + 1) is not none
+}
