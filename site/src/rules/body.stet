@@ -1,6 +1,7 @@
 // The pot without its lid, as a cross section.
 import math { pi }
 import ./contour { Contour, mix }
+import ./inset { inset }
 import ./profile { Level, Ring, rounded, volume }
 import ./sizes { Flaw, Sizes, said, thinnest_wall }
 import ./units { Length, Volume }
@@ -14,7 +15,8 @@ pub type Body { pub readonly levels: List<Level>, underside: List<Ring>, gallery
   }
 
 pub fn Body.new(sizes: Sizes) -> Body {
-  levels = wall_levels(sizes)
+  outside = outer_wall(sizes)
+  levels = wall_levels(sizes, outside)
   if levels.first_where(level => level.inside <= 0) is some(level) {
     message = "A wall of {said(sizes.get(:wall))} would meet itself where the pot is {said(level.outside)} across."
     fail Flaw { measure: :wall, fault: :wall, message }
@@ -24,7 +26,7 @@ pub fn Body.new(sizes: Sizes) -> Body {
     fail Flaw { measure: :wall, fault: :wall, message: "This wall is too thin to stand." }
   }
 
-  Body { levels, underside: underside(sizes), gallery: gallery(sizes) }
+  Body { levels, underside: underside(sizes, outside), gallery: gallery(sizes) }
 }
 
 // The outline of the clay. It starts under the floor, goes up the outside and comes down the
@@ -45,37 +47,60 @@ pub fn Body.capacity(self) -> Volume { volume(@hollow()) }
 // size.
 pub fn rough_capacity(sizes: Sizes) -> Volume {
   if sizes.seat_height() <= sizes.floor_height() { return 0 }
-  volume(wall_levels(sizes)
+  volume(wall_levels(sizes, outer_wall(sizes))
     .map(level => Ring { height: level.height, width: max(level.inside, 0) }))
 }
 
-fn wall_levels(sizes: Sizes) -> List<Level> {
+// The outside of the wall, from the base up to the seat.
+fn outer_wall(sizes: Sizes) -> List<Ring> {
   contour = Contour(sizes)
-  (floor, seat) = (sizes.floor_height(), sizes.seat_height())
-  wall = F64(sizes.get(:wall))
+  (base, floor, seat) = (sizes.get(:foot_height), sizes.floor_height(), sizes.seat_height())
 
-  // Just under the seat, the wall swells or thins to the width of the lip and its ledge.
-  at_seat = F64(sizes.get(:lip) + sizes.get(:ledge))
-  swell_depth = max(min(wall + 1.2 * at_seat, F64(seat - floor) / 2.0), 1.0)
-
+  // The wall may turn a corner at the belly, and the inside needs a few rings to get round that.
+  // It also needs one right under the mouth, which can't give way itself.
+  near_belly = [-2, -1, 0, 1, 2].map(step => sizes.get(:belly_height) + step * sizes.get(:wall) / 2)
   landmarks =
-    [sizes.get(:belly_height), sizes.collar_height()].filter(height => floor < height < seat)
-  (heights_between(floor, seat, 64) + landmarks).sorted().map(height => {
-    swell = smooth_step(1.0 - F64(seat - height) / swell_depth)
-    thickness = mix(contour.cut_through(wall, F64(height)), at_seat, swell)
-    outside = outer_ring(contour, height).width
-    Level { height, inside: outside - rounded(2.0 * thickness), outside }
+    (near_belly + [contour.upright_from(), seat - 1]).filter(height => base < height < seat)
+  var heights =
+    (heights_between(base, floor, 6) + heights_between(floor, seat, 64) + landmarks).sorted()
+  heights.dedup()
+
+  // Rounding up never takes clay from the wall. The small allowance keeps a whole width whole.
+  heights.map(height => Ring {
+    height,
+    width: rounded((2.0 * contour.radius_at(F64(height)) - 1e-6).ceil()),
   })
 }
 
-fn underside(sizes: Sizes) -> List<Ring> {
-  contour = Contour(sizes)
-  lift = sizes.get(:foot_height)
-  beside_floor =
-    heights_between(lift, sizes.floor_height(), 6).map(height => outer_ring(contour, height))
+fn wall_levels(sizes: Sizes, outside: [Ring]) -> List<Level> {
+  (floor, seat) = (sizes.floor_height(), sizes.seat_height())
+  (wall, lip, ledge) = (F64(sizes.get(:wall)), F64(sizes.get(:lip)), F64(sizes.get(:ledge)))
+
+  // Just under the seat, the wall swells or thins to the lip's thickness, and grows its ledge.
+  depth = max(min(wall + 1.2 * (lip + ledge), F64(seat - floor) / 2.0), 1.0)
+
+  outer = outside.filter(ring => ring.height >= floor)
+  inner = inset(outside, outer.map(ring => ring.height), height => {
+    rounded(mix(wall, lip, swell(seat - height, depth)))
+  })
+
+  List.filled_by(outer.size, at => {
+    height = outer[at].height
+    under_ledge = inner[at].width - rounded(2.0 * ledge * swell(seat - height, depth))
+    Level {
+      height,
+      inside: if height == seat { sizes.throat() } else { under_ledge },
+      outside: outer[at].width,
+    }
+  })
+}
+
+fn underside(sizes: Sizes, outside: [Ring]) -> List<Ring> {
+  floor = sizes.floor_height()
+  beside_floor = outside.filter(ring => ring.height < floor)
   if not sizes.has(:foot_width) { return beside_floor }
 
-  width = sizes.get(:foot_width)
+  (lift, width) = (sizes.get(:foot_height), sizes.get(:foot_width))
   band(from: lift, to: 0, first: width - 2 * sizes.get(:foot_ring), second: width) + beside_floor
 }
 
@@ -96,10 +121,6 @@ pub fn band(from: Length, to: Length, first: Length, second: Length) -> List<Rin
   })
 }
 
-fn outer_ring(contour: Contour, height: Length) -> Ring {
-  Ring { height, width: rounded(2.0 * contour.radius_at(F64(height))) }
-}
-
 // They're closest together at the two ends, where a wall turns most sharply.
 fn heights_between(low: Length, high: Length, steps: Size) -> List<Length> {
   List.filled_by(steps + 1, step => {
@@ -107,7 +128,8 @@ fn heights_between(low: Length, high: Length, steps: Size) -> List<Length> {
   })
 }
 
-fn smooth_step(share: F64) -> F64 {
-  within = share.clamp(0.0, 1.0)
+// It goes smoothly from 0, at `depth` below the seat, to 1 at the seat.
+fn swell(below_seat: Length, depth: F64) -> F64 {
+  within = (1.0 - F64(below_seat) / depth).clamp(0.0, 1.0)
   within * within * (3.0 - 2.0 * within)
 }

@@ -1,3 +1,6 @@
+import random
+import ./checks { conflicts }
+import ./clearance { distance, distance_to }
 import ./measures { Measure }
 import ./profile { highest, widest }
 
@@ -21,10 +24,12 @@ test "a pot with a gallery is filled only to its seat, and a foot lifts its floo
 }
 
 test "a wall that leans keeps its thickness, measured square to its surface" {
-  // This cone leans at 45 degrees, so a level cut through it is √2 times 5 mm.
-  body = Body(in_mm([(:height, 100), (:base, 60), (:wall, 5), (:opening, 250), (:curve, 0)]))
-  level = body.levels[body.levels.size / 2]
-  expect level.outside - level.inside == 1414
+  // This cone leans at 45 degrees up to its lip, which is upright for 2.08 mm. A level cut through
+  // it is √2 times 5 mm, rounded up.
+  var sizes = in_mm([(:base, 60), (:wall, 5), (:opening, 250), (:curve, 0)])
+  sizes.given[:height] = 10_208
+  leaning = Body(sizes).levels.filter(level => level.height <= 10_000)
+  expect leaning.size > 50 and leaning.all(level => level.outside - level.inside == 1415)
 }
 
 test "the section has the sizes that were asked for" (height: u8, belly: u8, opening: u8) {
@@ -49,4 +54,106 @@ test "the section has the sizes that were asked for" (height: u8, belly: u8, ope
 test "a wall that meets itself at a waist is refused" {
   sizes = in_mm([(:height, 100), (:base, 90), (:belly, 30), (:wall, 16), (:opening, 60)])
   expect Body(sizes) fails Flaw { measure: :wall, fault: :wall, .. }
+}
+
+// The section's outside from the base to the rim, and its inside from the rim to the floor.
+fn faces(sizes: Sizes) -> (List<Ring>, List<Ring>) {
+  rings = Body(sizes).section()
+  rim = rings.find(Ring { height: sizes.get(:height), width: sizes.get(:opening) })
+    else panic("it has a rim")
+  (rings[if sizes.has(:foot_width) { 4 } else { 0 }..rim], rings[rim..])
+}
+
+fn thinnest(sizes: Sizes) -> F64 {
+  (outside, inside) = faces(sizes)
+  distance(outside, inside)
+}
+
+fn curved(sizes: [(Measure, Int)], percent: Int) -> Sizes {
+  var made = in_mm(sizes)
+  made.given[:curve] = 10 * percent
+  made
+}
+
+// A pot of any proportions, which may not be one that can be made.
+fn any_pot(seed: u64, largest: Length, thickest: Length) -> Sizes {
+  var dice = random.new(seed)
+  var given = Map<Measure, Int>()
+  for measure in Measure.all.filter(it => it.section is :body | :rim and it is not :belly_height) {
+    if not measure.is_required() and dice.below(2) == 0 { continue }
+    given[measure] = match measure.sort {
+      :size => 2000 + dice.below(largest - 2000)
+      :thickness => 100 + dice.below(thickest - 99)
+      :extra => dice.below(1500)
+      :share => 100 * dice.below(11)
+    }
+  }
+
+  if given.has(:belly) { given[:belly_height] = dice.below(given[:height]) }
+  Sizes { given }
+}
+
+test "a flat shoulder, a round jar and a plate keep their thickness up to the lip" {
+  expect thinnest(
+    curved(
+      [(:height, 80), (:base, 80), (:belly, 180), (:belly_height, 60), (:wall, 5), (:opening, 30)],
+      100,
+    )
+  ) == 500.0
+  expect thinnest(
+    curved([(:height, 150), (:base, 70), (:belly, 160), (:wall, 5), (:opening, 50)], 100)
+  ) == 500.0
+  expect thinnest(curved([(:height, 25), (:base, 140), (:wall, 6), (:opening, 260)], 0)) == 600.0
+}
+
+test "a wall that flares doesn't undercut its gallery" {
+  expect thinnest(
+    curved([(:height, 60), (:base, 80), (:wall, 5), (:opening, 220), (:ledge, 5), (:seat, 7)], 0)
+  ) == 500.0
+}
+
+test "a flat rim that just has room above a waist is accepted" {
+  var sizes = curved([(:height, 300), (:base, 200), (:belly, 60), (:wall, 6), (:opening, 400)], 80)
+  sizes.given[:belly_height] = 30_000 - 600 - each(1, 8, 50)
+  expect thinnest(sizes) == 600.0
+}
+
+test "a belly that's beside the floor has its full width" {
+  sizes = curved(
+    [
+      (:height, 80), (:base, 80), (:belly, 150), (:belly_height, 7), (:wall, 5), (:floor, 20),
+      (:opening, 80),
+    ],
+    0,
+  )
+  expect widest(Body(sizes).section()) == 15_000
+}
+
+test "a pot of any shape has the wall that was asked for" (seed: u64) {
+  (largest, thickest) = each((6000, 400), (30_000, 1000), (200_000, 100), (200_000, 3000))
+  sizes = any_pot(seed, largest, thickest)
+  if not has_room(sizes) { return }
+
+  (wall, lip) = (F64(sizes.get(:wall)), F64(sizes.get(:lip)))
+  expect thinnest(sizes) >= min(wall, lip) - 1e-9
+
+  // The lower half is clear of the lip and the ledge.
+  middle = (sizes.floor_height() + sizes.seat_height()) / 2
+  (outside, inside) = faces(sizes)
+  lower =
+    inside.filter(ring => ring.height < middle).map(ring => distance_to(outside, ring)).sorted()
+  expect wall - 1e-9 <= lower[0]
+
+  // Its rings give way where it curves inward, by an amount that grows with their spacing.
+  expect lower[lower.size / 2] <= wall + F64(largest) / 1000.0
+  expect lower[lower.size - 1] <= wall + F64(largest) / 100.0
+}
+
+// Whether a pot is wide enough for its wall, and has its belly out of the way of its lip.
+fn has_room(sizes: Sizes) -> Bool {
+  widths = [sizes.get(:base), sizes.given.get(:belly) else sizes.get(:base), sizes.get(:opening)]
+  clay = max(sizes.get(:wall), sizes.get(:lip)) + sizes.get(:ledge)
+  conflicts(sizes).is_empty()
+    and widths.all(width => width > 2 * clay)
+    and sizes.seat_height() - (sizes.given.get(:belly_height) else 0) > sizes.get(:lip)
 }
