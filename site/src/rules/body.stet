@@ -1,20 +1,41 @@
 // The pot without its lid, as a cross section.
 import math { pi }
+import ./clearance { are_apart, pinch }
 import ./contour { Contour, mix }
 import ./inset { inset }
+import ./measures { Measure }
 import ./profile { Level, Ring, rounded, volume }
 import ./sizes { Flaw, Sizes, said, thinnest_wall }
 import ./units { Length, Volume }
 
-// `levels` is the wall, from the floor up to the seat. `underside` and `gallery` are the rest of
-// the outline, below and above it.
-pub type Body { pub readonly levels: List<Level>, underside: List<Ring>, gallery: List<Ring> }
+// `levels` is the wall, from the floor up to the seat. `foot`, `beside_floor` and `gallery` are the
+// rest of the outline, below and above it.
+pub type Body {
+  pub readonly levels: List<Level>,
+  pub readonly thinnest: Length,
+  foot: List<Ring>,
+  beside_floor: List<Ring>,
+  gallery: List<Level>,
+}
   // No body has a wall that closes up, or that wears through.
   claim every level in @levels {
     level.inside > 0 and level.outside - level.inside >= 2 * thinnest_wall
   }
+  // However the wall leans, no point of its inside is nearer than `thinnest` to its outside.
+  claim @thinnest >= thinnest_wall
+  claim are_apart(
+    inner_rings(@levels + @gallery),
+    @beside_floor + outer_rings(@levels + @gallery),
+    @thinnest,
+  )
+
+spec fn inner_rings(levels: [Level]) -> [Ring] { levels.map(level => level.inner_ring()) }
+
+spec fn outer_rings(levels: [Level]) -> [Ring] { levels.map(level => level.outer_ring()) }
 
 pub fn Body.new(sizes: Sizes) -> Body {
+  claim if succeeds { result.thinnest >= min(sizes.get(:wall), sizes.get(:lip)) }
+
   outside = outer_wall(sizes)
   levels = wall_levels(sizes, outside)
   if levels.first_where(level => level.inside <= 0) is some(level) {
@@ -26,7 +47,19 @@ pub fn Body.new(sizes: Sizes) -> Body {
     fail Flaw { measure: :wall, fault: :wall, message: "This wall is too thin to stand." }
   }
 
-  Body { levels, underside: underside(sizes, outside), gallery: gallery(sizes) }
+  beside_floor = outside.filter(ring => ring.height < sizes.floor_height())
+  above_seat = gallery(sizes)
+  to_rim = levels + above_seat
+  measure = if sizes.get(:lip) < sizes.get(:wall) { Measure.lip } else { Measure.wall }
+  thinnest = max(sizes.get(measure), thinnest_wall)
+  (inner, outer) =
+    (to_rim.map(level => level.inner_ring()), to_rim.map(level => level.outer_ring()))
+  if pinch(inner, beside_floor + outer, thinnest) is some(ring) {
+    message = "The wall turns too sharply to stay {said(thinnest)} thick, {said(ring.height)} up. Thin it, or lower the belly."
+    fail Flaw { measure, fault: :wall, message }
+  }
+
+  Body { levels, thinnest, foot: foot(sizes), beside_floor, gallery: above_seat }
 }
 
 // The outline of the clay. It starts under the floor, goes up the outside and comes down the
@@ -36,7 +69,15 @@ pub fn Body.section(self) -> List<Ring> {
   claim result.reversed()[..@levels.size] == @hollow()
   claim @capacity() == volume(result.reversed()[..@levels.size])
 
-  @underside + @levels.map(level => level.outer_ring()) + @gallery + @hollow().reversed()
+  // Above the foot, what's drawn is just the two faces that are kept apart.
+  spec wall = @levels + @gallery
+  claim result == @foot + @beside_floor + outer_rings(wall) + inner_rings(wall).reversed()
+
+  to_rim = @levels + @gallery
+  @foot
+    + @beside_floor
+    + to_rim.map(level => level.outer_ring())
+    + to_rim.map(level => level.inner_ring()).reversed()
 }
 
 pub fn Body.hollow(self) -> List<Ring> { @levels.map(level => level.inner_ring()) }
@@ -95,22 +136,16 @@ fn wall_levels(sizes: Sizes, outside: [Ring]) -> List<Level> {
   })
 }
 
-fn underside(sizes: Sizes, outside: [Ring]) -> List<Ring> {
-  floor = sizes.floor_height()
-  beside_floor = outside.filter(ring => ring.height < floor)
-  if not sizes.has(:foot_width) { return beside_floor }
+fn foot(sizes: Sizes) -> List<Ring> {
+  if not sizes.has(:foot_width) { return [] }
 
   (lift, width) = (sizes.get(:foot_height), sizes.get(:foot_width))
-  band(from: lift, to: 0, first: width - 2 * sizes.get(:foot_ring), second: width) + beside_floor
+  band(from: lift, to: 0, first: width - 2 * sizes.get(:foot_ring), second: width)
 }
 
-fn gallery(sizes: Sizes) -> List<Ring> {
-  band(
-    from: sizes.seat_height(),
-    to: sizes.get(:height),
-    first: sizes.rim_width(),
-    second: sizes.get(:opening),
-  )
+fn gallery(sizes: Sizes) -> List<Level> {
+  (inside, outside) = (sizes.get(:opening), sizes.rim_width())
+  [sizes.seat_height(), sizes.get(:height)].map(height => Level { height, inside, outside })
 }
 
 // An upright ring of clay. Its outline goes out along one width, and comes back along the other.

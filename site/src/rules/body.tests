@@ -1,7 +1,6 @@
 import random
 import ./checks { conflicts }
 import ./clearance { distance, distance_to }
-import ./measures { Measure }
 import ./profile { highest, widest }
 
 pub fn in_mm(sizes: [(Measure, Int)]) -> Sizes {
@@ -116,6 +115,18 @@ test "a flat rim that just has room above a waist is accepted" {
   var sizes = curved([(:height, 300), (:base, 200), (:belly, 60), (:wall, 6), (:opening, 400)], 80)
   sizes.given[:belly_height] = 30_000 - 600 - each(1, 8, 50)
   expect thinnest(sizes) == 600.0
+}
+
+test "a wall that has no room under its lip is refused, though it's wide on the level" {
+  var sizes = curved(
+    [(:height, 80), (:base, 60), (:belly, 40), (:belly_height, 78), (:wall, 5), (:opening, 150)],
+    0,
+  )
+  expect Body(sizes) fails Flaw { measure: :wall, fault: :wall, .. }
+  sizes.given[:lip] = 300
+  expect Body(sizes) fails Flaw { measure: :lip, fault: :wall, .. }
+  sizes.given[:lip] = 150
+  expect thinnest(sizes) == 150.0
 }
 
 test "a belly that's beside the floor has its full width" {

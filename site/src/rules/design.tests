@@ -51,6 +51,12 @@ test "an impossible wall is marked at its own line" {
   expect marks(cylinder.replace("= 5 mm", each("= 1 mm", "= 3 cm"))).is_empty()
 }
 
+test "a wall that can't keep its thickness is marked at its own line" {
+  text = cylinder.replace("= 5 mm", "= 5 mm\nbelly = 4 cm\nbelly height = 104 mm")
+  expect marks(text) == [(4, :wall)]
+  expect marks("{text}\nthickness = 3 mm") == [(9, :wall)]
+}
+
 test "a wall and a circle are marked together" {
   text = cylinder.replace("= 5 mm", "= 0 mm").replace("10 cm", "base")
   expect marks(text) == [(3, :circular), (4, :wall), (6, :circular)]

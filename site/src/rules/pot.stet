@@ -8,6 +8,8 @@ import ./sizes { Flaw, Sizes, said }
 pub data Flaws { all: List<Flaw> }
 
 pub type Pot { pub readonly sizes: Sizes, pub readonly body: Body }
+  // The wall is nowhere thinner than the sheet asks, for the wall or for the lip.
+  claim @body.thinnest >= min(@sizes.get(:wall), @sizes.get(:lip))
   // A lid never falls into its pot, and one that's meant for a gallery goes in.
   claim if @sizes.has(:lid_width) {
     @sizes.get(:lid_width) > @sizes.get(:opening) - 2 * @sizes.get(:ledge)
