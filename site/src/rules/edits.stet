@@ -29,15 +29,24 @@ pub fn with_entry(text: Str, section: Section, name: Str, value: Str) -> Text {
 
 // Gives a pot a plain foot or lid, which follows the sizes that are already there.
 pub fn with_part(text: Str, section: Section) -> Text {
-  has_gallery = Sheet.read(text).entry_for(:seat) is not none
+  written = Sheet.read(text)
   var changed: Text = text
   for measure in Measure.all.filter(it => it.section == section and it.is_required()) {
-    sits_on_top = measure is :lid_width and not has_gallery
-    value = if sits_on_top { "rim opening + 3 * body wall" } else { measure.example }
-    changed = with_entry(changed, section, measure.title, value)
+    changed = with_entry(changed, section, measure.title, first_value(written, measure))
   }
 
   changed
+}
+
+// Without a gallery, a lid sits on top of the rim, and only a close flange holds it there.
+fn first_value(written: Sheet, measure: Measure) -> Text {
+  if written.entry_for(:seat) is not none { return measure.example }
+  match measure {
+    :lid_width => "rim opening + 3 * body wall"
+    :flange if written.entry_for(:ledge) is none => "rim opening - 2 * body wall"
+    :flange => "rim opening - 2 * (rim ledge + body wall)"
+    else => measure.example
+  }
 }
 
 // The lines that a section could still be given, each as a name and a value to start from.
@@ -45,7 +54,9 @@ pub fn additions(written: Sheet, section: Section) -> List<(Text, Text)> {
   possible: List<(Text, Text)> = if section is :clay {
     Setting.all.map(setting => ("{setting.name}", "{setting.example}"))
   } else {
-    Measure.all.filter(it => it.section == section).map(it => ("{it.title}", "{it.example}"))
+    Measure.all
+      .filter(it => it.section == section)
+      .map(it => ("{it.title}", first_value(written, it)))
   }
 
   given = written.entries_in(section).map(entry => entry.name)

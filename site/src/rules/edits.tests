@@ -49,3 +49,13 @@ test "capacities go in round steps, which lead back the way they came" {
     capacity = more
   }
 }
+
+test "the lid and the flange that are offered fit each sample" {
+  var text: Text = each(Sample.jar, Sample.bowl, Sample.carafe, Sample.beaker).text
+  if not text.contains("[lid]") { text = with_part(text, :lid) }
+  expect Plan(Sheet.read(text)).has(:lid_width)
+
+  offered = additions(Sheet.read(text), :lid).first_where(it => it.0 == "flange")
+  (name, value) = offered else panic("a flange is offered")
+  expect Plan(Sheet.read(with_entry(text, :lid, name, value))).has(:flange)
+}

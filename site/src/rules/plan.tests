@@ -39,6 +39,11 @@ test "a line that can't be read isn't also reported by the lines that need it" {
   expect marks(Sample.jar.text.replace("opening = 70%", "opening 70%")) == [(22, :unreadable)]
 }
 
+test "the sample jar's lid needs less play than its ledge is wide" {
+  expect marks(Sample.jar.text.replace("1.5 mm", each("0 mm", "4.9 mm"))).is_empty()
+  expect marks(Sample.jar.text.replace("1.5 mm", each("5 mm", "9.9 mm"))) == [(28, :fit)]
+}
+
 test "whatever numbers a sample is given, it's drawn or marked" (
   sample: Sample,
   changes: List<(u8, u16)>,

@@ -24,8 +24,33 @@ test "a lid has its flange, its dome and its knob" {
 }
 
 test "a lid has to rest on the ledge, inside the opening" {
-  expect blamed([(:ledge, 5), (:seat, 6), (:lid_width, each(91, 100))]).is_empty()
-  expect blamed([(:ledge, 5), (:seat, 6), (:lid_width, each(90, 101))]) == [:lid_width]
+  expect blamed([(:ledge, 5), (:seat, 6), (:lid_width, each(96, 100))]).is_empty()
+  expect blamed([(:ledge, 5), (:seat, 6), (:lid_width, each(90, 91, 95, 101))]) == [:lid_width]
+}
+
+test "a flange holds a lid only if it has less play than the lid has overlap" {
+  expect blamed([(:lid_width, 112), (:flange, each(89, 100))]).is_empty()
+  expect blamed([(:lid_width, 112), (:flange, each(40, 88))]) == [:flange]
+}
+
+test "either a gallery or a flange is enough to hold a lid" {
+  expect blamed([(:ledge, 5), (:seat, 6), (:lid_width, 92), (:flange, 89)]).is_empty()
+  expect blamed([(:ledge, 5), (:seat, 6), (:lid_width, 96), (:flange, 40)]).is_empty()
+  expect blamed([(:ledge, 5), (:seat, 6), (:lid_width, 92), (:flange, 88)]) == [:lid_width]
+}
+
+test "a lid that nothing holds has to reach past the middle of the lip" {
+  expect blamed([(:lid_width, each(106, 110, 150))]).is_empty()
+  expect blamed([(:lid_width, each(101, 105))]) == [:lid_width]
+}
+
+test "a flange has to clear the wall at its very tip" {
+  // This cone is 276 mm wide inside at the tip, and 278 mm at the next ring up.
+  cone: List<(Measure, Int)> = [
+    (:height, 102), (:opening, 300), (:curve, 0), (:lid_width, 330), (:lid_thickness, 6),
+  ]
+  expect blamed(cone + [(Measure.flange, 275)]).is_empty()
+  expect blamed(cone + [(Measure.flange, 277)]) == [:flange]
 }
 
 test "a lid's other parts have to fit too" {

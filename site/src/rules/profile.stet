@@ -25,6 +25,14 @@ pub fn volume(rings: [Ring]) -> Volume {
   total / 1000 * 355 / (113 * 12) / 1000
 }
 
+// How wide a rising profile is at a height that it reaches.
+pub fn width_at(rings: [Ring], height: Length) -> Length {
+  at = rings.find_where(ring => ring.height >= height) else panic("the profile reaches this height")
+  if at == 0 { return rings[0].width }
+  (from, to) = (rings[at - 1], rings[at])
+  from.width + ((to.width - from.width) * (height - from.height)).floor_div(to.height - from.height)
+}
+
 pub fn widest(rings: [Ring]) -> Length { rings.map(ring => ring.width).max() else 0 }
 
 pub fn highest(rings: [Ring]) -> Length { rings.map(ring => ring.height).max() else 0 }
