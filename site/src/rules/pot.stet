@@ -1,6 +1,7 @@
 // A fired pot that can be made. Nothing here knows what clay it's made of.
 import ./body { Body }
 import ./checks { conflicts }
+import ./clearance { are_apart }
 import ./lid
 import ./profile { Ring, width_at }
 import ./sizes { Flaw, Sizes, said }
@@ -12,6 +13,10 @@ pub data Flaws { all: List<Flaw> }
 pub type Pot { pub readonly sizes: Sizes, pub readonly body: Body }
   // The wall is nowhere thinner than the sheet asks, for the wall or for the lip.
   claim @body.thinnest >= min(@sizes.get(:wall), @sizes.get(:lip))
+  // However steep a lid's dome is, it doesn't wear through.
+  claim if @sizes.has(:lid_width) {
+    are_apart(lid.underside(@sizes), lid.top(@sizes), lid.thinnest_dome)
+  }
   // A lid that's centered covers its pot, and one that's meant for a gallery goes in.
   claim if @sizes.has(:lid_width) {
     @sizes.get(:lid_width) > @sizes.get(:opening) - 2 * @sizes.get(:ledge)

@@ -53,6 +53,12 @@ test "a flange has to clear the wall at its very tip" {
   expect blamed(cone + [(Measure.flange, 277)]) == [:flange]
 }
 
+test "a dome that's too steep to keep a millimeter is refused" {
+  thin: List<(Measure, Int)> = [(:ledge, 1), (:seat, 6), (:lid_width, 100), (:lid_thickness, 1)]
+  expect blamed(thin + [(Measure.dome, each(0, 10, 30)), (Measure.knob, each(0, 20))]).is_empty()
+  expect blamed(thin + [(Measure.dome, 100)]) == [:dome]
+}
+
 test "a lid's other parts have to fit too" {
   expect blamed([(:lid_width, 112), (:flange, each(10, 101))]) == [:flange]
   expect blamed([(:lid_width, 112), (:flange, 98), (:height, 14)]) == [:flange]
