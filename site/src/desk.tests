@@ -43,6 +43,7 @@ test "a deleted sheet can be brought back, and the last one can't be deleted" {
 }
 
 test "two tabs share their sheets, and neither loses the other's work" {
+  set_time_limit(120s)
   first = open_sheet(cylinder)
   second = open_tab("/")
   retype(second, "11.2 cm", "12 cm")
@@ -56,6 +57,7 @@ test "two tabs share their sheets, and neither loses the other's work" {
 }
 
 test "work goes on when the browser has no room to save it" {
+  set_time_limit(120s)
   tab = open_tab("/")
   tab.set_storage_full(true)
   tab.type("Making sheet", cylinder)

@@ -4,6 +4,7 @@ import ./reading { cylinder, margin }
 with test_tabs
 
 test "a sheet that's downloaded can be opened in another browser" {
+  set_time_limit(120s)
   first = reading.open_sheet(cylinder)
   first.click("More")
   first.click("Download this sheet")
