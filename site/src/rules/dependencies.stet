@@ -1,5 +1,6 @@
 // Which measurements wait for which. Each is known by its position, and `needs` lists, for each
 // one, the positions of those that its formula names.
+part proofs/dependencies
 
 spec fn has_needs_first(needs: [List<Size>], order: [Size]) -> Bool {
   every at, item in order {
@@ -7,19 +8,37 @@ spec fn has_needs_first(needs: [List<Size>], order: [Size]) -> Bool {
   }
 }
 
+spec fn is_waiting(needed: [Size], order: [Size]) -> Bool {
+  any other in needed { not order.has(other) }
+}
+
+// Each measurement comes once, after all that it needs, and none that's ready is left out.
+pub spec fn is_working_order(needs: [List<Size>], order: [Size]) -> Bool {
+  (every item in order { item < needs.size })
+    and order.all_distinct(item => item)
+    and has_needs_first(needs, order)
+    and every item, needed in needs { order.has(item) or is_waiting(needed, order) }
+}
+
 // An order to work the measurements out in. It leaves out those that are on a circle or wait for
 // one.
 pub fn working_order(needs: [List<Size>]) -> List<Size> {
-  claim has_needs_first(needs, result)
+  claim is_working_order(needs, result)
 
   var order = List<Size>()
   var done = Set<Size>()
   loop {
     invariant has_needs_first(needs, order) and every item in done { order.has(item) }
+    invariant order.all_distinct(item => item) and every item in order { done.has(item) }
 
     size_before = order.size
     for item, needed in needs {
       invariant has_needs_first(needs, order) and every other in done { order.has(other) }
+      invariant order.all_distinct(other => other) and every other in order { done.has(other) }
+      invariant order.size >= size_before
+      invariant if order.size == size_before {
+        every earlier in 0..item { order.has(earlier) or is_waiting(needs[earlier], order) }
+      }
 
       if not done.has(item) and needed.all(other => done.has(other)) {
         order.push(item)
@@ -38,8 +57,34 @@ spec fn is_chain(needs: [List<Size>], start: Size, chain: [Size]) -> Bool {
     and every at in 1..chain.size { needs[chain[at - 1]].has(chain[at]) }
 }
 
-spec fn is_circle(needs: [List<Size>], start: Size, chain: [Size]) -> Bool {
+pub spec fn is_circle(needs: [List<Size>], start: Size, chain: [Size]) -> Bool {
   is_chain(needs, start, chain) and needs[chain[chain.size - 1]].has(start)
+}
+
+// Nothing that's on a circle gets a turn.
+pub proof fn a_circle_is_left_out(needs: [List<Size>], order: [Size], start: Size, chain: [Size]) {
+  require is_working_order(needs, order) and is_circle(needs, start, chain)
+  claim not order.has(start)
+
+  none_goes_first(needs, order, start, chain, order.size)
+}
+
+// Unless there's a circle, everything gets a turn.
+pub proof fn only_a_circle_leaves_any_out(needs: [List<Size>], order: [Size]) {
+  require is_working_order(needs, order) and is_well_founded(needs)
+  claim every item in 0..needs.size { order.has(item) }
+
+  prove every item in 0..needs.size { order.has(item) } by {
+    no_wait_is_endless(needs, order, item, [item])
+  }
+}
+
+// All that's needed exists, and none of it is on a circle.
+pub spec fn is_well_founded(needs: [List<Size>]) -> Bool {
+  every start, needed in needs {
+    (every other in needed { other < needs.size })
+      and every chain: List<Size> { not is_circle(needs, start, chain) }
+  }
 }
 
 // The measurements by which `start` comes to depend on itself, if it does.
