@@ -61,12 +61,20 @@ pub spec fn is_circle(needs: [List<Size>], start: Size, chain: [Size]) -> Bool {
   is_chain(needs, start, chain) and needs[chain[chain.size - 1]].has(start)
 }
 
-// Nothing that's on a circle gets a turn.
-pub proof fn a_circle_is_left_out(needs: [List<Size>], order: [Size], start: Size, chain: [Size]) {
-  require is_working_order(needs, order) and is_circle(needs, start, chain)
-  claim not order.has(start)
+pub spec fn is_on_circle(needs: [List<Size>], start: Size) -> Bool {
+  any chain: List<Size> { is_circle(needs, start, chain) }
+}
 
-  none_goes_first(needs, order, start, chain, order.size)
+// Nothing that's on a circle gets a turn.
+pub proof fn a_circle_is_left_out(needs: [List<Size>], order: [Size], start: Size) {
+  require is_working_order(needs, order)
+  claim if is_on_circle(needs, start) { not order.has(start) }
+
+  prove every chain: List<Size> {
+    if is_circle(needs, start, chain) { not order.has(start) }
+  } by {
+    none_goes_first(needs, order, start, chain, order.size)
+  }
 }
 
 // Unless there's a circle, everything gets a turn.
@@ -82,8 +90,7 @@ pub proof fn only_a_circle_leaves_any_out(needs: [List<Size>], order: [Size]) {
 // All that's needed exists, and none of it is on a circle.
 pub spec fn is_well_founded(needs: [List<Size>]) -> Bool {
   every start, needed in needs {
-    (every other in needed { other < needs.size })
-      and every chain: List<Size> { not is_circle(needs, start, chain) }
+    (every other in needed { other < needs.size }) and not is_on_circle(needs, start)
   }
 }
 

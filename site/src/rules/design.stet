@@ -1,6 +1,6 @@
 // The fired half of a sheet: from its measurements to a pot. It's never given the clay.
 import ./body { rough_capacity }
-import ./calculation { Calculation, Request }
+import ./calculation { Calculation, Request, goes_round, marks_every_circle }
 import ./figure { Figure }
 import ./measures { Measure, Section }
 import ./pot { Pot }
@@ -15,7 +15,16 @@ pub data Measured { entry: Entry, figure: Figure }
 
 pub data Design { pot: Pot, measured: List<Measured> }
 
+pub spec fn Design.entries(self) -> [Entry] { @measured.map(it => it.entry) }
+
 pub fn Design.new(headings: Map<Section, Int>, measurements: [Entry]) -> Design {
+  claim if succeeds { result.entries() == measurements }
+  claim if succeeds {
+    every chain: List<Size> { not goes_round(measurements, chain) }
+  }
+
+  claim if fails problems { marks_every_circle(problems.all, measurements) }
+
   calculation = Calculation(measurements)
   fail_if_any(omissions(headings, measurements) + measure_all(calculation, none).1)
   if calculation.request is some(request) {
@@ -39,10 +48,21 @@ fn omissions(headings: Map<Section, Int>, measurements: [Entry]) -> List<Problem
 }
 
 fn measure_all(calculation: Calculation, fitted: Length?) -> (List<Measured>, List<Problem>) {
+  claim result.1.starts_with(calculation.problems)
+  claim if result.1.is_empty() and (fitted is not none or calculation.request is none) {
+    result.0.map(it => it.entry) == calculation.entries
+  }
+
   answers = calculation.answers(fitted)
   var measured = List<Measured>()
+  spec earlier = answers.problems
   var problems = answers.problems
   for at, entry in calculation.entries {
+    invariant problems.starts_with(earlier)
+    invariant if problems.is_empty() and (fitted is not none or calculation.request is none) {
+      measured.map(it => it.entry) == calculation.entries[..at]
+    }
+
     value = answers.values[at] else continue
     found = Figure(value, entry.measure()?.sort) catch why {
       problems.push(Problem { line: entry.line, fault: why.fault, message: why.message })
@@ -56,6 +76,10 @@ fn measure_all(calculation: Calculation, fitted: Length?) -> (List<Measured>, Li
 }
 
 fn build(calculation: Calculation, fitted: Length?) -> Design {
+  claim if succeeds and (fitted is not none or calculation.request is none) {
+    result.entries() == calculation.entries
+  }
+
   (measured, problems) = measure_all(calculation, fitted)
   fail_if_any(problems)
 
@@ -76,6 +100,8 @@ fn at_its_line(flaw: Flaw, entries: [Entry]) -> Problem {
 }
 
 fn fit(calculation: Calculation, request: Request) -> Design {
+  claim if succeeds { result.entries() == calculation.entries }
+
   lengths = search.crossings(request.volume, length => capacity_at(calculation, length))
   if those_that_work(calculation, lengths).first() is some(design) { return design }
 

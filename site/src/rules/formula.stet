@@ -95,6 +95,10 @@ pub fn Formula.names(self) -> List<Text> {
 
 // Returns none if a measurement that the sum names has no value yet.
 pub fn work_out(steps: [Step], value_of: fn(Str) -> Quantity?) -> Quantity? {
+  claim if succeeds and result is none {
+    any step in steps { step is :name(name) and value_of(name) is none }
+  }
+
   var stack = List<Quantity>()
   for step in steps {
     match step {
@@ -107,5 +111,5 @@ pub fn work_out(steps: [Step], value_of: fn(Str) -> Quantity?) -> Quantity? {
     }
   }
 
-  stack.pop()
+  some(stack.pop() else panic("a sum has a value"))
 }

@@ -1,5 +1,6 @@
 // All that a good sheet comes to. The page draws a plan, and nothing else.
 import ./batch { Batch }
+import ./calculation { goes_round, marks_every_circle }
 import ./clay { Clay }
 import ./design { Design }
 import ./figure { Figure }
@@ -14,6 +15,21 @@ pub data Plan { sheet: Sheet, design: Design, clay: Clay, pots: Int }
 pub fn Plan.new(sheet: Sheet) -> Plan fails Problems {
   claim if succeeds {
     identical(result.design, Design(sheet.headings, sheet.measurements))
+  }
+
+  // A sheet with a circle, or with a line that can't be read, is refused.
+  claim every chain: List<Size> {
+    if goes_round(sheet.measurements, chain) { fails }
+  }
+
+  claim if not sheet.problems.is_empty() { fails }
+  claim if fails found and sheet.problems.is_empty() {
+    marks_every_circle(found.all, sheet.measurements)
+  }
+
+  // Every measurement of a sheet that's drawn has its figure.
+  claim if succeeds {
+    every entry in sheet.measurements { result.figure_for(entry) is not none }
   }
 
   var problems = copy sheet.problems

@@ -63,3 +63,48 @@ test "whatever numbers a sample is given, it's drawn or marked" (
   expect plan.capacity() >= 0 and plan.body_ball() > 0
   expect (plan.lid_ball() > 0) == plan.has(:lid_width)
 }
+
+type Name = ash | birch | cedar | elm | fir | oak
+
+// Each name is a millimeter more than all that it's linked to. They start on line 10.
+fn linked_sheet(links: [(Name, Name)]) -> Text {
+  lines = Name.all.map(name => {
+    "{name.name} = 1 mm"
+      + links.filter(link => link.0 == name).map(link => " + {link.1.name}").join("")
+  })
+
+  "{cylinder}shrinkage = 10%\n[rim]\n{lines.join("\n")}"
+}
+
+fn leads_back(links: [(Name, Name)], start: Name) -> Bool {
+  var reached = List<Name>()
+  for _ in Name.all {
+    reached = links.filter(link => link.0 == start or reached.has(link.0)).map(link => link.1)
+  }
+
+  reached.has(start)
+}
+
+fn added_up(links: [(Name, Name)], name: Name) -> Length {
+  100 + links.filter(link => link.0 == name).sum(link => added_up(links, link.1))
+}
+
+type Links = List<(Name, Name)> where it.size <= 12
+
+test "however lines are linked, just the circles are marked, or else each has its sum" (
+  links: Links,
+) {
+  text = linked_sheet(links)
+  circular = Name.all.filter(name => leads_back(links, name))
+  expect marks(text) == circular.map(name => (10 + Int(name), Fault.circular))
+
+  plan = drawn(Sheet.read(text)) else return
+  for name in Name.all {
+    entry = plan.sheet.entry_at(10 + Int(name)) else panic("each name has a line")
+    expect plan.figure_for(entry) == Figure.length(added_up(links, name))
+  }
+}
+
+test "a circle through a line with an unknown name is marked at that name" {
+  expect marks("{cylinder}shrinkage = 10%\n[rim]\nash = elm\nelm = ash + oak") == [(11, :unknown)]
+}
