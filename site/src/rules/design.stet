@@ -1,6 +1,6 @@
 // The fired half of a sheet: from its measurements to a pot. It's never given the clay.
 import ./body { rough_capacity }
-import ./calculation { Calculation, Request, goes_round, marks_every_circle }
+import ./calculation { Calculation, Request, asked_volume, goes_round, marks_every_circle }
 import ./figure { Figure }
 import ./measures { Measure, Section }
 import ./pot { Pot }
@@ -17,10 +17,21 @@ pub data Design { pot: Pot, measured: List<Measured> }
 
 pub spec fn Design.entries(self) -> [Entry] { @measured.map(it => it.entry) }
 
+pub fn Design.capacity(self) -> Volume { @pot.body.capacity() }
+
+// Sizes go in steps, so a pot may hold up to a hundredth more than was asked. It never holds less.
+pub spec fn holds(capacity: Volume, asked: Volume) -> Bool {
+  100 * asked <= 100 * capacity <= 101 * asked
+}
+
 pub fn Design.new(headings: Map<Section, Int>, measurements: [Entry]) -> Design {
   claim if succeeds { result.entries() == measurements }
   claim if succeeds {
     every chain: List<Size> { not goes_round(measurements, chain) }
+  }
+
+  claim every entry in measurements {
+    if succeeds and asked_volume(entry) is some(asked) { holds(result.capacity(), asked) }
   }
 
   claim if fails problems { marks_every_circle(problems.all, measurements) }
@@ -101,18 +112,25 @@ fn at_its_line(flaw: Flaw, entries: [Entry]) -> Problem {
 
 fn fit(calculation: Calculation, request: Request) -> Design {
   claim if succeeds { result.entries() == calculation.entries }
+  claim if succeeds { holds(result.capacity(), request.volume) }
 
   lengths = search.crossings(request.volume, length => capacity_at(calculation, length))
-  if those_that_work(calculation, lengths).first() is some(design) { return design }
+  for length in lengths {
+    design = build(calculation, length) catch _ { continue }
 
-  // None of those can be made, so building the first one fails with the reason.
-  if lengths.first() is some(length) { return build(calculation, length) }
+    // A capacity can jump right past the one that's wanted.
+    excess = design.capacity() - request.volume
+    if 0 <= 100 * excess <= request.volume { return design }
+  }
 
-  capacities = those_that_work(calculation, search.rungs).map(design => design.pot.body.capacity())
+  // If one of those can't be made, building it fails with the reason.
+  for length in lengths { _ = build(calculation, length) }
+
+  capacities = those_that_work(calculation, lengths + search.rungs).map(design => design.capacity())
 
   // If no size works, the fault isn't the request's, and an ordinary size shows whose it is.
   nearest = capacities.min_by(capacity => (capacity - request.volume).abs())
-    else return build(calculation, 10 * cm)
+    else build(calculation, 10 * cm).capacity()
   entry = calculation.entries[request.position]
   message = "Changing the {entry.name} can’t get there. The nearest is about {Units.metric.volume(nearest)}."
   fail Problems { all: [Problem { line: entry.line, fault: :capacity, message }] }

@@ -38,6 +38,17 @@ test "a capacity that can't be reached is marked where it's asked for" {
   expect marks("{cylinder}\nspare = to hold 1 l") == [(7, :capacity)]
 }
 
+test "a capacity that the pot jumps past is marked" {
+  // The last hundredth of a millimeter of height adds 31 ml.
+  expect marks(cylinder.replace("105 mm", "to hold 5 ml").replace("10 cm", "199 cm"))
+    == [(2, :capacity)]
+}
+
+test "a pot that can be made at only one size isn't drawn with the wrong capacity" {
+  text = "{cylinder}\nspare = to hold 2 l\nneck = spare - 10 cm\nseat = 10 cm - spare"
+  expect marks(text) == [(7, :capacity)]
+}
+
 test "a fault that no size would mend isn't blamed on the capacity" {
   fitted = cylinder.replace("105 mm", "to hold 1 l")
   expect marks("{fitted}\nledge = 6 cm") == [(7, :wall)]

@@ -1,8 +1,8 @@
 // All that a good sheet comes to. The page draws a plan, and nothing else.
 import ./batch { Batch }
-import ./calculation { goes_round, marks_every_circle }
+import ./calculation { asked_volume, goes_round, marks_every_circle }
 import ./clay { Clay }
-import ./design { Design }
+import ./design { Design, holds }
 import ./figure { Figure }
 import ./measures { Measure }
 import ./problem { Problem, Problems, fail_if_any }
@@ -30,6 +30,11 @@ pub fn Plan.new(sheet: Sheet) -> Plan fails Problems {
   // Every measurement of a sheet that's drawn has its figure.
   claim if succeeds {
     every entry in sheet.measurements { result.figure_for(entry) is not none }
+  }
+
+  // A sheet that says "to hold", and is drawn, holds what it asked for.
+  claim every entry in sheet.measurements {
+    if succeeds and asked_volume(entry) is some(asked) { holds(result.capacity(), asked) }
   }
 
   var problems = copy sheet.problems
@@ -73,7 +78,11 @@ pub fn Plan.fired(self, measure: Measure) -> Length { @design.pot.sizes.get(meas
 
 pub fn Plan.wet(self, measure: Measure) -> Length { @clay.wet(@fired(measure)) }
 
-pub fn Plan.capacity(self) -> Volume { @design.pot.body.capacity() }
+pub fn Plan.capacity(self) -> Volume {
+  claim result == volume(@design.pot.body.hollow())
+
+  @design.capacity()
+}
 
 // These weights are in grams.
 pub fn Plan.body_ball(self) -> Int { @clay.ball_weight(volume(@design.pot.body.section())) }

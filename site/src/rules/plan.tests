@@ -1,3 +1,4 @@
+import ./edits { capacity_entry, with_value }
 import ./problem { Fault }
 import ./samples { Sample }
 
@@ -62,6 +63,22 @@ test "whatever numbers a sample is given, it's drawn or marked" (
 
   expect plan.capacity() >= 0 and plan.body_ball() > 0
   expect (plan.lid_ball() > 0) == plan.has(:lid_width)
+}
+
+test "a sample holds whatever it's asked to, to a thousandth" (sample: Sample, extra: u16) {
+  asked = 200 + Int(extra) / 16
+  entry = capacity_entry(Sheet.read(sample.text)) else panic("a sample has a main size")
+  plan = Plan(Sheet.read(with_value(sample.text, entry.line, "to hold {asked} ml")))
+  expect asked * 1000 <= plan.capacity() <= asked * 1001
+}
+
+test "any size that a sample was made with can be found again from its capacity" {
+  text = Sample.beaker.text + "neck = 1 cm\n[body]\nbelly = 9 cm\nfloor = 6 mm"
+  before = Plan(Sheet.read(text))
+  measure = each(Measure.height, :base, :belly, :wall, :floor, :opening, :neck)
+  line = before.sheet.entry_for(measure)?.line else panic("the sheet gives it")
+  after = Plan(Sheet.read(with_value(text, line, "to hold {F64(before.capacity()) / 1000.0} ml")))
+  expect after.fired(measure) == before.fired(measure)
 }
 
 type Name = ash | birch | cedar | elm | fir | oak
