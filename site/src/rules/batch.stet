@@ -15,8 +15,40 @@ pub table Setting | example: Str  | meaning: Str {
   pots            | "12"          | "How many pots are in the order."
 }
 
+// Whether a batch is the one that some entries give. A shrinkage that's written down comes before a
+// stock clay's, and there has to be one or the other.
+pub spec fn Batch.is_given_by(self, entries: [Entry]) -> Bool {
+  name = entries.first_where(entry => entry.name == "name")?.value else "your clay"
+  @has_settings(entries, Stock.named(name)?.shrinkage else 0) and match Stock.named(name) {
+    some(stock) => @clay.name == stock.title and @clay.density == stock.density
+    none =>
+      @clay.name == name and @clay.density == 1900 and setting(entries, "shrinkage") is not none
+  }
+}
+
+spec fn Batch.has_settings(self, entries: [Entry], usual_shrinkage: Int) -> Bool {
+  is_share(@clay.shrinkage, setting(entries, "shrinkage"), usual_shrinkage)
+    and is_share(@clay.trimming, setting(entries, "trimming"), 250)
+    and if setting(entries, "pots") is some(entry) {
+      entry.value.to_int() == some(Int(@pots))
+    } else {
+      @pots == 1
+    }
+}
+
+spec fn setting(entries: [Entry], name: Str) -> Entry? {
+  entries.last_where(entry => entry.name == name)
+}
+
+spec fn is_share(share: Int, written: Entry?, usual: Int) -> Bool {
+  entry = written else return share == usual
+  thousandths(entry) returns given and given == share
+}
+
 // `heading` is the line to mark if the section says too little.
 pub fn Batch.new(entries: [Entry], heading: Int) -> Batch {
+  claim if succeeds { result.is_given_by(entries) }
+
   name = entries.first_where(entry => entry.name == "name")
   var batch = Batch { clay: Clay { name: name?.value else "your clay", shrinkage: 0 } }
   var problems = List<Problem>()
@@ -27,7 +59,11 @@ pub fn Batch.new(entries: [Entry], heading: Int) -> Batch {
     problems.push(Problem { line: name?.line else heading, fault: :missing, message })
   }
 
-  for entry in entries {
+  spec start = batch.clay
+  for at, entry in entries {
+    invariant batch.clay.name == start.name and batch.clay.density == start.density
+    invariant if problems.is_empty() { batch.has_settings(entries[..at], start.shrinkage) }
+
     batch.apply(entry) catch problem { problems.push(problem) }
   }
 
@@ -36,9 +72,9 @@ pub fn Batch.new(entries: [Entry], heading: Int) -> Batch {
 }
 
 fn Batch.apply(edit self, entry: Entry) {
-  setting = Setting.from_name(entry.name)
+  named = Setting.from_name(entry.name)
     else fail refusal(entry, :unknown, "The clay can have a name, shrinkage, trimming and pots.")
-  match setting {
+  match named {
     :name => if entry.value.is_empty() { fail refusal(entry, :missing, "Give the clay a name.") }
     :shrinkage => @clay.shrinkage = Shrinkage.of(thousandths(entry))
       else fail refusal(entry, :size, "Shrinkage can be from 0% to 30%.")

@@ -18,6 +18,11 @@ pub table Stock | title: Str       | shrinkage: Shrinkage | density: Size | abou
 }
 
 pub fn Stock.named(name: Str) -> Stock? {
+  claim if result is some(stock) { stock.title.equals_no_case_ascii(name) }
+  claim if result is none {
+    every stock: Stock { not stock.title.equals_no_case_ascii(name) }
+  }
+
   Stock.all.first_where(stock => stock.title.equals_no_case_ascii(name))
 }
 

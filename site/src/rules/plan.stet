@@ -1,5 +1,5 @@
 // All that a good sheet comes to. The page draws a plan, and nothing else.
-import ./batch { Batch }
+import ./batch { Batch, PotCount }
 import ./calculation { asked_volume, goes_round, marks_every_circle }
 import ./clay { Clay }
 import ./design { Design, holds }
@@ -10,11 +10,22 @@ import ./profile { volume }
 import ./sheet { Entry, Sheet }
 import ./units { Length, Volume }
 
-pub data Plan { sheet: Sheet, design: Design, clay: Clay, pots: Int }
+pub data Plan { sheet: Sheet, design: Design, clay: Clay, pots: PotCount }
 
 pub fn Plan.new(sheet: Sheet) -> Plan fails Problems {
   claim if succeeds {
     identical(result.design, Design(sheet.headings, sheet.measurements))
+  }
+
+  // Its clay is the one that its sheet gives, and any good clay will do for a good pot.
+  claim if succeeds {
+    Batch { clay: result.clay, pots: result.pots }.is_given_by(sheet.clay)
+  }
+
+  claim if sheet.problems.is_empty()
+      and Design(sheet.headings, sheet.measurements) succeeds
+      and Batch(sheet.clay, sheet.headings.get(:clay) else 1) succeeds {
+    succeeds
   }
 
   // A sheet with a circle, or with a line that can't be read, is refused.
@@ -76,7 +87,12 @@ pub fn Plan.has(self, measure: Measure) -> Bool { @design.pot.sizes.has(measure)
 
 pub fn Plan.fired(self, measure: Measure) -> Length { @design.pot.sizes.get(measure) }
 
-pub fn Plan.wet(self, measure: Measure) -> Length { @clay.wet(@fired(measure)) }
+pub fn Plan.wet(self, measure: Measure) -> Length {
+  // In this plan's clay, it shrinks back to the fired size.
+  claim (result * (1000 - @clay.shrinkage) - @fired(measure) * 1000).abs() <= 500
+
+  @clay.wet(@fired(measure))
+}
 
 pub fn Plan.capacity(self) -> Volume {
   claim result == volume(@design.pot.body.hollow())

@@ -28,6 +28,25 @@ test "a shrinkage that's written down overrides a stock clay's" {
     == Clay { name: "Peat Black", shrinkage: 135, density: 1920 }
 }
 
+test "each stock clay is planned with its own figures" {
+  (name, shrinkage, density) = each(
+    ("Gritstone Raku", 70, 1980),
+    ("Brickfield Red", 95, 1940),
+    ("Harbor Buff", 120, 1900),
+    ("Peat Black", 140, 1920),
+    ("Moon Porcelain", 170, 1820),
+  )
+  clay = Plan(Sheet.read("{cylinder}name = {name}")).clay
+  expect clay.name == name and clay.shrinkage == shrinkage and clay.density == density
+}
+
+test "every shrinkage is read as it's written" {
+  for tenths in 0..=300 {
+    expect Plan(Sheet.read("{cylinder}shrinkage = {tenths / 10}.{tenths % 10}%")).clay.shrinkage
+      == tenths
+  }
+}
+
 test "mistakes about the clay are marked" {
   expect marks(cylinder) == [(7, :missing)]
   expect marks("{cylinder}name = Ditch Blue") == [(8, :missing)]
