@@ -78,6 +78,17 @@ test "a circle is marked at each of its lines, and there's a way back" {
   expect tab.value("Making sheet") == cylinder
 }
 
+test "a lid that could slide off its ledge is marked, and the jar stays" {
+  tab = open_tab("/")
+  lid = drawn_size(tab, ".lid .fired")
+  retype(tab, "play = 1.5 mm", "play = 9.9 mm")
+  expect tab.count(css("li.problem")) == 1 and margin(tab, 28) == ["won’t fit"]
+  expect tab.is_visible(
+    "With 9.9 mm of play, the lid can slide until one edge drops in. Widen it, or the rim’s ledge."
+  )
+  expect drawn_size(tab, ".lid .fired") == lid
+}
+
 test "a misspelled name is pointed out" {
   expect margin(open_sheet("{cylinder}\nnob = 2 cm"), 13) == ["not used by anything"]
 }

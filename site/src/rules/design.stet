@@ -1,7 +1,7 @@
 // The fired half of a sheet: from its measurements to a pot. It's never given the clay.
 import ./body { rough_capacity }
 import ./calculation { Calculation, Request, asked_volume, goes_round, marks_every_circle }
-import ./figure { Figure }
+import ./figure { Figure, is_a_thickness }
 import ./measures { Measure, Section }
 import ./pot { Pot }
 import ./problem { Problem, Problems, fail_if_any }
@@ -11,9 +11,19 @@ import ./sizes { Flaw, Sizes, largest_size }
 import ./units { Length, Units, Volume, cm }
 
 // A measurement, and what it comes to once the pot is fired.
-pub data Measured { entry: Entry, figure: Figure }
+pub type Measured { pub readonly entry: Entry, pub readonly figure: Figure }
+  claim if @entry.measure()?.sort is some(:thickness) { is_a_thickness(@figure.amount()) }
 
-pub data Design { pot: Pot, measured: List<Measured> }
+pub type Design { pub readonly pot: Pot, pub readonly measured: List<Measured> }
+  // The pot is built from the figures that are shown, and from no others.
+  claim every item in @measured {
+    if item.entry.measure() is some(measure) { @pot.sizes.has(measure) }
+  }
+  claim every measure, size in @pot.sizes.given {
+    any item in @measured {
+      item.entry.measure() == measure and item.figure.amount() == size
+    }
+  }
 
 pub spec fn Design.entries(self) -> [Entry] { @measured.map(it => it.entry) }
 

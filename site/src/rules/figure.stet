@@ -4,7 +4,7 @@ import ./problem { Fault }
 import ./profile { rounded }
 import ./quantity { Quantity }
 import ./sizes { largest_size, said, thickest_wall, thinnest_wall }
-import ./units { Length }
+import ./units { Length, cm, mm }
 
 // A plain number is in thousandths.
 pub type Figure = length(Length) | number(Int)
@@ -17,8 +17,12 @@ pub fn Figure.amount(self) -> Int {
 
 pub data Unsuitable { fault: Fault, message: Text }
 
+pub spec fn is_a_thickness(length: Length) -> Bool { 1 * mm <= length <= 3 * cm }
+
 // `sort` is none for a name that the potter has made up, which can stand for nearly anything.
 pub fn Figure.new(value: Quantity, sort: Sort?) -> Figure {
+  claim if succeeds and sort is some(:thickness) { is_a_thickness(result.amount()) }
+
   if value.amount.abs() > 1e9 {
     fail Unsuitable { fault: :size, message: "This is far too large." }
   }
