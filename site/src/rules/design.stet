@@ -5,7 +5,7 @@ import ./figure { Figure, is_a_thickness }
 import ./measures { Measure, Section }
 import ./pot { Pot }
 import ./problem { Problem, Problems, fail_if_any }
-import ./search
+import ./search { Search, rungs }
 import ./sheet { Entry }
 import ./sizes { Flaw, Sizes, largest_size }
 import ./units { Length, Units, Volume, cm }
@@ -124,8 +124,10 @@ fn fit(calculation: Calculation, request: Request) -> Design {
   claim if succeeds { result.entries() == calculation.entries }
   claim if succeeds { holds(result.capacity(), request.volume) }
 
-  lengths = search.crossings(request.volume, length => capacity_at(calculation, length))
-  for length in lengths {
+  var search = Search()
+  var lengths = List<Length>()
+  while search.next_crossing(request.volume, it => capacity_at(calculation, it)) is some(length) {
+    lengths.push(length)
     design = build(calculation, length) catch _ { continue }
 
     // A capacity can jump right past the one that's wanted.
@@ -136,7 +138,7 @@ fn fit(calculation: Calculation, request: Request) -> Design {
   // If one of those can't be made, building it fails with the reason.
   for length in lengths { _ = build(calculation, length) }
 
-  capacities = those_that_work(calculation, lengths + search.rungs).map(design => design.capacity())
+  capacities = those_that_work(calculation, lengths + rungs).map(design => design.capacity())
 
   // If no size works, the fault isn't the request's, and an ordinary size shows whose it is.
   nearest = capacities.min_by(capacity => (capacity - request.volume).abs())

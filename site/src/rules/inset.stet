@@ -13,11 +13,12 @@ pub fn inset(outside: [Ring], heights: [Length], thickness_at: fn(Length) -> Len
 
   // Rings are joined by straight lines, which would cut the corner at a neck or a waist. So the
   // wider ring of each pair gives way, unless it's the top one, which is the mouth.
+  corners = inward_corners(outside)
   for at in reverse 1..inside.size {
     is_upper_kept = at == inside.size - 1 or inside[at].width <= inside[at - 1].width
     (kept, moved) = if is_upper_kept { (at, at - 1) } else { (at - 1, at) }
     thickness = min(thicknesses[at - 1], thicknesses[at])
-    inside[moved].width = swung_clear(outside, inside[kept], inside[moved], thickness)
+    inside[moved].width = swung_clear(corners, inside[kept], inside[moved], thickness)
   }
 
   inside
@@ -39,12 +40,25 @@ fn width_within(outside: [Ring], height: Length, thickness: Length) -> Length {
   (2.0 * radius).floor().to_int_clamped()
 }
 
+// The rings at which a profile ends or is dented. A line inside it can't be nearest to any other.
+fn inward_corners(rings: [Ring]) -> List<Ring> {
+  var corners: List<Ring> = [rings[0]]
+  for at in 1..rings.size - 1 {
+    (below, ring, above) = (rings[at - 1], rings[at], rings[at + 1])
+    lean_below = (ring.width - below.width) * (above.height - ring.height)
+    lean_above = (above.width - ring.width) * (ring.height - below.height)
+    if lean_above > lean_below { corners.push(ring) }
+  }
+
+  corners + [rings[rings.size - 1]]
+}
+
 // The width that's left for `end` once the line from `pivot` has swung clear of every corner.
-fn swung_clear(outside: [Ring], pivot: Ring, end: Ring, thickness: Length) -> Length {
+fn swung_clear(corners: [Ring], pivot: Ring, end: Ring, thickness: Length) -> Length {
   (low, high) = (min(pivot.height, end.height), max(pivot.height, end.height))
   (rise, reach) = (F64(high - low), F64(thickness))
   var width = F64(end.width)
-  for corner in spanning(outside, low - thickness, high + thickness) {
+  for corner in spanning(corners, low - thickness, high + thickness) {
     out = F64(corner.width - pivot.width) / 2.0
     ahead = F64(if pivot.height == low { corner.height - low } else { high - corner.height })
 

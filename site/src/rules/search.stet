@@ -16,22 +16,31 @@ fn ladder() -> List<Length> {
   lengths + [largest_size]
 }
 
-// The lengths at which the capacity just reaches `target`. A thicker wall holds less, and a formula
-// can do anything, so the capacity may fall as well as rise. `capacity_at` gives 0 if it can't
-// tell.
-pub fn crossings(target: Volume, capacity_at: fn(Length) -> Volume) -> List<Length> {
-  is_enough = rungs.map(length => capacity_at(length) >= target)
-  var found = List<Length>()
-  for at in 1..rungs.size {
-    (lower, upper) = (rungs[at - 1], rungs[at])
-    match (is_enough[at - 1], is_enough[at]) {
-      (false, true) => found.push(close_in(lower, upper, target, capacity_at))
-      (true, false) => found.push(close_in(upper, lower, target, capacity_at))
+// How far up the rungs a search has got. The first length that it finds is usually the one.
+pub type Search { rung: Size = 0 }
+
+pub fn Search.new() -> Search { Search {} }
+
+// The next length at which the capacity just reaches `target`. A thicker wall holds less, and a
+// formula can do anything, so the capacity may fall as well as rise. `capacity_at` gives 0 if it
+// can't tell.
+pub fn Search.next_crossing(
+  edit self,
+  target: Volume,
+  capacity_at: fn(Length) -> Volume,
+) -> Length? {
+  was_enough = capacity_at(rungs[@rung]) >= target
+  while @rung + 1 < rungs.size {
+    (lower, upper) = (rungs[@rung], rungs[@rung + 1])
+    @rung += 1
+    match (was_enough, capacity_at(upper) >= target) {
+      (false, true) => return close_in(lower, upper, target, capacity_at)
+      (true, false) => return close_in(upper, lower, target, capacity_at)
       else => continue
     }
   }
 
-  found
+  none
 }
 
 fn close_in(
