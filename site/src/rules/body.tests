@@ -1,7 +1,7 @@
 import random
 import ./checks { conflicts }
 import ./clearance { distance, distance_to }
-import ./profile { highest, widest }
+import ./profile { highest, lowest, widest }
 
 pub fn in_mm(sizes: [(Measure, Int)]) -> Sizes {
   Sizes { given: Map.of(sizes, ((measure, size)) => (measure, size * units.mm)) }
@@ -89,6 +89,11 @@ fn any_pot(seed: u64, largest: Length, thickest: Length) -> Sizes {
   }
 
   if given.has(:belly) { given[:belly_height] = dice.below(given[:height]) }
+  if dice.below(2) == 0 {
+    given[:foot_width] = given[:base]
+    given[:foot_height] = 1 + dice.below(1000)
+  }
+
   Sizes { given }
 }
 
@@ -147,6 +152,7 @@ test "a pot of any shape has the wall that was asked for" (seed: u64) {
 
   (wall, lip) = (F64(sizes.get(:wall)), F64(sizes.get(:lip)))
   expect thinnest(sizes) >= min(wall, lip) - 1e-9
+  expect lowest(Body(sizes).hollow()) == sizes.get(:foot_height) + sizes.get(:floor)
 
   // The lower half is clear of the lip and the ledge.
   middle = (sizes.floor_height() + sizes.seat_height()) / 2
@@ -166,5 +172,6 @@ fn has_room(sizes: Sizes) -> Bool {
   clay = max(sizes.get(:wall), sizes.get(:lip)) + sizes.get(:ledge)
   conflicts(sizes).is_empty()
     and widths.all(width => width > 2 * clay)
-    and sizes.seat_height() - (sizes.given.get(:belly_height) else 0) > sizes.get(:lip)
+    and sizes.seat_height() - (sizes.given.get(:belly_height) else sizes.get(:foot_height))
+      > sizes.get(:lip)
 }

@@ -91,6 +91,20 @@ test "a sample holds whatever it's asked to, to a thousandth" (sample: Sample, e
   expect asked * 1000 <= plan.capacity() <= asked * 1001
 }
 
+test "whichever line says “to hold”, the pot holds that or is marked" (
+  sample: Sample,
+  pick: u8,
+  extra: u16,
+) {
+  asked = 1 + Int(extra) % 2000
+  entries = Sheet.read(sample.text).measurements
+  text = with_value(sample.text, entries[Int(pick) % entries.size].line, "to hold {asked} ml")
+  match drawn(Sheet.read(text)) {
+    some(plan) => expect asked * 1000 <= plan.capacity() <= asked * 1010
+    none => expect marks(text).all(((line, _)) => entries.any(entry => entry.line == line))
+  }
+}
+
 test "any size that a sample was made with can be found again from its capacity" {
   text = Sample.beaker.text + "neck = 1 cm\n[body]\nbelly = 9 cm\nfloor = 6 mm"
   before = Plan(Sheet.read(text))
