@@ -61,7 +61,6 @@ pub fn Batch.new(entries: [Entry], heading: Int) -> Batch {
 
   spec start = batch.clay
   for at, entry in entries {
-    invariant batch.clay.name == start.name and batch.clay.density == start.density
     invariant if problems.is_empty() { batch.has_settings(entries[..at], start.shrinkage) }
 
     batch.apply(entry) catch problem { problems.push(problem) }

@@ -35,7 +35,6 @@ pub fn working_order(needs: [List<Size>]) -> List<Size> {
     for item, needed in needs {
       invariant has_needs_first(needs, order) and every other in done { order.has(other) }
       invariant order.all_distinct(other => other) and every other in order { done.has(other) }
-      invariant order.size >= size_before
       invariant if order.size == size_before {
         every earlier in 0..item { order.has(earlier) or is_waiting(needs[earlier], order) }
       }

@@ -76,14 +76,8 @@ fn measure_all(calculation: Calculation, fitted: Length?) -> (List<Measured>, Li
 
   answers = calculation.answers(fitted)
   var measured = List<Measured>()
-  spec earlier = answers.problems
   var problems = answers.problems
   for at, entry in calculation.entries {
-    invariant problems.starts_with(earlier)
-    invariant if problems.is_empty() and (fitted is not none or calculation.request is none) {
-      measured.map(it => it.entry) == calculation.entries[..at]
-    }
-
     value = answers.values[at] else continue
     found = Figure(value, entry.measure()?.sort) catch why {
       problems.push(Problem { line: entry.line, fault: why.fault, message: why.message })

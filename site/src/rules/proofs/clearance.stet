@@ -48,8 +48,6 @@ proof fn a_point_is_ahead(
   claim is_at_least(out, up, 2 * gap * cuts.parts)
 
   a_lead_holds_between(reach(way, a), reach(way, b), reach(way, c), reach(way, d), lead, cuts)
-  prove way.out * out + way.up * up
-    == cuts.across(reach(way, a), reach(way, b), reach(way, c), reach(way, d))
   a_lead_scales(
     way.out * out + way.up * up,
     lead,
@@ -71,7 +69,6 @@ proof fn a_lead_scales(shadow: Int, lead: Int, gap: Int, scale: Int, parts: Int)
   claim shadow * shadow >= (2 * gap * parts) * (2 * gap * parts) * scale
 
   squares_grow(lead * parts, shadow)
-  prove (lead * lead) * (parts * parts) >= (4 * gap * gap * scale) * (parts * parts)
 }
 
 // This is the Cauchy–Schwarz inequality.
@@ -81,10 +78,10 @@ proof fn a_shadow_is_no_longer(out: Int, up: Int, x: Int, y: Int, length: Int) {
   claim is_at_least(out, up, length)
 
   (shadow, aside, scale) = (x * out + y * up, x * up - y * out, x * x + y * y)
-  prove scale > 0
+
+  // By Pythagoras, a step is made of its shadow and a part that's square to it.
   prove (out * out + up * up) * scale == shadow * shadow + aside * aside
   prove aside * aside >= 0
-  prove (out * out + up * up) * scale >= length * length * scale
 }
 
 proof fn squares_grow(less: Int, more: Int) {

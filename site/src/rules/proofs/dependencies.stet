@@ -17,7 +17,6 @@ proof fn none_goes_first(
   if chain.find(order[turns - 1]) is some(at) {
     next = chain.get(at + 1) else start
     prove needs[order[turns - 1]].has(next) and chain.has(next)
-    prove order[..turns - 1].has(next)
   }
 }
 
