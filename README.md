@@ -43,26 +43,54 @@ server, and keeps your sheets in the browser.
 
 ## The rules that it keeps
 
-The proofs are about plain functions, and cover the calls that return. All that the page shows is
-only tested, by tests that read its figures back and measure its drawing against its own scale bar.
+The proofs are about plain functions, and cover the calls that return. They start from a sheet's
+entries, so sorting the text into those, reading a formula or a percentage, and finding the line that
+a name stands for are only tested. All that the page shows is only tested too, by tests that read its
+figures back and measure its drawing against its own scale bar.
 
-**Another clay changes the wet figures, and no fired one.** It's proved that two good sheets which
-differ only in their clay entries give the same fired pot and figures. It's also proved that a wet
-size shrinks back to its fired size, to within 0.005 mm, and that more shrinkage never gives a smaller
-one. Sorting the text into entries, and the clay buttons' rewriting of it, are only tested.
+**Another clay changes the wet figures, and no fired one.**
 
-**Capacity comes from the inside profile that's drawn.** `to hold` only steers a search for a size.
-It's proved that the capacity is worked out from the very points that are the inside of the cross
-section. The formula for a volume, and the search, are only tested.
+- Proved: two good sheets which differ only in their clay entries give the same fired pot and figures,
+  and a good pot is drawn in any good clay. A plan has the clay, trimming and number of pots that its
+  sheet gives, and a shrinkage that's written down comes before a stock clay's. A wet size shrinks
+  back to its fired size in that clay, to within 0.005 mm, and more shrinkage never gives a smaller one.
+- Only tested: that a good clay is accepted, and the clay buttons' rewriting of the text.
 
-**An impossible wall is marked at its own line.** Every pot is checked as it's built. It's proved that
-none gets past those checks with a wall that closes up or is under 1 mm wide on a level cut, between
-its floor and its gallery or rim, or with a lid that would fall in or is too wide for its gallery.
-That sound pots are accepted, the other checks, and which line is marked are only tested.
+**Capacity comes from the inside profile that's drawn.** `to hold` only steers a search for a size,
+and the pot that it finds is checked on every call.
 
-**A circular dependency is marked at its own line.** It's proved that the search from a measurement
-finds a circle exactly when that measurement is on one, and that no measurement has its turn before
-those that it needs. Linking the names and marking the lines are only tested.
+- Proved: the capacity is worked out from the very points that are the inside of the cross section. A
+  sheet that says `to hold`, and is drawn, holds what it asked for or up to 1% more.
+- Only tested: the formula for a volume, that the search finds a size, and that the samples come
+  within 0.1%.
+
+**An impossible wall is marked at its own line.** Every pot is checked as it's built, and the proofs
+say what gets past those checks.
+
+- Proved: no wall closes up. From the floor to the rim, every point on the inside of the wall is as
+  far from the outside as the wall or the lip is meant to be thick, whichever is less. That's in any
+  direction, and is never under 1 mm. Each thickness on a drawn sheet is from 1 mm to 3 cm. A lid's
+  dome is nowhere under 0.99 mm thick, though a steep one is thinner than its sheet says.
+- Only tested: that sound pots are accepted, that a wall isn't much too thick, that it has its full
+  thickness below a thinner lip, the drawn floor and foot, the other checks, and which line is marked.
+
+**A lid stays on its pot.** This is checked as each pot is built, too.
+
+- Proved: a lid goes into its gallery. However far its gallery and its flange let it slide, its edge
+  stays on the ledge or the rim. Nothing stops a lid that has neither, so that one is only proved to
+  cover the opening while it's centered, or within the rim's outer edge.
+- Only tested: that a lid which fits is accepted, that a flange clears the wall, and that the lid and
+  the ledge are drawn at the sizes that were checked.
+
+**A circular dependency is marked at its own line.**
+
+- Proved: a sheet with a circle is refused. Each line of the circle is marked, unless one of them is
+  marked for an unknown name, or the sheet has a line that couldn't be taken as an entry. The step that
+  links the names calls no other line circular. Without a circle, each measurement has just one turn,
+  after all that it needs.
+- Proved: every measurement on a drawn sheet has a figure, and the sizes that its pot is given are
+  those figures.
+- Only tested: that a figure is the right answer to its formula.
 
 **The last good drawing stays.** It's proved that after any change of text, either that text is the
 one to draw, or there's a problem to show and the plan that's drawn is exactly as it was. That this
@@ -75,6 +103,12 @@ A ball's weight is an estimate, and is only tested. So are undo, files and the s
 - Shrinkage is a share of the wet size, is the same in every direction, and is taken to a tenth of a
   percent, up to 30%. A fired measurement can't name the clay.
 - A wall can be from 1 mm to 3 cm thick, and any other size can be up to 2 m.
+- A wall is measured square to its surface. One that flares turns upright just under its lip or
+  gallery, so that it keeps both its thickness and its opening. If the belly is too near the top to
+  leave room for that, the wall is marked, or the lip if that's thinner.
+- A lid in a gallery needs less play than its ledge is wide, unless a flange holds it. One that only
+  rests on the rim has to reach past the middle of the rim's top.
+- A capacity is out of reach if sizes in steps of 0.01 mm can't come within 1% above it.
 - Capacity is to the gallery, or to the brim if there's none. It doesn't allow for glaze or a flange.
 - A ball has a quarter added for trimming unless the sheet says otherwise, and is rounded up to 10 g.
   A clay of your own is taken to weigh 1.9 g to a milliliter.
@@ -84,8 +118,9 @@ A ball's weight is an estimate, and is only tested. So are undo, files and the s
 
 ## The code
 
-site/src/rules goes from text to a plan, and has no vars or views. site/src/drawing lays a plan out,
-site/src/desk.stet has the state, and site/src/views has the views.
+site/src/rules goes from text to a plan, and has no vars or views. Its longer lemmas are in
+site/src/rules/proofs. site/src/drawing lays a plan out, site/src/desk.stet has the state, and
+site/src/views has the views.
 
 It uses Stet's look, code_view, panes, data_table, undo, tabs, menus, dialog, toasts, tooltips,
 icons and the file button from uploads. These parts might have fitted, and were left:
