@@ -71,3 +71,11 @@ test "a click picks a line, in the margin or in the text" {
   tab.pointer_up()
   expect tab.is_visible("Adjust body height")
 }
+
+test "adding a shrinkage line leaves the wet figures as they were" {
+  tab = open_sheet(cylinder.replace("shrinkage = 20%", "name = Moon Porcelain"))
+  tab.click(css("#line-3 .remark"))
+  tab.click("Add shrinkage")
+  expect tab.value("Making sheet").contains("shrinkage = 17%")
+  expect only_text(tab, ".callout-height .wet") == "13.5 cm"
+}
