@@ -59,3 +59,18 @@ test "the lid and the flange that are offered fit each sample" {
   (name, value) = offered else panic("a flange is offered")
   expect Plan(Sheet.read(with_entry(text, :lid, name, value))).has(:flange)
 }
+
+test "no line that's offered for the clay changes what's thrown" {
+  clays = Stock.all.map(stock => "name = {stock.title}") + ["shrinkage = 13.5%"]
+  for clay in clays {
+    text = Sample.beaker.text.replace("name = Harbor Buff", clay)
+    before = Plan(Sheet.read(text))
+    offered = additions(before.sheet, :clay)
+    expect offered.size == 3
+    for (name, value) in offered {
+      after = Plan(Sheet.read(with_entry(text, :clay, name, value)))
+      expect after.wet(:height) == before.wet(:height)
+      expect after.order_weight() == before.order_weight()
+    }
+  }
+}
