@@ -49,10 +49,18 @@ fn first_value(written: Sheet, measure: Measure) -> Text {
   }
 }
 
+// A shrinkage that's written down overrides the clay's own, so it starts as that.
+fn first_setting(written: Sheet, setting: Setting) -> Text {
+  match (setting, Stock.named(written.clay_entry("name")?.value else "")) {
+    (:shrinkage, some(stock)) => percent(stock.shrinkage)
+    else => setting.example
+  }
+}
+
 // The lines that a section could still be given, each as a name and a value to start from.
 pub fn additions(written: Sheet, section: Section) -> List<(Text, Text)> {
   possible: List<(Text, Text)> = if section is :clay {
-    Setting.all.map(setting => ("{setting.name}", "{setting.example}"))
+    Setting.all.map(setting => ("{setting.name}", first_setting(written, setting)))
   } else {
     Measure.all
       .filter(it => it.section == section)

@@ -70,7 +70,7 @@ test "no line that's offered for the clay changes what's thrown" {
     for (name, value) in offered {
       after = Plan(Sheet.read(with_entry(text, :clay, name, value)))
       expect after.wet(:height) == before.wet(:height)
-      expect after.order_weight() == before.order_weight()
+      expect after.body_ball() == before.body_ball()
     }
   }
 }
