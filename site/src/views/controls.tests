@@ -50,3 +50,10 @@ test "a half-written request isn't overwritten, but one that's out of reach can 
   tab.click("A little less")
   expect only_text(tab, ".capacity .amount") == "10 liters"
 }
+
+test "a clay's button is pressed just when the figures are that clay's" {
+  (shrinkage, pressed) = each(("17%", 1), ("12%", 0))
+  tab = open_sheet(cylinder.replace("20%", "{shrinkage}\nname = Moon Porcelain"))
+  expect tab.count(css(".controls [aria-pressed=true]")) == pressed
+  expect tab.count(css(".in-use")) == pressed
+}
