@@ -41,6 +41,9 @@ pub fn Clay.swapped_for(self, stock: Stock) -> Clay {
   }
 }
 
+// The name isn't enough, since a sheet can give a stock clay another shrinkage.
+pub fn Clay.is_stock(self, stock: Stock) -> Bool { self == @swapped_for(stock) }
+
 // Shrinkage is a share of the wet size. So 12% calls for dividing by 0.88, and adding 12% to the
 // fired size would leave the pot too small.
 pub fn Clay.wet(self, fired: Length) -> Length {

@@ -34,10 +34,7 @@ pub view ClayTable(plan: Plan) {
   <data_table.Table table={@table} label="The same pot in each clay">
     view cell(row, field) {
       match field {
-        "stock" => <ClayName
-          stock={row.stock}
-          is_used={plan.clay == plan.clay.swapped_for(row.stock)}
-        />
+        "stock" => <ClayName stock={row.stock} is_used={plan.clay.is_stock(row.stock)}/>
         "shrinkage" => "{percent(row.shrinkage)}"
         "height" => "{desk.units.length(row.height)}"
         "opening" => "{desk.units.length(row.opening)}"

@@ -1,7 +1,8 @@
 // The two things that a potter most often tries: another clay, and another capacity.
 import icons { Icon }
 import ../desk
-import ../rules/clay { Stock }
+import ../rules/batch { Batch }
+import ../rules/clay { Clay, Stock }
 import ../rules/edits { a_little_less, a_little_more }
 import ../rules/units { percent }
 
@@ -28,7 +29,8 @@ view CapacityStepper() {
 }
 
 view ClayPicker() {
-  live chosen = Stock.named(desk.sheet.clay_entry("name")?.value else "")
+  // It follows the sheet and not the plan, so that it answers a press while a size is marked.
+  live chosen: Clay? = some(Batch(desk.sheet.clay, heading: 1).clay) catch _ { none }
 
   <div class="group" role="group" aria-label="Clay">
     <span class="name">"Clay"</span>
@@ -36,7 +38,7 @@ view ClayPicker() {
       <button
         class="small ghost"
         aria-label={stock.title}
-        aria-pressed={@chosen == stock}
+        aria-pressed={@chosen?.is_stock(stock) else false}
         data-tip="{stock.title}, which shrinks {percent(stock.shrinkage)}"
         on.click={desk.switch_clay(stock)}
       >
