@@ -79,3 +79,12 @@ test "adding a shrinkage line leaves the wet figures as they were" {
   expect tab.value("Making sheet").contains("shrinkage = 17%")
   expect only_text(tab, ".callout-height .wet") == "13.5 cm"
 }
+
+test "the carafe can be given a foot, though its neck follows “height”" {
+  tab = open_tab("/")
+  tab.click("Table carafe")
+  tab.click("Give it a foot")
+  expect tab.texts(css(".problems li")) == []
+  expect tab.value("Making sheet").contains("neck = 18% of body height\n")
+  expect tab.count(css(".callout-foot_width")) == 1
+}
