@@ -37,6 +37,7 @@ server, and keeps your sheets in the browser.
   you. The **?** button lists all that a sheet can say.
 - Pick a line, or a label on the drawing, to adjust it with a slider. The clay and capacity buttons
   also just rewrite a line, so Undo takes any of it back.
+- When a button adds a second `height`, say, the lines that followed the first become `body height`.
 - The five clays are made up. For your own, write its `shrinkage` under `[clay]`.
 - The **…** menu prints the drawing with your notes, and downloads the sheet or a full-size template
   of the wet pot. To bring a sheet back, press **Open** or drop its file on the page.

@@ -199,7 +199,7 @@ fn repeats(entries: [Entry], requests: [Request]) -> List<Problem> {
 }
 
 // A name is looked for in its own section, then as a full name, and then anywhere on the sheet.
-fn look_up(entries: [Entry], from: Entry, name: Str) -> Size {
+pub fn look_up(entries: [Entry], from: Entry, name: Str) -> Size {
   claim if succeeds { result < entries.size }
 
   nearby = entries.find_where(entry => entry.section == from.section and entry.name == name)

@@ -1,10 +1,11 @@
 // The changes that the page's controls make to a sheet. The text is the only record of a pot, so
 // each control rewrites a line of it, and leaves the rest as the potter wrote it.
 import ./batch { Setting }
-import ./calculation { Calculation }
+import ./calculation { Calculation, look_up }
 import ./clay { Stock }
 import ./measures { Measure, Section }
 import ./sheet { Entry, Sheet, lines_of }
+import ./tokens { placed_tokens }
 import ./units { Units, Volume, fluid_ounce, ml, percent }
 
 // Replaces what follows an entry's equals sign, and keeps its note.
@@ -19,12 +20,36 @@ pub fn with_value(text: Str, line: Int, value: Str) -> Text {
 // Adds an entry after the last one in its section, and adds the section if there's none.
 pub fn with_entry(text: Str, section: Section, name: Str, value: Str) -> Text {
   written = Sheet.read(text)
+  added = Entry { line: 0, section, name, value }
+  var kept: Text = text
+  for entry in written.measurements {
+    formula = still_following(entry, written.measurements, added)
+    if formula != entry.value { kept = with_value(kept, entry.line, formula) }
+  }
+
   heading = written.headings.get(section)
-    else return "{text.trim_end()}\n\n[{section.name}]\n{name} = {value}\n".trim_start()
+    else return "{kept.trim_end()}\n\n[{section.name}]\n{name} = {value}\n".trim_start()
   last = written.entries_in(section).last()
-  var lines = editable_lines(text)
+  var lines = editable_lines(kept)
   lines.insert(last?.line else heading, "{name} = {value}")
   lines.join("\n")
+}
+
+// An entry's formula, with a section put in front of each name that `added` would take over or
+// leave in doubt.
+fn still_following(entry: Entry, entries: [Entry], added: Entry) -> Text {
+  var formula = copy entry.value
+  found = placed_tokens(entry.value) catch _ { return formula }
+  for (start, token) in reverse found {
+    :name(name) = token else continue
+    meant = look_up(entries, entry, name) catch _ { continue }
+    afterward = some(look_up(entries + [added], entry, name)) catch _ { none }
+    if afterward != meant {
+      formula = "{formula[..start]}{entries[meant].section.name} {formula[start..]}"
+    }
+  }
+
+  formula
 }
 
 // Gives a pot a plain foot or lid, which follows the sizes that are already there.

@@ -29,18 +29,22 @@ table sign(symbol: Char) -> Token? {
 }
 
 // Words that stand together, such as "rim opening", make one name, which is in lower case.
-pub fn tokenize(text: Str) -> List<Token> {
+pub fn tokenize(text: Str) -> List<Token> { placed_tokens(text).map(((_, token)) => token) }
+
+// Each token, after the byte at which it starts.
+pub fn placed_tokens(text: Str) -> List<(Size, Token)> {
   lowered = text.lower_ascii()
   var input = scan.new(lowered)
-  var tokens = List<Token>()
+  var tokens = List<(Size, Token)>()
   loop {
     _ = input.eat_chars_while(is_gap)
     next = input.peek() else break
+    start = input.offset()
     token = read_token(edit input, next)
-    if token is :name(word) and tokens.last() is some(:name(before)) {
-      tokens[tokens.size - 1] = :name("{before} {word}")
+    if token is :name(word) and tokens.last() is some((first, :name(before))) {
+      tokens[tokens.size - 1] = (first, :name("{before} {word}"))
     } else {
-      tokens.push(token)
+      tokens.push((start, token))
     }
   }
 
