@@ -108,3 +108,14 @@ test "figures can be shown in inches, which leaves the sheet as it's written" {
   tab.click("A little more")
   expect only_text(tab, ".capacity .amount") == "19 fl oz"
 }
+
+test "a clay of one's own can be got back after a look at another sheet" {
+  own = cylinder.replace("20%", "13.7%\nname = Ditch Blue")
+  tab = open_sheet(own)
+  tab.click("Peat Black")
+  tab.click(role(:tab, "Tea caddy"))
+  tab.click(role(:tab, "Test jar"))
+  expect tab.is_enabled("Undo")
+  tab.click("Undo")
+  expect tab.value("Making sheet") == own
+}
