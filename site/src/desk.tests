@@ -1,4 +1,4 @@
-import test_tabs { css, open_tab, role, wait }
+import test_tabs { BrowserTab, css, open_tab, role, wait }
 import ./reading { cylinder, drawn_size, margin, only_text, open_sheet, retype }
 
 with test_tabs
@@ -118,4 +118,50 @@ test "a clay of one's own can be got back after a look at another sheet" {
   expect tab.is_enabled("Undo")
   tab.click("Undo")
   expect tab.value("Making sheet") == own
+}
+
+type Errand = look_at_another | start_another | duplicate_it | delete_it
+
+fn leave_and_come_back(tab: BrowserTab, errand: Errand) {
+  presses: List<Text> = match errand {
+    :look_at_another => [role(:tab, "Tea caddy")]
+    :start_another => ["New", role(:menuitem, "Plain beaker")]
+    :duplicate_it => ["More", "Duplicate this sheet"]
+    :delete_it => ["More", "Delete this sheet", "Bring it back"]
+  }
+
+  for target in presses { tab.click(target) }
+  tab.click(css("[role=tab]:first-child"))
+}
+
+test "however a sheet is left, each of its versions can be got back" {
+  set_time_limit(120s)
+  errand = each(Errand.look_at_another, :start_another, :duplicate_it, :delete_it)
+  tab = open_sheet(cylinder)
+  wait(2s)
+  retype(tab, "wall = 4 mm", "wall = 4\n# A note that's only in this version.")
+  var versions: List<Text> = [tab.value("Making sheet")]
+  for button in ["Back to the last good sheet", "Peat Black", "A little more"] {
+    tab.click(button)
+    versions.push(tab.value("Making sheet"))
+  }
+
+  tab.click("Undo")
+  leave_and_come_back(tab, errand)
+  expect tab.is_enabled("Redo")
+  tab.click("Redo")
+  for version in reverse versions {
+    expect tab.value("Making sheet") == version
+    tab.click("Undo")
+  }
+}
+
+test "Undo never erases what another tab has written, whether or not its sheet is open here" {
+  set_time_limit(120s)
+  first = open_sheet(cylinder)
+  second = open_tab("/")
+  first.click(role(:tab, each("Test jar", "Tea caddy")))
+  retype(second, "11.2 cm", "12 cm")
+  first.click(role(:tab, "Test jar"))
+  expect margin(first, 6) == ["12.0 cm", "15.0 cm"] and first.is_disabled("Undo")
 }
