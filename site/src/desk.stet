@@ -24,6 +24,10 @@ var history = undo.History<Text>.new()
 pub live can_undo = @history.can_undo()
 pub live can_redo = @history.can_redo()
 
+// The history of each sheet that's been left, with the text that it leads up to.
+type Past { text: Text, history: undo.History<Text> }
+var pasts = Map<Int, Past>()
+
 // It's 0 until a line has been chosen.
 pub var current_line = 0
 
@@ -44,6 +48,14 @@ pub live capacity = if @calculation.request is some(request) {
 
 fn draft_of(saved: Saved) -> Draft { Draft(saved.text, good_text: saved.good_text) }
 
+// If another tab has changed the sheet since it was left, Undo would erase that tab's work.
+fn history_of(saved: Saved) -> undo.History<Text> {
+  match @pasts.get(saved.id) {
+    some(past) if past.text == saved.text => past.history
+    else => undo.History<Text>.new()
+  }
+}
+
 fn as_saved() -> Saved {
   Saved { id: @open_id, text: @draft.text, good_text: @draft.last_good?.text else @draft.text }
 }
@@ -52,10 +64,11 @@ pub fn open(id: Int) {
   saved = @all_sheets.find_or_first(id)
   if saved == as_saved() { return }
 
+  @pasts[@open_id] = Past { text: @draft.text, history: @history }
   @open_id = saved.id
   @draft = draft_of(saved)
   @current_line = 0
-  @history.clear()
+  @history = history_of(saved)
   keep_step_open.stop()
   @last_opened.set(saved.id)
 }
