@@ -1,3 +1,4 @@
+import ./clearance { distance }
 import ./measures { Measure }
 import ./profile { highest, lowest, volume, widest }
 
@@ -51,6 +52,19 @@ test "a flange has to clear the wall at its very tip" {
   ]
   expect blamed(cone + [(Measure.flange, 275)]).is_empty()
   expect blamed(cone + [(Measure.flange, 277)]) == [:flange]
+}
+
+// The least thickness of a lid's dome, as it's drawn.
+fn thinnest_of_dome(pot: Pot) -> F64 {
+  rings = pot.lid_section()
+  edge =
+    rings.find(Ring { height: 0, width: pot.sizes.get(:lid_width) }) else panic("it has an edge")
+  distance(rings[..edge], rings[edge + 1..])
+}
+
+test "a tall dome on a narrow ledge keeps its thickness" {
+  expect thinnest_of_dome(cylinder([(:ledge, 2), (:seat, 6), (:lid_width, 99), (:dome, 40)]))
+    >= 500.0
 }
 
 test "a dome that's too steep to keep a millimeter is refused" {
