@@ -13,9 +13,9 @@ pub data Flaws { all: List<Flaw> }
 pub type Pot { pub readonly sizes: Sizes, pub readonly body: Body }
   // The wall is nowhere thinner than the sheet asks, for the wall or for the lip.
   claim @body.thinnest >= min(@sizes.get(:wall), @sizes.get(:lip))
-  // However steep a lid's dome is, it doesn't wear through.
+  // However steep a lid's dome is, it's nowhere thinner than the sheet asks.
   claim if @sizes.has(:lid_width) {
-    are_apart(lid.underside(@sizes), lid.top(@sizes), lid.thinnest_dome)
+    are_apart(lid.underside(@sizes), lid.top(@sizes), @sizes.get(:lid_thickness))
   }
   // A lid that's centered covers its pot, and one that's meant for a gallery goes in.
   claim if @sizes.has(:lid_width) {

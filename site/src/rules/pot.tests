@@ -1,4 +1,5 @@
-import ./clearance { distance }
+import random
+import ./clearance { distance, distance_to }
 import ./measures { Measure }
 import ./profile { highest, lowest, volume, widest }
 
@@ -65,6 +66,41 @@ fn thinnest_of_dome(pot: Pot) -> F64 {
 test "a tall dome on a narrow ledge keeps its thickness" {
   expect thinnest_of_dome(cylinder([(:ledge, 2), (:seat, 6), (:lid_width, 99), (:dome, 40)]))
     >= 500.0
+}
+
+// A cylinder with a lid that fills its gallery, and is otherwise of any proportions.
+fn any_lid(seed: u64, largest: Length) -> Sizes {
+  var dice = random.new(seed)
+  (throat, ledge) = (1000 + dice.below(largest), 1 + dice.below(1500))
+  (width, thickness) = (throat + 2 * ledge, 100 + dice.below(min(largest / 4, 2900)))
+  var given: List<(Measure, Int)> = [
+    (:height, 20_000),
+    (:base, width + 1000),
+    (:wall, 500),
+    (:opening, width),
+    (:ledge, ledge),
+    (:seat, 600),
+    (:lid_width, width),
+    (:lid_thickness, thickness),
+    (:dome, dice.below([100, width / 2, 2 * width][dice.below(3)])),
+  ]
+  if dice.below(2) == 0 { given.push((:knob, dice.below(width))) }
+  if dice.below(2) == 0 and throat > 2 * thickness {
+    given.push((:flange, throat - dice.below(throat - 2 * thickness)))
+  }
+
+  Sizes { given: Map.of(given, pair => pair) }
+}
+
+test "a lid of any shape is accepted, and has the thickness that was asked for" (seed: u64) {
+  sizes = any_lid(seed, largest: each(2000, 15_000, 95_000))
+  thickness = F64(sizes.get(:lid_thickness))
+  expect thinnest_of_dome(Pot(sizes)) >= thickness - 1e-9
+
+  // A knob is solid. Without one, the most is at a slope of 45 degrees.
+  if sizes.has(:knob) { return }
+  top = lid.top(sizes)
+  expect lid.underside(sizes).all(ring => distance_to(top, ring) <= 1.5 * thickness)
 }
 
 test "a dome that's too steep to keep a millimeter is refused" {
