@@ -72,9 +72,10 @@ say what gets past those checks.
 - Proved: no wall closes up. From the floor to the rim, every point on the inside of the wall is as
   far from the outside as the wall or the lip is meant to be thick, whichever is less. That's in any
   direction, and is never under 1 mm. Each thickness on a drawn sheet is from 1 mm to 3 cm. A lid's
-  dome is nowhere under 0.99 mm thick, though a steep one is thinner than its sheet says.
-- Only tested: that sound pots are accepted, that a wall isn't much too thick, that it has its full
-  thickness below a thinner lip, the drawn floor and foot, the other checks, and which line is marked.
+  dome is nowhere thinner than its sheet says.
+- Only tested: that sound pots are accepted, that a wall or a dome isn't much too thick, that a wall
+  has its full thickness below a thinner lip, the drawn floor and foot, the other checks, and which
+  line is marked.
 
 **A lid stays on its pot.** This is checked as each pot is built, too.
 

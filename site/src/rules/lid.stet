@@ -2,7 +2,7 @@
 import ./body { band }
 import ./clearance { are_apart, pinch }
 import ./profile { Ring, rounded }
-import ./sizes { Flaw, Sizes, said, thinnest_wall }
+import ./sizes { Flaw, Sizes, said }
 import ./units { Length }
 
 // A knob's outline above the dome. Each height and width is a percentage of the knob's width.
@@ -13,12 +13,9 @@ const knob_outline = [
 
 const dome_steps = 24
 
-// A dome is drawn in straight lines, which take a hair from even a gentle one.
-pub const thinnest_dome = thinnest_wall - 1
-
 // Fails unless a lid of these sizes can be made, and will sit on its pot.
 pub fn check(sizes: Sizes) {
-  claim if succeeds { are_apart(underside(sizes), top(sizes), thinnest_dome) }
+  claim if succeeds { are_apart(underside(sizes), top(sizes), sizes.get(:lid_thickness)) }
 
   (width, flange, throat) = (sizes.get(:lid_width), sizes.get(:flange), sizes.throat())
   if width <= throat {
@@ -41,9 +38,9 @@ pub fn check(sizes: Sizes) {
     fail Flaw { measure: :knob, fault: :size, message: "The knob has to be narrower than the lid." }
   }
 
-  if pinch(underside(sizes), top(sizes), thinnest_dome) is not none {
-    message =
-      "A dome this steep would thin to under {said(thinnest_wall)}. Lower it, or thicken the lid."
+  // The underside is shaped in floating point, so it's this exact check that the claim rests on.
+  if pinch(underside(sizes), top(sizes), sizes.get(:lid_thickness)) is not none {
+    message = "This dome can’t stay {said(sizes.get(:lid_thickness))} thick. Lower it."
     fail Flaw { measure: :dome, fault: :wall, message }
   }
 }
@@ -73,13 +70,41 @@ fn span(sizes: Sizes) -> Length {
 }
 
 pub fn underside(sizes: Sizes) -> List<Ring> {
-  dome(span(sizes), from: 0, rise: sizes.get(:dome)).reversed()
+  (above, thickness) = (bare_top(sizes), sizes.get(:lid_thickness))
+  dome(span(sizes), from: 0, rise: sizes.get(:dome))
+    .reversed()
+    .map(ring => pulled_clear(ring, above, thickness))
+}
+
+// Moves a ring toward the middle of the seat, if need be, until it's `thickness` under each line of
+// the dome that's `above` it.
+fn pulled_clear(ring: Ring, above: [Ring], thickness: Length) -> Ring {
+  var share = 1.0
+  for at in 1..above.size {
+    (lower, upper) = (above[at - 1], above[at])
+
+    // `out` and `up` point square to the line, and both distances are measured that way.
+    (out, up) = (F64(upper.height - lower.height), F64(lower.width - upper.width) / 2.0)
+    to_ring = out * F64(ring.width) / 2.0 + up * F64(ring.height)
+    to_line = out * F64(lower.width) / 2.0 + up * F64(lower.height)
+    room = max(to_line - F64(thickness) * out.hypot(up), 0.0)
+    if to_ring > room { share = min(share, room / to_ring) }
+  }
+
+  Ring {
+    height: rounded((share * F64(ring.height)).floor()),
+    width: rounded((share * F64(ring.width)).floor()),
+  }
 }
 
 pub fn top(sizes: Sizes) -> List<Ring> {
   (width, thickness, rise) = (sizes.get(:lid_width), sizes.get(:lid_thickness), sizes.get(:dome))
-  bare = dome(min(span(sizes) + 2 * thickness, width), from: thickness, rise: rise)
-  [Ring { height: thickness, width }] + with_knob(bare, thickness + rise, sizes.get(:knob))
+  [Ring { height: thickness, width }] + with_knob(bare_top(sizes), thickness + rise, sizes.get(:knob))
+}
+
+fn bare_top(sizes: Sizes) -> List<Ring> {
+  (width, thickness) = (sizes.get(:lid_width), sizes.get(:lid_thickness))
+  dome(min(span(sizes) + 2 * thickness, width), from: thickness, rise: sizes.get(:dome))
 }
 
 // A parabola, from its edge up to its middle.

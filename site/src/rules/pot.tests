@@ -103,10 +103,10 @@ test "a lid of any shape is accepted, and has the thickness that was asked for" 
   expect lid.underside(sizes).all(ring => distance_to(top, ring) <= 1.5 * thickness)
 }
 
-test "a dome that's too steep to keep a millimeter is refused" {
+test "the thinnest lid keeps its millimeter, however steep its dome is" {
   thin: List<(Measure, Int)> = [(:ledge, 1), (:seat, 6), (:lid_width, 100), (:lid_thickness, 1)]
-  expect blamed(thin + [(Measure.dome, each(0, 10, 30)), (Measure.knob, each(0, 20))]).is_empty()
-  expect blamed(thin + [(Measure.dome, 100)]) == [:dome]
+  pot = cylinder(thin + [(Measure.dome, each(0, 10, 30, 100)), (Measure.knob, each(0, 20))])
+  expect thinnest_of_dome(pot) >= 100.0
 }
 
 test "a lid's other parts have to fit too" {
