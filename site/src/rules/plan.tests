@@ -105,6 +105,11 @@ test "whichever line says “to hold”, the pot holds that or is marked" (
   }
 }
 
+test "a wall that keeps the carafe from its capacity is marked" {
+  expect marks(Sample.carafe.text.replace("5.5 mm", "35% of height"))
+    == [(10, :capacity), (15, :wall)]
+}
+
 test "any size that a sample was made with can be found again from its capacity" {
   text = Sample.beaker.text + "neck = 1 cm\n[body]\nbelly = 9 cm\nfloor = 6 mm"
   before = Plan(Sheet.read(text))
