@@ -38,6 +38,12 @@ test "a capacity that can't be reached is marked where it's asked for" {
   expect marks("{cylinder}\nspare = to hold 1 l") == [(7, :capacity)]
 }
 
+test "a sound wall isn't blamed for a capacity that can't be reached" {
+  expect marks(cylinder.replace("= 5 mm", "= to hold 100 l\nfloor = wall + 1 mm"))
+    == [(4, :capacity)]
+  expect marks(cylinder.replace("= 5 mm", "= gauge\ngauge = to hold 100 l")) == [(5, :capacity)]
+}
+
 test "a capacity that the pot jumps past is marked" {
   // The last hundredth of a millimeter of height adds 31 ml.
   expect marks(cylinder.replace("105 mm", "to hold 5 ml").replace("10 cm", "199 cm"))

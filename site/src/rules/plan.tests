@@ -110,6 +110,15 @@ test "a wall that keeps the carafe from its capacity is marked" {
     == [(10, :capacity), (15, :wall)]
 }
 
+test "whatever a sample's wall follows, it's marked if it puts the capacity out of reach" (
+  percent: u8,
+) {
+  text = each(Sample.jar, Sample.bowl, Sample.caddy, Sample.carafe).text
+  line = Sheet.read(text).entry_for(:wall)?.line else panic("a sample has a wall")
+  found = marks(with_value(text, line, "{percent}% of {each("height", "base", "rim opening")}"))
+  expect found.has((line, :wall)) or found.all(((_, fault)) => fault is not :capacity)
+}
+
 test "any size that a sample was made with can be found again from its capacity" {
   text = Sample.beaker.text + "neck = 1 cm\n[body]\nbelly = 9 cm\nfloor = 6 mm"
   before = Plan(Sheet.read(text))
