@@ -132,18 +132,32 @@ fn fit(calculation: Calculation, request: Request) -> Design {
   // If one of those can't be made, building it fails with the reason.
   for length in lengths { _ = build(calculation, length) }
 
-  capacities = those_that_work(calculation, lengths + rungs).map(design => design.capacity())
+  working = those_that_work(calculation, lengths + rungs)
 
   // If no size works, the fault isn't the request's, and an ordinary size shows whose it is.
-  nearest = capacities.min_by(capacity => (capacity - request.volume).abs())
-    else build(calculation, 10 * cm).capacity()
+  (best, nearest) = working.min_by(((_, capacity)) => (capacity - request.volume).abs())
+    else (10 * cm, build(calculation, 10 * cm).capacity())
   entry = calculation.entries[request.position]
   message = "Changing the {entry.name} can’t get there. The nearest is about {Units.metric.volume(nearest)}."
-  fail Problems { all: [Problem { line: entry.line, fault: :capacity, message }] }
+  walls = walls_beyond(calculation, best).filter(problem => problem.line != entry.line)
+  fail Problems { all: [Problem { line: entry.line, fault: :capacity, message }] + walls }
 }
 
-fn those_that_work(calculation: Calculation, lengths: [Length]) -> List<Design> {
-  lengths.filter_map(length => some(build(calculation, length)) catch _ { none })
+// Each length that gives a pot, with what that pot holds.
+fn those_that_work(calculation: Calculation, lengths: [Length]) -> List<(Length, Volume)> {
+  lengths.filter_map(length => some((length, build(calculation, length).capacity())) catch _ {
+    none
+  })
+}
+
+// The impossible walls that stop a pot from growing past a length.
+fn walls_beyond(calculation: Calculation, length: Length) -> List<Problem> {
+  next = rungs.first_where(rung => rung > length) else return []
+  _ = build(calculation, next) catch problems {
+    return problems.all.filter(it => it.fault is :wall)
+  }
+
+  []
 }
 
 // The search passes through sizes that make no sense, so each is held to what can be drawn. The
