@@ -25,4 +25,6 @@ test "volumes and weights" {
   expect Units.imperial.weight(900) == "2 lb"
 }
 
+test "a large ball isn't rounded down" { expect Units.metric.weight(2040) == "2.04 kg" }
+
 expect percent(125) == "12.5%" and percent(100) == "10%"
