@@ -27,4 +27,22 @@ test "volumes and weights" {
 
 test "a large ball isn't rounded down" { expect Units.metric.weight(2040) == "2.04 kg" }
 
+fn grams_in(shown: Str) -> F64 {
+  shown.words().list().chunks(2).list().sum(pair => {
+    count = pair[0].to_float() else panic("{shown} isn't a weight")
+    count * match pair[1] {
+      "g" => 1.0
+      "kg" => 1000.0
+      "oz" => 28.349523125
+      "lb" => 453.59237
+      else => panic("{shown} isn't a weight")
+    }
+  })
+}
+
+test "a weight that's shown is enough clay, and under an ounce too much" (tens: u16, shown: Units) {
+  grams = 10 * Int(tens)
+  expect -1e-6 < grams_in(shown.weight(grams)) - F64(grams) < 28.35
+}
+
 expect percent(125) == "12.5%" and percent(100) == "10%"
