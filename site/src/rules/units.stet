@@ -65,7 +65,7 @@ pub fn Units.volume(self, volume: Volume) -> Text {
 pub fn Units.weight(self, grams: Int) -> Text {
   match self {
     :metric if grams < 2000 => "{grams} g"
-    :metric => "{decimal(F64(grams) / 1000.0, 1)} kg"
+    :metric => "{decimal(F64(grams) / 1000.0, 2)} kg"
     :imperial => pounds_and_ounces((F64(grams) / grams_per_ounce).ceil().to_int_clamped())
   }
 }

@@ -19,7 +19,7 @@ test "volumes and weights" {
   expect Units.metric.volume(2_500_000) == "2.5 liters"
   expect Units.imperial.volume(355 * ml) == "12 fl oz"
   expect Units.metric.weight(680) == "680 g"
-  expect Units.metric.weight(19_440) == "19.4 kg"
+  expect Units.metric.weight(19_440) == "19.44 kg"
   expect Units.imperial.weight(110) == "4 oz"
   expect Units.imperial.weight(680) == "1 lb 8 oz"
   expect Units.imperial.weight(900) == "2 lb"
