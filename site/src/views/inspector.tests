@@ -88,3 +88,9 @@ test "the carafe can be given a foot, though its neck follows “height”" {
   expect tab.value("Making sheet").contains("neck = 18% of body height\n")
   expect tab.count(css(".callout-foot_width")) == 1
 }
+
+test "a section that's taken up again has its own heading and additions" {
+  tab = open_sheet("{cylinder}\n[rim]\n")
+  expect tab.texts(css(".additions button")) == ["thickness", "neck", "ledge", "seat"]
+  expect tab.count(css("#line-13.heading")) == 1
+}
