@@ -40,3 +40,13 @@ test "a name is used once in each section" {
 test "any text can be read" (text: Text) {
   expect not Sheet.read("[body]\n{text}=\n[{text}").title().is_empty()
 }
+
+test "a line is in the section of the heading above it, in any order of headings" (
+  sections: List<Section>,
+) {
+  sheet = Sheet.read("# Title\n" + sections.map(section => "[{section.name}]\n\n").join(""))
+  expect sheet.section_at(1) is none
+  for at, section in sections {
+    expect sheet.section_at(2 * at + 2) == section and sheet.section_at(2 * at + 3) == section
+  }
+}
