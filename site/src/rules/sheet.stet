@@ -15,8 +15,11 @@ pub fn Entry.full_name(self) -> Text { "{@section.name} {@name}" }
 pub data Note { section: Section?, text: Text }
 
 // The clay's entries are kept apart from the measurements, so no formula can reach them.
+// A section may be taken up again. `headings` has the line where each first starts, and
+// `all_headings` has every line that starts one.
 pub data Sheet {
   headings: Map<Section, Int> = Map(),
+  all_headings: Map<Int, Section> = Map(),
   notes: List<Note> = [],
   clay: List<Entry> = [],
   measurements: List<Entry> = [],
@@ -59,6 +62,7 @@ fn Sheet.read_heading(edit self, line: Int, content: Str) -> Place {
   }
 
   _ = @headings.get_or_insert(section, line)
+  @all_headings[line] = section
   :within(section)
 }
 
@@ -115,7 +119,7 @@ pub fn Sheet.entry_at(self, line: Int) -> Entry? {
 }
 
 pub fn Sheet.section_at(self, line: Int) -> Section? {
-  @headings.keys().last_where(section => @headings[section] <= line)
+  @all_headings.get(try @all_headings.keys().last_where(start => start <= line))
 }
 
 pub fn Sheet.entries_in(self, section: Section) -> List<Entry> {

@@ -58,14 +58,13 @@ fn follow_caret() {
 // Each row lies behind its line of the text, so its color marks the whole line.
 view Margin() {
   live sources = desk.calculation.sources(desk.current_line)
-  live headings = desk.sheet.headings.values()
 
   <ol class="margin" class.stale={desk.is_stale} aria-label="What each line comes to">
     for line in 1..=lines_of(desk.draft.text).size {
       problem = desk.draft.problems.first_where(it => it.line == line)
       <li
         id="line-{line}"
-        class.heading={@headings.has(line)}
+        class.heading={desk.sheet.all_headings.has(line)}
         class.current={line == desk.current_line}
         class.source={@sources.has(line)}
         class.problem={problem is not none}
