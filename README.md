@@ -12,6 +12,18 @@ server, and keeps your sheets in the browser.
     stet test           # runs the tests, and needs Chromium
     stet release        # writes the site to site/dist
 
+## Questions for the owner
+
+- **Should a ball include the clay that's cut from inside a foot?** Today the allowance for trimming
+  has to cover it, which is too little for a wide foot. A 26 cm plate on an 18 cm foot is given 1150 g,
+  and takes about 1430 g to throw. Counting that clay would add 7% to the jar's ball, and 11% to the bowl's.
+- **Should caliper settings be finer?** They're rounded to a millimeter or a sixteenth, which can hide
+  a lid's play. At 650 ml, the tea caddy's opening and flange both read 3 1/16 in.
+- **Should a lid need some least play and overlap?** One with no play is accepted, and so is one that
+  can slide to within 0.01 mm of dropping in. So is a lid that no gallery or flange holds.
+- **Should old versions outlast a reload?** Undo doesn't, so a clay of your own that a clay button has
+  replaced is then gone. A deleted sheet is gone once its notice closes.
+
 ## Using it
 
     # Lidded jar
@@ -48,7 +60,8 @@ server, and keeps your sheets in the browser.
 The proofs are about plain functions, and cover the calls that return. They start from a sheet's
 entries, so sorting the text into those, reading a formula or a percentage, and finding the line that
 a name stands for are only tested. All that the page shows is only tested too, by tests that read its
-figures back and measure its drawing against its own scale bar.
+figures back and measure its drawing against its own scale bar. The proofs are about sizes before
+they're rounded for showing.
 
 **Another clay changes the wet figures, and no fired one.**
 
@@ -79,9 +92,9 @@ say what gets past those checks.
 
 **A lid stays on its pot.** This is checked as each pot is built, too.
 
-- Proved: a lid goes into its gallery. However far its gallery and its flange let it slide, its edge
-  stays on the ledge or the rim. Nothing stops a lid that has neither, so that one is only proved to
-  cover the opening while it's centered, or within the rim's outer edge.
+- Proved: a lid is no wider than its gallery. However far its gallery and its flange let it slide, its
+  edge stays on the ledge or the rim. Nothing stops a lid that has neither, so that one is only proved
+  to cover the opening while it's centered, or within the rim's outer edge.
 - Only tested: that a lid which fits is accepted, that a flange clears the wall, and that the lid and
   the ledge are drawn at the sizes that were checked.
 
@@ -93,7 +106,8 @@ say what gets past those checks.
   after all that it needs.
 - Proved: every measurement on a drawn sheet has a figure, and the sizes that its pot is given are
   those figures.
-- Only tested: that a figure is the right answer to its formula.
+- Only tested: that a figure is the right answer to its formula, and that the pot's outline has the
+  height and the widths that it was given.
 
 **The last good drawing stays.** It's proved that after any change of text, either that text is the
 one to draw, or there's a problem to show and the plan that's drawn is exactly as it was. That this
@@ -108,10 +122,12 @@ A ball's weight is an estimate, and is only tested. So are undo, files and the s
 - A wall can be from 1 mm to 3 cm thick, and any other size can be up to 2 m.
 - A wall is measured square to its surface. One that flares turns upright just under its lip or
   gallery, so that it keeps both its thickness and its opening. If the belly is too near the top to
-  leave room for that, the wall is marked, or the lip if that's thinner.
+  leave room for that, the wall is marked, or the lip if that's thinner. Beside a sharp waist, a wall
+  is drawn a little too thick.
 - A lid in a gallery needs less play than its ledge is wide, unless a flange holds it. One that only
   rests on the rim has to reach past the middle of the rim's top.
-- A capacity is out of reach if sizes in steps of 0.01 mm can't come within 1% above it.
+- A capacity is out of reach if sizes in steps of 0.01 mm can't come within 1% above it. If it's an
+  impossible wall that stops the pot from growing, that's marked too.
 - Capacity is to the gallery, or to the brim if there's none. It doesn't allow for glaze or a flange.
 - A ball has a quarter added for trimming unless the sheet says otherwise, and is rounded up to 10 g.
   A clay of your own is taken to weigh 1.9 g to a milliliter.
