@@ -15,7 +15,9 @@ const dome_steps = 24
 
 // Fails unless a lid of these sizes can be made, and will sit on its pot.
 pub fn check(sizes: Sizes) {
-  claim if succeeds { are_apart(underside(sizes), top(sizes), sizes.get(:lid_thickness)) }
+  claim if succeeds {
+    are_apart(underside(sizes), top(sizes), sizes.get(:lid_thickness))
+  }
 
   (width, flange, throat) = (sizes.get(:lid_width), sizes.get(:flange), sizes.throat())
   if width <= throat {
@@ -99,7 +101,8 @@ fn pulled_clear(ring: Ring, above: [Ring], thickness: Length) -> Ring {
 
 pub fn top(sizes: Sizes) -> List<Ring> {
   (width, thickness, rise) = (sizes.get(:lid_width), sizes.get(:lid_thickness), sizes.get(:dome))
-  [Ring { height: thickness, width }] + with_knob(bare_top(sizes), thickness + rise, sizes.get(:knob))
+  [Ring { height: thickness, width }]
+    + with_knob(bare_top(sizes), thickness + rise, sizes.get(:knob))
 }
 
 fn bare_top(sizes: Sizes) -> List<Ring> {
