@@ -172,3 +172,13 @@ test "however lines are linked, just the circles are marked, or else each has it
 test "a circle through a line with an unknown name is marked at that name" {
   expect marks("{cylinder}shrinkage = 10%\n[rim]\nash = elm\nelm = ash + oak") == [(11, :unknown)]
 }
+
+const dish = "[clay]\nname = Harbor Buff\n[rim]\nopening = 19 cm\n[body]\nheight = 5 cm\nbase = 20 cm\nwall = 5 mm\n"
+
+test "a dish's ball has the whole disc that its foot is cut from" {
+  text = "{dish}[foot]\nwidth = {each(20, 12)} cm\nheight = 1 cm\nring = 5 mm\n"
+  plan = Plan(Sheet.read(text))
+  expect plan.body_ball() == 2020 and plan.capacity() / 1000 == 992
+  expect Plan(Sheet.read("{dish}floor = 15 mm")).body_ball() == 2020
+  expect Plan(Sheet.read("{text}[clay]\ntrimming = 0%")).body_ball() == 1620
+}
