@@ -1,3 +1,5 @@
+import math { pi }
+import ./clay { Stock }
 import ./edits { capacity_entry, with_value }
 import ./problem { Fault }
 import ./samples { Sample }
@@ -181,4 +183,38 @@ test "a dish's ball has the whole disc that its foot is cut from" {
   expect plan.body_ball() == 2020 and plan.capacity() / 1000 == 992
   expect Plan(Sheet.read("{dish}floor = 15 mm")).body_ball() == 2020
   expect Plan(Sheet.read("{text}[clay]\ntrimming = 0%")).body_ball() == 1620
+}
+
+// The milliliters in a cylinder whose sizes are in millimeters.
+fn cylinder_ml(width: Int, height: Int) -> F64 { pi * F64(width * width * height) / 4000.0 }
+
+test "whatever its foot, a ball is the clay in the pot as it's thrown" (
+  stock: Stock,
+  wider: u8,
+  taller: u8,
+  inset: u8,
+  lift: u8,
+) {
+  (foot_width, foot_height, depth) = (20 + Int(wider), 1 + Int(lift), 10 + Int(taller))
+  (base, height) = (foot_width + Int(inset), foot_height + 5 + depth)
+  plan = Plan(Sheet.read("""
+    [clay]
+    name = {stock.title}
+    trimming = 0%
+    [body]
+    height = {height} mm
+    base = {base} mm
+    wall = 5 mm
+    [foot]
+    width = {foot_width} mm
+    height = {foot_height} mm
+    [rim]
+    opening = base - 10 mm
+    """))
+
+  fired_ml = cylinder_ml(base, height) - cylinder_ml(base - 10, depth)
+  grams = fired_ml / (1.0 - F64(stock.shrinkage) / 1000.0).powi(3) * F64(stock.density) / 1000.0
+
+  // A volume is counted in whole cubic millimeters, which weigh up to 0.004 g when they're wet.
+  expect -0.004 < F64(plan.body_ball()) - grams < 10.1
 }
