@@ -14,9 +14,6 @@ server, and keeps your sheets in the browser.
 
 ## Questions for the owner
 
-- **Should a ball include the clay that's cut from inside a foot?** Today the allowance for trimming
-  has to cover it, which is too little for a wide foot. A 26 cm plate on an 18 cm foot is given 1150 g,
-  and takes about 1430 g to throw. Counting that clay would add 7% to the jar's ball, and 11% to the bowl's.
 - **Should caliper settings be finer?** They're rounded to a millimeter or a sixteenth, which can hide
   a lid's play. At 650 ml, the tea caddy's opening and flange both read 3 1/16 in.
 - **Should a lid need some least play and overlap?** One with no play is accepted, and so is one that
@@ -113,7 +110,11 @@ say what gets past those checks.
 one to draw, or there's a problem to show and the plan that's drawn is exactly as it was. That this
 outlasts a reload is only tested.
 
-A ball's weight is an estimate, and is only tested. So are undo, files and the saving of sheets.
+**A ball is never less than the clay in the pot as it's thrown.** That's solid from the base straight
+down, since a foot is cut later, and the allowance for trimming is added to all of it. This is only
+tested, against footed cylinders of any size and the jar's drawing.
+
+Undo, files and the saving of sheets are only tested.
 
 ## Choices that the brief left open
 

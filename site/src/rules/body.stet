@@ -73,9 +73,13 @@ pub fn Body.section(self) -> List<Ring> {
   spec wall = @levels + @gallery
   claim result == @foot + @beside_floor + outer_rings(wall) + inner_rings(wall).reversed()
 
+  @foot + @above_foot()
+}
+
+// The part of the section that starts at the edge of the base.
+pub fn Body.above_foot(self) -> List<Ring> {
   to_rim = @levels + @gallery
-  @foot
-    + @beside_floor
+  @beside_floor
     + to_rim.map(level => level.outer_ring())
     + to_rim.map(level => level.inner_ring()).reversed()
 }

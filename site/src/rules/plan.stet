@@ -101,7 +101,7 @@ pub fn Plan.capacity(self) -> Volume {
 }
 
 // These weights are in grams.
-pub fn Plan.body_ball(self) -> Int { @clay.ball_weight(volume(@design.pot.body.section())) }
+pub fn Plan.body_ball(self) -> Int { @clay.ball_weight(volume(@design.pot.thrown_section())) }
 
 pub fn Plan.lid_ball(self) -> Int { @clay.ball_weight(volume(@design.pot.lid_section())) }
 

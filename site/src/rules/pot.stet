@@ -105,6 +105,11 @@ fn check_slide(sizes: Sizes, flange_room: Length) {
   fail Flaw { measure, fault: :fit, message }
 }
 
+// The body's outline before its foot is cut, when it's solid from its base straight down.
+pub fn Pot.thrown_section(self) -> List<Ring> {
+  [Ring { height: 0, width: @sizes.get(:base) }] + @body.above_foot()
+}
+
 // It's empty if the pot has no lid.
 pub fn Pot.lid_section(self) -> List<Ring> {
   if @sizes.has(:lid_width) { lid.section(@sizes) } else { [] }

@@ -1,3 +1,4 @@
+import math { pi }
 import test_tabs { BrowserTab, css, open_tab, role }
 import ../reading { drawn_size, drawn_volume, number_in, only_text, open_sheet }
 
@@ -63,9 +64,13 @@ test "every sample's capacity is the volume of the inside that's drawn" {
   }
 }
 
-test "the jar's ball is the wet clay that's drawn, and a quarter more" {
+test "the jar's ball is the wet clay that's drawn, what's cut from its foot, and a quarter more" {
   tab = open_tab("/")
-  grams = drawn_volume(tab, ".body .wet") * 1.9 * 1.25
+
+  // The foot is 5 mm tall. Its ring is 4 mm narrower than the base, and 5 mm thick.
+  base = number_in(only_text(tab, ".callout-base .fired"))
+  cut = pi / 4.0 * (base.powi(2) - (base - 0.4).powi(2) + (base - 1.4).powi(2)) * 0.5
+  grams = (drawn_volume(tab, ".body .wet") + cut / 0.88.powi(3)) * 1.9 * 1.25
   expect only_text(tab, ".balls .wet") == "about {((grams / 10.0).ceil() * 10.0).to_fixed(0)} g"
 }
 

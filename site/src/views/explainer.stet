@@ -27,8 +27,8 @@ pub view Explainer(layout: Layout) {
       </section>
       <footer>
         "A wet size is the fired size ÷ (100% − shrinkage). The capacity is the volume of the shaded "
-        "inside, before glazing. A ball is the clay in the section at its wet size, plus an allowance "
-        "for trimming. The page’s clays are made up, so fire a test bar of your own."
+        "inside, before glazing. A ball is the clay in the wet pot before any foot is cut, plus an "
+        "allowance for trimming. The page’s clays are made up, so fire a test bar of your own."
       </footer>
     } else {
       <p class="empty">"The drawing will appear once the marked lines are mended."</p>
