@@ -1,5 +1,8 @@
 import test_tabs { css, open_tab }
-import ./reading { cylinder, drawn_size, drawn_volume, margin, only_text, open_sheet, retype }
+import ./reading {
+  cylinder, drawn_size, drawn_volume, margin, only_text, open_sheet, problems, retype, tumbler,
+  with_gallery,
+}
 
 with test_tabs
 
@@ -87,6 +90,37 @@ test "a lid that could slide off its ledge is marked, and the jar stays" {
     "With 9.9 mm of play, the lid can slide until one edge drops in. Widen it, or the rim’s ledge."
   )
   expect drawn_size(tab, ".lid .fired") == lid
+}
+
+test "a lid that would jam in its gallery or tip into it is marked, and the drawing stays" {
+  tab = open_sheet(with_gallery("79 mm"))
+  expect problems(tab).is_empty() and drawn_size(tab, ".lid .fired") == "7.9 × 0.5"
+  retype(tab, "79 mm", "76 mm")
+  expect problems(tab).is_empty()
+
+  for (from, to) in [("76 mm", "80 mm"), ("80 mm", "79.01 mm"), ("79.01 mm", "75.9 mm")] {
+    retype(tab, from, to)
+    expect tab.count(css("li.problem")) == 1 and margin(tab, 12) == ["won’t fit"]
+    expect drawn_size(tab, ".lid .fired") == "7.6 × 0.5"
+    expect only_text(tab, ".balls .wet") == "about 590 g"
+  }
+}
+
+test "a flange that would jam, or let its lid tip in, is marked" {
+  tab = open_sheet("{tumbler}[lid]\nwidth = 90 mm\nflange = 79 mm")
+  expect problems(tab).is_empty()
+  retype(tab, "79 mm", "79.5 mm")
+  expect tab.count(css("li.problem")) == 1 and margin(tab, 11) == ["won’t fit"]
+
+  retype(tab, "90 mm\nflange = 79.5 mm", "84 mm\nflange = 78 mm")
+  expect problems(tab).is_empty()
+  retype(tab, "84 mm", "83.9 mm")
+  expect tab.count(css("li.problem")) == 1 and margin(tab, 11) == ["won’t fit"]
+
+  retype(tab, "83.9 mm\nflange = 78 mm", "90 mm")
+  expect problems(tab).is_empty()
+  retype(tab, "90 mm", "85.1 mm")
+  expect problems(tab).is_empty()
 }
 
 test "a misspelled name is pointed out" {

@@ -67,6 +67,22 @@ pub const cylinder = """
   width = rim opening + 16 mm
   """
 
+// A cylinder in a stock clay, with no lid. It ends under [rim], so what's added starts on line 9.
+pub const tumbler = """
+  [clay]
+  name = Harbor Buff
+  [body]
+  height = 10 cm
+  base = 9 cm
+  wall = 5 mm
+  [rim]
+  opening = 8 cm
+
+  """
+
+// The lid's width is on line 12.
+pub fn with_gallery(lid: Str) -> Text { "{tumbler}ledge = 5 mm\nseat = 7 mm\n[lid]\nwidth = {lid}" }
+
 fn paste_over(tab: BrowserTab, text: Str) {
   tab.press_in("Making sheet", "ctrl+a")
   tab.paste("Making sheet", text)
@@ -85,3 +101,6 @@ pub fn retype(tab: BrowserTab, from: Str, to: Str) {
 }
 
 pub fn margin(tab: BrowserTab, line: Int) -> List<Text> { tab.texts(css("#line-{line} > span")) }
+
+// Each problem's line, and then its message.
+pub fn problems(tab: BrowserTab) -> List<Text> { tab.texts(css(".problems li > *")) }
