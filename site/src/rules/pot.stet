@@ -5,7 +5,7 @@ import ./clearance { are_apart }
 import ./lid
 import ./profile { Ring, width_at }
 import ./sizes { Flaw, Sizes, said }
-import ./units { Length }
+import ./units { Length, mm }
 import ./measures { Measure }
 
 pub data Flaws { all: List<Flaw> }
@@ -22,12 +22,22 @@ pub type Pot { pub readonly sizes: Sizes, pub readonly body: Body }
     @sizes.get(:lid_width) > @sizes.get(:opening) - 2 * @sizes.get(:ledge)
       and (@sizes.get(:seat) <= 0 or @sizes.get(:lid_width) <= @sizes.get(:opening))
   }
-  // Wherever the lid slides to, its far edge is still on the ledge or the rim.
+  // A lid has a millimeter of play across its gallery, and so has a flange, from the mouth down.
+  claim if @sizes.has(:lid_width) and is_held(@sizes) { can_slide(@sizes, @body, 1 * mm) }
+  claim if @sizes.has(:lid_width) and @sizes.get(:flange) > 0 {
+    @sizes.get(:flange) + 1 * mm <= @sizes.get(:opening) - 2 * @sizes.get(:ledge)
+  }
+  // Wherever the lid slides to, its far edge is still on the ledge or the rim. If a gallery or a
+  // flange holds it, that's by a millimeter.
   claim every shift: Length {
     if @sizes.has(:lid_width) and can_slide(@sizes, @body, shift) {
-      @sizes.get(:lid_width) - shift > @sizes.get(:opening) - 2 * @sizes.get(:ledge)
+      covered = @sizes.get(:lid_width) - shift
+      hole = @sizes.get(:opening) - 2 * @sizes.get(:ledge)
+      covered > hole and (not is_held(@sizes) or covered >= hole + 2 * mm)
     }
   }
+
+spec fn is_held(sizes: Sizes) -> Bool { sizes.get(:seat) > 0 or sizes.get(:flange) > 0 }
 
 // Whether a lid can be half of `shift` off center. Its gallery stops it, and so does its flange.
 // One that has neither could be pushed right off, so it's taken to stay within the rim.

@@ -1,16 +1,21 @@
 import random
+import sim
 import ./clearance { distance, distance_to }
 import ./measures { Measure }
 import ./profile { highest, lowest, volume, widest }
 
 // A cylinder with an opening of 100 mm, and some other sizes in millimeters.
-fn cylinder(others: [(Measure, Int)]) -> Pot {
+fn cylinder_sizes(others: [(Measure, Int)]) -> Sizes {
   plain: List<(Measure, Int)> = [(:height, 105), (:base, 110), (:wall, 5), (:opening, 100)]
-  Pot(Sizes { given: Map.of(plain + others, ((measure, size)) => (measure, size * 100)) })
+  Sizes { given: Map.of(plain + others, ((measure, size)) => (measure, size * 100)) }
 }
 
-fn blamed(others: [(Measure, Int)]) -> List<Measure> {
-  _ = cylinder(others) catch flaws { return flaws.all.map(flaw => flaw.measure) }
+fn cylinder(others: [(Measure, Int)]) -> Pot { Pot(cylinder_sizes(others)) }
+
+fn blamed(others: [(Measure, Int)]) -> List<Measure> { flawed(cylinder_sizes(others)) }
+
+fn flawed(sizes: Sizes) -> List<Measure> {
+  _ = Pot(sizes) catch flaws { return flaws.all.map(flaw => flaw.measure) }
   []
 }
 
@@ -39,6 +44,42 @@ test "either a gallery or a flange is enough to hold a lid" {
   expect blamed([(:ledge, 5), (:seat, 6), (:lid_width, 92), (:flange, 89)]).is_empty()
   expect blamed([(:ledge, 5), (:seat, 6), (:lid_width, 96), (:flange, 40)]).is_empty()
   expect blamed([(:ledge, 5), (:seat, 6), (:lid_width, 92), (:flange, 88)]) == [:lid_width]
+}
+
+// Lengths on both sides of each limit on a lid's fit.
+const spares = [-1, 0, 1, 99, 100, 101, 299, 300, 301, 400]
+
+test "a lid is accepted just when it has a millimeter of play and of overlap" (wider: u16) {
+  (has_gallery, has_flange) = each((true, false), (false, true), (true, true))
+  (lid_play, flange_play) = (sim.one_of(spares), sim.one_of(spares))
+  (throat, ledge) = (3000 + Int(wider), if has_gallery { sim.one_of([199, 200, 300]) } else { 0 })
+  opening = throat + 2 * ledge
+  width = if has_gallery { opening - lid_play } else { throat + sim.one_of(spares) }
+  given: List<(Measure, Int)> = [
+    (:height, 10_000),
+    (:base, opening + 1000),
+    (:wall, 500),
+    (:opening, opening),
+    (:ledge, ledge),
+    (:seat, if has_gallery { 700 } else { 0 }),
+    (:lid_width, width),
+    (:flange, if has_flange { throat - flange_play } else { 0 }),
+  ]
+
+  var plays = List<(Measure, Length)>()
+  if has_gallery { plays.push((:lid_width, lid_play)) }
+  if has_flange { plays.push((:flange, flange_play)) }
+  tight = plays.filter(it => it.1 < 100).map(it => it.0)
+  stays_on = plays.any(it => width - it.1 - throat >= 200)
+
+  found = flawed(Sizes { given: Map.of(given, pair => pair) })
+  if width <= throat {
+    expect found == [:lid_width]
+  } else if not tight.is_empty() or stays_on {
+    expect found == tight
+  } else {
+    expect found == [plays[0].0]
+  }
 }
 
 test "a lid that nothing holds has to reach past the middle of the lip" {
