@@ -16,8 +16,6 @@ server, and keeps your sheets in the browser.
 
 - **Should caliper settings be finer?** They're rounded to a millimeter or a sixteenth, which can hide
   a lid's play. At 650 ml, the tea caddy's opening and flange both read 3 1/16 in.
-- **Should a lid need some least play and overlap?** One with no play is accepted, and so is one that
-  can slide to within 0.01 mm of dropping in. So is a lid that no gallery or flange holds.
 - **Should old versions outlast a reload?** Undo doesn't, so a clay of your own that a clay button has
   replaced is then gone. A deleted sheet is gone once its notice closes.
 
@@ -87,13 +85,15 @@ say what gets past those checks.
   has its full thickness below a thinner lip, the drawn floor and foot, the other checks, and which
   line is marked.
 
-**A lid stays on its pot.** This is checked as each pot is built, too.
+**A lid neither jams nor tips in.** This is checked as each pot is built, too. It's about fired sizes,
+and the check is never given the clay or the units.
 
-- Proved: a lid is no wider than its gallery. However far its gallery and its flange let it slide, its
-  edge stays on the ledge or the rim. Nothing stops a lid that has neither, so that one is only proved
-  to cover the opening while it's centered, or within the rim's outer edge.
-- Only tested: that a lid which fits is accepted, that a flange clears the wall, and that the lid and
-  the ledge are drawn at the sizes that were checked.
+- Proved: a lid has at least 1 mm of play across its gallery, and so has a flange, from the mouth down
+  to its tip. However far they let the lid slide, its edge rests on at least 1 mm of the ledge or the
+  rim. Nothing stops a lid that has neither, so that one is only proved to cover the opening while
+  it's centered, or within the rim's outer edge.
+- Only tested: that a lid which fits is accepted, even with exactly 1 mm, which line is marked, and
+  that the lid and the ledge are drawn at the sizes that were checked.
 
 **A circular dependency is marked at its own line.**
 
@@ -125,8 +125,8 @@ Undo, files and the saving of sheets are only tested.
   gallery, so that it keeps both its thickness and its opening. If the belly is too near the top to
   leave room for that, the wall is marked, or the lip if that's thinner. Beside a sharp waist, a wall
   is drawn a little too thick.
-- A lid in a gallery needs less play than its ledge is wide, unless a flange holds it. One that only
-  rests on the rim has to reach past the middle of the rim's top.
+- If a lid and its flange are both too tight, both are marked. A lid that only rests on the rim has to
+  reach past the middle of the rim's top.
 - A capacity is out of reach if sizes in steps of 0.01 mm can't come within 1% above it. If it's an
   impossible wall that stops the pot from growing, that's marked too.
 - Capacity is to the gallery, or to the brim if there's none. It doesn't allow for glaze or a flange.

@@ -87,7 +87,7 @@ test "a lid that could slide off its ledge is marked, and the jar stays" {
   retype(tab, "play = 1.5 mm", "play = 9.9 mm")
   expect tab.count(css("li.problem")) == 1 and margin(tab, 28) == ["won’t fit"]
   expect tab.is_visible(
-    "With 9.9 mm of play, the lid can slide until one edge drops in. Widen it, or the rim’s ledge."
+    "With 9.9 mm of play, the lid can slide until one edge drops in. It needs 1 mm of overlap. Widen it, or the rim’s ledge."
   )
   expect drawn_size(tab, ".lid .fired") == lid
 }

@@ -2,7 +2,7 @@
 import ./body { band }
 import ./clearance { are_apart, pinch }
 import ./profile { Ring, rounded }
-import ./sizes { Flaw, Sizes, said }
+import ./sizes { Flaw, Sizes, least_overlap, said }
 import ./units { Length }
 
 // A knob's outline above the dome. Each height and width is a percentage of the knob's width.
@@ -21,12 +21,9 @@ pub fn check(sizes: Sizes) {
 
   (width, flange, throat) = (sizes.get(:lid_width), sizes.get(:flange), sizes.throat())
   if width <= throat {
-    message = "A lid of {said(width)} would fall through a gap of {said(throat)}. Widen it, or the rim’s ledge."
-    fail Flaw { measure: :lid_width, fault: :fit, message }
-  }
-
-  if sizes.get(:seat) > 0 and width > sizes.get(:opening) {
-    message = "A lid of {said(width)} won’t go into an opening of {said(sizes.get(:opening))}."
+    is_held = sizes.get(:seat) > 0 or flange > 0
+    needs = if is_held { ", and needs {said(least_overlap)} of overlap" } else { "" }
+    message = "A lid of {said(width)} would fall through a gap of {said(throat)}{needs}. Widen it, or the rim’s ledge."
     fail Flaw { measure: :lid_width, fault: :fit, message }
   }
 

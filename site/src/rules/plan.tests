@@ -61,9 +61,18 @@ test "a line that can't be read isn't also reported by the lines that need it" {
   expect marks(Sample.jar.text.replace("opening = 70%", "opening 70%")) == [(22, :unreadable)]
 }
 
-test "the sample jar's lid needs less play than its ledge is wide" {
-  expect marks(Sample.jar.text.replace("1.5 mm", each("0 mm", "4.9 mm"))).is_empty()
-  expect marks(Sample.jar.text.replace("1.5 mm", each("5 mm", "9.9 mm"))) == [(28, :fit)]
+test "the sample jar's lid needs a millimeter of play, and a millimeter of its ledge to spare" {
+  expect marks(Sample.jar.text.replace("1.5 mm", each("1 mm", "4 mm"))).is_empty()
+  expect marks(Sample.jar.text.replace("1.5 mm", each("0 mm", "0.99 mm", "4.01 mm", "4.9 mm", "5 mm", "9.9 mm"))) == [(28, :fit)]
+}
+
+test "a flange with exactly a millimeter of play fits a rounded pot of any size" (extra: u16) {
+  text = each(
+    Sample.caddy.text.replace("neck = 9 mm", "neck = {each(0, 9)} mm"),
+    Sample.jar.text.replace("1.5 mm", "1 mm\nflange = rim opening - 2 * ledge - 1 mm"),
+  )
+  line = Sheet.read(text).entry_for(:height)?.line else panic("a sample has a height")
+  expect marks(with_value(text, line, "{F64(8000 + Int(extra)) / 100.0} mm")) == []
 }
 
 test "whatever numbers a sample is given, it's drawn or marked" (

@@ -3,8 +3,8 @@ import ./body { Body }
 import ./checks { conflicts }
 import ./clearance { are_apart }
 import ./lid
-import ./profile { Ring, width_at }
-import ./sizes { Flaw, Sizes, said }
+import ./profile { Ring, is_within, width_at }
+import ./sizes { Flaw, Sizes, least_overlap, least_play, said }
 import ./units { Length, mm }
 import ./measures { Measure }
 
@@ -24,9 +24,6 @@ pub type Pot { pub readonly sizes: Sizes, pub readonly body: Body }
   }
   // A lid has a millimeter of play across its gallery, and so has a flange, from the mouth down.
   claim if @sizes.has(:lid_width) and is_held(@sizes) { can_slide(@sizes, @body, 1 * mm) }
-  claim if @sizes.has(:lid_width) and @sizes.get(:flange) > 0 {
-    @sizes.get(:flange) + 1 * mm <= @sizes.get(:opening) - 2 * @sizes.get(:ledge)
-  }
   // Wherever the lid slides to, its far edge is still on the ledge or the rim. If a gallery or a
   // flange holds it, that's by a millimeter.
   claim every shift: Length {
@@ -48,9 +45,10 @@ spec fn can_slide(sizes: Sizes, body: Body, shift: Length) -> Bool {
     return width + shift <= sizes.get(:opening) + 2 * sizes.get(:lip)
   }
 
-  (seat <= 0 or width + shift <= sizes.get(:opening))
-    and (flange <= 0
-      or every level in body.levels { level.height < tip or flange + shift <= level.inside })
+  clears_wall = flange + shift <= sizes.get(:opening) - 2 * sizes.get(:ledge)
+    and is_within(body.hollow(), tip, flange + shift)
+    and every level in body.levels { level.height < tip or flange + shift <= level.inside }
+  (seat <= 0 or width + shift <= sizes.get(:opening)) and (flange <= 0 or clears_wall)
 }
 
 pub fn Pot.new(sizes: Sizes) -> Pot {
@@ -58,61 +56,84 @@ pub fn Pot.new(sizes: Sizes) -> Pot {
 
   all = conflicts(sizes)
   if not all.is_empty() { fail Flaws { all } }
-  assemble(sizes) catch flaw { fail Flaws { all: [flaw] } }
+  assemble(sizes) catch Flaw(flaw) { fail Flaws { all: [flaw] } }
 }
 
 fn assemble(sizes: Sizes) -> Pot {
   body = Body(sizes)
   if sizes.has(:lid_width) {
     lid.check(sizes)
-    check_slide(sizes, room_for_flange(sizes, body))
+    gap = gap_for_flange(sizes, body)
+    check_play(sizes, gap)
+    check_slide(sizes, gap)
   }
 
   Pot { sizes, body }
 }
 
-// The narrowest that the pot is beside its lid's flange. Fails unless the flange clears the wall
-// all the way down, and not just at the mouth.
-fn room_for_flange(sizes: Sizes, body: Body) -> Length {
+// The narrowest that the pot is beside its lid's flange: at the mouth, at the flange's tip, or
+// anywhere between.
+fn gap_for_flange(sizes: Sizes, body: Body) -> Length {
   tip = sizes.seat_height() - lid.flange_depth(sizes)
   if tip <= sizes.floor_height() {
     fail Flaw { measure: :flange, fault: :fit, message: "This flange would stand on the floor." }
   }
 
-  room = body.levels.filter(level => level.height >= tip).map(level => level.inside).min()
+  between = body.levels.filter(level => level.height >= tip).map(level => level.inside).min()
     else panic("a wall reaches its seat")
-  gap = min(room, width_at(body.hollow(), tip))
-  if sizes.get(:flange) > gap {
-    message = "A flange of {said(sizes.get(:flange))} won’t go into a gap of {said(gap)}."
-    fail Flaw { measure: :flange, fault: :fit, message }
+  min(min(sizes.throat(), width_at(body.hollow(), tip)), between)
+}
+
+fn check_play(sizes: Sizes, flange_gap: Length) {
+  (width, opening, flange) = (sizes.get(:lid_width), sizes.get(:opening), sizes.get(:flange))
+  var all = List<Flaw>()
+  if sizes.get(:seat) > 0 and opening - width < least_play {
+    message = too_tight("lid", width, "an opening", opening)
+    all.push(Flaw { measure: :lid_width, fault: :fit, message })
   }
 
-  room
+  if flange > 0 and flange_gap - flange < least_play {
+    message = too_tight("flange", flange, "a gap", flange_gap)
+    all.push(Flaw { measure: :flange, fault: :fit, message })
+  }
+
+  if not all.is_empty() { fail Flaws { all } }
+}
+
+fn too_tight(piece: Str, width: Length, hole: Str, room: Length) -> Text {
+  if width > room {
+    "A {piece} of {said(width)} won’t go into {hole} of {said(room)}. It needs {said(least_play)} of play."
+  } else {
+    "This {piece} has {said(room - width)} of play in {hole} of {said(room)}. It needs {said(least_play)}."
+  }
 }
 
 // A lid that's pushed to one side loses all of its play from the other.
-fn check_slide(sizes: Sizes, flange_room: Length) {
+fn check_slide(sizes: Sizes, flange_gap: Length) {
   (width, flange) = (sizes.get(:lid_width), sizes.get(:flange))
   (has_gallery, has_flange) = (sizes.get(:seat) > 0, flange > 0)
   play = match (has_gallery, has_flange) {
-    (true, true) => min(sizes.get(:opening) - width, flange_room - flange)
+    (true, true) => min(sizes.get(:opening) - width, flange_gap - flange)
     (true, false) => sizes.get(:opening) - width
-    (false, true) => flange_room - flange
-    (false, false) => sizes.rim_width() - width
+    (false, true) => flange_gap - flange
+    (false, false) => return check_loose_lid(sizes)
   }
 
-  if width - play > sizes.throat() { return }
-  measure = if has_flange and not has_gallery { Measure.flange } else { Measure.lid_width }
-  other = if has_gallery {
-    ", or the rim’s ledge"
-  } else if has_flange {
-    ", or its flange"
-  } else {
-    ""
-  }
-
-  message = "With {said(play)} of play, the lid can slide until one edge drops in. Widen it{other}."
+  overlap = (width - play - sizes.throat()) / 2
+  if overlap >= least_overlap { return }
+  (measure, other) =
+    if has_gallery { (Measure.lid_width, "the rim’s ledge") } else { (Measure.flange, "its flange") }
+  outcome = if overlap > 0 { "rests on only {said(overlap)}" } else { "drops in" }
+  message = "With {said(play)} of play, the lid can slide until one edge {outcome}. It needs {said(least_overlap)} of overlap. Widen it, or {other}."
   fail Flaw { measure, fault: :fit, message }
+}
+
+// A lid that nothing holds only has to cover its pot while it's within the rim.
+fn check_loose_lid(sizes: Sizes) {
+  play = sizes.rim_width() - sizes.get(:lid_width)
+  if sizes.get(:lid_width) - play > sizes.throat() { return }
+  message = "With {said(play)} of play, the lid can slide until one edge drops in. Widen it."
+  fail Flaw { measure: :lid_width, fault: :fit, message }
 }
 
 // The body's outline before its foot is cut, when it's solid from its base straight down.

@@ -20,7 +20,7 @@ fn flawed(sizes: Sizes) -> List<Measure> {
 }
 
 test "a flat lid is a disk" {
-  expect volume(cylinder([(:ledge, 5), (:seat, 6), (:lid_width, 100)]).lid_section()) == 39_269
+  expect volume(cylinder([(:ledge, 5), (:seat, 6), (:lid_width, 99)]).lid_section()) == 38_488
   expect cylinder([]).lid_section().is_empty()
 }
 
@@ -31,19 +31,19 @@ test "a lid has its flange, its dome and its knob" {
 }
 
 test "a lid has to rest on the ledge, inside the opening" {
-  expect blamed([(:ledge, 5), (:seat, 6), (:lid_width, each(96, 100))]).is_empty()
-  expect blamed([(:ledge, 5), (:seat, 6), (:lid_width, each(90, 91, 95, 101))]) == [:lid_width]
+  expect blamed([(:ledge, 5), (:seat, 6), (:lid_width, each(96, 99))]).is_empty()
+  expect blamed([(:ledge, 5), (:seat, 6), (:lid_width, each(90, 91, 95, 100, 101))]) == [:lid_width]
 }
 
-test "a flange holds a lid only if it has less play than the lid has overlap" {
-  expect blamed([(:lid_width, 112), (:flange, each(89, 100))]).is_empty()
-  expect blamed([(:lid_width, 112), (:flange, each(40, 88))]) == [:flange]
+test "a flange has to have play, and still keep its lid on the rim" {
+  expect blamed([(:lid_width, 112), (:flange, each(90, 99))]).is_empty()
+  expect blamed([(:lid_width, 112), (:flange, each(40, 88, 89, 100))]) == [:flange]
 }
 
 test "either a gallery or a flange is enough to hold a lid" {
-  expect blamed([(:ledge, 5), (:seat, 6), (:lid_width, 92), (:flange, 89)]).is_empty()
+  expect blamed([(:ledge, 5), (:seat, 6), (:lid_width, 93), (:flange, 89)]).is_empty()
   expect blamed([(:ledge, 5), (:seat, 6), (:lid_width, 96), (:flange, 40)]).is_empty()
-  expect blamed([(:ledge, 5), (:seat, 6), (:lid_width, 92), (:flange, 88)]) == [:lid_width]
+  expect blamed([(:ledge, 5), (:seat, 6), (:lid_width, 92), (:flange, each(88, 89))]) == [:lid_width]
 }
 
 // Lengths on both sides of each limit on a lid's fit.
@@ -88,12 +88,16 @@ test "a lid that nothing holds has to reach past the middle of the lip" {
 }
 
 test "a flange has to clear the wall at its very tip" {
-  // This cone is 276 mm wide inside at the tip, and 278 mm at the next ring up.
+  // This cone is just under 276 mm wide inside at the tip, and 278 mm at the next ring up.
   cone: List<(Measure, Int)> = [
     (:height, 102), (:opening, 300), (:curve, 0), (:lid_width, 330), (:lid_thickness, 6),
   ]
-  expect blamed(cone + [(Measure.flange, 275)]).is_empty()
-  expect blamed(cone + [(Measure.flange, 277)]) == [:flange]
+  expect blamed(cone + [(Measure.flange, 274)]).is_empty()
+  expect blamed(cone + [(Measure.flange, each(275, 277))]) == [:flange]
+
+  // It's the tip that stops the lid from sliding, too.
+  expect blamed(cone + [(Measure.flange, 274), (Measure.lid_width, 304)]).is_empty()
+  expect blamed(cone + [(Measure.flange, 274), (Measure.lid_width, 303)]) == [:flange]
 }
 
 // The least thickness of a lid's dome, as it's drawn.
@@ -109,16 +113,16 @@ test "a tall dome on a narrow ledge keeps its thickness" {
     >= 500.0
 }
 
-// A cylinder with a lid that fills its gallery, and is otherwise of any proportions.
+// A cylinder with a lid that has just enough play in its gallery, and is otherwise of any proportions.
 fn any_lid(seed: u64, largest: Length) -> Sizes {
   var dice = random.new(seed)
-  (throat, ledge) = (1000 + dice.below(largest), 1 + dice.below(1500))
-  (width, thickness) = (throat + 2 * ledge, 100 + dice.below(min(largest / 4, 2900)))
+  (throat, ledge) = (1000 + dice.below(largest), 200 + dice.below(1301))
+  (width, thickness) = (throat + 2 * ledge - 100, 100 + dice.below(min(largest / 4, 2900)))
   var given: List<(Measure, Int)> = [
     (:height, 20_000),
-    (:base, width + 1000),
+    (:base, width + 1100),
     (:wall, 500),
-    (:opening, width),
+    (:opening, width + 100),
     (:ledge, ledge),
     (:seat, 600),
     (:lid_width, width),
@@ -126,8 +130,8 @@ fn any_lid(seed: u64, largest: Length) -> Sizes {
     (:dome, dice.below([100, width / 2, 2 * width][dice.below(3)])),
   ]
   if dice.below(2) == 0 { given.push((:knob, dice.below(width))) }
-  if dice.below(2) == 0 and throat > 2 * thickness {
-    given.push((:flange, throat - dice.below(throat - 2 * thickness)))
+  if dice.below(2) == 0 and throat - 100 > 2 * thickness {
+    given.push((:flange, throat - 100 - dice.below(throat - 100 - 2 * thickness)))
   }
 
   Sizes { given: Map.of(given, pair => pair) }
@@ -145,7 +149,7 @@ test "a lid of any shape is accepted, and has the thickness that was asked for" 
 }
 
 test "the thinnest lid keeps its millimeter, however steep its dome is" {
-  thin: List<(Measure, Int)> = [(:ledge, 1), (:seat, 6), (:lid_width, 100), (:lid_thickness, 1)]
+  thin: List<(Measure, Int)> = [(:ledge, 2), (:seat, 6), (:lid_width, 99), (:lid_thickness, 1)]
   pot = cylinder(thin + [(Measure.dome, each(0, 10, 30, 100)), (Measure.knob, each(0, 20))])
   expect thinnest_of_dome(pot) >= 100.0
 }

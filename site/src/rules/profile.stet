@@ -25,8 +25,21 @@ pub fn volume(rings: [Ring]) -> Volume {
   total / 1000 * 355 / (113 * 12) / 1000
 }
 
+// Whether a width is inside the line that joins the rings below and above its height.
+pub spec fn is_within(rings: [Ring], height: Length, width: Length) -> Bool {
+  opaque
+
+  at = rings.find_where(ring => ring.height >= height) else return false
+  if at == 0 { return width <= rings[0].width }
+  (below, above) = (rings[at - 1], rings[at])
+  (width - below.width) * (above.height - below.height)
+    <= (above.width - below.width) * (height - below.height)
+}
+
 // How wide a rising profile is at a height that it reaches.
 pub fn width_at(rings: [Ring], height: Length) -> Length {
+  claim every width: Length { is_within(rings, height, width) == (width <= result) }
+
   at = rings.find_where(ring => ring.height >= height) else panic("the profile reaches this height")
   if at == 0 { return rings[0].width }
   (from, to) = (rings[at - 1], rings[at])

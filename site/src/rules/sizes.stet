@@ -7,6 +7,10 @@ pub const thinnest_wall = 1 * mm
 pub const thickest_wall = 3 * cm
 pub const largest_size = 200 * cm
 
+// A lid's play is measured right across its pot, and its overlap at one edge.
+pub const least_play = 1 * mm
+pub const least_overlap = 1 * mm
+
 // Each is a Length, except that a share is in thousandths.
 pub data Sizes { given: Map<Measure, Int> }
 
