@@ -1,6 +1,6 @@
 import math { pi }
 import test_tabs { BrowserTab, css, open_tab, role }
-import ../reading { drawn_size, drawn_volume, number_in, only_text, open_sheet }
+import ../reading { drawn_size, drawn_volume, number_in, only_text, open_sheet, problems }
 
 with test_tabs
 
@@ -77,4 +77,17 @@ test "the jar's ball is the wet clay that's drawn, what's cut from its foot, and
 test "a plate's capacity is written clear of it" {
   tab = open_sheet(reading.cylinder.replace("11.2 cm", "12 mm"))
   expect not tab.bounding_box(css(".capacity")).overlaps(tab.bounding_box(css(".body .wet")))
+}
+
+test "the tea caddy's flange reads less than its opening, in inches" {
+  tab = open_tab("/")
+  tab.click(role(:tab, "Tea caddy"))
+  for capacity in 450..=650 by 50 {
+    tab.click("A little more")
+    expect problems(tab).is_empty() and only_text(tab, ".capacity .amount") == "{capacity} ml"
+  }
+
+  tab.click("inches")
+  expect ["opening", "flange", "height"].map(name => only_text(tab, ".callout-{name} .wet"))
+    == ["3 3/32 in", "3 1/32 in", "5 7/8 in"]
 }
