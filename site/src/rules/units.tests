@@ -14,6 +14,27 @@ test "inches are the fractions on a ruler" {
   expect Units.imperial.length(-635) == "-1/4 in"
 }
 
+// Each length that some words give, in millimeters.
+pub fn lengths_in(text: Str) -> List<F64> {
+  var found = List<F64>()
+  var count: F64? = none
+  for word in text.words() {
+    (top, bottom) = word.cut('/')
+    if top.to_float() is some(number) {
+      count = (count else 0.0) + number / (bottom?.to_float() else 1.0)
+    } else if count.take() is some(total) {
+      found.push(total * match word.first_bytes(2) {
+        "mm" => 1.0
+        "cm" => 10.0
+        "in" => 25.4
+        else => panic("{word} isn't a unit of length")
+      })
+    }
+  }
+
+  found
+}
+
 test "volumes and weights" {
   expect Units.metric.volume(650_400) == "650 ml"
   expect Units.metric.volume(2_500_000) == "2.5 liters"

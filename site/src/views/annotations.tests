@@ -1,6 +1,9 @@
 import math { pi }
 import test_tabs { BrowserTab, css, open_tab, role }
-import ../reading { drawn_size, drawn_volume, number_in, only_text, open_sheet, problems }
+import ../reading {
+  drawn_size, drawn_volume, number_in, only_text, open_sheet, problems, retype, with_gallery,
+}
+import ../rules/units { lengths_in }
 
 with test_tabs
 
@@ -90,4 +93,44 @@ test "the tea caddy's flange reads less than its opening, in inches" {
   tab.click("inches")
   expect ["opening", "flange", "height"].map(name => only_text(tab, ".callout-{name} .wet"))
     == ["3 3/32 in", "3 1/32 in", "5 7/8 in"]
+}
+
+// A size as it reads in each of the places that show it, which have to agree.
+fn reads(tab: BrowserTab, places: [Text]) -> F64 {
+  figures = places.flat_map(place => lengths_in(only_text(tab, place)))
+  if figures.min() != figures.max() { panic("{places.join(", ")} don't agree") }
+  figures[0]
+}
+
+// The opening, the lid, the inside of the ledge and the flange, which each go inside the last.
+fn nested_sizes(tab: BrowserTab, state: Str) -> List<F64> {
+  var places: List<List<Text>> = [
+    [".callout-opening .{state}", "#line-8 .{state}"],
+    [".callout-lid_width .{state}", "#line-12 .{state}"],
+    [".callout-ledge .{state}"],
+    [".callout-flange .{state}", "#line-13 .{state}"],
+  ]
+  if state == "wet" {
+    places[0].push(".step-rim div:nth-child(1) dd")
+    places[0].push("tr:has(.in-use) td:nth-child(4)")
+    places[1].push(".step-lid div:nth-child(1) dd")
+    places[3].push(".step-lid div:nth-child(2) dd")
+  }
+
+  places.map(it => reads(tab, it))
+}
+
+test "the closest lid and flange read smaller than their openings, wherever they appear" {
+  set_time_limit(120s)
+  tab = open_sheet(with_gallery("opening - 1 mm\nflange = opening - 11 mm"))
+  tab.click(each("cm", "inches"))
+
+  // The steps add up to a sixteenth of an inch.
+  for _ in 0..8 {
+    retype(tab, "8 cm", "8 cm + 0.2 mm")
+    for state in ["wet", "fired"] {
+      sizes = nested_sizes(tab, state)
+      expect sizes[0] > sizes[1] > sizes[2] > sizes[3]
+    }
+  }
 }
