@@ -14,8 +14,6 @@ server, and keeps your sheets in the browser.
 
 ## Questions for the owner
 
-- **Should caliper settings be finer?** They're rounded to a millimeter or a sixteenth, which can hide
-  a lid's play. At 650 ml, the tea caddy's opening and flange both read 3 1/16 in.
 - **Should old versions outlast a reload?** Undo doesn't, so a clay of your own that a clay button has
   replaced is then gone. A deleted sheet is gone once its notice closes.
 
@@ -56,7 +54,7 @@ The proofs are about plain functions, and cover the calls that return. They star
 entries, so sorting the text into those, reading a formula or a percentage, and finding the line that
 a name stands for are only tested. All that the page shows is only tested too, by tests that read its
 figures back and measure its drawing against its own scale bar. The proofs are about sizes before
-they're rounded for showing.
+they're rounded for showing, except where they say how a size reads.
 
 **Another clay changes the wet figures, and no fired one.**
 
@@ -94,6 +92,13 @@ and the check is never given the clay or the units.
   it's centered, or within the rim's outer edge.
 - Only tested: that a lid which fits is accepted, even with exactly 1 mm, which line is marked, and
   that the lid and the ledge are drawn at the sizes that were checked.
+
+**A lid or a flange reads smaller than the opening that it goes into.** On a pot with a lid, the
+opening, the inside of the ledge, the lid and the flange are shown to a thirty-second of an inch.
+
+- Proved: once they're rounded, a lid is less than its gallery, and a flange is less than the inside of
+  the ledge, or the opening if there's no ledge. That's wet and fired, in any clay and either units.
+- Only tested: the writing out of a rounded size, and that each part of the page shows that one.
 
 **A circular dependency is marked at its own line.**
 

@@ -10,7 +10,14 @@ import ./frame { Frame, Layout, Point }
 pub type Gauge = outside | inside | upright | thickness
 
 // `ring` is where the measurement is taken, on the fired pot.
-pub data Callout { key measure: Measure, title: Text, gauge: Gauge, fired: Length, ring: Ring }
+pub data Callout {
+  key measure: Measure,
+  title: Text,
+  gauge: Gauge,
+  fired: Length,
+  is_fine: Bool,
+  ring: Ring,
+}
 
 pub fn callouts(plan: Plan) -> List<Callout> {
   sizes = plan.design.pot.sizes
@@ -32,6 +39,7 @@ pub fn callouts(plan: Plan) -> List<Callout> {
       title: "Inside the ledge",
       gauge: :inside,
       fired: sizes.throat(),
+      is_fine: plan.is_fine(:opening),
       ring: Ring { height: sizes.seat_height(), width: sizes.throat() },
     },
     across(plan, :belly, "Belly", :outside, sizes.get(:belly_height)),
@@ -48,7 +56,14 @@ fn across(plan: Plan, measure: Measure, title: Str, gauge: Gauge, height: Length
 }
 
 fn taken_at(plan: Plan, measure: Measure, title: Str, gauge: Gauge, ring: Ring) -> Callout {
-  Callout { measure, title, gauge, fired: plan.fired(measure), ring }
+  Callout {
+    measure,
+    title,
+    gauge,
+    fired: plan.fired(measure),
+    is_fine: plan.is_fine(measure),
+    ring,
+  }
 }
 
 // `left` and `right` are the callout's two ends on the wet outline, and `y` is where its words go.

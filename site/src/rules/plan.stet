@@ -8,7 +8,7 @@ import ./measures { Measure }
 import ./problem { Problem, Problems, fail_if_any }
 import ./profile { volume }
 import ./sheet { Entry, Sheet }
-import ./units { Length, Volume }
+import ./units { Length, Units, Volume }
 
 pub data Plan { sheet: Sheet, design: Design, clay: Clay, pots: PotCount }
 
@@ -92,6 +92,28 @@ pub fn Plan.wet(self, measure: Measure) -> Length {
   claim (result * (1000 - @clay.shrinkage) - @fired(measure) * 1000).abs() <= 500
 
   @clay.wet(@fired(measure))
+}
+
+// Whether a measurement is one that a lid's fit depends on, and so is shown more finely.
+pub fn Plan.is_fine(self, measure: Measure?) -> Bool {
+  @has(:lid_width) and measure is some(:opening | :lid_width | :flange)
+}
+
+// Rounding never hides a lid's play. A flange goes inside the ledge, if there is one, and that's
+// shown as finely as the opening.
+pub proof fn a_lid_reads_smaller_than_its_opening(plan: Plan, units: Units) {
+  require plan.has(:lid_width)
+  claim if plan.fired(:seat) > 0 { reads_smaller(plan, units, :lid_width, plan.fired(:opening)) }
+  claim if plan.fired(:flange) > 0 {
+    reads_smaller(plan, units, :flange, plan.design.pot.sizes.throat())
+  }
+}
+
+spec fn reads_smaller(plan: Plan, units: Units, piece: Measure, hole: Length) -> Bool {
+  (is_piece_fine, is_hole_fine) = (plan.is_fine(piece), plan.is_fine(:opening))
+  units.reading(plan.fired(piece), is_piece_fine) < units.reading(hole, is_hole_fine)
+    and units.reading(plan.wet(piece), is_piece_fine)
+      < units.reading(plan.clay.wet(hole), is_hole_fine)
 }
 
 pub fn Plan.capacity(self) -> Volume {

@@ -63,7 +63,12 @@ test "a line that can't be read isn't also reported by the lines that need it" {
 
 test "the sample jar's lid needs a millimeter of play, and a millimeter of its ledge to spare" {
   expect marks(Sample.jar.text.replace("1.5 mm", each("1 mm", "4 mm"))).is_empty()
-  expect marks(Sample.jar.text.replace("1.5 mm", each("0 mm", "0.99 mm", "4.01 mm", "4.9 mm", "5 mm", "9.9 mm"))) == [(28, :fit)]
+  expect marks(
+    Sample.jar.text.replace(
+      "1.5 mm",
+      each("0 mm", "0.99 mm", "4.01 mm", "4.9 mm", "5 mm", "9.9 mm"),
+    )
+  ) == [(28, :fit)]
 }
 
 test "a flange with exactly a millimeter of play fits a rounded pot of any size" (extra: u16) {

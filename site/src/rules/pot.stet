@@ -121,8 +121,12 @@ fn check_slide(sizes: Sizes, flange_gap: Length) {
 
   overlap = (width - play - sizes.throat()) / 2
   if overlap >= least_overlap { return }
-  (measure, other) =
-    if has_gallery { (Measure.lid_width, "the rim’s ledge") } else { (Measure.flange, "its flange") }
+  (measure, other) = if has_gallery {
+    (Measure.lid_width, "the rim’s ledge")
+  } else {
+    (Measure.flange, "its flange")
+  }
+
   outcome = if overlap > 0 { "rests on only {said(overlap)}" } else { "drops in" }
   message = "With {said(play)} of play, the lid can slide until one edge {outcome}. It needs {said(least_overlap)} of overlap. Widen it, or {other}."
   fail Flaw { measure, fault: :fit, message }

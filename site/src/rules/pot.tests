@@ -43,7 +43,8 @@ test "a flange has to have play, and still keep its lid on the rim" {
 test "either a gallery or a flange is enough to hold a lid" {
   expect blamed([(:ledge, 5), (:seat, 6), (:lid_width, 93), (:flange, 89)]).is_empty()
   expect blamed([(:ledge, 5), (:seat, 6), (:lid_width, 96), (:flange, 40)]).is_empty()
-  expect blamed([(:ledge, 5), (:seat, 6), (:lid_width, 92), (:flange, each(88, 89))]) == [:lid_width]
+  expect blamed([(:ledge, 5), (:seat, 6), (:lid_width, 92), (:flange, each(88, 89))])
+    == [:lid_width]
 }
 
 // Lengths on both sides of each limit on a lid's fit.
@@ -113,7 +114,8 @@ test "a tall dome on a narrow ledge keeps its thickness" {
     >= 500.0
 }
 
-// A cylinder with a lid that has just enough play in its gallery, and is otherwise of any proportions.
+// A cylinder with a lid that has just enough play in its gallery, and is otherwise of any
+// proportions.
 fn any_lid(seed: u64, largest: Length) -> Sizes {
   var dice = random.new(seed)
   (throat, ledge) = (1000 + dice.below(largest), 200 + dice.below(1301))

@@ -30,18 +30,35 @@ pub fn decimal(number: F64, places: u8) -> Text {
   text.strip_suffix(".0") else text
 }
 
-pub fn Units.length(self, length: Length) -> Text {
+// What a length reads as, in tenths of a millimeter or thirty-seconds of an inch. A ruler has
+// sixteenths, but a wall needs thirty-seconds for its shrinkage to show, and a size that `is_fine`
+// needs them for its play.
+pub fn Units.reading(self, length: Length, is_fine: Bool) -> Int {
   match self {
-    :metric if length.abs() < 2 * cm => "{decimal(F64(length) / F64(mm), 1)} mm"
-    :metric => "{(F64(length) / F64(cm)).round_to(1).to_fixed(1)} cm"
-    :imperial => "{if length < 0 { "-" } else { "" }}{inches(length.abs())} in"
+    :metric if length.abs() < 2 * cm => nearest(10 * length, mm)
+    :metric => 10 * nearest(length, mm)
+    :imperial if is_fine or length.abs() < inch => nearest(32 * length, inch)
+    :imperial => 2 * nearest(16 * length, inch)
   }
 }
 
-// A ruler has sixteenths, but a wall needs thirty-seconds for its shrinkage to show.
-fn inches(length: Length) -> Text {
-  var parts = if length < inch { 32 } else { 16 }
-  count = (length * parts + inch / 2) / inch
+// The nearest whole number of steps. A half goes away from zero.
+fn nearest(amount: Int, step: Int) -> Int {
+  (if amount < 0 { amount - step / 2 } else { amount + step / 2 }) / step
+}
+
+pub fn Units.length(self, length: Length, is_fine: Bool = false) -> Text {
+  count = @reading(length, is_fine)
+  match self {
+    :metric if length.abs() < 2 * cm => "{decimal(F64(count) / 10.0, 1)} mm"
+    :metric => "{(F64(count) / 100.0).to_fixed(1)} cm"
+    :imperial => "{if count < 0 { "-" } else { "" }}{inches(count.abs())} in"
+  }
+}
+
+// Writes a count of thirty-seconds in its lowest terms.
+fn inches(count: Int) -> Text {
+  var parts = 32
   whole = count / parts
   var rest = count % parts
   if rest == 0 { return "{whole}" }

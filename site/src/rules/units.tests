@@ -23,16 +23,31 @@ pub fn lengths_in(text: Str) -> List<F64> {
     if top.to_float() is some(number) {
       count = (count else 0.0) + number / (bottom?.to_float() else 1.0)
     } else if count.take() is some(total) {
-      found.push(total * match word.first_bytes(2) {
-        "mm" => 1.0
-        "cm" => 10.0
-        "in" => 25.4
-        else => panic("{word} isn't a unit of length")
-      })
+      found.push(
+        total * match word.first_bytes(2) {
+          "mm" => 1.0
+          "cm" => 10.0
+          "in" => 25.4
+          else => panic("{word} isn't a unit of length")
+        }
+      )
     }
   }
 
   found
+}
+
+test "a length is written as its reading, which is the nearest mark" (
+  length: i16,
+  shown: Units,
+  is_fine: Bool,
+) {
+  written = lengths_in(shown.length(Int(length).abs(), is_fine))[0]
+  count = shown.reading(length, is_fine).abs()
+  expect (written - F64(count) * if shown is :metric { 0.1 } else { 25.4 / 32.0 }).abs() < 1e-9
+
+  mark = if shown is :metric { 1.0 } else if is_fine { 25.4 / 32.0 } else { 25.4 / 16.0 }
+  expect (written - F64(length).abs() / 100.0).abs() < mark / 2.0 + 1e-9
 }
 
 test "volumes and weights" {

@@ -66,6 +66,7 @@ fn jaw(tip: Point, depth: F64) -> Text {
 // A leader runs level until it's `reach` from the axis, which clears the pot, and then to its
 // words.
 view Caption(label: Label, plan: Plan, units: Units, layout: Layout, reach: F64) {
+  (fired, is_fine) = (label.callout.fired, label.callout.is_fine)
   (from, side) = if label.is_on_left { (label.left, -1.0) } else { (label.right, 1.0) }
   x = layout.axis + side * (layout.labels_at - layout.axis)
   elbow = layout.axis + side * reach
@@ -86,9 +87,9 @@ view Caption(label: Label, plan: Plan, units: Units, layout: Layout, reach: F64)
       rx="4"
     />
     <text class="title" y="-9">{label.callout.title}</text>
-    <text class="wet" y="10">{units.length(plan.clay.wet(label.callout.fired))}</text>
+    <text class="wet" y="10">{units.length(plan.clay.wet(fired), is_fine)}</text>
     if layout is :wide {
-      <text class="fired" y="23">"fires to {units.length(label.callout.fired)}"</text>
+      <text class="fired" y="23">"fires to {units.length(fired, is_fine)}"</text>
     }
   </g>
 }

@@ -134,3 +134,16 @@ test "the closest lid and flange read smaller than their openings, wherever they
     }
   }
 }
+
+test "only a lid's fit is shown to a thirty-second" {
+  // Each of these sizes falls between two sixteenths.
+  text = with_gallery("88 mm").replace("8 cm", "89.5 mm").replace("5 mm\nseat", "4.5 mm\nseat")
+  tab = open_sheet(text)
+  tab.click("inches")
+  widths = css(":is(.callout-lid_width, .callout-opening, .callout-ledge, .callout-base) .fired")
+  expect tab.texts(widths).join(", ").replace("fires to ", "")
+    == "3 15/32 in, 3 17/32 in, 3 5/32 in, 3 9/16 in"
+
+  retype(tab, "[lid]\nwidth = 88 mm", "")
+  expect tab.texts(widths).join(", ").replace("fires to ", "") == "3 1/2 in, 3 3/16 in, 3 9/16 in"
+}

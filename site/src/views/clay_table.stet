@@ -37,7 +37,7 @@ pub view ClayTable(plan: Plan) {
         "stock" => <ClayName stock={row.stock} is_used={plan.clay.is_stock(row.stock)}/>
         "shrinkage" => "{percent(row.shrinkage)}"
         "height" => "{desk.units.length(row.height)}"
-        "opening" => "{desk.units.length(row.opening)}"
+        "opening" => "{desk.units.length(row.opening, plan.is_fine(:opening))}"
         else => "{desk.units.weight(row.ball)}"
       }
     }

@@ -85,8 +85,9 @@ view Margin() {
 view Figures(entry: Entry, plan: Plan) {
   match (plan.figure_for(entry), entry.full_name()) {
     (some(:length(fired)), _) => {
-      <span class="fired">{desk.units.length(fired)}</span>
-      <span class="wet">{desk.units.length(plan.clay.wet(fired))}</span>
+      is_fine = plan.is_fine(entry.measure())
+      <span class="fired">{desk.units.length(fired, is_fine)}</span>
+      <span class="wet">{desk.units.length(plan.clay.wet(fired), is_fine)}</span>
     }
     (some(:number(share)), "body curve") => <span class="fired">{percent(share)}</span>
     (some(:number(thousandths)), _) => <span class="fired">

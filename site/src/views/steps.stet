@@ -24,7 +24,7 @@ fn figures(plan: Plan, section: Section, units: Units) -> List<(Text, Text)> {
   if section is :clay { return weights(plan, units) }
   plan.design.measured.filter(it => it.entry.section == section).filter_map(it => {
     :length(fired) = it.figure else return none
-    some((it.entry.name, units.length(plan.clay.wet(fired))))
+    some((it.entry.name, units.length(plan.clay.wet(fired), plan.is_fine(it.entry.measure()))))
   })
 }
 
