@@ -1,5 +1,6 @@
 // The [clay] section of a sheet: what the pots are made of, and how many there are.
 import ./clay { Allowance, Clay, Shrinkage, Stock }
+import ./message { Message }
 import ./problem { Fault, Problem, fail_if_any }
 import ./sheet { Entry }
 import ./tokens { tokenize }
@@ -55,7 +56,8 @@ pub fn Batch.new(entries: [Entry], heading: Int) -> Batch {
   if Stock.named(batch.clay.name) is some(stock) {
     batch.clay = batch.clay.swapped_for(stock)
   } else if not entries.any(entry => entry.name == "shrinkage") {
-    message = "Pick one of the page’s clays, or add a line such as “shrinkage = 12%” under [clay]."
+    message =
+      Message("Pick one of the page’s clays, or add a line such as “shrinkage = 12%” under [clay].")
     problems.push(Problem { line: name?.line else heading, fault: :missing, message })
   }
 
@@ -87,7 +89,10 @@ fn Batch.apply(edit self, entry: Entry) {
 fn pot_count(written: Str) -> PotCount? { PotCount.of(try written.to_int()) }
 
 fn thousandths(entry: Entry) -> Int {
-  found = tokenize(entry.value) catch mistake { fail refusal(entry, :unreadable, mistake.message) }
+  found = tokenize(entry.value) catch mistake {
+    fail Problem { line: entry.line, fault: :unreadable, message: mistake.message }
+  }
+
   if found is [:number(number)] and number.unit is :percent {
     return (number.count * 10.0).round().to_int_clamped()
   }
@@ -95,6 +100,6 @@ fn thousandths(entry: Entry) -> Int {
   fail refusal(entry, :unreadable, "Write this as a percentage, such as 12%.")
 }
 
-fn refusal(entry: Entry, fault: Fault, message: Str) -> Problem {
-  Problem { line: entry.line, fault, message }
+fn refusal(entry: Entry, fault: Fault, words: Str) -> Problem {
+  Problem { line: entry.line, fault, message: Message(words) }
 }

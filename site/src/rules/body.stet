@@ -4,6 +4,7 @@ import ./clearance { are_apart, pinch }
 import ./contour { Contour, mix }
 import ./inset { inset }
 import ./measures { Measure }
+import ./message { Message }
 import ./profile { Level, Ring, rounded, volume }
 import ./sizes { Flaw, Sizes, said, thinnest_wall }
 import ./units { Length, Volume }
@@ -39,12 +40,14 @@ pub fn Body.new(sizes: Sizes) -> Body {
   outside = outer_wall(sizes)
   levels = wall_levels(sizes, outside)
   if levels.first_where(level => level.inside <= 0) is some(level) {
-    message = "A wall of {said(sizes.get(:wall))} would meet itself where the pot is {said(level.outside)} across."
+    message = Message(
+      "A wall of {said(sizes.get(:wall))} would meet itself where the pot is {said(level.outside)} across."
+    )
     fail Flaw { measure: :wall, fault: :wall, message }
   }
 
   if levels.any(level => level.outside - level.inside < 2 * thinnest_wall) {
-    fail Flaw { measure: :wall, fault: :wall, message: "This wall is too thin to stand." }
+    fail Flaw { measure: :wall, fault: :wall, message: Message("This wall is too thin to stand.") }
   }
 
   beside_floor = outside.filter(ring => ring.height < sizes.floor_height())
@@ -55,7 +58,9 @@ pub fn Body.new(sizes: Sizes) -> Body {
   (inner, outer) =
     (to_rim.map(level => level.inner_ring()), to_rim.map(level => level.outer_ring()))
   if pinch(inner, beside_floor + outer, thinnest) is some(ring) {
-    message = "The wall turns too sharply to stay {said(thinnest)} thick, {said(ring.height)} up. Thin it, or lower the belly."
+    message = Message(
+      "The wall turns too sharply to stay {said(thinnest)} thick, {said(ring.height)} up. Thin it, or lower the belly."
+    )
     fail Flaw { measure, fault: :wall, message }
   }
 

@@ -4,6 +4,7 @@ import ./dependencies {
   only_a_circle_leaves_any_out, working_order,
 }
 import ./formula { Formula, parse, work_out }
+import ./message { Message }
 import ./problem { Fault, Problem }
 import ./quantity { Mistake, Quantity }
 import ./sheet { Entry }
@@ -189,8 +190,9 @@ fn repeats(entries: [Entry], requests: [Request]) -> List<Problem> {
   claim result.is_empty() == (requests.size <= 1)
 
   first = requests.first() else return []
-  message =
+  message = Message(
     "Line {entries[first.position].line} already asks for a capacity. Make this one follow it."
+  )
   requests[1..].map(request => Problem {
     line: entries[request.position].line,
     fault: :repeated,
@@ -206,12 +208,9 @@ pub fn look_up(entries: [Entry], from: Entry, name: Str) -> Size {
   if nearby is some(position) { return position }
   if entries.find_where(entry => entry.full_name() == name) is some(position) { return position }
 
-  first = entries.find_where(entry => entry.name == name)
-    else fail Mistake { message: unknown(name) }
+  first = entries.find_where(entry => entry.name == name) else fail Mistake(unknown(name))
   choices = entries.filter(entry => entry.name == name).map(entry => "“{entry.full_name()}”")
-  if choices.size > 1 {
-    fail Mistake { message: "Say which {name}: {choices.join(" or ")}." }
-  }
+  if choices.size > 1 { fail Mistake("Say which {name}: {choices.join(" or ")}.") }
 
   first
 }
@@ -247,7 +246,7 @@ fn circles(entries: [Entry], needs: [List<Size>], order: [Size]) -> List<Problem
     if ordered.has(position) { continue }
     circle = circle_through(needs, position) else continue
     names = (circle + [position]).map(at => entries[at].full_name()).join(" → ")
-    message = "This goes round in a circle: {names}. Give one a size of its own."
+    message = Message("This goes round in a circle: {names}. Give one a size of its own.")
     problems.push(Problem { line: entry.line, fault: :circular, message })
   }
 

@@ -17,7 +17,7 @@ test "the lid follows the opening, wherever each is written" {
 test "a name in the same section comes before one elsewhere" {
   text = "[body]\nheight = 9 cm\nwall = 4 mm\n[foot]\nheight = 6 mm\nring = height + wall"
   expect millimeters(text) == [90.0, 4.0, 6.0, 10.0]
-  expect problems("{text}\n[rim]\nneck = height / 9").map(problem => problem.message)
+  expect problems("{text}\n[rim]\nneck = height / 9").map(problem => problem.message.words(:metric))
     == ["Say which height: “body height” or “foot height”."]
 }
 
@@ -30,13 +30,13 @@ test "what follows a fitted measurement waits for it" {
 test "each line of a circle is marked, and a line that only waits for it isn't" {
   found = problems("[rim]\nopening = lid width\n[lid]\nwidth = opening\nknob = width / 4")
   expect found.map(problem => (problem.line, problem.fault)) == [(2, :circular), (4, :circular)]
-  expect found[0].message.contains("rim opening → lid width → rim opening")
+  expect found[0].message.words(:metric).contains("rim opening → lid width → rim opening")
 }
 
 test "a fired measurement can't name the clay" {
   found = problems("[clay]\nshrinkage = 12%\n[body]\nheight = 90 cm * shrinkage")
   expect found is [Problem { line: 4, fault: :unknown, .. }]
-  expect found[0].message.contains("can’t depend on the clay")
+  expect found[0].message.words(:metric).contains("can’t depend on the clay")
 }
 
 test "only one measurement can ask for a capacity" {

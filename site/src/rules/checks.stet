@@ -1,12 +1,13 @@
 // Whether a pot's sizes agree with one another.
 import ./measures { Measure }
+import ./message { Message }
 import ./problem { Fault }
 import ./sizes { Flaw, Sizes, said }
 
 type Findings { flaws: List<Flaw> = [] }
 
-fn Findings.blame(edit self, measure: Measure, fault: Fault, message: Str) {
-  @flaws.push(Flaw { measure, fault, message })
+fn Findings.blame(edit self, measure: Measure, fault: Fault, words: Str) {
+  @flaws.push(Flaw { measure, fault, message: Message(words) })
 }
 
 pub fn conflicts(sizes: Sizes) -> List<Flaw> {

@@ -3,6 +3,7 @@ import ./body { rough_capacity }
 import ./calculation { Calculation, Request, asked_volume, goes_round, marks_every_circle }
 import ./figure { Figure, is_a_thickness }
 import ./measures { Measure, Section }
+import ./message { Message }
 import ./pot { Pot }
 import ./problem { Problem, Problems, fail_if_any }
 import ./search { Search, rungs }
@@ -63,7 +64,8 @@ fn omissions(headings: Map<Section, Int>, measurements: [Entry]) -> List<Problem
     .filter_map(measure => {
       section = measure.section
       if section.is_optional() and not headings.has(section) { return none }
-      message = "Under [{section.name}], add a line such as “{measure.title} = {measure.example}”."
+      message =
+        Message("Under [{section.name}], add a line such as “{measure.title} = {measure.example}”.")
       some(Problem { line: headings.get(section) else 1, fault: :missing, message })
     })
 }
@@ -138,7 +140,9 @@ fn fit(calculation: Calculation, request: Request) -> Design {
   (best, nearest) = working.min_by(((_, capacity)) => (capacity - request.volume).abs())
     else (10 * cm, build(calculation, 10 * cm).capacity())
   entry = calculation.entries[request.position]
-  message = "Changing the {entry.name} can’t get there. The nearest is about {Units.metric.volume(nearest)}."
+  message = Message(
+    "Changing the {entry.name} can’t get there. The nearest is about {Units.metric.volume(nearest)}."
+  )
   walls = walls_beyond(calculation, best).filter(problem => problem.line != entry.line)
   fail Problems { all: [Problem { line: entry.line, fault: :capacity, message }] + walls }
 }

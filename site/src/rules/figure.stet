@@ -1,5 +1,6 @@
 // What a line comes to, once it's known to be a sensible value for its measurement.
 import ./measures { Sort }
+import ./message { Message }
 import ./problem { Fault }
 import ./profile { rounded }
 import ./quantity { Quantity }
@@ -15,7 +16,7 @@ pub fn Figure.amount(self) -> Int {
   }
 }
 
-pub data Unsuitable { fault: Fault, message: Text }
+pub data Unsuitable { fault: Fault, message: Message }
 
 pub spec fn is_a_thickness(length: Length) -> Bool { 1 * mm <= length <= 3 * cm }
 
@@ -24,7 +25,7 @@ pub fn Figure.new(value: Quantity, sort: Sort?) -> Figure {
   claim if succeeds and sort is some(:thickness) { is_a_thickness(result.amount()) }
 
   if value.amount.abs() > 1e9 {
-    fail Unsuitable { fault: :size, message: "This is far too large." }
+    fail Unsuitable { fault: :size, message: Message("This is far too large.") }
   }
 
   if value.kind is :length {
@@ -38,7 +39,10 @@ pub fn Figure.new(value: Quantity, sort: Sort?) -> Figure {
   :number(thousandths)
 }
 
-const share_needed = Unsuitable { fault: :size, message: "Give this as a share, from 0% to 100%." }
+const share_needed = Unsuitable {
+  fault: :size,
+  message: Message("Give this as a share, from 0% to 100%."),
+}
 
 fn check_length(length: Length, sort: Sort) {
   comes_to = "This comes to {said(length)}"
@@ -46,19 +50,19 @@ fn check_length(length: Length, sort: Sort) {
     :share => fail share_needed
     :thickness if length < thinnest_wall => fail Unsuitable {
       fault: :wall,
-      message: "{comes_to}. Clay under {said(thinnest_wall)} thick won’t stand.",
+      message: Message("{comes_to}. Clay under {said(thinnest_wall)} thick won’t stand."),
     }
     :thickness if length > thickest_wall => fail Unsuitable {
       fault: :wall,
-      message: "{comes_to}. Clay over {said(thickest_wall)} thick won’t survive the kiln.",
+      message: Message("{comes_to}. Clay over {said(thickest_wall)} thick won’t survive the kiln."),
     }
     _ if length < 0 or (length == 0 and sort is :size) => fail Unsuitable {
       fault: :size,
-      message: "{comes_to}, which leaves nothing to make.",
+      message: Message("{comes_to}, which leaves nothing to make."),
     }
     _ if length > largest_size => fail Unsuitable {
       fault: :size,
-      message: "{comes_to}. The most that can be drawn is {said(largest_size)}.",
+      message: Message("{comes_to}. The most that can be drawn is {said(largest_size)}."),
     }
     else => return
   }
@@ -66,7 +70,7 @@ fn check_length(length: Length, sort: Sort) {
 
 fn check_number(thousandths: Int, sort: Sort) {
   if sort is not :share {
-    fail Unsuitable { fault: :missing, message: "This needs a unit: mm, cm or in." }
+    fail Unsuitable { fault: :missing, message: Message("This needs a unit: mm, cm or in.") }
   }
 
   if not 0 <= thousandths <= 1000 { fail share_needed }

@@ -14,24 +14,23 @@ pub fn parse(text: Str) -> Formula {
   if found.first() is some(:name("to hold")) { return :to_hold(asked_volume(found[1..])) }
 
   var parser = Parser { tokens: found }
-  parser.read_sum() catch TooDeep(_) { fail Mistake { message: "This has too many brackets." } }
+  parser.read_sum() catch TooDeep(_) { fail Mistake("This has too many brackets.") }
   match parser.next() {
     none => :sum(parser.steps)
-    some(:close) => fail Mistake { message: "A bracket is closed that was never opened." }
-    some(:name(name)) => fail Mistake {
-      message: "“{name}” isn’t a unit. Use mm, cm or in, and start a note with #.",
-    }
-    some(_) => fail Mistake { message: "A sign is missing here, such as + or *." }
+    some(:close) => fail Mistake("A bracket is closed that was never opened.")
+    some(:name(name)) =>
+      fail Mistake("“{name}” isn’t a unit. Use mm, cm or in, and start a note with #.")
+    some(_) => fail Mistake("A sign is missing here, such as + or *.")
   }
 }
 
 fn asked_volume(rest: [Token]) -> Volume {
   if rest is [:number(number)] and number.unit.kind is :volume {
     return number.unit.quantity(number.count).amount.round().to_int(ml, 10_000 * liter)
-      else fail Mistake { message: "Ask for something between 1 ml and 10,000 liters." }
+      else fail Mistake("Ask for something between 1 ml and 10,000 liters.")
   }
 
-  fail Mistake { message: "Follow “to hold” with one amount, such as 650 ml, 1.2 l or 12 fl oz." }
+  fail Mistake("Follow “to hold” with one amount, such as 650 ml, 1.2 l or 12 fl oz.")
 }
 
 type Parser { tokens: List<Token>, at: Size = 0, steps: List<Step> = [] }
@@ -64,12 +63,11 @@ fn Parser.read_product(edit self) {
 fn Parser.read_operand(edit self) {
   max_depth 60
 
-  token = @next() else fail Mistake { message: "This needs a number or a name to finish it." }
+  token = @next() else fail Mistake("This needs a number or a name to finish it.")
   @at += 1
   match token {
-    :number(number) if number.unit.kind is :volume => fail Mistake {
-      message: "To ask for a capacity, write a line such as “height = to hold 650 ml”.",
-    }
+    :number(number) if number.unit.kind is :volume =>
+      fail Mistake("To ask for a capacity, write a line such as “height = to hold 650 ml”.")
     :number(number) => @steps.push(:number(number.unit.quantity(number.count)))
     :name(name) => @steps.push(:name(name))
     :operator(:minus) => {
@@ -78,12 +76,10 @@ fn Parser.read_operand(edit self) {
     }
     :open => {
       @read_sum()
-      if @next() is not some(:close) { fail Mistake { message: "A bracket is left open." } }
+      if @next() is not some(:close) { fail Mistake("A bracket is left open.") }
       @at += 1
     }
-    :operator(_) | :close => fail Mistake {
-      message: "A number or a name is missing before a sign.",
-    }
+    :operator(_) | :close => fail Mistake("A number or a name is missing before a sign.")
   }
 }
 

@@ -11,7 +11,7 @@ fn is_mm(text: Str, expected: F64) -> Bool {
 }
 
 fn complaint(text: Str) -> Text {
-  _ = value(text) catch mistake { return mistake.message }
+  _ = value(text) catch mistake { return mistake.message.words(:metric) }
   "none"
 }
 

@@ -1,6 +1,7 @@
 // A lid, which either drops into a gallery or rests on top of the rim.
 import ./body { band }
 import ./clearance { are_apart, pinch }
+import ./message { Message }
 import ./profile { Ring, rounded }
 import ./sizes { Flaw, Sizes, least_overlap, said }
 import ./units { Length }
@@ -23,23 +24,30 @@ pub fn check(sizes: Sizes) {
   if width <= throat {
     is_held = sizes.get(:seat) > 0 or flange > 0
     needs = if is_held { ", and needs {said(least_overlap)} of overlap" } else { "" }
-    message = "A lid of {said(width)} would fall through a gap of {said(throat)}{needs}. Widen it, or the rim’s ledge."
+    message = Message(
+      "A lid of {said(width)} would fall through a gap of {said(throat)}{needs}. Widen it, or the rim’s ledge."
+    )
     fail Flaw { measure: :lid_width, fault: :fit, message }
   }
 
   if flange > 0 and flange <= 2 * sizes.get(:lid_thickness) {
-    message =
+    message = Message(
       "A flange this narrow would be solid, as the lid is {said(sizes.get(:lid_thickness))} thick."
+    )
     fail Flaw { measure: :flange, fault: :wall, message }
   }
 
   if sizes.get(:knob) >= width {
-    fail Flaw { measure: :knob, fault: :size, message: "The knob has to be narrower than the lid." }
+    fail Flaw {
+      measure: :knob,
+      fault: :size,
+      message: Message("The knob has to be narrower than the lid."),
+    }
   }
 
   // The underside is shaped in floating point, so it's this exact check that the claim rests on.
   if pinch(underside(sizes), top(sizes), sizes.get(:lid_thickness)) is not none {
-    message = "This dome can’t stay {said(sizes.get(:lid_thickness))} thick. Lower it."
+    message = Message("This dome can’t stay {said(sizes.get(:lid_thickness))} thick. Lower it.")
     fail Flaw { measure: :dome, fault: :wall, message }
   }
 }

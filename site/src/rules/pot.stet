@@ -3,6 +3,7 @@ import ./body { Body }
 import ./checks { conflicts }
 import ./clearance { are_apart }
 import ./lid
+import ./message { Message }
 import ./profile { Ring, is_within, width_at }
 import ./sizes { Flaw, Sizes, least_overlap, least_play, said }
 import ./units { Length, mm }
@@ -76,7 +77,11 @@ fn assemble(sizes: Sizes) -> Pot {
 fn gap_for_flange(sizes: Sizes, body: Body) -> Length {
   tip = sizes.seat_height() - lid.flange_depth(sizes)
   if tip <= sizes.floor_height() {
-    fail Flaw { measure: :flange, fault: :fit, message: "This flange would stand on the floor." }
+    fail Flaw {
+      measure: :flange,
+      fault: :fit,
+      message: Message("This flange would stand on the floor."),
+    }
   }
 
   between = body.levels.filter(level => level.height >= tip).map(level => level.inside).min()
@@ -88,12 +93,12 @@ fn check_play(sizes: Sizes, flange_gap: Length) {
   (width, opening, flange) = (sizes.get(:lid_width), sizes.get(:opening), sizes.get(:flange))
   var all = List<Flaw>()
   if sizes.get(:seat) > 0 and opening - width < least_play {
-    message = too_tight("lid", width, "an opening", opening)
+    message = Message(too_tight("lid", width, "an opening", opening))
     all.push(Flaw { measure: :lid_width, fault: :fit, message })
   }
 
   if flange > 0 and flange_gap - flange < least_play {
-    message = too_tight("flange", flange, "a gap", flange_gap)
+    message = Message(too_tight("flange", flange, "a gap", flange_gap))
     all.push(Flaw { measure: :flange, fault: :fit, message })
   }
 
@@ -128,7 +133,9 @@ fn check_slide(sizes: Sizes, flange_gap: Length) {
   }
 
   outcome = if overlap > 0 { "rests on only {said(overlap)}" } else { "drops in" }
-  message = "With {said(play)} of play, the lid can slide until one edge {outcome}. It needs {said(least_overlap)} of overlap. Widen it, or {other}."
+  message = Message(
+    "With {said(play)} of play, the lid can slide until one edge {outcome}. It needs {said(least_overlap)} of overlap. Widen it, or {other}."
+  )
   fail Flaw { measure, fault: :fit, message }
 }
 
@@ -136,7 +143,8 @@ fn check_slide(sizes: Sizes, flange_gap: Length) {
 fn check_loose_lid(sizes: Sizes) {
   play = sizes.rim_width() - sizes.get(:lid_width)
   if sizes.get(:lid_width) - play > sizes.throat() { return }
-  message = "With {said(play)} of play, the lid can slide until one edge drops in. Widen it."
+  message =
+    Message("With {said(play)} of play, the lid can slide until one edge drops in. Widen it.")
   fail Flaw { measure: :lid_width, fault: :fit, message }
 }
 

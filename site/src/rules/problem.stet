@@ -1,4 +1,5 @@
 // What can be wrong with a sheet. Every problem belongs to a line, and lines count from 1.
+import ./message { Message }
 
 pub table Fault | label: Str {
   unreadable    | "can’t be read"
@@ -12,7 +13,7 @@ pub table Fault | label: Str {
   capacity      | "out of reach"
 }
 
-pub data Problem { line: Int, fault: Fault, message: Text }
+pub data Problem { line: Int, fault: Fault, message: Message }
 
 // The failure of a sheet that can't be drawn.
 pub data Problems { all: List<Problem> } where not all.is_empty()

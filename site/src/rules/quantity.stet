@@ -1,8 +1,11 @@
 // Numbers that know whether they're lengths, so that a forgotten unit is caught.
+import ./message { Message }
 import ./units
 
 // What's wrong with a formula, in words for the person who wrote it.
-pub data Mistake { message: Text }
+pub data Mistake { message: Message }
+
+pub fn Mistake.new(words: Str) -> Mistake { Mistake { message: Message(words) } }
 
 pub type Kind = plain | length | volume
 
@@ -42,9 +45,8 @@ table mismatch(operator: Operator) -> Str {
 }
 
 pub fn combine(left: Quantity, operator: Operator, right: Quantity) -> Quantity {
-  kind = kind_of_result(left.kind, operator, right.kind)
-    else fail Mistake { message: mismatch(operator) }
-  if operator is :over and right.amount == 0.0 { fail Mistake { message: "This divides by zero." } }
+  kind = kind_of_result(left.kind, operator, right.kind) else fail Mistake(mismatch(operator))
+  if operator is :over and right.amount == 0.0 { fail Mistake("This divides by zero.") }
 
   amount = match operator {
     :plus => left.amount + right.amount
@@ -53,6 +55,6 @@ pub fn combine(left: Quantity, operator: Operator, right: Quantity) -> Quantity 
     :over => left.amount / right.amount
   }
 
-  if not amount.is_finite() { fail Mistake { message: "This is too large to work out." } }
+  if not amount.is_finite() { fail Mistake("This is too large to work out.") }
   Quantity { amount, kind }
 }

@@ -1,5 +1,6 @@
 // Sorts a sheet's lines into headings, notes and entries.
 import ./measures { Measure, Section }
+import ./message { Message }
 import ./problem { Fault, Problem }
 import ./tokens { tokenize }
 
@@ -50,8 +51,8 @@ pub fn Sheet.read(text: Str) -> Sheet {
 // Unlike `lines`, this keeps the empty line after a final line break, as the editor does.
 pub fn lines_of(text: Str) -> List<Str> { text.split('\n').list() }
 
-fn Sheet.mark(edit self, line: Int, fault: Fault, message: Str) {
-  @problems.push(Problem { line, fault, message })
+fn Sheet.mark(edit self, line: Int, fault: Fault, words: Str) {
+  @problems.push(Problem { line, fault, message: Message(words) })
 }
 
 fn Sheet.read_heading(edit self, line: Int, content: Str) -> Place {

@@ -1,5 +1,6 @@
 // The fired sizes that a sheet comes to, with the usual choice for each that it leaves out.
 import ./measures { Measure }
+import ./message { Message }
 import ./problem { Fault }
 import ./units { Length, Units, cm, mm }
 
@@ -15,7 +16,7 @@ pub const least_overlap = 1 * mm
 pub data Sizes { given: Map<Measure, Int> }
 
 // Why some sizes can't be made into a pot, and which measurement is to blame.
-pub data Flaw { measure: Measure, fault: Fault, message: Text }
+pub data Flaw { measure: Measure, fault: Fault, message: Message }
 
 // A length as a message gives it.
 pub fn said(length: Length) -> Text { Units.metric.length(length) }

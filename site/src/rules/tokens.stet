@@ -64,7 +64,7 @@ fn read_token(edit input: Scanner, next: Char) -> Token {
   if sign(next) is some(token) and input.eat("{next}") { return token }
 
   match input.eat_chars_while(is_in_word) {
-    "" => fail Mistake { message: "“{next}” can’t be used in a measurement." }
+    "" => fail Mistake("“{next}” can’t be used in a measurement.")
     "of" | "x" => :operator(:times)
     word => :name(unicode.lower(word))
   }
@@ -82,12 +82,12 @@ fn read_decimal(edit input: Scanner) -> F64 {
 
   // A comma is a decimal mark, but "1,200" could as well be twelve hundred.
   if written.cut(',').1?.size == 3 {
-    fail Mistake { message: "“{written}” could be read two ways. Write it without a comma." }
+    fail Mistake("“{written}” could be read two ways. Write it without a comma.")
   }
 
   match written.replace(",", ".").to_float() {
     some(count) if count.is_finite() => count
-    else => fail Mistake { message: "“{written}” isn’t a number." }
+    else => fail Mistake("“{written}” isn’t a number.")
   }
 }
 

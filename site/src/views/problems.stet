@@ -19,7 +19,7 @@ pub view ProblemList() {
           <button class="link" on.click={desk.go_to_line(problem.line)}>
             "Line {problem.line}"
           </button>
-          <span>{problem.message}</span>
+          <span>{problem.message.words(desk.units)}</span>
         </li>
       }
     </ul>
