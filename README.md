@@ -119,7 +119,7 @@ outlasts a reload is only tested.
 down, since a foot is cut later, and the allowance for trimming is added to all of it. This is only
 tested, against footed cylinders of any size and the jar's drawing.
 
-Undo, files and the saving of sheets are only tested.
+Messages, undo, files and the saving of sheets are only tested.
 
 ## Choices that the brief left open
 
@@ -139,7 +139,9 @@ Undo, files and the saving of sheets are only tested.
   A clay of your own is taken to weigh 1.9 g to a milliliter.
 - Every line of a circle is marked, and a line that only waits for one isn't. When two sizes
   conflict, the part is marked and not the whole, so it's the floor that's too thick for the height.
-- Messages about problems are metric, even while the figures are in inches.
+- Messages are in the same units as the figures, and so are their examples. A size is rounded, to a
+  thirty-second in inches, unless it would then read as nothing or as the limit that it breaks. Then
+  it's given exactly. A fixed limit always is, so 1 mm is 0.0394 in.
 
 ## The code
 

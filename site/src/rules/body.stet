@@ -6,7 +6,7 @@ import ./inset { inset }
 import ./measures { Measure }
 import ./message { Message }
 import ./profile { Level, Ring, rounded, volume }
-import ./sizes { Flaw, Sizes, said, thinnest_wall }
+import ./sizes { Flaw, Sizes, thinnest_wall }
 import ./units { Length, Volume }
 
 // `levels` is the wall, from the floor up to the seat. `foot`, `beside_floor` and `gallery` are the
@@ -40,9 +40,12 @@ pub fn Body.new(sizes: Sizes) -> Body {
   outside = outer_wall(sizes)
   levels = wall_levels(sizes, outside)
   if levels.first_where(level => level.inside <= 0) is some(level) {
-    message = Message(
-      "A wall of {said(sizes.get(:wall))} would meet itself where the pot is {said(level.outside)} across."
-    )
+    message = Message.in_units(units => {
+      wall = units.compared(sizes.get(:wall), level.outside / 2)
+      width = units.compared(level.outside, 2 * sizes.get(:wall))
+      "A wall of {wall} would meet itself where the pot is {width} across."
+    })
+
     fail Flaw { measure: :wall, fault: :wall, message }
   }
 
@@ -58,8 +61,8 @@ pub fn Body.new(sizes: Sizes) -> Body {
   (inner, outer) =
     (to_rim.map(level => level.inner_ring()), to_rim.map(level => level.outer_ring()))
   if pinch(inner, beside_floor + outer, thinnest) is some(ring) {
-    message = Message(
-      "The wall turns too sharply to stay {said(thinnest)} thick, {said(ring.height)} up. Thin it, or lower the belly."
+    message = Message.in_units(
+      units => "The wall turns too sharply to stay {units.length(thinnest)} thick, {units.length(ring.height)} up. Thin it, or lower the belly."
     )
     fail Flaw { measure, fault: :wall, message }
   }

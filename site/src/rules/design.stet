@@ -2,14 +2,14 @@
 import ./body { rough_capacity }
 import ./calculation { Calculation, Request, asked_volume, goes_round, marks_every_circle }
 import ./figure { Figure, is_a_thickness }
-import ./measures { Measure, Section }
+import ./measures { Measure, Section, example_in }
 import ./message { Message }
 import ./pot { Pot }
 import ./problem { Problem, Problems, fail_if_any }
 import ./search { Search, rungs }
 import ./sheet { Entry }
 import ./sizes { Flaw, Sizes, largest_size }
-import ./units { Length, Units, Volume, cm }
+import ./units { Length, Volume, cm }
 
 // A measurement, and what it comes to once the pot is fired.
 pub type Measured { pub readonly entry: Entry, pub readonly figure: Figure }
@@ -64,8 +64,9 @@ fn omissions(headings: Map<Section, Int>, measurements: [Entry]) -> List<Problem
     .filter_map(measure => {
       section = measure.section
       if section.is_optional() and not headings.has(section) { return none }
-      message =
-        Message("Under [{section.name}], add a line such as “{measure.title} = {measure.example}”.")
+      message = Message.in_units(
+        units => "Under [{section.name}], add a line such as “{measure.title} = {example_in(units, measure)}”."
+      )
       some(Problem { line: headings.get(section) else 1, fault: :missing, message })
     })
 }
@@ -140,8 +141,8 @@ fn fit(calculation: Calculation, request: Request) -> Design {
   (best, nearest) = working.min_by(((_, capacity)) => (capacity - request.volume).abs())
     else (10 * cm, build(calculation, 10 * cm).capacity())
   entry = calculation.entries[request.position]
-  message = Message(
-    "Changing the {entry.name} can’t get there. The nearest is about {Units.metric.volume(nearest)}."
+  message = Message.in_units(
+    units => "Changing the {entry.name} can’t get there. The nearest is about {units.volume(nearest, unlike: request.volume)}."
   )
   walls = walls_beyond(calculation, best).filter(problem => problem.line != entry.line)
   fail Problems { all: [Problem { line: entry.line, fault: :capacity, message }] + walls }

@@ -4,7 +4,7 @@ import ./message { Message }
 import ./problem { Fault }
 import ./profile { rounded }
 import ./quantity { Quantity }
-import ./sizes { largest_size, said, thickest_wall, thinnest_wall }
+import ./sizes { largest_size, thickest_wall, thinnest_wall }
 import ./units { Length, cm, mm }
 
 // A plain number is in thousandths.
@@ -45,24 +45,31 @@ const share_needed = Unsuitable {
 }
 
 fn check_length(length: Length, sort: Sort) {
-  comes_to = "This comes to {said(length)}"
   match sort {
     :share => fail share_needed
     :thickness if length < thinnest_wall => fail Unsuitable {
       fault: :wall,
-      message: Message("{comes_to}. Clay under {said(thinnest_wall)} thick won’t stand."),
+      message: Message.in_units(
+        units => "This comes to {units.compared(length, thinnest_wall)}. Clay under {units.exactly(thinnest_wall)} thick won’t stand."
+      ),
     }
     :thickness if length > thickest_wall => fail Unsuitable {
       fault: :wall,
-      message: Message("{comes_to}. Clay over {said(thickest_wall)} thick won’t survive the kiln."),
+      message: Message.in_units(
+        units => "This comes to {units.compared(length, thickest_wall)}. Clay over {units.exactly(thickest_wall)} thick won’t survive the kiln."
+      ),
     }
     _ if length < 0 or (length == 0 and sort is :size) => fail Unsuitable {
       fault: :size,
-      message: Message("{comes_to}, which leaves nothing to make."),
+      message: Message.in_units(
+        units => "This comes to {units.compared(length, 0)}, which leaves nothing to make."
+      ),
     }
     _ if length > largest_size => fail Unsuitable {
       fault: :size,
-      message: Message("{comes_to}. The most that can be drawn is {said(largest_size)}."),
+      message: Message.in_units(
+        units => "This comes to {units.compared(length, largest_size)}. The most that can be drawn is {units.exactly(largest_size)}."
+      ),
     }
     else => return
   }

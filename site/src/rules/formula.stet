@@ -27,10 +27,14 @@ pub fn parse(text: Str) -> Formula {
 fn asked_volume(rest: [Token]) -> Volume {
   if rest is [:number(number)] and number.unit.kind is :volume {
     return number.unit.quantity(number.count).amount.round().to_int(ml, 10_000 * liter)
-      else fail Mistake("Ask for something between 1 ml and 10,000 liters.")
+      else fail Mistake.in_units(
+        units => "Ask for something between {units.either("1 ml and 10,000 liters", "0.034 and 338,134 fl oz")}."
+      )
   }
 
-  fail Mistake("Follow “to hold” with one amount, such as 650 ml, 1.2 l or 12 fl oz.")
+  fail Mistake.in_units(
+    units => "Follow “to hold” with one amount, such as {units.either("650 ml, 1.2 l or 12 fl oz", "12 fl oz")}."
+  )
 }
 
 type Parser { tokens: List<Token>, at: Size = 0, steps: List<Step> = [] }
@@ -66,8 +70,9 @@ fn Parser.read_operand(edit self) {
   token = @next() else fail Mistake("This needs a number or a name to finish it.")
   @at += 1
   match token {
-    :number(number) if number.unit.kind is :volume =>
-      fail Mistake("To ask for a capacity, write a line such as “height = to hold 650 ml”.")
+    :number(number) if number.unit.kind is :volume => fail Mistake.in_units(
+      units => "To ask for a capacity, write a line such as “height = to hold {units.either("650 ml", "22 fl oz")}”."
+    )
     :number(number) => @steps.push(:number(number.unit.quantity(number.count)))
     :name(name) => @steps.push(:name(name))
     :operator(:minus) => {

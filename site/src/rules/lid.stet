@@ -3,7 +3,7 @@ import ./body { band }
 import ./clearance { are_apart, pinch }
 import ./message { Message }
 import ./profile { Ring, rounded }
-import ./sizes { Flaw, Sizes, least_overlap, said }
+import ./sizes { Flaw, Sizes, least_overlap }
 import ./units { Length }
 
 // A knob's outline above the dome. Each height and width is a percentage of the knob's width.
@@ -23,16 +23,18 @@ pub fn check(sizes: Sizes) {
   (width, flange, throat) = (sizes.get(:lid_width), sizes.get(:flange), sizes.throat())
   if width <= throat {
     is_held = sizes.get(:seat) > 0 or flange > 0
-    needs = if is_held { ", and needs {said(least_overlap)} of overlap" } else { "" }
-    message = Message(
-      "A lid of {said(width)} would fall through a gap of {said(throat)}{needs}. Widen it, or the rim’s ledge."
-    )
+    message = Message.in_units(units => {
+      (lid, gap) = (units.compared(width, throat), units.compared(throat, width))
+      needs = if is_held { ", and needs {units.exactly(least_overlap)} of overlap" } else { "" }
+      "A lid of {lid} would fall through a gap of {gap}{needs}. Widen it, or the rim’s ledge."
+    })
+
     fail Flaw { measure: :lid_width, fault: :fit, message }
   }
 
   if flange > 0 and flange <= 2 * sizes.get(:lid_thickness) {
-    message = Message(
-      "A flange this narrow would be solid, as the lid is {said(sizes.get(:lid_thickness))} thick."
+    message = Message.in_units(
+      units => "A flange this narrow would be solid, as the lid is {units.compared(sizes.get(:lid_thickness), flange / 2)} thick."
     )
     fail Flaw { measure: :flange, fault: :wall, message }
   }
@@ -47,7 +49,9 @@ pub fn check(sizes: Sizes) {
 
   // The underside is shaped in floating point, so it's this exact check that the claim rests on.
   if pinch(underside(sizes), top(sizes), sizes.get(:lid_thickness)) is not none {
-    message = Message("This dome can’t stay {said(sizes.get(:lid_thickness))} thick. Lower it.")
+    message = Message.in_units(
+      units => "This dome can’t stay {units.length(sizes.get(:lid_thickness))} thick. Lower it."
+    )
     fail Flaw { measure: :dome, fault: :wall, message }
   }
 }

@@ -1,4 +1,5 @@
 // The sections of a sheet, and the measurements that the drawing is made from.
+import ./units { Units }
 
 pub table Section | title: Str {
   clay            | "Clay"
@@ -64,6 +65,17 @@ pub table meaning(measure: Measure) -> Str {
 // A section that's on the sheet has to give these.
 pub fn Measure.is_required(self) -> Bool {
   self is :height | :base | :wall | :foot_width | :foot_height | :opening | :lid_width
+}
+
+// What a message suggests for a required line that's missing.
+pub table example_in(units: Units, measure: Measure) -> Str {
+  :imperial | :height      => "4 in"
+  :imperial | :base        => "2 3/4 in"
+  :imperial | :wall        => "3/16 in"
+  :imperial | :foot_height => "1/4 in"
+  :imperial | :opening     => "3 1/8 in"
+  :imperial | :lid_width   => "rim opening - 1/16 in"
+  _         | _            => measure.example
 }
 
 pub fn Measure.named(section: Section, name: Str) -> Measure? {

@@ -5,7 +5,7 @@ import ./clearance { are_apart }
 import ./lid
 import ./message { Message }
 import ./profile { Ring, is_within, width_at }
-import ./sizes { Flaw, Sizes, least_overlap, least_play, said }
+import ./sizes { Flaw, Sizes, least_overlap, least_play }
 import ./units { Length, mm }
 import ./measures { Measure }
 
@@ -93,24 +93,29 @@ fn check_play(sizes: Sizes, flange_gap: Length) {
   (width, opening, flange) = (sizes.get(:lid_width), sizes.get(:opening), sizes.get(:flange))
   var all = List<Flaw>()
   if sizes.get(:seat) > 0 and opening - width < least_play {
-    message = Message(too_tight("lid", width, "an opening", opening))
+    message = too_tight("lid", width, "an opening", opening)
     all.push(Flaw { measure: :lid_width, fault: :fit, message })
   }
 
   if flange > 0 and flange_gap - flange < least_play {
-    message = Message(too_tight("flange", flange, "a gap", flange_gap))
+    message = too_tight("flange", flange, "a gap", flange_gap)
     all.push(Flaw { measure: :flange, fault: :fit, message })
   }
 
   if not all.is_empty() { fail Flaws { all } }
 }
 
-fn too_tight(piece: Str, width: Length, hole: Str, room: Length) -> Text {
-  if width > room {
-    "A {piece} of {said(width)} won’t go into {hole} of {said(room)}. It needs {said(least_play)} of play."
-  } else {
-    "This {piece} has {said(room - width)} of play in {hole} of {said(room)}. It needs {said(least_play)}."
-  }
+fn too_tight(piece: Str, width: Length, hole: Str, room: Length) -> Message {
+  Message.in_units(units => {
+    (place, needed) = ("{hole} of {units.compared(room, width)}", units.exactly(least_play))
+    if width > room {
+      size = units.compared(width, room)
+      "A {piece} of {size} won’t go into {place}. It needs {needed} of play."
+    } else {
+      play = units.compared(room - width, least_play)
+      "This {piece} has {play} of play in {place}. It needs {needed}."
+    }
+  })
 }
 
 // A lid that's pushed to one side loses all of its play from the other.
@@ -132,10 +137,17 @@ fn check_slide(sizes: Sizes, flange_gap: Length) {
     (Measure.flange, "its flange")
   }
 
-  outcome = if overlap > 0 { "rests on only {said(overlap)}" } else { "drops in" }
-  message = Message(
-    "With {said(play)} of play, the lid can slide until one edge {outcome}. It needs {said(least_overlap)} of overlap. Widen it, or {other}."
-  )
+  message = Message.in_units(units => {
+    (slide, needed) = (units.compared(play, least_play), units.exactly(least_overlap))
+    outcome = if overlap > 0 {
+      "rests on only {units.compared(overlap, least_overlap)}"
+    } else {
+      "drops in"
+    }
+
+    "With {slide} of play, the lid can slide until one edge {outcome}. It needs {needed} of overlap. Widen it, or {other}."
+  })
+
   fail Flaw { measure, fault: :fit, message }
 }
 
@@ -143,8 +155,9 @@ fn check_slide(sizes: Sizes, flange_gap: Length) {
 fn check_loose_lid(sizes: Sizes) {
   play = sizes.rim_width() - sizes.get(:lid_width)
   if sizes.get(:lid_width) - play > sizes.throat() { return }
-  message =
-    Message("With {said(play)} of play, the lid can slide until one edge drops in. Widen it.")
+  message = Message.in_units(
+    units => "With {units.compared(play, 0)} of play, the lid can slide until one edge drops in. Widen it."
+  )
   fail Flaw { measure: :lid_width, fault: :fit, message }
 }
 

@@ -1,11 +1,15 @@
 // Numbers that know whether they're lengths, so that a forgotten unit is caught.
 import ./message { Message }
-import ./units
+import ./units { Units }
 
 // What's wrong with a formula, in words for the person who wrote it.
 pub data Mistake { message: Message }
 
 pub fn Mistake.new(words: Str) -> Mistake { Mistake { message: Message(words) } }
+
+pub fn Mistake.in_units(words: fn(Units) -> Text) -> Mistake {
+  Mistake { message: Message.in_units(words) }
+}
 
 pub type Kind = plain | length | volume
 
@@ -38,14 +42,17 @@ table kind_of_result(left: Kind, operator: Operator, right: Kind) -> Kind? {
   _       | _               | _       => none
 }
 
-table mismatch(operator: Operator) -> Str {
-  :plus or :minus => "This mixes a length with a plain number. Give both a unit, as in 2 mm."
-  :times          => "This multiplies two lengths. Make one a plain number or a percentage."
-  :over           => "This divides a plain number by a length."
+fn mismatch(operator: Operator, shown: Units) -> Text {
+  match operator {
+    :plus | :minus => "This mixes a length with a plain number. Give both a unit, as in {shown.either("2 mm", "1/16 in")}."
+    :times => "This multiplies two lengths. Make one a plain number or a percentage."
+    :over => "This divides a plain number by a length."
+  }
 }
 
 pub fn combine(left: Quantity, operator: Operator, right: Quantity) -> Quantity {
-  kind = kind_of_result(left.kind, operator, right.kind) else fail Mistake(mismatch(operator))
+  kind = kind_of_result(left.kind, operator, right.kind)
+    else fail Mistake.in_units(shown => mismatch(operator, shown))
   if operator is :over and right.amount == 0.0 { fail Mistake("This divides by zero.") }
 
   amount = match operator {

@@ -1,5 +1,5 @@
 // Sorts a sheet's lines into headings, notes and entries.
-import ./measures { Measure, Section }
+import ./measures { Measure, Section, example_in }
 import ./message { Message }
 import ./problem { Fault, Problem }
 import ./tokens { tokenize }
@@ -68,11 +68,13 @@ fn Sheet.read_heading(edit self, line: Int, content: Str) -> Place {
 }
 
 fn Sheet.read_entry(edit self, line: Int, content: Str, place: Place) {
-  (left, some(right)) = content.cut('=') else return @mark(
-    line,
-    :unreadable,
-    "Write a measurement as “wall = 5 mm”, or start a note with #.",
-  )
+  (left, some(right)) = content.cut('=') else {
+    message = Message.in_units(
+      units => "Write a measurement as “wall = {example_in(units, :wall)}”, or start a note with #."
+    )
+    return @problems.push(Problem { line, fault: :unreadable, message })
+  }
+
   :within(section) =
     place else return @mark(line, :unreadable, "Put this under a heading, such as [body].")
   name = read_name(left) else return @mark(

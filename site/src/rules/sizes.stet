@@ -2,7 +2,7 @@
 import ./measures { Measure }
 import ./message { Message }
 import ./problem { Fault }
-import ./units { Length, Units, cm, mm }
+import ./units { Length, cm, mm }
 
 pub const thinnest_wall = 1 * mm
 pub const thickest_wall = 3 * cm
@@ -17,9 +17,6 @@ pub data Sizes { given: Map<Measure, Int> }
 
 // Why some sizes can't be made into a pot, and which measurement is to blame.
 pub data Flaw { measure: Measure, fault: Fault, message: Message }
-
-// A length as a message gives it.
-pub fn said(length: Length) -> Text { Units.metric.length(length) }
 
 pub fn Sizes.has(self, measure: Measure) -> Bool { @given.has(measure) }
 

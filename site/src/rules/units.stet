@@ -22,6 +22,10 @@ pub table Units | label: Str {
   imperial      | "inches"
 }
 
+pub fn Units.either(self, metric: Str, imperial: Str) -> Text {
+  if self is :metric { metric } else { imperial }
+}
+
 // Writes a number to at most `places` decimals, with no zeros at the end.
 pub fn decimal(number: F64, places: u8) -> Text {
   require places <= 15
@@ -71,12 +75,46 @@ fn inches(count: Int) -> Text {
   if whole == 0 { "{rest}/{parts}" } else { "{whole} {rest}/{parts}" }
 }
 
-pub fn Units.volume(self, volume: Volume) -> Text {
+// A length in a message. It's rounded, unless it would then read as nothing, or as the length that
+// it's compared with.
+pub fn Units.compared(self, length: Length, other: Length) -> Text {
+  count = @reading(length, is_fine: true)
+  is_clear = count != 0 and count != @reading(other, is_fine: true)
+  if is_clear { @length(length, is_fine: true) } else { @exactly(length) }
+}
+
+// A length with enough places that a sheet would read it as the very same one.
+pub fn Units.exactly(self, length: Length) -> Text {
   match self {
-    :metric if volume < 2 * liter => "{decimal(F64(volume) / F64(ml), 0)} ml"
-    :metric => "{decimal(F64(volume) / F64(liter), 2)} liters"
-    :imperial => "{decimal(F64(volume) / F64(fluid_ounce), 1)} fl oz"
+    :metric if length.abs() < 2 * cm => "{decimal(F64(length) / F64(mm), 2)} mm"
+    :metric if length % mm != 0 => "{decimal(F64(length) / F64(cm), 3)} cm"
+    :imperial if not is_whole_in(length, parts: 32) => {
+      places: u8 = if is_whole_in(length, parts: 1000) { 3 } else { 4 }
+      "{decimal(F64(length) / F64(inch), places)} in"
+    }
+    else => @length(length, is_fine: true)
   }
+}
+
+// Whether a length is unchanged by rounding it to some parts of an inch.
+fn is_whole_in(length: Length, parts: Int) -> Bool {
+  nearest(nearest(length * parts, inch) * inch, parts) == length
+}
+
+// It's given more places if it would read the same as `unlike`.
+pub fn Units.volume(self, volume: Volume, unlike: Volume? = none) -> Text {
+  (size, name, usual) = match self {
+    :metric if volume < 2 * liter => (F64(ml), "ml", 0)
+    :metric => (F64(liter), "liters", 2)
+    :imperial => (F64(fluid_ounce), "fl oz", 1)
+  }
+
+  var places = u8(usual)
+  if unlike is some(other) and other != volume {
+    while decimal(F64(volume) / size, places) == decimal(F64(other) / size, places) { places += 1 }
+  }
+
+  "{decimal(F64(volume) / size, places)} {name}"
 }
 
 pub fn Units.weight(self, grams: Int) -> Text {

@@ -50,6 +50,20 @@ test "a length is written as its reading, which is the nearest mark" (
   expect (written - F64(length).abs() / 100.0).abs() < mark / 2.0 + 1e-9
 }
 
+test "a length that's given exactly reads back as itself" (length: u16, shown: Units) {
+  expect (lengths_in(shown.exactly(length))[0] * 100.0 - F64(length)).abs() <= 0.5 + 1e-6
+}
+
+test "a message has more places only where it needs them" {
+  expect Units.metric.compared(7873, 9 * cm) == "7.9 cm"
+  expect Units.metric.compared(7873, 7900) == "7.873 cm"
+  expect Units.imperial.compared(7873, 9 * cm) == "3 3/32 in"
+  expect Units.imperial.compared(7874, 7860) == "3.1 in"
+  expect Units.metric.volume(649_800, unlike: 700 * ml) == "650 ml"
+  expect Units.metric.volume(649_800, unlike: 650 * ml) == "649.8 ml"
+  expect Units.metric.volume(2 * liter + 1, unlike: 2 * liter - 1) == "2.000001 liters"
+}
+
 test "volumes and weights" {
   expect Units.metric.volume(650_400) == "650 ml"
   expect Units.metric.volume(2_500_000) == "2.5 liters"
