@@ -94,3 +94,13 @@ test "a section that's taken up again has its own heading and additions" {
   expect tab.texts(css(".additions button")) == ["thickness", "neck", "ledge", "seat"]
   expect tab.count(css("#line-13.heading")) == 1
 }
+
+test "from between two notches, each button goes to the first in its direction" {
+  tab = open_sheet(cylinder.replace("4 mm", "5/32 in"))
+  tab.click(css(".callout-wall .wet"))
+  (button, walls) = each(("Increase", ["3/16 in", "1/4 in"]), ("Decrease", ["1/8 in", "1/16 in"]))
+  for wall in walls {
+    tab.click(button)
+    expect tab.value("Making sheet") == cylinder.replace("4 mm", wall)
+  }
+}
