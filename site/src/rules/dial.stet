@@ -37,6 +37,13 @@ pub fn Dial.of(entry: Entry) -> Dial? {
   }
 }
 
+// The first notch in each direction.
+pub fn Dial.above(self) -> Int { @notches + 1 }
+
+pub fn Dial.below(self) -> Int? {
+  if @notches > 0 { @notches - 1 } else { none }
+}
+
 // The number and its unit, as they'd be written at a setting.
 pub fn Dial.reading(self, notches: Int) -> Text {
   count = F64(notches) * @notch

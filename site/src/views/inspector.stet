@@ -81,8 +81,8 @@ view Slider(entry: Entry, dial: Dial) {
   <button
     class="small icon"
     aria-label="Decrease"
-    disabled={dial.notches == 0}
-    on.click={turn_to(dial.notches - 1)}
+    disabled={dial.below() is none}
+    on.click={turn_to(dial.below() else return)}
   >
     <Icon name={icons.minus}/>
   </button>
@@ -99,7 +99,7 @@ view Slider(entry: Entry, dial: Dial) {
     }
     on.blur={@held_center = none}
   />
-  <button class="small icon" aria-label="Increase" on.click={turn_to(dial.notches + 1)}>
+  <button class="small icon" aria-label="Increase" on.click={turn_to(dial.above())}>
     <Icon name={icons.plus}/>
   </button>
 }
