@@ -40,9 +40,11 @@ server, and keeps your sheets in the browser.
 
 - Every size is a fired size, and can follow another. One can say `to hold`, and is worked out for
   you. The **?** button lists all that a sheet can say.
-- Pick a line, or a label on the drawing, to adjust it with a slider. The clay and capacity buttons
-  also just rewrite a line, so Undo takes any of it back. Each sheet keeps its own Undo until the page
-  is reloaded, or another tab changes that sheet.
+- Pick a line, or a label on the drawing, to adjust it with a slider. Each of the slider's buttons
+  goes to the first notch in its direction.
+- The clay and capacity buttons also just rewrite the sheet, so Undo takes any of it back. Each sheet
+  keeps its own Undo until the page is reloaded, or another tab changes that sheet. A deleted sheet is
+  gone once its notice closes.
 - When a button adds a second `height`, say, the lines that followed the first become `body height`.
 - The five clays are made up. For your own, write its `shrinkage` under `[clay]`.
 - The **…** menu prints the drawing with your notes, and downloads the sheet or a full-size template

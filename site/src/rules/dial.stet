@@ -5,10 +5,12 @@ import ./sheet { Entry }
 import ./tokens { tokenize }
 import ./units { Units, decimal }
 
+// `notches` is the nearest notch, and `beyond` is how much of a notch the number is past that.
 pub type Dial {
   pub readonly notches: Int,
   pub readonly unit: Unit,
   notch: F64,
+  beyond: F64,
   before: Text,
   after: Text,
 }
@@ -28,19 +30,24 @@ pub fn Dial.of(entry: Entry) -> Dial? {
   some(:number(number)) = found.first_where(token => token is :number(_)) else return none
   notch = if entry.full_name() == "clay pots" { 1.0 } else { notch_of(number.unit) }
 
+  // Division would leave a number such as 0.3 cm just short of its notch.
+  position = (number.count / notch).round_to(8)
+
   Dial {
-    notches: try (number.count / notch).round().to_int(0, 1_000_000),
+    notches: try position.round().to_int(0, 1_000_000),
     unit: number.unit,
     notch,
+    beyond: position - position.round(),
     before: entry.value[..number.start],
     after: entry.value[number.end..],
   }
 }
 
 // The first notch in each direction.
-pub fn Dial.above(self) -> Int { @notches + 1 }
+pub fn Dial.above(self) -> Int { if @beyond < 0.0 { @notches } else { @notches + 1 } }
 
 pub fn Dial.below(self) -> Int? {
+  if @beyond > 0.0 { return @notches }
   if @notches > 0 { @notches - 1 } else { none }
 }
 
