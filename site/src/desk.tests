@@ -1,5 +1,5 @@
 import test_tabs { BrowserTab, css, open_tab, role, wait }
-import ./reading { cylinder, drawn_size, margin, only_text, open_sheet, retype }
+import ./reading { cylinder, drawn_size, margin, only_text, open_sheet, retype, tumbler }
 
 with test_tabs
 
@@ -118,6 +118,24 @@ test "a clay of one's own can be got back after a look at another sheet" {
   expect tab.is_enabled("Undo")
   tab.click("Undo")
   expect tab.value("Making sheet") == own
+}
+
+test "a clay of one's own is left in a note, which outlasts a reload" {
+  own = tumbler.replace("Harbor Buff", "Yard clay\nshrinkage = 13.5%")
+  note = "# Was Yard clay, shrinkage 13.5%."
+  tab = open_sheet(own)
+  tab.click("Moon Porcelain")
+  expect only_text(tab, ".callout-height .wet") == "12.0 cm"
+  expect tab.value("Making sheet")
+    == tumbler.replace("Harbor Buff", "Moon Porcelain\nshrinkage = 17%\n{note}")
+  tab.click("Undo")
+  expect tab.value("Making sheet") == own
+
+  tab.click("Redo")
+  tab.click("Peat Black")
+  tab.reload()
+  expect tab.value("Making sheet")
+    == tumbler.replace("Harbor Buff", "Peat Black\nshrinkage = 14%\n{note}")
 }
 
 type Errand = look_at_another | start_another | duplicate_it | delete_it
