@@ -99,3 +99,33 @@ test "whatever is added, each line goes on following what it did" (added: Measur
     }
   }
 }
+
+type Presses = List<Stock> where 1 <= it.size <= 4
+
+test "whatever clay buttons are pressed, a clay of one's own is noted once, and a stock one never" (
+  presses: Presses,
+) {
+  clays: List<(Text, List<Text>)> = [
+    ("name = Yard clay\nshrinkage = 13.55%", ["Was Yard clay, shrinkage 13.55%."]),
+    ("shrinkage = 12%\nname = Yard clay", ["Was Yard clay, shrinkage 12%."]),
+    ("name = Harbor Buff\nshrinkage = 17%", ["Was Harbor Buff, shrinkage 17%."]),
+    ("name = Harbor Buff\nshrinkage = 13.5", ["Was Harbor Buff, shrinkage 13.5."]),
+    ("shrinkage = 12%", ["Was your clay, shrinkage 12%."]),
+    ("name = Yard clay", ["Was Yard clay."]),
+    ("name = Yard clay\n#Was Yard clay.", ["Was Yard clay."]),
+    ("# Was Ditch Blue.\nname = Yard clay", ["Was Ditch Blue.", "Was Yard clay."]),
+    ("name = peat black", []),
+    ("name = Peat Black\nshrinkage = 14.0 %", []),
+    ("name = Peat Black\nshrinkage =", []),
+    ("name =", []),
+    ("", []),
+  ]
+
+  // A mistake on another line doesn't make a clay one's own.
+  rest = each("", "pots = 0", "[body]\n[clay]\ntrimming = 5%")
+  for (clay, notes) in clays {
+    var text = "[clay]\n{clay}\n{rest}\n[rim]"
+    for stock in presses { text = with_clay(text, stock) }
+    expect Sheet.read(text).notes_in(:clay) == notes
+  }
+}
