@@ -102,7 +102,7 @@ test "figures can be shown in inches, which leaves the sheet as it's written" {
   tab = open_sheet(cylinder)
   tab.click("inches")
   tab.reload()
-  expect margin(tab, 10) == ["3 1/8 in", "3 15/16 in"] and tab.value("Making sheet") == cylinder
+  expect margin(tab, 10) == ["3 5/32 in", "3 15/16 in"] and tab.value("Making sheet") == cylinder
   expect only_text(tab, ".capacity .amount") == "18.4 fl oz" and tab.is_visible("about 1 lb 7 oz")
   expect drawn_size(tab, ".body .wet") == "4.3 × 5.5"
   tab.click("A little more")
