@@ -12,11 +12,6 @@ server, and keeps your sheets in the browser.
     stet test           # runs the tests, and needs Chromium
     stet release        # writes the site to site/dist
 
-## Questions for the owner
-
-- **Should old versions outlast a reload?** Undo doesn't, so a clay of your own that a clay button has
-  replaced is then gone. A deleted sheet is gone once its notice closes.
-
 ## Using it
 
     # Lidded jar
@@ -46,7 +41,8 @@ server, and keeps your sheets in the browser.
   keeps its own Undo until the page is reloaded, or another tab changes that sheet. A deleted sheet is
   gone once its notice closes.
 - When a button adds a second `height`, say, the lines that followed the first become `body height`.
-- The five clays are made up. For your own, write its `shrinkage` under `[clay]`.
+- The five clays are made up. For your own, write its `shrinkage` under `[clay]`. A clay button that
+  replaces it leaves a note there, such as `# Was Yard clay, shrinkage 13.5%.`
 - The **…** menu prints the drawing with your notes, and downloads the sheet or a full-size template
   of the wet pot. To bring a sheet back, press **Open** or drop its file on the page.
 
@@ -139,6 +135,8 @@ Messages, undo, files and the saving of sheets are only tested.
 - Capacity is to the gallery, or to the brim if there's none. It doesn't allow for glaze or a flange.
 - A ball has a quarter added for trimming unless the sheet says otherwise, and is rounded up to 10 g.
   A clay of your own is taken to weigh 1.9 g to a milliliter.
+- A clay's note has the name and the shrinkage as they were written, even if they're marked. A clay
+  with no name is noted as "your clay". There's no note for an unchanged stock clay, or a second time.
 - Every line of a circle is marked, and a line that only waits for one isn't. When two sizes
   conflict, the part is marked and not the whole, so it's the floor that's too thick for the height.
 - Messages are in the same units as the figures, and so are their examples. A size is rounded, to a

@@ -131,7 +131,15 @@ pub fn step_forward() {
 }
 
 fn show(text: Str) {
+  picked = @sheet.entry_at(@current_line)
   @draft.rewrite(text)
+
+  // A clay's note may have come or gone above the line that's picked.
+  if picked is some(entry) {
+    moved = @sheet.entries_in(entry.section).first_where(it => it.name == entry.name)
+    @current_line = moved?.line else @current_line
+  }
+
   saved = as_saved()
   @stored.change(it => it.put(saved))
 }

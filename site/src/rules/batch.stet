@@ -88,7 +88,7 @@ fn Batch.apply(edit self, entry: Entry) {
 
 fn pot_count(written: Str) -> PotCount? { PotCount.of(try written.to_int()) }
 
-fn thousandths(entry: Entry) -> Int {
+pub fn thousandths(entry: Entry) -> Int {
   found = tokenize(entry.value) catch mistake {
     fail Problem { line: entry.line, fault: :unreadable, message: mistake.message }
   }

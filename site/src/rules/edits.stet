@@ -1,6 +1,6 @@
 // The changes that the page's controls make to a sheet. The text is the only record of a pot, so
 // each control rewrites a line of it, and leaves the rest as the potter wrote it.
-import ./batch { Setting }
+import ./batch { Setting, thousandths }
 import ./calculation { Calculation, look_up }
 import ./clay { Stock }
 import ./measures { Measure, Section }
@@ -119,10 +119,35 @@ pub fn with_clay(text: Str, stock: Stock) -> Text {
     changed = with_value(changed, entry.line, percent(stock.shrinkage))
   }
 
-  match written.clay_entry("name") {
+  changed = match written.clay_entry("name") {
     some(entry) => with_value(changed, entry.line, stock.title)
     none => with_entry(changed, :clay, "name", stock.title)
   }
+
+  if own_clay(written) is some(clay) { with_clay_note(changed, "Was {clay}.") } else { changed }
+}
+
+// A sheet's clay as the potter wrote it. It's none if a clay button could bring it back.
+fn own_clay(written: Sheet) -> Text? {
+  given = written.clay.filter(entry => not entry.value.is_empty())
+  name = given.first_where(entry => entry.name == "name")?.value
+  stock = Stock.named(name else "")
+  shrinkage = given.first_where(entry => entry.name == "shrinkage")
+    else return if stock is none { name } else { none }
+
+  is_unchanged = (stock is some(it) and thousandths(shrinkage) == it.shrinkage) catch _ { false }
+  if is_unchanged { none } else { "{name else "your clay"}, shrinkage {shrinkage.value}" }
+}
+
+// Adds a note after the clay's last entry, unless it's there already.
+fn with_clay_note(text: Str, note: Str) -> Text {
+  written = Sheet.read(text)
+  if written.notes_in(:clay).any(other => "{other} ".contains("{note} ")) { return text }
+
+  last = written.clay.last() else panic("the clay has been given a name")
+  var lines = editable_lines(text)
+  lines.insert(last.line, "# {note}")
+  lines.join("\n")
 }
 
 // The measurement that gives way when a capacity is asked for. Unless the sheet has chosen one,

@@ -25,7 +25,7 @@ test "switching clay leaves every fired measurement alone" {
 
 test "switching from a potter's own clay takes the new shrinkage" {
   expect with_clay("[clay]\nshrinkage = 20%", :red)
-    == "[clay]\nshrinkage = 9.5%\nname = Brickfield Red"
+    == "[clay]\nshrinkage = 9.5%\nname = Brickfield Red\n# Was your clay, shrinkage 20%."
 }
 
 test "a capacity changes the measurement that the others follow" {

@@ -57,3 +57,12 @@ test "a clay's button is pressed just when the figures are that clay's" {
   expect tab.count(css(".controls [aria-pressed=true]")) == pressed
   expect tab.count(css(".in-use")) == pressed
 }
+
+test "the slider stays with its measurement as a clay's note comes and goes" {
+  tab = open_sheet(cylinder)
+  tab.click(css(".callout-wall .wet"))
+  for button in ["Peat Black", "Undo"] {
+    tab.click(button)
+    expect tab.is_visible("Adjust body wall")
+  }
+}
