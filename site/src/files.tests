@@ -1,5 +1,5 @@
-import test_tabs { open_tab }
-import ./reading { cylinder, margin }
+import test_tabs { BrowserTab, open_tab }
+import ./reading { cylinder, margin, only_text, retype }
 
 with test_tabs
 
@@ -36,4 +36,24 @@ test "the template is the wet pot at its real size" {
   expect svg.contains(`width="140mm" height="197mm" viewBox="0 -165 140 197"`)
   expect svg.contains(" 125.00,-140.00") and svg.contains(" 15.00,-140.00")
   expect svg.contains("Salt &amp; &lt;pepper&gt;")
+}
+
+fn has_notice(tab: BrowserTab) -> Bool { tab.is_visible("Your saved sheets couldn’t be read.") }
+
+test "saved data that's cut off gets a notice, and can be downloaded after an edit and a reload" {
+  set_time_limit(120s)
+  tab = open_tab("/")
+  expect not has_notice(tab)
+  retype(tab, "Lidded jar", "Honey pot")
+  whole = tab.stored(:local, "shelf") else panic("the edit was saved")
+  half = whole.first_bytes(whole.size / 2)
+  tab.store(:local, "shelf", half, is_heard: false)
+  tab.reload()
+  expect has_notice(tab) and only_text(tab, "h1") == "Lidded jar"
+
+  retype(tab, "Lidded jar", "Jam jar")
+  tab.reload()
+  expect has_notice(tab) and only_text(tab, "h1") == "Jam jar"
+  tab.click("Download what was saved")
+  expect tab.downloads().map(file => file.text()) == [half]
 }
