@@ -1,4 +1,4 @@
-import test_tabs { BrowserTab, open_tab }
+import test_tabs { BrowserTab, css, open_tab }
 import ./reading { cylinder, margin, only_text, retype }
 
 with test_tabs
@@ -56,4 +56,58 @@ test "saved data that's cut off gets a notice, and can be downloaded after an ed
   expect has_notice(tab) and only_text(tab, "h1") == "Jam jar"
   tab.click("Download what was saved")
   expect tab.downloads().map(file => file.text()) == [half]
+}
+
+// Presses each of the notice's downloads.
+fn rescued(tab: BrowserTab) -> List<Text> {
+  before = tab.downloads().size
+  for label in tab.texts(css(".damage .download")) { tab.click(label) }
+  tab.downloads()[before..].map(file => file.text())
+}
+
+test "whatever couldn't be read is kept, however often that happens" {
+  set_time_limit(180s)
+  tab = open_tab("/")
+  damaged: List<Text> = [
+    " Café\r\n\u{0} ",
+    `{"sheets":[],"next_id":5}`,
+    `{"sheets":[{"id":1}]}`,
+    "null",
+  ]
+  for at, text in damaged {
+    tab.store(:local, "shelf", text, is_heard: false)
+    tab.reload()
+    expect rescued(tab) == damaged[..at + 1]
+    tab.click("Peat Black")
+  }
+
+  tab.reload()
+  expect rescued(tab) == damaged
+}
+
+test "damaged data is kept when the browser has no room for a copy of it" {
+  set_time_limit(120s)
+  tab = open_tab("/")
+  tab.store(:local, "shelf", "torn", is_heard: false)
+  tab.set_storage_full(true)
+  tab.reload()
+  tab.click("Peat Black")
+  tab.reload()
+  expect rescued(tab) == ["torn"]
+}
+
+test "a notice comes to every open tab, and dismissing it in one loses no sheet" {
+  set_time_limit(180s)
+  first = reading.open_sheet(cylinder)
+  second = open_tab("/")
+  first.store(:local, "shelf", "torn")
+  if each(false, true) { first.click("Peat Black") }
+  expect rescued(first) == ["torn"] and rescued(second) == ["torn"]
+
+  text = first.value("Making sheet")
+  second.click("Dismiss")
+  expect not has_notice(first) and not has_notice(second)
+  first.reload()
+  expect not has_notice(first)
+  expect first.value("Making sheet") == text and second.value("Making sheet") == text
 }
