@@ -45,6 +45,8 @@ server, and keeps your sheets in the browser.
   replaces it leaves a note there, such as `# Was Yard clay, shrinkage 13.5%.`
 - The **…** menu prints the drawing with your notes, and downloads the sheet or a full-size template
   of the wet pot. To bring a sheet back, press **Open** or drop its file on the page.
+- If the saved sheets can't be read, the page opens with the samples and a notice. That offers what was
+  saved as a download, and keeps it through edits and reloads until it's dismissed.
 
 ## The rules that it keeps
 
@@ -137,6 +139,8 @@ Messages, undo, files and the saving of sheets are only tested.
   A clay of your own is taken to weigh 1.9 g to a milliliter.
 - A clay's note has the name and the shrinkage as they were written, even if they're marked. A clay
   with no name is noted as "your clay". There's no note for an unchanged stock clay, or a second time.
+- Dismissing the notice of damaged data erases that data, in every tab. If the sheets are damaged again
+  before then, each save has its own download.
 - Every line of a circle is marked, and a line that only waits for one isn't. When two sizes
   conflict, the part is marked and not the whole, so it's the floor that's too thick for the height.
 - Messages are in the same units as the figures, and so are their examples. A size is rounded, to a

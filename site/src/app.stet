@@ -4,6 +4,7 @@ import widgets/toasts
 import widgets/tooltips
 import ./desk
 import ./files
+import ./views/damage_notice { DamageNotice }
 import ./views/editor { Editor }
 import ./views/explainer { Explainer }
 import ./views/inspector { Inspector }
@@ -50,6 +51,7 @@ view Page() {
     on.drop={for file in event.files { files.open_sheet(file) }}
   >
     <Masthead/>
+    <DamageNotice/>
     <main><tabs.Panel id="sheets" class="open-sheet"><Workspace/></tabs.Panel></main>
     <toasts.ToastList/>
     <tooltips.Tooltips/>

@@ -1,4 +1,5 @@
 // The page's state: the sheet that's open, and the line that's being looked at.
+import json
 import storage
 import extra/undo
 import widgets/toasts
@@ -14,6 +15,10 @@ import ./rules/units { Units, Volume }
 live stored = storage.slot("shelf", Shelf.of_samples(), on.outside_change: catch_up())
 live last_opened = storage.slot("last-opened", 0)
 live shows_inches = storage.slot("shows-inches", false)
+live other_tabs = storage.watch("shelf", on.outside_change: look_for_damage())
+
+// Each shelf that was saved and couldn't be read.
+pub var damaged = find_damaged()
 
 pub live all_sheets = @stored.value
 pub var open_id = @all_sheets.find_or_first(@last_opened.value).id
@@ -75,6 +80,34 @@ pub fn open(id: Int) {
 
 // The sheet that's open may have been deleted, or changed in another tab.
 fn catch_up() { open(@open_id) }
+
+// A shelf that can't be read stays where it is until the next save, which moves it to one of these.
+fn unread_keys() -> List<Text> { Storage.keys(:local).filter(it => it.starts_with("shelf.unread")) }
+
+fn find_damaged() -> List<Text> {
+  var keys = unread_keys()
+  if @stored.is_unreadable { keys.push("shelf") }
+  keys.filter_map(it => Storage.get(:local, it))
+}
+
+// The slot may not have heard of the change yet.
+fn look_for_damage() {
+  @stored.read_again()
+  @damaged = find_damaged()
+}
+
+pub fn discard_damaged() {
+  for name in unread_keys() { _ = Storage.set(:local, name, none) }
+
+  // The slot won't save a value that hasn't changed, so a damaged shelf is replaced here. If
+  // there's no room for that, it's just removed.
+  @stored.read_again()
+  if @stored.is_unreadable and not Storage.set(:local, "shelf", json.encode(@all_sheets)) {
+    _ = Storage.set(:local, "shelf", none)
+  }
+
+  look_for_damage()
+}
 
 pub fn add_sheet(text: Str, good_text: Text? = none) {
   open(@stored.change(it => it.add(text, good_text else text)))

@@ -16,6 +16,8 @@ pub fn download_template() {
   Files.download(File([template(plan)], "{plan.sheet.title()} template.svg"))
 }
 
+pub fn download_damaged(text: Str) { Files.download(File([text], "Damaged sheets.txt")) }
+
 pub action open_sheet(file: File) {
   queue if running
 

@@ -96,6 +96,18 @@ test "damaged data is kept when the browser has no room for a copy of it" {
   expect rescued(tab) == ["torn"]
 }
 
+test "a notice that's dismissed at once stays away, whether or not there's room to save" {
+  set_time_limit(120s)
+  tab = open_tab("/")
+  tab.store(:local, "shelf", "torn", is_heard: false)
+  tab.set_storage_full(each(false, true))
+  tab.reload()
+  tab.click(css(".damage button", text: "Dismiss"))
+  expect not has_notice(tab)
+  tab.reload()
+  expect not has_notice(tab)
+}
+
 test "a notice comes to every open tab, and dismissing it in one loses no sheet" {
   set_time_limit(180s)
   first = reading.open_sheet(cylinder)
