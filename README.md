@@ -132,6 +132,10 @@ Messages, undo, files and the saving of sheets are only tested.
   is drawn a little too thick.
 - If a lid and its flange are both too tight, both are marked. A lid that only rests on the rim has to
   reach past the middle of the rim's top.
+- A saved sheet is checked afresh as it opens. If even its last good version has a lid that doesn't
+  fit, it has no drawing until that's mended.
+- The lid that the page offers needs a ledge of 2.5 mm, if it has a gallery. The flange that it offers
+  needs a wall of 2 mm, if it hasn't. On a finer pot, they're marked for too little overlap.
 - A capacity is out of reach if sizes in steps of 0.01 mm can't come within 1% above it. If it's an
   impossible wall that stops the pot from growing, that's marked too.
 - Capacity is to the gallery, or to the brim if there's none. It doesn't allow for glaze or a flange.

@@ -82,7 +82,9 @@ pub fn open(id: Int) {
 fn catch_up() { open(@open_id) }
 
 // A shelf that can't be read stays where it is until the next save, which moves it to one of these.
-fn unread_keys() -> List<Text> { Storage.keys(:local).filter(it => it.starts_with("shelf.unread")) }
+fn unread_keys() -> List<Text> {
+  Storage.keys(:local).filter(it => it.starts_with("shelf.unread"))
+}
 
 fn find_damaged() -> List<Text> {
   var keys = unread_keys()

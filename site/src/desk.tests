@@ -1,5 +1,8 @@
+import json
 import test_tabs { BrowserTab, css, open_tab, role, wait }
-import ./reading { cylinder, drawn_size, margin, only_text, open_sheet, retype, tumbler }
+import ./reading {
+  cylinder, drawn_size, margin, only_text, open_sheet, retype, tumbler, with_gallery,
+}
 
 with test_tabs
 
@@ -12,6 +15,21 @@ test "each sheet keeps its own text and drawing, through a reload" {
 
   tab.click(role(:tab, "Test jar"))
   expect margin(tab, 8) == ["impossible wall"] and drawn_size(tab, ".body .fired") == "8.8 × 11.2"
+}
+
+test "a sheet that was saved with a lid that has no play opens, and can be mended" {
+  text = with_gallery("80 mm")
+  tab = open_tab("/")
+  tab.store(:local, "shelf", json.encode(Shelf {
+    sheets: [Saved { id: 0, text, good_text: text }],
+    next_id: 1,
+  }))
+
+  tab.reload()
+  expect tab.value("Making sheet") == text and margin(tab, 12) == ["won’t fit"]
+  expect tab.count(css(".cross-section")) == 0
+  retype(tab, "80 mm", "79 mm")
+  expect drawn_size(tab, ".lid .fired") == "7.9 × 0.5"
 }
 
 test "a duplicate is changed without changing its original" {

@@ -44,7 +44,9 @@ pub fn Dial.of(entry: Entry) -> Dial? {
 }
 
 // The first notch in each direction.
-pub fn Dial.above(self) -> Int { if @beyond < 0.0 { @notches } else { @notches + 1 } }
+pub fn Dial.above(self) -> Int {
+  if @beyond < 0.0 { @notches } else { @notches + 1 }
+}
 
 pub fn Dial.below(self) -> Int? {
   if @beyond > 0.0 { return @notches }

@@ -189,7 +189,7 @@ test "a circle through a line with an unknown name is marked at that name" {
   expect marks("{cylinder}shrinkage = 10%\n[rim]\nash = elm\nelm = ash + oak") == [(11, :unknown)]
 }
 
-const dish = "[clay]\nname = Harbor Buff\n[rim]\nopening = 19 cm\n[body]\nheight = 5 cm\nbase = 20 cm\nwall = 5 mm\n"
+pub const dish = "[clay]\nname = Harbor Buff\n[rim]\nopening = 19 cm\n[body]\nheight = 5 cm\nbase = 20 cm\nwall = 5 mm\n"
 
 test "a dish's ball has the whole disc that its foot is cut from" {
   text = "{dish}[foot]\nwidth = {each(20, 12)} cm\nheight = 1 cm\nring = 5 mm\n"

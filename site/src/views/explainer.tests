@@ -1,5 +1,6 @@
 import test_tabs { css }
 import ../reading { cylinder, only_text, open_sheet }
+import ../rules/plan { dish }
 
 with test_tabs
 
@@ -19,4 +20,12 @@ test "the table says what each clay would take, and switches to one" {
   tab.click("Use Gritstone Raku")
   expect only_text(tab, ".balls .wet") == "about 430 g"
   expect only_text(tab, ".in-use button") == "Gritstone Raku"
+}
+
+test "a footed dish's ball is the same wherever it's shown" {
+  tab = open_sheet("{dish}[foot]\nwidth = 12 cm\nheight = 1 cm\n[clay]\npots = 3")
+  expect only_text(tab, ".balls .wet") == "about 2.02 kg"
+  expect tab.texts(css(".step-clay dd")) == ["2.02 kg", "6.06 kg", "25%"]
+  expect only_text(tab, "tr:has(.in-use) td:last-child") == "2.02 kg"
+  expect only_text(tab, ".capacity .amount") == "992 ml"
 }
