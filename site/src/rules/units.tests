@@ -34,8 +34,11 @@ pub fn lengths_in(text: Str) -> List<F64> {
     }
   }
 
-  found
+  // Rounding takes away only the error of floating point.
+  found.map(it => it.round_to(9))
 }
+
+expect lengths_in("0.975 in, 3 1/2 in and 8.0 cm.") == [24.765, 88.9, 80.0]
 
 test "a length is written as its reading, which is the nearest mark" (
   length: i16,
