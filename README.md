@@ -165,3 +165,4 @@ icons and the file button from uploads. These parts might have fitted, and were 
 - combobox, since a sheet has few names, and a list at the caret would cover them.
 - sortable, since the sheets are tabs, in the order that they were made.
 - the drop zone in uploads, since it also takes pastes, and those belong to the sheet.
+- a toast for damaged data, since that notice has several buttons and has to outlast a reload.
