@@ -35,6 +35,13 @@ server, and keeps your sheets in the browser.
 
 - Every size is a fired size, and can follow another. One can say `to hold`, and is worked out for
   you. The **?** button lists all that a sheet can say.
+- The switch above the drawing chooses a stage. **Throwing** shows the wet pot, solid from its base
+  straight down, with its depth and the floor to leave. **Trimming** shows it leather hard, and shades
+  the clay to cut away. The sheet's second column and the template follow the stage. It's remembered
+  as the units are, and is no part of a sheet or its Undo.
+- `leather hard = 5%`, under `[clay]`, is the share of its wet length that the clay has lost by trimming
+  time, from 0% up to its shrinkage. Without that line, it's estimated as 40% of the shrinkage. A clay
+  button removes the line, and keeps it in a note.
 - Pick a line, or a label on the drawing, to adjust it with a slider. Each of the slider's buttons
   goes to the first notch in its direction.
 - The clay and capacity buttons also just rewrite the sheet, so Undo takes any of it back. Each sheet
@@ -118,6 +125,14 @@ outlasts a reload is only tested.
 **A ball is never less than the clay in the pot as it's thrown.** That's solid from the base straight
 down, since a foot is cut later, and the allowance for trimming is added to all of it. This is only
 tested, against footed cylinders of any size and the jar's drawing.
+
+**Trimming only takes clay away.** The trimmed outline lies within the thrown one, once that has shrunk
+to leather hard, and they have the same inside.
+
+**A leather-hard size is never under its fired size or over its wet one.** A lid or a flange still
+reads smaller than its opening.
+
+**Neither the stage nor `leather hard` changes a fired size, a wet size, the capacity or a ball.**
 
 Messages, undo, files and the saving of sheets are only tested.
 
