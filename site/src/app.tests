@@ -153,7 +153,7 @@ test "a printout has the drawing and the notes, but not the editor" {
 test "the guide lists every line that the drawing uses" {
   tab = open_tab("/")
   tab.click("How to write a sheet")
-  expect tab.count(css("dialog dt")) == 24
+  expect tab.count(css("dialog dt")) == 25
   tab.click("Close")
   expect tab.count(css("dialog dt")) == 0
 }

@@ -4,23 +4,27 @@ import ./message { Message }
 import ./problem { Fault, Problem, fail_if_any }
 import ./sheet { Entry }
 import ./tokens { tokenize }
+import ./units { percent }
 
 pub type PotCount = Int where 1 <= it <= 100_000
 
 pub data Batch { clay: Clay, pots: PotCount = 1 }
 
-pub table Setting | example: Str  | meaning: Str {
-  name            | "Harbor Buff" | "One of the page’s clays, or your own if you give its shrinkage."
-  shrinkage       | "12%"         | "How much of its wet length the clay has lost once it’s fired."
-  trimming        | "25%"         | "Clay added to each ball for trimming. It’s 25% unless you say."
-  pots            | "12"          | "How many pots are in the order."
+pub table Setting | title: Str | example: Str | meaning: Str {
+  name | "name" | "Harbor Buff" | "One of the page’s clays, or your own if you give its shrinkage."
+  shrinkage | "shrinkage" | "12%" | "How much of its wet length the clay has lost once it’s fired."
+  leather_hard | "leather hard" | "5%" | "How much of its wet length the clay has lost by trimming time, up to its shrinkage. It’s 40% of that unless you say."
+  trimming | "trimming" | "25%" | "Clay added to each ball for trimming. It’s 25% unless you say."
+  pots | "pots" | "12" | "How many pots are in the order."
 }
+
+pub fn Setting.named(name: Str) -> Setting? { Setting.all.first_where(it => it.title == name) }
 
 // Whether a batch is the one that some entries give. A shrinkage that's written down comes before a
 // stock clay's, and there has to be one or the other.
 pub spec fn Batch.is_given_by(self, entries: [Entry]) -> Bool {
   name = entries.first_where(entry => entry.name == "name")?.value else "your clay"
-  @has_settings(entries, Stock.named(name)?.shrinkage else 0) and match Stock.named(name) {
+  @has_settings(entries, Stock.named(name)?.shrinkage else 0) and @has_drying(entries) and match Stock.named(name) {
     some(stock) => @clay.name == stock.title and @clay.density == stock.density
     none =>
       @clay.name == name and @clay.density == 1900 and setting(entries, "shrinkage") is not none
@@ -35,6 +39,11 @@ spec fn Batch.has_settings(self, entries: [Entry], usual_shrinkage: Int) -> Bool
     } else {
       @pots == 1
     }
+}
+
+spec fn Batch.has_drying(self, entries: [Entry]) -> Bool {
+  entry = setting(entries, "leather hard") else return @clay.measured_drying is none
+  @clay.measured_drying is some(share) and thousandths(entry) returns given and given == share
 }
 
 spec fn setting(entries: [Entry], name: Str) -> Entry? {
@@ -68,21 +77,43 @@ pub fn Batch.new(entries: [Entry], heading: Int) -> Batch {
     batch.apply(entry) catch problem { problems.push(problem) }
   }
 
+  if entries.last_where(entry => entry.name == "leather hard") is some(measured) {
+    has_shrinkage = match entries.last_where(entry => entry.name == "shrinkage") {
+      some(written) => not problems.any(problem => problem.line == written.line)
+      none => Stock.named(batch.clay.name) is not none
+    }
+
+    batch.apply_drying(measured, has_shrinkage) catch problem { problems.push(problem) }
+  }
+
   fail_if_any(problems)
   batch
 }
 
 fn Batch.apply(edit self, entry: Entry) {
-  named = Setting.from_name(entry.name)
-    else fail refusal(entry, :unknown, "The clay can have a name, shrinkage, trimming and pots.")
+  named = Setting.named(entry.name)
+    else fail refusal(entry, :unknown, "The clay can have a name, shrinkage, leather hard, trimming and pots.")
   match named {
     :name => if entry.value.is_empty() { fail refusal(entry, :missing, "Give the clay a name.") }
     :shrinkage => @clay.shrinkage = Shrinkage.of(thousandths(entry))
       else fail refusal(entry, :size, "Shrinkage can be from 0% to 30%.")
+    :leather_hard => return  // It waits for the shrinkage, which may be on a later line.
     :trimming => @clay.trimming = Allowance.of(thousandths(entry))
       else fail refusal(entry, :size, "Trimming can add from 0% to 200%.")
     :pots => @pots = pot_count(entry.value)
       else fail refusal(entry, :size, "Give a whole number of pots, from 1 to 100000.")
+  }
+}
+
+// A shrinkage that's marked or missing sets no limit, so that one mistake doesn't mark two lines.
+fn Batch.apply_drying(edit self, entry: Entry, has_shrinkage: Bool) {
+  limit = if has_shrinkage { " of {percent(@clay.shrinkage)}" } else { "" }
+  words = "Give a percentage, from 0% up to the clay’s shrinkage{limit}."
+  share = thousandths(entry) catch _ { fail refusal(entry, :unreadable, words) }
+  if 0 <= share <= @clay.shrinkage {
+    @clay.measured_drying = share
+  } else if has_shrinkage {
+    fail refusal(entry, :size, words)
   }
 }
 

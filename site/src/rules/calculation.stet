@@ -216,7 +216,7 @@ pub fn look_up(entries: [Entry], from: Entry, name: Str) -> Size {
 }
 
 fn unknown(name: Str) -> Text {
-  if name.starts_with("clay ") or name is "shrinkage" | "trimming" {
+  if name.starts_with("clay ") or name is "shrinkage" | "leather hard" | "trimming" {
     return "A fired measurement can’t depend on the clay. Shrinkage is allowed for in the wet figures."
   }
 

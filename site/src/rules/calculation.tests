@@ -34,7 +34,9 @@ test "each line of a circle is marked, and a line that only waits for it isn't" 
 }
 
 test "a fired measurement can't name the clay" {
-  found = problems("[clay]\nshrinkage = 12%\n[body]\nheight = 90 cm * shrinkage")
+  found = problems(
+    "[clay]\nshrinkage = 12%\n[body]\nheight = 90 cm * {each("shrinkage", "leather hard")}"
+  )
   expect found is [Problem { line: 4, fault: :unknown, .. }]
   expect found[0].message.words(:metric).contains("can’t depend on the clay")
 }

@@ -26,7 +26,27 @@ pub fn Stock.named(name: Str) -> Stock? {
   Stock.all.first_where(stock => stock.title.equals_no_case_ascii(name))
 }
 
-pub data Clay { name: Text, shrinkage: Shrinkage, density: Size = 1900, trimming: Allowance = 250 }
+// `measured_drying` is how much of its wet length it has lost at leather hard, if the sheet says.
+pub data Clay {
+  name: Text,
+  shrinkage: Shrinkage,
+  measured_drying: Shrinkage? = none,
+  density: Size = 1900,
+  trimming: Allowance = 250,
+} where (measured_drying else 0) <= shrinkage
+
+// How much of its wet length a clay has lost at leather hard, in thousandths.
+pub fn Clay.drying(self) -> Shrinkage {
+  claim result <= @shrinkage
+
+  // An estimate is 40% of the shrinkage, to the nearest thousandth.
+  claim match @measured_drying {
+    some(measured) => result == measured
+    none => (100 * result - 40 * @shrinkage).abs() <= 50
+  }
+
+  @measured_drying else ((4 * @shrinkage + 5) / 10)
+}
 
 // The stock clay whose color this one is drawn in.
 pub fn Clay.likeness(self) -> Stock { Stock.named(@name) else Stock.buff }
@@ -41,8 +61,11 @@ pub fn Clay.swapped_for(self, stock: Stock) -> Clay {
   }
 }
 
-// The name isn't enough, since a sheet can give a stock clay another shrinkage.
-pub fn Clay.is_stock(self, stock: Stock) -> Bool { self == @swapped_for(stock) }
+// The name isn't enough, since a sheet can give a stock clay another shrinkage. Measuring it at
+// leather hard doesn't make it another clay.
+pub fn Clay.is_stock(self, stock: Stock) -> Bool {
+  Clay { ..self, measured_drying: none } == @swapped_for(stock)
+}
 
 // Shrinkage is a share of the wet size. So 12% calls for dividing by 0.88, and adding 12% to the
 // fired size would leave the pot too small.
@@ -64,6 +87,17 @@ pub proof fn more_shrinkage_is_never_thrown_smaller(less: Clay, more: Clay, fire
 pub proof fn what_fits_fired_fits_wet(clay: Clay, lid: Length, opening: Length) {
   require lid < opening
   claim clay.wet(lid) < clay.wet(opening)
+}
+
+// It's worked out from the fired size. Shrinking the wet one would round twice, which could take
+// away some of a lid's play.
+pub fn Clay.leather_hard(self, fired: Length) -> Length {
+  // It's the exact wet size less the drying, to within half of a Length's unit.
+  claim 2 * (result * (1000 - @shrinkage) - fired * (1000 - @drying())).abs() <= 1000 - @shrinkage
+  claim if fired >= 0 { fired <= result <= @wet(fired) }
+
+  left = 1000 - @shrinkage
+  (fired * (1000 - @drying()) + left / 2).floor_div(left)
 }
 
 // The grams to weigh out for a piece that has this much clay in it once it's fired. It's rounded up

@@ -1,6 +1,6 @@
 // The changes that the page's controls make to a sheet. The text is the only record of a pot, so
 // each control rewrites a line of it, and leaves the rest as the potter wrote it.
-import ./batch { Setting, thousandths }
+import ./batch { Batch, Setting, thousandths }
 import ./calculation { Calculation, look_up }
 import ./clay { Stock }
 import ./measures { Measure, Section }
@@ -74,10 +74,12 @@ fn first_value(written: Sheet, measure: Measure) -> Text {
   }
 }
 
-// A shrinkage that's written down overrides the clay's own, so it starts as that.
+// A share that's written down overrides the clay's own, so it starts as that.
 fn first_setting(written: Sheet, setting: Setting) -> Text {
-  match (setting, Stock.named(written.clay_entry("name")?.value else "")) {
-    (:shrinkage, some(stock)) => percent(stock.shrinkage)
+  clay = Batch(written.clay, heading: 1).clay catch _ { return setting.example }
+  match setting {
+    :shrinkage => percent(clay.shrinkage)
+    :leather_hard => percent(clay.drying())
     else => setting.example
   }
 }
@@ -85,7 +87,7 @@ fn first_setting(written: Sheet, setting: Setting) -> Text {
 // The lines that a section could still be given, each as a name and a value to start from.
 pub fn additions(written: Sheet, section: Section) -> List<(Text, Text)> {
   possible: List<(Text, Text)> = if section is :clay {
-    Setting.all.map(setting => ("{setting.name}", first_setting(written, setting)))
+    Setting.all.map(setting => ("{setting.title}", first_setting(written, setting)))
   } else {
     Measure.all
       .filter(it => it.section == section)

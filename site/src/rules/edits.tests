@@ -60,17 +60,18 @@ test "the lid and the flange that are offered fit each sample" {
   expect Plan(Sheet.read(with_entry(text, :lid, name, value))).has(:flange)
 }
 
-test "no line that's offered for the clay changes what's thrown" {
-  clays = Stock.all.map(stock => "name = {stock.title}") + ["shrinkage = 13.5%"]
+test "no line that's offered for the clay changes what's thrown or trimmed" {
+  clays = Stock.all.map(stock => "name = {stock.title}") + ["shrinkage = 13.5%", "shrinkage = 2%"]
   for clay in clays {
     text = Sample.beaker.text.replace("name = Harbor Buff", clay)
     before = Plan(Sheet.read(text))
     offered = additions(before.sheet, :clay)
-    expect offered.size == 3
+    expect offered.size == 4
     for (name, value) in offered {
       after = Plan(Sheet.read(with_entry(text, :clay, name, value)))
       expect after.wet(:height) == before.wet(:height)
       expect after.body_ball() == before.body_ball()
+      expect after.clay.drying() == before.clay.drying()
     }
   }
 }

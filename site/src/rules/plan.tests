@@ -1,5 +1,5 @@
 import math { pi }
-import ./clay { Stock }
+import ./clay { Shrinkage, Stock }
 import ./edits { capacity_entry, with_value }
 import ./problem { Fault }
 import ./samples { Sample }
@@ -55,6 +55,41 @@ test "mistakes about the clay are marked" {
   expect marks("{cylinder}shrinkage = {each("31%", "100%")}") == [(8, :size)]
   expect marks("{cylinder}shrinkage = {each("12", "-5%", "")}") == [(8, :unreadable)]
   expect marks("{cylinder}shrinkage = 9%\npots = 0\ncolor = red") == [(9, :size), (10, :unknown)]
+}
+
+test "leather hard can be up to the shrinkage, whichever is written first" (
+  shrinkage: Shrinkage,
+  drying: Shrinkage,
+) {
+  (limit, measured) =
+    ("shrinkage = {F64(shrinkage) / 10.0}%", "leather hard = {F64(drying) / 10.0}%")
+  (text, line) = each(("{cylinder}{limit}\n{measured}", 9), ("{cylinder}{measured}\n{limit}", 8))
+  if drying <= shrinkage {
+    expect Plan(Sheet.read(text)).clay.measured_drying == drying
+  } else {
+    expect marks(text) == [(line, :size)]
+  }
+}
+
+test "leather hard is taken to the nearest tenth of a percent" {
+  (written, drying) = each(("0%", 0), ("5.54%", 55), ("5.55 %", 56), ("12%", 120), ("12.04%", 120))
+  text = "{cylinder}name = Harbor Buff\nLeather  Hard = {written}"
+  expect Plan(Sheet.read(text)).clay.drying() == drying
+}
+
+test "a mistake in leather hard is marked at that line alone" {
+  buff = "{cylinder}name = Harbor Buff\n"
+  expect marks("{buff}leather hard = {each("12.1%", "31%")}") == [(9, :size)]
+  expect marks("{buff}leather hard = {each("-1%", "5", "5 mm", "")}") == [(9, :unreadable)]
+  expect marks("{buff}leather_hard = 5%") == [(9, :unknown)]
+  expect marks("{buff}leather hard = 13%\npots = 0") == [(9, :size), (10, :size)]
+}
+
+test "leather hard isn't blamed for a shrinkage that's marked or missing" {
+  name = each("", "name = Gritstone Raku")
+  expect marks("{cylinder}shrinkage = 40%\nleather hard = {each(6, 9)}%\n{name}") == [(8, :size)]
+  expect marks("{cylinder}name = Yard clay\nleather hard = 6%") == [(8, :missing)]
+  expect marks("{cylinder}shrinkage = 40%\nleather hard = 6") == [(8, :size), (9, :unreadable)]
 }
 
 test "a line that can't be read isn't also reported by the lines that need it" {

@@ -47,7 +47,7 @@ view Vocabulary(section: Section) {
   </h3>
   <dl>
     if section is :clay {
-      for setting in Setting.all { <dt>{setting.name}</dt> <dd>{setting.meaning}</dd> }
+      for setting in Setting.all { <dt>{setting.title}</dt> <dd>{setting.meaning}</dd> }
     }
     for measure in Measure.all if measure.section == section {
       <dt>{measure.title}</dt>

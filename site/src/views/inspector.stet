@@ -45,7 +45,7 @@ view Welcome() {
 
 fn explanation(entry: Entry) -> Text {
   if entry.measure() is some(measure) { return meaning(measure) }
-  if entry.section is :clay and Setting.from_name(entry.name) is some(it) { return it.meaning }
+  if entry.section is :clay and Setting.named(entry.name) is some(it) { return it.meaning }
   "This is a name of your own. It changes the drawing only if another line uses it."
 }
 
