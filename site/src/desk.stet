@@ -195,7 +195,11 @@ fn go_to_end_of(section: Section) {
   if @sheet.entries_in(section).last() is some(entry) { go_to_line(entry.line) }
 }
 
-pub fn switch_clay(stock: Stock) { write(edits.with_clay(@draft.text, stock)) }
+pub fn switch_clay(stock: Stock) {
+  // That line is about to go, and the next one mustn't get its slider.
+  if @sheet.clay_entry("leather hard")?.line == @current_line { @current_line = 0 }
+  write(edits.with_clay(@draft.text, stock))
+}
 
 pub fn ask_for(volume: Volume) {
   entry = edits.capacity_entry(@sheet) else return

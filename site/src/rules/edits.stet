@@ -113,7 +113,7 @@ pub fn through_change(before: Str, after: Str) -> Text {
 
 fn editable_lines(text: Str) -> List<Text> { lines_of(text).map(line => "{line}") }
 
-// A shrinkage that's written down belongs to the old clay, so it's replaced too.
+// What was measured belongs to the old clay. So a shrinkage is replaced, and leather hard removed.
 pub fn with_clay(text: Str, stock: Stock) -> Text {
   written = Sheet.read(text)
   var changed: Text = text
@@ -126,19 +126,43 @@ pub fn with_clay(text: Str, stock: Stock) -> Text {
     none => with_entry(changed, :clay, "name", stock.title)
   }
 
-  if own_clay(written) is some(clay) { with_clay_note(changed, "Was {clay}.") } else { changed }
+  // A line that's said twice would come into force once the first had gone.
+  var measured = List<Text>()
+  while Sheet.read(changed).clay_entry("leather hard") is some(entry) {
+    if not entry.value.is_empty() { measured.push("leather hard {entry.value}") }
+    changed = without_entry(changed, entry)
+  }
+
+  clay = own_clay(written, measured) else return changed
+  with_clay_note(changed, "Was {clay}.")
+}
+
+// Removes an entry, and keeps its note.
+fn without_entry(text: Str, entry: Entry) -> Text {
+  var lines = editable_lines(text)
+  removed = lines.remove(entry.line - 1)
+  if removed.cut('#').1 is some(note) and not note.is_blank() {
+    lines.insert(entry.line - 1, "# {entry.name}: {note.trim()}")
+  }
+
+  lines.join("\n")
 }
 
 // A sheet's clay as the potter wrote it. It's none if a clay button could bring it back.
-fn own_clay(written: Sheet) -> Text? {
+fn own_clay(written: Sheet, take measured: List<Text>) -> Text? {
   given = written.clay.filter(entry => not entry.value.is_empty())
   name = given.first_where(entry => entry.name == "name")?.value
   stock = Stock.named(name else "")
-  shrinkage = given.first_where(entry => entry.name == "shrinkage")
-    else return if stock is none { name } else { none }
+  if given.first_where(entry => entry.name == "shrinkage") is some(shrinkage) {
+    is_unchanged = (stock is some(it) and thousandths(shrinkage) == it.shrinkage) catch _ { false }
+    if not is_unchanged { measured.insert(0, "shrinkage {shrinkage.value}") }
+  }
 
-  is_unchanged = (stock is some(it) and thousandths(shrinkage) == it.shrinkage) catch _ { false }
-  if is_unchanged { none } else { "{name else "your clay"}, shrinkage {shrinkage.value}" }
+  if measured.is_empty() {
+    return if stock is none { name } else { none }
+  }
+
+  "{name else "your clay"}, {measured.join(", ")}"
 }
 
 // Adds a note after the clay's last entry, unless it's there already.

@@ -115,6 +115,14 @@ test "whatever clay buttons are pressed, a clay of one's own is noted once, and 
     ("name = Yard clay", ["Was Yard clay."]),
     ("name = Yard clay\n#Was Yard clay.", ["Was Yard clay."]),
     ("# Was Ditch Blue.\nname = Yard clay", ["Was Ditch Blue.", "Was Yard clay."]),
+    ("name = Harbor Buff\nleather hard = 6%", ["Was Harbor Buff, leather hard 6%."]),
+    (
+      "leather hard = 6%\nname = Harbor Buff\nshrinkage = 12%",
+      ["Was Harbor Buff, leather hard 6%."],
+    ),
+    ("leather hard = 8\nshrinkage = 9%", ["Was your clay, shrinkage 9%, leather hard 8."]),
+    ("leather hard = 6%\nleather hard = 9%", ["Was your clay, leather hard 6%, leather hard 9%."]),
+    ("name = Harbor Buff\nleather hard =", []),
     ("name = peat black", []),
     ("name = Peat Black\nshrinkage = 14.0 %", []),
     ("name = Peat Black\nshrinkage =", []),
@@ -128,5 +136,11 @@ test "whatever clay buttons are pressed, a clay of one's own is noted once, and 
     var text = "[clay]\n{clay}\n{rest}\n[rim]"
     for stock in presses { text = with_clay(text, stock) }
     expect Sheet.read(text).notes_in(:clay) == notes
+    expect Sheet.read(text).clay_entry("leather hard") is none
   }
+}
+
+test "a clay button keeps the note on the leather hard line that it removes" {
+  expect with_clay("[clay]\nleather hard = 6%  # In May.\nname = Harbor Buff", :red)
+    == "[clay]\n# leather hard: In May.\nname = Brickfield Red\n# Was Harbor Buff, leather hard 6%."
 }

@@ -66,3 +66,13 @@ test "the slider stays with its measurement as a clay's note comes and goes" {
     expect tab.is_visible("Adjust body wall")
   }
 }
+
+test "a stock clay that's been measured is still in use, and no line inherits the slider" {
+  tab = open_sheet(cylinder.replace("shrinkage = 20%", "name = Harbor Buff\nleather hard = 6%"))
+  for _ in 0..9 { tab.press("up") }
+  expect tab.is_visible("Adjust clay leather hard")
+  expect only_text(tab, ".in-use button") == "Harbor Buff"
+
+  tab.click("Peat Black")
+  expect tab.count(css(".adjust")) == 0
+}
