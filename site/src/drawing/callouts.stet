@@ -70,10 +70,9 @@ fn taken_at(plan: Plan, measure: Measure, title: Str, gauge: Gauge, ring: Ring) 
 pub data Label { callout: Callout, left: Point, right: Point, is_on_left: Bool, y: F64 }
 
 // Caliper settings go down the right side, and the others down the left. A compact picture has only
-// the right side, which has no room for the thicknesses.
+// the right side.
 pub fn labels(plan: Plan, frame: Frame, layout: Layout) -> List<Label> {
-  shown = callouts(plan).filter(callout => layout is :wide or callout.gauge is not :thickness)
-  all = shown.map(callout => {
+  all = callouts(plan).map(callout => {
     piece = if callout.measure.section is :lid { frame.for_lid(plan) } else { frame }
     wet = Ring {
       height: plan.clay.wet(callout.ring.height),
@@ -103,7 +102,7 @@ pub fn spare_sky(plan: Plan, frame: Frame, layout: Layout) -> F64 {
 }
 
 fn in_column(unplaced: [Label], layout: Layout, top: Int) -> List<Label> {
-  gap: Size = if layout is :wide { 52 } else { 40 }
+  gap: Size = if layout is :wide { 52 } else { 34 }
   var column = unplaced.sorted_by(label => label.y)
   wanted = column.map(label => label.y.to_int_clamped(top, 10_000))
   for at, y in spread(wanted, gap, bottom: layout.ground().to_int_clamped() - 10) {

@@ -3,6 +3,8 @@ text { font-size: 13px; fill: var(--foreground) }
 .title { font-weight: 700 }
 .wet { font-size: 19px; font-weight: 700; fill: var(--wet) }
 .fired { font-size: 12px; fill: var(--muted-foreground) }
+.compact .title { font-size: 12px }
+.compact .wet { font-size: 17px }
 
 .leader { fill: none; stroke: var(--muted-foreground); stroke-width: 0.7 }
 .span { stroke: var(--wet); stroke-width: 0.7; stroke-dasharray: 2 4; opacity: 0.7 }

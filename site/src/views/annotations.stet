@@ -76,18 +76,22 @@ view Caption(label: Label, plan: Plan, units: Units, layout: Layout, reach: F64)
 
   <path class="leader" d="M {from.x} {from.y} H {elbow} V {turn} L {x - side * 7.0} {label.y}"/>
   <g
+    class="caption"
+    class.compact={layout is :compact}
     transform="translate({x} {label.y})"
     text-anchor={if label.is_on_left { "end" } else { "start" }}
   >
     <rect
       x={if label.is_on_left { -106 } else { -6 }}
-      y="-23"
+      y={if layout is :wide { -23 } else { -21 }}
       width="112"
-      height={if layout is :wide { 51 } else { 39 }}
+      height={if layout is :wide { 51 } else { 33 }}
       rx="4"
     />
     <text class="title" y="-9">{label.callout.title}</text>
-    <text class="wet" y="10">{units.length(plan.clay.wet(fired), is_fine)}</text>
+    <text class="wet" y={if layout is :wide { 10 } else { 7 }}>
+      {units.length(plan.clay.wet(fired), is_fine)}
+    </text>
     if layout is :wide {
       <text class="fired" y="23">"fires to {units.length(fired, is_fine)}"</text>
     }

@@ -147,3 +147,30 @@ test "only a lid's fit is shown to a thirty-second" {
   retype(tab, "[lid]\nwidth = 88 mm", "")
   expect tab.texts(widths).join(", ").replace("fires to ", "") == "3 1/2 in, 3 3/16 in, 3 9/16 in"
 }
+
+fn label_texts(tab: BrowserTab) -> List<Text> {
+  tab.texts(css(".callout text:not(.fired)")).chunks(2).list().map(it => it.join(" ")).sorted()
+}
+
+test "a phone has every label, and none overlaps another or is cut off" {
+  set_time_limit(120s)
+  tab = open_tab("/")
+
+  // With a flange, the jar has every label that there is.
+  retype(tab, "knob = 22 mm", each("knob = 22 mm", "knob = 22 mm\nflange = 6 cm"))
+  tab.click(each("cm", "inches"))
+  on_wide_screen = label_texts(tab)
+  tab.resize(390, 800)
+  expect tab.count(css(".callout .fired")) == 0 and label_texts(tab) == on_wide_screen
+
+  drawing = tab.bounding_box(css(".cross-section"))
+  others = [".cross-section > .heading", ".balls", ".key", ".scale-bar", ".body", ".lid"]
+  var taken = others.map(it => tab.bounding_box(css(it)))
+  for nth in 1..=on_wide_screen.size {
+    label = tab.bounding_box(css(":nth-child({nth} of .callout) .caption"))
+    expect not taken.any(other => other.overlaps(label))
+    expect drawing.x <= label.x and label.x + label.width <= drawing.x + drawing.width
+    expect drawing.y <= label.y and label.y + label.height <= drawing.y + drawing.height
+    taken.push(label)
+  }
+}
