@@ -2,7 +2,7 @@
 
 @palette { color: #1c5d8c; gray: warm; buttons: ink }
 
-/* Blue always means wet, and the color of ink means fired. */
+/* Blue always means wet, green means leather hard, and the color of ink means fired. */
 :root {
   --radius: 5px;
   --font-sans: "Franklin Gothic", "Libre Franklin", "Helvetica Neue", Arial, sans-serif;
@@ -11,6 +11,9 @@
   --paper: light-dark(#fbf7ef, #1c1a17);
   --wet: light-dark(#17598a, #8cc4ee);
   --wet-clay: light-dark(#cfe0ea, #274156);
+  --leather: light-dark(#3d6414, #b2d67e);
+  --leather-clay: light-dark(#d8e4bd, #37481f);
+  --offcut: light-dark(#94357d, #eba3d8);
   --contents: light-dark(#fbeec4, #463c22);
   --problem: light-dark(#b3261e, #ff9c92);
 }

@@ -10,11 +10,13 @@ import ./rules/edits
 import ./rules/measures { Measure, Section }
 import ./rules/sheet { Sheet, lines_of }
 import ./rules/shelf { Saved, Shelf }
+import ./rules/stage { Stage }
 import ./rules/units { Units, Volume }
 
 live stored = storage.slot("shelf", Shelf.of_samples(), on.outside_change: catch_up())
 live last_opened = storage.slot("last-opened", 0)
 live shows_inches = storage.slot("shows-inches", false)
+live shows_trimming = storage.slot("shows-trimming", false)
 live other_tabs = storage.watch("shelf", on.outside_change: look_for_damage())
 
 // Each shelf that was saved and couldn't be read.
@@ -24,6 +26,7 @@ pub live all_sheets = @stored.value
 pub var open_id = @all_sheets.find_or_first(@last_opened.value).id
 pub var draft = draft_of(@all_sheets.find_or_first(@open_id))
 pub live units = if @shows_inches.value { Units.imperial } else { Units.metric }
+pub live stage = if @shows_trimming.value { Stage.trimming } else { Stage.throwing }
 
 var history = undo.History<Text>.new()
 pub live can_undo = @history.can_undo()
@@ -212,6 +215,8 @@ pub fn ask_for(volume: Volume) {
 }
 
 pub fn choose_units(chosen: Units) { @shows_inches.set(chosen is :imperial) }
+
+pub fn choose_stage(chosen: Stage) { @shows_trimming.set(chosen is :trimming) }
 
 pub fn choose_line(line: Int) { @current_line = line }
 

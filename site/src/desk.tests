@@ -1,7 +1,7 @@
 import json
 import test_tabs { BrowserTab, css, open_tab, role, wait }
 import ./reading {
-  cylinder, drawn_size, margin, only_text, open_sheet, retype, tumbler, with_gallery,
+  cup, cylinder, drawn_size, margin, only_text, open_sheet, retype, tumbler, with_gallery,
 }
 
 with test_tabs
@@ -200,4 +200,33 @@ test "Undo never erases what another tab has written, whether or not its sheet i
   retype(second, "11.2 cm", "12 cm")
   first.click(role(:tab, "Test jar"))
   expect margin(first, 6) == ["12.0 cm", "15.0 cm"] and first.is_disabled("Undo")
+}
+
+test "the stage is remembered, works on the last good drawing, and isn't a step to undo" {
+  tab = open_sheet(cup)
+  expect tab.attribute("Throwing", "aria-pressed") == "true"
+  thrown = tab.texts(css(".callout text"))
+  tab.click("Trimming")
+  trimmed = tab.texts(css(".callout text"))
+  expect trimmed != thrown and tab.value("Making sheet") == cup
+
+  retype(tab, "wall = 5 mm", "wall = 0.5 mm")
+  tab.reload()
+  expect margin(tab, 6) == ["impossible wall"] and tab.is_visible("Last good drawing")
+  expect tab.texts(css(".callout text")) == trimmed
+  tab.click("Throwing")
+  expect tab.texts(css(".callout text")) == thrown and tab.is_disabled("Undo")
+
+  retype(tab, "wall = 0.5 mm", "wall = 5 mm")
+  tab.click("Trimming")
+  tab.click("Undo")
+  expect tab.value("Making sheet") == cup.replace("wall = 5 mm", "wall = 0.5 mm")
+  expect tab.attribute("Trimming", "aria-pressed") == "true"
+}
+
+test "two tabs share the stage, and neither loses its Undo to it" {
+  set_time_limit(120s)
+  first = open_sheet(cup)
+  open_tab("/").click("Trimming")
+  expect first.attribute("Trimming", "aria-pressed") == "true" and first.is_enabled("Undo")
 }

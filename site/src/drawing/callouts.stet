@@ -3,6 +3,7 @@ import ../rules/lid { flange_depth }
 import ../rules/measures { Measure }
 import ../rules/plan { Plan }
 import ../rules/profile { Ring }
+import ../rules/stage { Stage }
 import ../rules/units { Length }
 import ./frame { Frame, Layout, Point }
 
@@ -66,26 +67,22 @@ fn taken_at(plan: Plan, measure: Measure, title: Str, gauge: Gauge, ring: Ring) 
   }
 }
 
-// `left` and `right` are the callout's two ends on the wet outline, and `y` is where its words go.
+// `left` and `right` are the callout's two ends on the stage's outline, and `y` is where its words go.
 pub data Label { callout: Callout, left: Point, right: Point, is_on_left: Bool, y: F64 }
 
 // Caliper settings go down the right side, and the others down the left. A compact picture has only
 // the right side.
-pub fn labels(plan: Plan, frame: Frame, layout: Layout) -> List<Label> {
+pub fn labels(plan: Plan, stage: Stage, frame: Frame, layout: Layout) -> List<Label> {
   all = callouts(plan).map(callout => {
-    piece = if callout.measure.section is :lid { frame.for_lid(plan) } else { frame }
-    wet = Ring {
-      height: plan.clay.wet(callout.ring.height),
-      width: plan.clay.wet(callout.ring.width),
-    }
-
+    piece = if callout.measure.section is :lid { frame.for_lid(plan, stage) } else { frame }
+    ring = stage.ring(callout.ring, plan.clay)
     is_on_left = layout is :wide and callout.gauge is :upright | :thickness
     Label {
       callout,
-      left: piece.left(wet),
-      right: piece.right(wet),
+      left: piece.left(ring),
+      right: piece.right(ring),
       is_on_left,
-      y: piece.y(wet.height),
+      y: piece.y(ring.height),
     }
   })
 
@@ -95,9 +92,9 @@ pub fn labels(plan: Plan, frame: Frame, layout: Layout) -> List<Label> {
 
 // How much of the picture's top is left empty by a low pot, and can be cut off. It changes in large
 // steps, so that the picture seldom moves while a size is being adjusted.
-pub fn spare_sky(plan: Plan, frame: Frame, layout: Layout) -> F64 {
-  summit = frame.summit(plan)
-  top = min(summit, labels(plan, frame, layout).map(label => label.y).min() else summit)
+pub fn spare_sky(plan: Plan, stage: Stage, frame: Frame, layout: Layout) -> F64 {
+  summit = frame.summit(plan, stage)
+  top = min(summit, labels(plan, stage, frame, layout).map(label => label.y).min() else summit)
   max(((top - 150.0) / 80.0).floor() * 80.0, 0.0)
 }
 

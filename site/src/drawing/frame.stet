@@ -1,7 +1,7 @@
 // Where a pot goes in the picture, and how large it's drawn.
-import ../rules/clay { Clay }
 import ../rules/plan { Plan }
 import ../rules/profile { Ring, highest, lowest, widest }
+import ../rules/stage { Stage }
 import ../rules/units { Length }
 
 // The lid is drawn lifted off, by this much, so that the gallery shows.
@@ -24,14 +24,15 @@ pub fn Frame.for_body(layout: Layout, scale: F64) -> Frame {
   Frame { axis: layout.axis, zero: layout.ground(), scale }
 }
 
-pub fn Frame.for_lid(self, plan: Plan, gap: F64 = lid_gap) -> Frame {
-  clearance = plan.wet(:height) - plan.clay.wet(lowest(plan.design.pot.lid_section()))
+pub fn Frame.for_lid(self, plan: Plan, stage: Stage, gap: F64 = lid_gap) -> Frame {
+  rim = stage.size(plan.fired(:height), plan.clay)
+  clearance = rim - stage.size(lowest(plan.design.pot.lid_section()), plan.clay)
   Frame { ..self, zero: @y(clearance) - gap }
 }
 
-// The top of the wet lid, or of the gap where one would be.
-pub fn Frame.summit(self, plan: Plan) -> F64 {
-  @for_lid(plan).y(plan.clay.wet(highest(plan.design.pot.lid_section())))
+// The top of the unfired lid, or of the gap where one would be.
+pub fn Frame.summit(self, plan: Plan, stage: Stage) -> F64 {
+  @for_lid(plan, stage).y(stage.size(highest(plan.design.pot.lid_section()), plan.clay))
 }
 
 pub fn Frame.y(self, height: Length) -> F64 { @zero - F64(height) * @scale }
@@ -51,10 +52,6 @@ pub fn Frame.polygon(self, rings: [Ring]) -> Text {
 
 pub fn listed(points: [Point]) -> Text {
   points.map(point => "{point.x.to_fixed(2)},{point.y.to_fixed(2)}").join(" ")
-}
-
-pub fn when_wet(rings: [Ring], clay: Clay) -> List<Ring> {
-  rings.map(ring => Ring { height: clay.wet(ring.height), width: clay.wet(ring.width) })
 }
 
 // If every pot filled the picture, a larger one would look no larger. So the scale is kept until

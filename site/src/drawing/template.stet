@@ -2,19 +2,20 @@
 import markup
 import ../rules/plan { Plan }
 import ../rules/profile { highest, widest }
+import ../rules/stage { Stage }
 import ../rules/units { mm }
-import ./frame { Frame, when_wet }
+import ./frame { Frame }
 
 // The file's units are millimeters.
 const border = 10.0
 const caption_height = 22.0
 
 pub fn template(plan: Plan) -> Text {
-  body = when_wet(plan.design.pot.body.section(), plan.clay)
-  lid = when_wet(plan.design.pot.lid_section(), plan.clay)
+  body = Stage.throwing.profile(plan.design.pot.body.section(), plan.clay)
+  lid = Stage.throwing.profile(plan.design.pot.lid_section(), plan.clay)
   width = max(F64(widest(body + lid)) / F64(mm), 100.0) + 2.0 * border
   for_body = Frame { axis: width / 2.0, zero: 0.0, scale: 1.0 / F64(mm) }
-  for_lid = for_body.for_lid(plan, gap: border)
+  for_lid = for_body.for_lid(plan, :throwing, gap: border)
   top = (for_lid.y(highest(lid)) - border).floor()
   height = caption_height + border - top
 

@@ -152,7 +152,7 @@ fn foot(sizes: Sizes) -> List<Ring> {
   if not sizes.has(:foot_width) { return [] }
 
   (lift, width) = (sizes.get(:foot_height), sizes.get(:foot_width))
-  band(from: lift, to: 0, first: width - 2 * sizes.get(:foot_ring), second: width)
+  band(from: lift, to: 0, first: sizes.inside_ring(), second: width)
 }
 
 fn gallery(sizes: Sizes) -> List<Level> {

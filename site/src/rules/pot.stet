@@ -1,5 +1,5 @@
 // A fired pot that can be made. Nothing here knows what clay it's made of.
-import ./body { Body }
+import ./body { Body, band }
 import ./checks { conflicts }
 import ./clearance { are_apart }
 import ./lid
@@ -164,6 +164,16 @@ fn check_loose_lid(sizes: Sizes) {
 // The body's outline before its foot is cut, when it's solid from its base straight down.
 pub fn Pot.thrown_section(self) -> List<Ring> {
   [Ring { height: 0, width: @sizes.get(:base) }] + @body.above_foot()
+}
+
+// The clay that's cut away to leave the foot: inside its ring, and then any that's outside.
+pub fn Pot.offcuts(self) -> List<List<Ring>> {
+  if not @sizes.has(:foot_width) { return [] }
+
+  (lift, width, base) = (@sizes.get(:foot_height), @sizes.get(:foot_width), @sizes.get(:base))
+  inside = [0, lift].map(height => Ring { height, width: @sizes.inside_ring() })
+  if width == base { return [inside] }
+  [inside, band(from: 0, to: lift, first: base, second: width)]
 }
 
 // It's empty if the pot has no lid.

@@ -43,3 +43,5 @@ pub fn Sizes.rim_width(self) -> Length { @get(:opening) + 2 * @get(:lip) }
 
 // What's left of the opening inside the gallery's ledge.
 pub fn Sizes.throat(self) -> Length { @get(:opening) - 2 * @get(:ledge) }
+
+pub fn Sizes.inside_ring(self) -> Length { @get(:foot_width) - 2 * @get(:foot_ring) }

@@ -4,14 +4,16 @@ import ../drawing/callouts { Label, labels }
 import ../drawing/frame { Frame, Layout, Point, listed }
 import ../rules/plan { Plan }
 import ../rules/profile { widest }
+import ../rules/stage { Stage }
 import ../rules/units { Units }
 
-pub view Annotations(plan: Plan, units: Units, frame: Frame, layout: Layout, top: F64) {
+pub view Annotations(plan: Plan, stage: Stage, units: Units, frame: Frame, layout: Layout, top: F64) {
   pot = plan.design.pot
-  reach = F64(plan.clay.wet(widest(pot.body.section() + pot.lid_section()))) * frame.scale / 2.0
+  width = stage.size(widest(pot.body.section() + pot.lid_section()), plan.clay)
+  reach = F64(width) * frame.scale / 2.0
 
   <text class="heading" x={layout.labels_at} y={top + 14.0}>"Caliper settings"</text>
-  for label in labels(plan, frame, layout) key label.callout.measure {
+  for label in labels(plan, stage, frame, layout) key label.callout.measure {
     measure = label.callout.measure
     <g
       class="callout callout-{measure.name}"
@@ -23,10 +25,10 @@ pub view Annotations(plan: Plan, units: Units, frame: Frame, layout: Layout, top
       on.keydown.space.prevent={desk.choose_measure(measure)}
     >
       <Gauge label={label} outer_left={frame.axis - reach - 14.0} ground={frame.zero}/>
-      <Caption label={label} plan={plan} units={units} layout={layout} reach={reach + 14.0}/>
+      <Caption label={label} plan={plan} stage={stage} units={units} layout={layout} reach={reach + 14.0}/>
     </g>
   }
-  <Capacity plan={plan} units={units} frame={frame}/>
+  <Capacity plan={plan} stage={stage} units={units} frame={frame}/>
   <g transform="translate(0 {top})"><Balls plan={plan} units={units} layout={layout}/></g>
 }
 
@@ -65,7 +67,7 @@ fn jaw(tip: Point, depth: F64) -> Text {
 
 // A leader runs level until it's `reach` from the axis, which clears the pot, and then to its
 // words.
-view Caption(label: Label, plan: Plan, units: Units, layout: Layout, reach: F64) {
+view Caption(label: Label, plan: Plan, stage: Stage, units: Units, layout: Layout, reach: F64) {
   (fired, is_fine) = (label.callout.fired, label.callout.is_fine)
   (from, side) = if label.is_on_left { (label.left, -1.0) } else { (label.right, 1.0) }
   x = layout.axis + side * (layout.labels_at - layout.axis)
@@ -89,8 +91,8 @@ view Caption(label: Label, plan: Plan, units: Units, layout: Layout, reach: F64)
       rx="4"
     />
     <text class="title" y="-9">{label.callout.title}</text>
-    <text class="wet" y={if layout is :wide { 10 } else { 7 }}>
-      {units.length(plan.clay.wet(fired), is_fine)}
+    <text class={stage.class} y={if layout is :wide { 10 } else { 7 }}>
+      {units.length(stage.size(fired, plan.clay), is_fine)}
     </text>
     if layout is :wide {
       <text class="fired" y="23">"fires to {units.length(fired, is_fine)}"</text>
@@ -98,12 +100,12 @@ view Caption(label: Label, plan: Plan, units: Units, layout: Layout, reach: F64)
   </g>
 }
 
-view Capacity(plan: Plan, units: Units, frame: Frame) {
+view Capacity(plan: Plan, stage: Stage, units: Units, frame: Frame) {
   sizes = plan.design.pot.sizes
   (floor, seat) = (frame.y(sizes.floor_height()), frame.y(sizes.seat_height()))
 
   // A plate is too shallow to hold the words, so they go above it.
-  y = if floor - seat < 60.0 { frame.summit(plan) - 24.0 } else { floor - 0.4 * (floor - seat) }
+  y = if floor - seat < 60.0 { frame.summit(plan, stage) - 24.0 } else { floor - 0.4 * (floor - seat) }
 
   <g
     class="capacity"

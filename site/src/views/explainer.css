@@ -1,9 +1,11 @@
 .explainer { max-width: 60rem; margin-inline: auto; padding: 1rem clamp(0.75rem, 2.2vw, 2rem) 3rem }
 h1 { margin: 0; font: 700 2rem/1.15 var(--font-heading); overflow-wrap: anywhere }
 .summary { margin: 0.15rem 0 0.7rem; font: 1.125rem/1.35 var(--font-heading) }
-.summary b { color: var(--wet) }
+.wet { color: var(--wet) }
+.leather { color: var(--leather); font-style: italic }
 
-figure { position: relative; margin: 0.8rem 0 0 }
+.stages { display: flex; justify-content: center; margin-top: 0.4rem }
+figure { position: relative; margin: 0.2rem 0 0 }
 
 section, footer { margin-top: 1.5rem; padding-top: 0.5rem; border-top: 2px solid var(--foreground) }
 h2 { display: flex; flex-wrap: wrap; align-items: baseline; gap: 0 0.75rem; margin: 0 0 0.7rem; font: 700 1.35rem var(--font-heading) }
@@ -29,7 +31,8 @@ footer { border-top: 1px solid var(--border) }
 /* Above the sheet there's room for only one thing, so the picture comes first. */
 @media screen and (width < 960px) {
   .explainer { display: grid; grid-template-columns: minmax(0, 1fr); padding-top: 0 }
-  figure { order: -2; margin: 0.4rem 0 0.2rem }
+  .stages { order: -3 }
+  figure { order: -2; margin: 0.2rem 0 }
   .explainer > :global(.controls) { order: -1; margin-bottom: 0.9rem }
   h1 { font-size: 1.5rem }
   .stamp { left: 29% }
@@ -37,5 +40,5 @@ footer { border-top: 1px solid var(--border) }
 
 @media print {
   .explainer { padding: 0 }
-  .other-clays { display: none }
+  .stages, .other-clays { display: none }
 }

@@ -1,7 +1,9 @@
 // The plan, laid out as a newspaper would explain it.
 import ../desk
 import ../drawing/frame { Layout }
+import ../rules/clay { Clay }
 import ../rules/plan { Plan }
+import ../rules/stage { Stage }
 import ../rules/units { percent }
 import ./clay_table { ClayTable }
 import ./controls { Controls }
@@ -13,9 +15,10 @@ pub view Explainer(layout: Layout) {
     if desk.plan is some(plan) {
       <Headline plan={plan}/>
       <Controls/>
+      <StageSwitch/>
       <figure>
         if desk.is_stale { <p class="stamp">"Last good drawing"</p> }
-        <CrossSection plan={plan} units={desk.units} layout={layout}/>
+        <CrossSection plan={plan} stage={desk.stage} units={desk.units} layout={layout}/>
       </figure>
       <section>
         <h2>"At the wheel" <small>"All sizes are wet. {plan.sheet.introduction()}"</small></h2>
@@ -36,14 +39,40 @@ pub view Explainer(layout: Layout) {
   </article>
 }
 
+view StageSwitch() {
+  <div class="stages">
+    <div class="segmented" role="group" aria-label="Stage">
+      for choice in Stage.all {
+        <button class="small" aria-pressed={desk.stage == choice} on.click={desk.choose_stage(choice)}>
+          {choice.title}
+        </button>
+      }
+    </div>
+  </div>
+}
+
 view Headline(plan: Plan) {
-  (wet, fired) = (desk.units.length(plan.wet(:height)), desk.units.length(plan.fired(:height)))
+  height = desk.units.length(desk.stage.size(plan.fired(:height), plan.clay))
+  fired = desk.units.length(plan.fired(:height))
 
   <header>
     <h1>{plan.sheet.title()}</h1>
     <p class="summary">
-      "Throw it " <b>"{wet} tall"</b> " in {plan.clay.name}. "
-      "It shrinks {percent(plan.clay.shrinkage)}, and leaves the kiln at {fired}."
+      match desk.stage {
+        :throwing => {
+          "Throw it " <b class="wet">"{height} tall"</b> " in {plan.clay.name}. "
+          "It shrinks {percent(plan.clay.shrinkage)}, and leaves the kiln at {fired}."
+        }
+        :trimming => {
+          "Leather hard, it has lost {loss(plan.clay)} and is " <b class="leather">"{height} tall"</b>
+          if plan.has(:foot_width) { ". Cut away the shaded clay." } else { ". There’s no foot to cut." }
+        }
+      }
     </p>
   </header>
+}
+
+fn loss(clay: Clay) -> Text {
+  share = percent(clay.drying())
+  if clay.measured_drying is none { "an estimated {share}" } else { share }
 }

@@ -1,0 +1,44 @@
+import math { pi }
+import test_tabs { css, open_tab, role }
+import ../reading { cup, drawn_size, drawn_volume, only_text, open_sheet, retype }
+
+with test_tabs
+
+test "Trimming draws the fired cup in its leather-hard outline, and shades both sides of the ring" {
+  tab = open_sheet(cup)
+  expect tab.count(css(".offcut")) == 0
+  tab.click("Trimming")
+  expect only_text(tab, ".summary")
+    == "Leather hard, it has lost an estimated 4.8% and is 10.8 cm tall. Cut away the shaded clay."
+  expect tab.texts(css(".key text")) == ["Leather hard, trimmed", "Fired", "Clay to cut away"]
+
+  expect drawn_size(tab, ".body .fired") == "9.0 × 10.0"
+  expect drawn_size(tab, ".body .leather") == "9.7 × 10.8"
+  expect drawn_size(tab, ".offcuts :first-child") == "6.3 × 0.9"
+  expect drawn_size(tab, ".offcuts :last-child") == "9.7 × 0.9"
+
+  outside_ring = pi * (4.5 * 4.5 - 3.5 * 3.5) * 0.8 * (0.952 / 0.88).powi(3)
+  expect (drawn_volume(tab, ".offcuts :last-child") - outside_ring).abs() < 0.05
+
+  retype(tab, "width = 7 cm", "width = base")
+  expect drawn_size(tab, ".offcuts .offcut") == "8.4 × 0.9"
+}
+
+test "the carafe has no foot to cut" {
+  tab = open_tab("/")
+  tab.click("Trimming")
+  tab.click(role(:tab, "Table carafe"))
+  expect only_text(tab, ".callout-opening .leather") == "4.9 cm"
+  expect tab.count(css(".offcut")) == 0
+  expect only_text(tab, ".summary").ends_with("There’s no foot to cut.")
+  expect tab.texts(css(".key text")) == ["Leather hard, trimmed", "Fired", "No foot to cut"]
+}
+
+test "a lid is drawn leather hard too" {
+  tab = open_sheet(reading.cylinder)
+  tab.click("Trimming")
+
+  // It has lost 8% of 12 cm.
+  expect drawn_size(tab, ".lid .leather") == "11.0 × 0.5"
+  expect drawn_size(tab, ".lid .fired") == "9.6 × 0.4"
+}
