@@ -2,7 +2,9 @@
 import ../rules/lid { flange_depth }
 import ../rules/measures { Measure }
 import ../rules/plan { Plan }
+import ../rules/pot { Pot }
 import ../rules/profile { Ring }
+import ../rules/sizes { Sizes }
 import ../rules/stage { Stage }
 import ../rules/units { Length }
 import ./frame { Frame, Layout, Point }
@@ -10,61 +12,75 @@ import ./frame { Frame, Layout, Point }
 // Calipers close on the `outside` of a pot, or open against its `inside`.
 pub type Gauge = outside | inside | upright | thickness
 
+// What a label measures. A pot has the label just if its `measure` is more than nothing.
+pub table Topic | title: Str | gauge: Gauge | measure: Measure {
+  lid_width | "Lid" | :outside | :lid_width
+  flange | "Flange" | :outside | :flange
+  opening | "Opening" | :inside | :opening
+  ledge | "Inside the ledge" | :inside | :ledge
+  belly | "Belly" | :outside | :belly
+  base | "Base" | :outside | :base
+  foot_width | "Foot" | :outside | :foot_width
+  inside_ring | "Inside the ring" | :inside | :foot_width
+  depth_to_cut | "Depth to cut" | :thickness | :foot_height
+  height | "Height" | :upright | :height
+  wall | "Wall" | :thickness | :wall
+  floor | "Floor" | :thickness | :floor
+}
+
+table is_shown(topic: Topic, stage: Stage) -> Bool {
+  :belly or :base | :trimming => false
+  :inside_ring or :depth_to_cut | :throwing => false
+  _ | _ => true
+}
+
+// The lines that a label may lead to, with the nearest first.
+pub fn Topic.related(self, stage: Stage) -> List<Measure> {
+  match self {
+    :inside_ring => [:foot_ring, :foot_width]
+    :floor if stage is :trimming => [:floor, :wall]
+    else => [@measure]
+  }
+}
+
 // `ring` is where the measurement is taken, on the fired pot.
-pub data Callout {
-  key measure: Measure,
-  title: Text,
-  gauge: Gauge,
-  fired: Length,
-  is_fine: Bool,
-  ring: Ring,
+pub data Callout { key topic: Topic, fired: Length, is_fine: Bool, ring: Ring }
+
+pub fn callouts(plan: Plan, stage: Stage) -> List<Callout> {
+  Topic.all.filter(topic => is_shown(topic, stage) and plan.fired(topic.measure) > 0).map(topic => {
+    fired = fired_size(topic, plan.design.pot.sizes)
+    is_fine = plan.is_fine(if topic is :ledge { Measure.opening } else { topic.measure })
+    Callout { topic, fired, is_fine, ring: taken_at(topic, fired, plan.design.pot) }
+  })
 }
 
-pub fn callouts(plan: Plan) -> List<Callout> {
-  sizes = plan.design.pot.sizes
-  rim = Ring { height: sizes.get(:height), width: sizes.rim_width() }
-  levels = plan.design.pot.body.levels
+fn fired_size(topic: Topic, sizes: Sizes) -> Length {
+  match topic {
+    :ledge => sizes.throat()
+    :inside_ring => sizes.inside_ring()
+    else => sizes.get(topic.measure)
+  }
+}
+
+fn taken_at(topic: Topic, fired: Length, pot: Pot) -> Ring {
+  (sizes, levels) = (pot.sizes, pot.body.levels)
   wall = levels[levels.size / 3]
-  in_wall = Ring { height: wall.height, width: (wall.inside + wall.outside) / 2 }
-  in_floor = Ring {
-    height: sizes.floor_height() - sizes.get(:floor) / 2,
-    width: levels[0].inside / 2,
+  (height, width) = match topic {
+    :lid_width => (sizes.get(:lid_thickness) / 2, fired)
+    :flange => (-flange_depth(sizes) / 2, fired)
+    :opening => (sizes.get(:height), fired)
+    :ledge => (sizes.seat_height(), fired)
+    :belly => (sizes.get(:belly_height), fired)
+    :base => (sizes.get(:foot_height), fired)
+    :foot_width => (0, fired)
+    :inside_ring => (sizes.get(:foot_height) / 3, fired)
+    :depth_to_cut => (fired / 2, sizes.inside_ring() / 2)
+    :height => (fired, sizes.rim_width())
+    :wall => (wall.height, (wall.inside + wall.outside) / 2)
+    :floor => (sizes.floor_height() - fired / 2, levels[0].inside / 2)
   }
 
-  [
-    across(plan, :lid_width, "Lid", :outside, sizes.get(:lid_thickness) / 2),
-    across(plan, :flange, "Flange", :outside, -flange_depth(sizes) / 2),
-    across(plan, :opening, "Opening", :inside, rim.height),
-    Callout {
-      measure: :ledge,
-      title: "Inside the ledge",
-      gauge: :inside,
-      fired: sizes.throat(),
-      is_fine: plan.is_fine(:opening),
-      ring: Ring { height: sizes.seat_height(), width: sizes.throat() },
-    },
-    across(plan, :belly, "Belly", :outside, sizes.get(:belly_height)),
-    across(plan, :base, "Base", :outside, sizes.get(:foot_height)),
-    across(plan, :foot_width, "Foot", :outside, 0),
-    taken_at(plan, :height, "Height", :upright, rim),
-    taken_at(plan, :wall, "Wall", :thickness, in_wall),
-    taken_at(plan, :floor, "Floor", :thickness, in_floor),
-  ].filter(callout => sizes.get(callout.measure) > 0)
-}
-
-fn across(plan: Plan, measure: Measure, title: Str, gauge: Gauge, height: Length) -> Callout {
-  taken_at(plan, measure, title, gauge, Ring { height, width: plan.fired(measure) })
-}
-
-fn taken_at(plan: Plan, measure: Measure, title: Str, gauge: Gauge, ring: Ring) -> Callout {
-  Callout {
-    measure,
-    title,
-    gauge,
-    fired: plan.fired(measure),
-    is_fine: plan.is_fine(measure),
-    ring,
-  }
+  Ring { height, width }
 }
 
 // `left` and `right` are the callout's two ends on the stage's outline, and `y` is where its words go.
@@ -73,10 +89,10 @@ pub data Label { callout: Callout, left: Point, right: Point, is_on_left: Bool, 
 // Caliper settings go down the right side, and the others down the left. A compact picture has only
 // the right side.
 pub fn labels(plan: Plan, stage: Stage, frame: Frame, layout: Layout) -> List<Label> {
-  all = callouts(plan).map(callout => {
-    piece = if callout.measure.section is :lid { frame.for_lid(plan, stage) } else { frame }
+  all = callouts(plan, stage).map(callout => {
+    piece = if callout.topic.measure.section is :lid { frame.for_lid(plan, stage) } else { frame }
     ring = stage.ring(callout.ring, plan.clay)
-    is_on_left = layout is :wide and callout.gauge is :upright | :thickness
+    is_on_left = layout is :wide and callout.topic.gauge is :upright | :thickness
     Label {
       callout,
       left: piece.left(ring),

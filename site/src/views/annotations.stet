@@ -7,16 +7,25 @@ import ../rules/profile { widest }
 import ../rules/stage { Stage }
 import ../rules/units { Units }
 
-pub view Annotations(plan: Plan, stage: Stage, units: Units, frame: Frame, layout: Layout, top: F64) {
+pub view Annotations(
+  plan: Plan,
+  stage: Stage,
+  units: Units,
+  frame: Frame,
+  layout: Layout,
+  top: F64,
+) {
   pot = plan.design.pot
   width = stage.size(widest(pot.body.section() + pot.lid_section()), plan.clay)
   reach = F64(width) * frame.scale / 2.0
 
   <text class="heading" x={layout.labels_at} y={top + 14.0}>"Caliper settings"</text>
-  for label in labels(plan, stage, frame, layout) key label.callout.measure {
-    measure = label.callout.measure
+  for label in labels(plan, stage, frame, layout) key label.callout.topic {
+    topic = label.callout.topic
+    measure = topic.related(stage).first_where(it => desk.sheet.entry_for(it) is not none)
+      else topic.measure
     <g
-      class="callout callout-{measure.name}"
+      class="callout callout-{topic.name}"
       class.current={desk.current_measure == measure}
       role="button"
       tabindex="0"
@@ -25,7 +34,14 @@ pub view Annotations(plan: Plan, stage: Stage, units: Units, frame: Frame, layou
       on.keydown.space.prevent={desk.choose_measure(measure)}
     >
       <Gauge label={label} outer_left={frame.axis - reach - 14.0} ground={frame.zero}/>
-      <Caption label={label} plan={plan} stage={stage} units={units} layout={layout} reach={reach + 14.0}/>
+      <Caption
+        label={label}
+        plan={plan}
+        stage={stage}
+        units={units}
+        layout={layout}
+        reach={reach + 14.0}
+      />
     </g>
   }
   <Capacity plan={plan} stage={stage} units={units} frame={frame}/>
@@ -35,9 +51,9 @@ pub view Annotations(plan: Plan, stage: Stage, units: Units, frame: Frame, layou
 view Gauge(label: Label, outer_left: F64, ground: F64) {
   (left, right) = (label.left, label.right)
 
-  match label.callout.gauge {
+  match label.callout.topic.gauge {
     :outside | :inside => {
-      depth = if label.callout.gauge is :outside { 9.0 } else { -9.0 }
+      depth = if label.callout.topic.gauge is :outside { 9.0 } else { -9.0 }
       <line class="span" x1={left.x} x2={right.x} y1={left.y} y2={right.y}/>
       <polygon class="jaw" points={jaw(left, -depth)}/>
       <polygon class="jaw" points={jaw(right, depth)}/>
@@ -74,7 +90,7 @@ view Caption(label: Label, plan: Plan, stage: Stage, units: Units, layout: Layou
   elbow = layout.axis + side * reach
 
   // The height has a rule at the elbow, which its leader can leave from anywhere.
-  turn = if label.callout.gauge is :upright and label.is_on_left { label.y } else { from.y }
+  turn = if label.callout.topic.gauge is :upright and label.is_on_left { label.y } else { from.y }
 
   <path class="leader" d="M {from.x} {from.y} H {elbow} V {turn} L {x - side * 7.0} {label.y}"/>
   <g
@@ -90,7 +106,7 @@ view Caption(label: Label, plan: Plan, stage: Stage, units: Units, layout: Layou
       height={if layout is :wide { 51 } else { 33 }}
       rx="4"
     />
-    <text class="title" y="-9">{label.callout.title}</text>
+    <text class="title" y="-9">{label.callout.topic.title}</text>
     <text class={stage.class} y={if layout is :wide { 10 } else { 7 }}>
       {units.length(stage.size(fired, plan.clay), is_fine)}
     </text>
@@ -105,7 +121,11 @@ view Capacity(plan: Plan, stage: Stage, units: Units, frame: Frame) {
   (floor, seat) = (frame.y(sizes.floor_height()), frame.y(sizes.seat_height()))
 
   // A plate is too shallow to hold the words, so they go above it.
-  y = if floor - seat < 60.0 { frame.summit(plan, stage) - 24.0 } else { floor - 0.4 * (floor - seat) }
+  y = if floor - seat < 60.0 {
+    frame.summit(plan, stage) - 24.0
+  } else {
+    floor - 0.4 * (floor - seat)
+  }
 
   <g
     class="capacity"

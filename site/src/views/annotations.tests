@@ -1,7 +1,7 @@
 import math { pi }
 import test_tabs { BrowserTab, css, open_tab, role }
 import ../reading {
-  drawn_size, drawn_volume, number_in, only_text, open_sheet, problems, retype, with_gallery,
+  cup, drawn_size, drawn_volume, number_in, only_text, open_sheet, problems, retype, with_gallery,
 }
 import ../rules/units { lengths_in }
 
@@ -159,6 +159,7 @@ test "a phone has every label, and none overlaps another or is cut off" {
   // With a flange, the jar has every label that there is.
   retype(tab, "knob = 22 mm", each("knob = 22 mm", "knob = 22 mm\nflange = 6 cm"))
   tab.click(each("cm", "inches"))
+  tab.click(each("Throwing", "Trimming"))
   on_wide_screen = label_texts(tab)
   tab.resize(390, 800)
   expect tab.count(css(".callout .fired")) == 0 and label_texts(tab) == on_wide_screen
@@ -173,4 +174,68 @@ test "a phone has every label, and none overlaps another or is cut off" {
     expect drawing.y <= label.y and label.y + label.height <= drawing.y + drawing.height
     taken.push(label)
   }
+}
+
+test "Trimming's labels are leather hard, and the capacity and the ball stay" {
+  tab = open_sheet(cup)
+  for stage in ["Throwing", "Trimming"] {
+    tab.click(stage)
+    expect tab.texts(css(".capacity .amount, .balls .wet")) == ["437 ml", "about 700 g"]
+  }
+
+  expect label_texts(tab) == [
+    "Depth to cut 8.7 mm", "Floor 5.4 mm", "Foot 7.6 cm", "Height 10.8 cm",
+    "Inside the ring 6.3 cm", "Opening 8.7 cm", "Wall 5.4 mm",
+  ]
+  expect tab.count(css(".callout .wet")) == 0
+  expect ["foot_width", "inside_ring", "opening"].map(name => jaw_gap(tab, name))
+    == ["7.6 cm", "6.3 cm", "8.7 cm"]
+}
+
+test "a pot with no foot has the labels that apply at trimming" {
+  tab = open_tab("/")
+  tab.click(role(:tab, "Tea caddy"))
+  tab.click("Trimming")
+  expect tab.texts(css(".callout .title"))
+    == ["Height", "Wall", "Floor", "Lid", "Flange", "Opening"]
+}
+
+test "a leather hard line replaces the estimate, and changes nothing that's thrown" {
+  tab = open_sheet(cup)
+  thrown = tab.texts(css(".cross-section text"))
+  (share, foot) = each(("0%", "8.0 cm"), ("6%", "7.5 cm"), ("12%", "7.0 cm"))
+  retype(tab, "[body]", "leather hard = {share}\n[body]")
+  expect problems(tab).is_empty() and tab.texts(css(".cross-section text")) == thrown
+
+  tab.click("Trimming")
+  expect only_text(tab, ".callout-foot_width .leather") == foot
+  expect only_text(tab, ".summary").contains("has lost {share} and")
+  expect not tab.has_text(css("body"), "estimate")
+}
+
+test "a clay button takes the old clay's leather hard away, and one Undo brings it back" {
+  tab = open_sheet(cup.replace("Harbor Buff", "Yard clay\nshrinkage = 13.5%"))
+  tab.click("Trimming")
+  expect tab.has_text(css("body"), "an estimated 5.4%")
+  expect only_text(tab, ".callout-foot_width .leather") == "7.7 cm"
+  retype(tab, "13.5%", "13.5%\nleather hard = 8%")
+  expect only_text(tab, ".callout-foot_width .leather") == "7.4 cm"
+
+  measured = tab.value("Making sheet")
+  note = "# Was Yard clay, shrinkage 13.5%, leather hard 8%."
+  tab.click("Gritstone Raku")
+  expect tab.value("Making sheet")
+    == cup.replace("Harbor Buff", "Gritstone Raku\nshrinkage = 7%\n{note}")
+  expect problems(tab).is_empty() and only_text(tab, ".callout-foot_width .leather") == "7.3 cm"
+  tab.click("Undo")
+  expect tab.value("Making sheet") == measured
+}
+
+test "a lid's fit is labeled as finely at trimming" {
+  tab = open_sheet("{cup}[rim]\nledge = 5 mm\nseat = 7 mm\n[lid]\nwidth = 79 mm")
+  tab.click("Trimming")
+  fit = css(":is(.callout-lid_width, .callout-opening, .callout-ledge) .leather")
+  expect tab.texts(fit) == ["8.5 cm", "8.7 cm", "7.6 cm"]
+  tab.click("inches")
+  expect tab.texts(fit) == ["3 3/8 in", "3 13/32 in", "2 31/32 in"]
 }

@@ -1,5 +1,5 @@
 import test_tabs { css, open_tab }
-import ../reading { cylinder, drawn_size, margin, only_text, open_sheet, retype }
+import ../reading { cup, cylinder, drawn_size, margin, only_text, open_sheet, retype }
 
 with test_tabs
 
@@ -103,4 +103,21 @@ test "from between two notches, each button goes to the first in its direction" 
     tab.click(button)
     expect tab.value("Making sheet") == cylinder.replace("4 mm", wall)
   }
+}
+
+test "a label leads to the nearest related line that the sheet has" {
+  set_time_limit(120s)
+  (stage, label, with_ring, with_floor) = each(
+    ("Trimming", "inside_ring", "foot ring", "foot width"),
+    ("Trimming", "depth_to_cut", "foot height", "foot height"),
+    ("Trimming", "floor", "body wall", "body floor"),
+  )
+  tab = open_sheet(cup)
+  tab.click(stage)
+  tab.click(css(".callout-{label} .title"))
+  expect tab.is_visible("Adjust {with_ring}")
+
+  retype(tab, "ring = 6 mm", "[body]\nfloor = 6 mm")
+  tab.click(css(".callout-{label} .title"))
+  expect tab.is_visible("Adjust {with_floor}") and tab.count(css(".callout-{label}.current")) == 1
 }
