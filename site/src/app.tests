@@ -10,8 +10,10 @@ test "the page opens on a jar that holds what its sheet asks for" {
   tab = open_tab("/")
   expect only_text(tab, ".capacity .amount") == "650 ml"
   expect (drawn_volume(tab, ".contents") - 650.0).abs() < 0.5
-  expect tab.texts(css(".callout .title"))
-    == ["Height", "Wall", "Floor", "Lid", "Opening", "Inside the ledge", "Belly", "Base", "Foot"]
+  expect tab.texts(css(".callout .title")) == [
+    "Height", "Depth", "Wall", "Floor to leave", "Lid", "Opening", "Inside the ledge", "Belly",
+    "Base",
+  ]
 }
 
 test "every figure for a cylinder agrees with the arithmetic" {
@@ -21,6 +23,7 @@ test "every figure for a cylinder agrees with the arithmetic" {
     == "Throw it 14.0 cm tall in your clay. It shrinks 20%, and leaves the kiln at 11.2 cm."
   expect tab.texts(css(".callout text")) == [
     "Height", "14.0 cm", "fires to 11.2 cm",
+    "Depth", "13.5 cm", "fires to 10.8 cm",
     "Wall", "5 mm", "fires to 4 mm",
     "Floor", "5 mm", "fires to 4 mm",
     "Lid", "12.0 cm", "fires to 9.6 cm",

@@ -34,6 +34,14 @@ pub fn drawn_size(tab: BrowserTab, selector: Str) -> Text {
   "{extent(points.map(it => it.0)).to_fixed(1)} × {extent(points.map(it => it.1)).to_fixed(1)}"
 }
 
+// How many corners a polygon stands on, and how many centimeters they span.
+pub fn footprint(tab: BrowserTab, selector: Str) -> (Int, Text) {
+  points = corners(tab, selector)
+  bottom = points.map(it => it.1).max()
+  across = points.filter(it => it.1 == bottom).map(it => it.0)
+  (across.size, extent(across).to_fixed(1))
+}
+
 // The milliliters that a polygon sweeps out when it's spun. By Pappus's theorem, that's the area of
 // each triangle times the path of its center.
 pub fn drawn_volume(tab: BrowserTab, selector: Str) -> F64 {

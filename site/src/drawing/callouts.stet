@@ -9,8 +9,8 @@ import ../rules/stage { Stage }
 import ../rules/units { Length }
 import ./frame { Frame, Layout, Point }
 
-// Calipers close on the `outside` of a pot, or open against its `inside`.
-pub type Gauge = outside | inside | upright | thickness
+// Calipers close on the `outside` of a pot, or open against its `inside`. A `plumb` hangs down its middle.
+pub type Gauge = outside | inside | upright | plumb | thickness
 
 // What a label measures. A pot has the label just if its `measure` is more than nothing.
 pub table Topic | title: Str | gauge: Gauge | measure: Measure {
@@ -26,12 +26,15 @@ pub table Topic | title: Str | gauge: Gauge | measure: Measure {
   height | "Height" | :upright | :height
   wall | "Wall" | :thickness | :wall
   floor | "Floor" | :thickness | :floor
+  floor_to_leave | "Floor to leave" | :thickness | :foot_height
+  depth | "Depth" | :plumb | :height
 }
 
-table is_shown(topic: Topic, stage: Stage) -> Bool {
-  :belly or :base | :trimming => false
-  :inside_ring or :depth_to_cut | :throwing => false
-  _ | _ => true
+table is_shown(topic: Topic, stage: Stage, has_foot: Bool) -> Bool {
+  :belly or :base or :floor_to_leave or :depth | :trimming | _ => false
+  :foot_width or :inside_ring or :depth_to_cut | :throwing | _ => false
+  :floor | :throwing | true => false
+  _ | _ | _ => true
 }
 
 // The lines that a label may lead to, with the nearest first.
@@ -39,6 +42,7 @@ pub fn Topic.related(self, stage: Stage) -> List<Measure> {
   match self {
     :inside_ring => [:foot_ring, :foot_width]
     :floor if stage is :trimming => [:floor, :wall]
+    :floor_to_leave => [:floor, :foot_height]
     else => [@measure]
   }
 }
@@ -47,7 +51,8 @@ pub fn Topic.related(self, stage: Stage) -> List<Measure> {
 pub data Callout { key topic: Topic, fired: Length, is_fine: Bool, ring: Ring }
 
 pub fn callouts(plan: Plan, stage: Stage) -> List<Callout> {
-  Topic.all.filter(topic => is_shown(topic, stage) and plan.fired(topic.measure) > 0).map(topic => {
+  shown = Topic.all.filter(topic => is_shown(topic, stage, plan.has(:foot_width)))
+  shown.filter(topic => plan.fired(topic.measure) > 0).map(topic => {
     fired = fired_size(topic, plan.design.pot.sizes)
     is_fine = plan.is_fine(if topic is :ledge { Measure.opening } else { topic.measure })
     Callout { topic, fired, is_fine, ring: taken_at(topic, fired, plan.design.pot) }
@@ -58,6 +63,8 @@ fn fired_size(topic: Topic, sizes: Sizes) -> Length {
   match topic {
     :ledge => sizes.throat()
     :inside_ring => sizes.inside_ring()
+    :floor_to_leave => sizes.floor_height()
+    :depth => sizes.depth()
     else => sizes.get(topic.measure)
   }
 }
@@ -77,6 +84,8 @@ fn taken_at(topic: Topic, fired: Length, pot: Pot) -> Ring {
     :depth_to_cut => (fired / 2, sizes.inside_ring() / 2)
     :height => (fired, sizes.rim_width())
     :wall => (wall.height, (wall.inside + wall.outside) / 2)
+    :depth => (sizes.get(:height) - 3 * fired / 10, 0)
+    :floor_to_leave => (fired / 4, levels[0].inside / 2)
     :floor => (sizes.floor_height() - fired / 2, levels[0].inside / 2)
   }
 
@@ -92,7 +101,7 @@ pub fn labels(plan: Plan, stage: Stage, frame: Frame, layout: Layout) -> List<La
   all = callouts(plan, stage).map(callout => {
     piece = if callout.topic.measure.section is :lid { frame.for_lid(plan, stage) } else { frame }
     ring = stage.ring(callout.ring, plan.clay)
-    is_on_left = layout is :wide and callout.topic.gauge is :upright | :thickness
+    is_on_left = layout is :wide and callout.topic.gauge is :upright | :plumb | :thickness
     Label {
       callout,
       left: piece.left(ring),

@@ -6,8 +6,9 @@ import ./design { Design, holds }
 import ./figure { Figure }
 import ./measures { Measure }
 import ./problem { Problem, Problems, fail_if_any }
-import ./profile { volume }
+import ./profile { Ring, volume }
 import ./sheet { Entry, Sheet }
+import ./stage { Stage }
 import ./units { Length, Units, Volume }
 
 pub data Plan { sheet: Sheet, design: Design, clay: Clay, pots: PotCount }
@@ -92,6 +93,12 @@ pub fn Plan.wet(self, measure: Measure) -> Length {
   claim (result * (1000 - @clay.shrinkage) - @fired(measure) * 1000).abs() <= 500
 
   @clay.wet(@fired(measure))
+}
+
+// The body as it comes off the wheel at a stage, at the size that it is then.
+pub fn Plan.outline(self, stage: Stage) -> List<Ring> {
+  pot = @design.pot
+  stage.profile(if stage is :throwing { pot.thrown_section() } else { pot.body.section() }, @clay)
 }
 
 // Whether a measurement is one that a lid's fit depends on, and so is shown more finely.

@@ -45,3 +45,6 @@ pub fn Sizes.rim_width(self) -> Length { @get(:opening) + 2 * @get(:lip) }
 pub fn Sizes.throat(self) -> Length { @get(:opening) - 2 * @get(:ledge) }
 
 pub fn Sizes.inside_ring(self) -> Length { @get(:foot_width) - 2 * @get(:foot_ring) }
+
+// From the top of the rim to the inside of the floor.
+pub fn Sizes.depth(self) -> Length { @get(:height) - @floor_height() }

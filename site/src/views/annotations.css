@@ -13,6 +13,7 @@ text { font-size: 13px; fill: var(--foreground) }
 .rule { fill: var(--stage); stroke: var(--stage) }
 
 .capacity .amount { font: 700 30px var(--font-heading) }
+.capacity rect { fill: var(--contents) }
 .inside text { paint-order: stroke; stroke: var(--contents); stroke-width: 5; stroke-linejoin: round }
 .balls .heading { fill: var(--wet) }
 .balls circle { fill: var(--wet-clay); stroke: var(--wet); stroke-width: 1.2 }

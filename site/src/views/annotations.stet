@@ -18,6 +18,8 @@ pub view Annotations(
   pot = plan.design.pot
   width = stage.size(widest(pot.body.section() + pot.lid_section()), plan.clay)
   reach = F64(width) * frame.scale / 2.0
+  rim = frame.y(stage.size(plan.fired(:height), plan.clay))
+  floor = frame.y(stage.size(pot.sizes.floor_height(), plan.clay))
 
   <text class="heading" x={layout.labels_at} y={top + 14.0}>"Caliper settings"</text>
   for label in labels(plan, stage, frame, layout) key label.callout.topic {
@@ -33,7 +35,13 @@ pub view Annotations(
       on.keydown.enter={desk.choose_measure(measure)}
       on.keydown.space.prevent={desk.choose_measure(measure)}
     >
-      <Gauge label={label} outer_left={frame.axis - reach - 14.0} ground={frame.zero}/>
+      <Gauge
+        label={label}
+        outer_left={frame.axis - reach - 14.0}
+        rim={rim}
+        floor={floor}
+        ground={frame.zero}
+      />
       <Caption
         label={label}
         plan={plan}
@@ -48,7 +56,7 @@ pub view Annotations(
   <g transform="translate(0 {top})"><Balls plan={plan} units={units} layout={layout}/></g>
 }
 
-view Gauge(label: Label, outer_left: F64, ground: F64) {
+view Gauge(label: Label, outer_left: F64, rim: F64, floor: F64, ground: F64) {
   (left, right) = (label.left, label.right)
 
   match label.callout.topic.gauge {
@@ -64,6 +72,10 @@ view Gauge(label: Label, outer_left: F64, ground: F64) {
         d="M {outer_left} {left.y} l -3.5 9 h 7 z V {ground} l -3.5 -9 h 7 l -3.5 9"
       />
     }
+    :plumb => <path
+      class="rule"
+      d="M {left.x} {rim} l -3.5 9 h 7 z V {floor} l -3.5 -9 h 7 l -3.5 9 m -12 0 h 24"
+    />
     :upright | :thickness => <circle
       class="jaw"
       cx={if label.is_on_left { left.x } else { right.x }}
@@ -110,7 +122,7 @@ view Caption(label: Label, plan: Plan, stage: Stage, units: Units, layout: Layou
     <text class={stage.class} y={if layout is :wide { 10 } else { 7 }}>
       {units.length(stage.size(fired, plan.clay), is_fine)}
     </text>
-    if layout is :wide {
+    if layout is :wide and label.callout.topic is not :floor_to_leave {
       <text class="fired" y="23">"fires to {units.length(fired, is_fine)}"</text>
     }
   </g>
@@ -133,6 +145,8 @@ view Capacity(plan: Plan, stage: Stage, units: Units, frame: Frame) {
     transform="translate({frame.axis} {y})"
     text-anchor="middle"
   >
+    // The depth's rule breaks off behind the words.
+    if stage is :throwing and y > seat { <rect x="-2" y="-27" width="4" height="50"/> }
     <text class="amount">{units.volume(plan.capacity())}</text>
     <text y="18">
       if sizes.get(:seat) > 0 { "up to the gallery" } else { "up to the brim" }

@@ -15,11 +15,11 @@ fn jaw_gap(tab: BrowserTab, name: Str) -> Text {
   "{((right - left) * reading.scale_of(tab)).to_fixed(1)} cm"
 }
 
-// How far above the foot a callout's jaws are drawn, in centimeters.
+// How far above the ground a callout's jaws are drawn, in centimeters.
 fn jaw_height(tab: BrowserTab, name: Str) -> Text {
-  foot = number_in(tab.attribute(css(".callout-foot_width .span"), "y1") else "")
+  ground = number_in((tab.attribute(css(".ground"), "d") else "").words().list()[2])
   jaws = number_in(tab.attribute(css(".callout-{name} .span"), "y1") else "")
-  ((foot - jaws) * reading.scale_of(tab)).to_fixed(2)
+  ((ground - jaws) * reading.scale_of(tab)).to_fixed(2)
 }
 
 test "each caliper setting says, and spans, its wet width" {
@@ -46,7 +46,7 @@ test "each caliper setting says, and spans, its wet width" {
 
   expected = [
     ("lid_width", "10.5 cm"), ("flange", "8.5 cm"), ("opening", "11.0 cm"), ("ledge", "9.5 cm"),
-    ("belly", "15.0 cm"), ("base", "9.0 cm"), ("foot_width", "8.0 cm"),
+    ("belly", "15.0 cm"), ("base", "9.0 cm"),
   ]
   for (name, width) in expected {
     expect only_text(tab, ".callout-{name} .wet") == width and jaw_gap(tab, name) == width
@@ -54,7 +54,7 @@ test "each caliper setting says, and spans, its wet width" {
 
   expect ["base", "belly", "ledge", "opening"].map(name => jaw_height(tab, name))
     == ["0.75", "7.25", "13.75", "15.00"]
-  expect only_text(tab, ".callout-floor .wet") == "10 mm"
+  expect only_text(tab, ".callout-floor_to_leave .wet") == "17.5 mm"
   expect drawn_size(tab, ".contents") == "11.2 × 9.6" and tab.is_visible("up to the gallery")
 }
 
@@ -67,13 +67,16 @@ test "every sample's capacity is the volume of the inside that's drawn" {
   }
 }
 
-test "the jar's ball is the wet clay that's drawn, what's cut from its foot, and a quarter more" {
+test "the jar's ball is the wet clay that's drawn, and a quarter more" {
   tab = open_tab("/")
 
   // The foot is 5 mm tall. Its ring is 4 mm narrower than the base, and 5 mm thick.
   base = number_in(only_text(tab, ".callout-base .fired"))
   cut = pi / 4.0 * (base.powi(2) - (base - 0.4).powi(2) + (base - 1.4).powi(2)) * 0.5
-  grams = (drawn_volume(tab, ".body .wet") + cut / 0.88.powi(3)) * 1.9 * 1.25
+  thrown = drawn_volume(tab, ".body .wet")
+  expect (thrown * 0.88.powi(3) - drawn_volume(tab, ".body .fired") - cut).abs() < 0.5
+
+  grams = thrown * 1.9 * 1.25
   expect only_text(tab, ".balls .wet") == "about {((grams / 10.0).ceil() * 10.0).to_fixed(0)} g"
 }
 
@@ -176,6 +179,25 @@ test "a phone has every label, and none overlaps another or is cut off" {
   }
 }
 
+test "Throwing gives the depth and the floor to leave, and no foot" {
+  tab = open_tab("/")
+  expect tab.texts(css(".callout-floor_to_leave text")) == ["Floor to leave", "11.4 mm"]
+
+  tab.type("Making sheet", cup)
+  expect label_texts(tab) == [
+    "Base 10.2 cm",
+    "Depth 9.9 cm",
+    "Floor to leave 14.8 mm",
+    "Height 11.4 cm",
+    "Opening 9.1 cm",
+    "Wall 5.7 mm",
+  ]
+
+  retype(tab, "8 mm", "3 cm")
+  expect problems(tab).is_empty()
+  expect tab.texts(css(":is(.callout-depth, .callout-floor_to_leave) .wet")) == ["7.4 cm", "4.0 cm"]
+}
+
 test "Trimming's labels are leather hard, and the capacity and the ball stay" {
   tab = open_sheet(cup)
   for stage in ["Throwing", "Trimming"] {
@@ -233,6 +255,7 @@ test "a clay button takes the old clay's leather hard away, and one Undo brings 
 
 test "a lid's fit is labeled as finely at trimming" {
   tab = open_sheet("{cup}[rim]\nledge = 5 mm\nseat = 7 mm\n[lid]\nwidth = 79 mm")
+  expect only_text(tab, ".callout-depth .wet") == "9.9 cm"
   tab.click("Trimming")
   fit = css(":is(.callout-lid_width, .callout-opening, .callout-ledge) .leather")
   expect tab.texts(fit) == ["8.5 cm", "8.7 cm", "7.6 cm"]

@@ -10,9 +10,9 @@ test "another clay changes the wet figures, and no fired one" {
   fired = tab.texts(css(".margin .fired, .callout .fired, .capacity"))
   tab.click("Moon Porcelain")
 
-  // These are 11.2, 0.4, 0.4, 9.6, 8 and 8.8 cm, divided by 0.83.
+  // These are 11.2, 10.8, 0.4, 0.4, 9.6, 8 and 8.8 cm, divided by 0.83.
   expect tab.texts(css(".callout .wet"))
-    == ["13.5 cm", "4.8 mm", "4.8 mm", "11.6 cm", "9.6 cm", "10.6 cm"]
+    == ["13.5 cm", "13.0 cm", "4.8 mm", "4.8 mm", "11.6 cm", "9.6 cm", "10.6 cm"]
   expect tab.texts(css(".margin .fired, .callout .fired, .capacity")) == fired
   expect drawn_size(tab, ".body .fired") == "8.8 × 11.2"
     and drawn_size(tab, ".body .wet") == "10.6 × 13.5"

@@ -1,7 +1,6 @@
 // The picture of the fired pot inside its wet or leather-hard outline.
 import ../drawing/callouts { spare_sky }
 import ../drawing/frame { Frame, Layout, steady_scale }
-import ../rules/clay { Clay }
 import ../rules/plan { Plan }
 import ../rules/profile { Ring }
 import ../rules/stage { Stage }
@@ -43,15 +42,15 @@ pub view CrossSection(plan: Plan, stage: Stage, units: Units, layout: Layout) {
     <g class="body">
       if stage is :trimming { <Offcuts plan={plan} frame={@frame}/> }
       <polygon class="hollow" points={@frame.polygon(stage.profile(pot.body.hollow(), plan.clay))}/>
-      <Piece rings={pot.body.section()} stage={stage} clay={plan.clay} frame={@frame}/>
+      <Piece fired={pot.body.section()} outline={plan.outline(stage)} stage={stage} frame={@frame}/>
       <polygon class="contents" points={@frame.polygon(pot.body.hollow())}/>
     </g>
     if plan.has(:lid_width) {
       <g class="lid">
         <Piece
-          rings={pot.lid_section()}
+          fired={pot.lid_section()}
+          outline={stage.profile(pot.lid_section(), plan.clay)}
           stage={stage}
-          clay={plan.clay}
           frame={@frame.for_lid(plan, stage)}
         />
       </g>
@@ -75,10 +74,10 @@ view Offcuts(plan: Plan, frame: Frame) {
   </g>
 }
 
-view Piece(rings: [Ring], stage: Stage, clay: Clay, frame: Frame) {
-  <polygon class={stage.class} points={frame.polygon(stage.profile(rings, clay))}/>
-  <polygon class="fired" points={frame.polygon(rings)}/>
-  <polygon class="hatched" points={frame.polygon(rings)}/>
+view Piece(fired: [Ring], outline: [Ring], stage: Stage, frame: Frame) {
+  <polygon class={stage.class} points={frame.polygon(outline)}/>
+  <polygon class="fired" points={frame.polygon(fired)}/>
+  <polygon class="hatched" points={frame.polygon(fired)}/>
 }
 
 view ThrowingKey() {

@@ -1,8 +1,15 @@
 import math { pi }
 import test_tabs { css, open_tab, role }
-import ../reading { cup, drawn_size, drawn_volume, only_text, open_sheet, retype }
+import ../reading { cup, drawn_size, drawn_volume, footprint, only_text, open_sheet, retype }
 
 with test_tabs
+
+test "Throwing draws the wet cup flat underneath, and as wide there as its base" {
+  tab = open_sheet(cup)
+  expect drawn_size(tab, ".body .wet") == "10.2 × 11.4"
+  expect footprint(tab, ".body .wet") == (2, "10.2")
+  expect footprint(tab, ".body .fired") == (4, "7.0")
+}
 
 test "Trimming draws the fired cup in its leather-hard outline, and shades both sides of the ring" {
   tab = open_sheet(cup)
@@ -14,6 +21,7 @@ test "Trimming draws the fired cup in its leather-hard outline, and shades both 
 
   expect drawn_size(tab, ".body .fired") == "9.0 × 10.0"
   expect drawn_size(tab, ".body .leather") == "9.7 × 10.8"
+  expect footprint(tab, ".body .leather") == (4, "7.6")
   expect drawn_size(tab, ".offcuts :first-child") == "6.3 × 0.9"
   expect drawn_size(tab, ".offcuts :last-child") == "9.7 × 0.9"
 
@@ -26,8 +34,12 @@ test "Trimming draws the fired cup in its leather-hard outline, and shades both 
 
 test "the carafe has no foot to cut" {
   tab = open_tab("/")
-  tab.click("Trimming")
   tab.click(role(:tab, "Table carafe"))
+  expect tab.texts(css(".callout-floor text")) == ["Floor", "7.7 mm", "fires to 7 mm"]
+  expect (drawn_volume(tab, ".body .wet") * 0.905.powi(3) - drawn_volume(tab, ".body .fired")).abs()
+    < 0.1
+
+  tab.click("Trimming")
   expect only_text(tab, ".callout-opening .leather") == "4.9 cm"
   expect tab.count(css(".offcut")) == 0
   expect only_text(tab, ".summary").ends_with("There’s no foot to cut.")

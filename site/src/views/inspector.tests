@@ -86,6 +86,7 @@ test "the carafe can be given a foot, though its neck follows “height”" {
   tab.click("Give it a foot")
   expect tab.texts(css(".problems li")) == []
   expect tab.value("Making sheet").contains("neck = 18% of body height\n")
+  tab.click("Trimming")
   expect tab.count(css(".callout-foot_width")) == 1
 }
 
@@ -108,6 +109,8 @@ test "from between two notches, each button goes to the first in its direction" 
 test "a label leads to the nearest related line that the sheet has" {
   set_time_limit(120s)
   (stage, label, with_ring, with_floor) = each(
+    ("Throwing", "depth", "body height", "body height"),
+    ("Throwing", "floor_to_leave", "foot height", "body floor"),
     ("Trimming", "inside_ring", "foot ring", "foot width"),
     ("Trimming", "depth_to_cut", "foot height", "foot height"),
     ("Trimming", "floor", "body wall", "body floor"),
