@@ -1,6 +1,6 @@
 import test_tabs { css, open_tab }
 import ./reading {
-  cylinder, drawn_size, drawn_volume, margin, only_text, open_sheet, problems, retype, tumbler,
+  cup, cylinder, drawn_size, drawn_volume, margin, only_text, open_sheet, problems, retype, tumbler,
   with_gallery,
 }
 
@@ -46,6 +46,15 @@ test "the drawing is true to its scale bar" {
   expect drawn_size(tab, ".contents") == "8.0 × 10.8"
   expect drawn_size(tab, ".lid .fired") == "9.6 × 0.4"
   expect drawn_size(tab, ".lid .wet") == "12.0 × 0.5"
+}
+
+test "the sheet's second column follows the stage, and its heading says which" {
+  tab = open_sheet(cup)
+  expect margin(tab, 10) == ["7.0 cm", "8.0 cm"]
+  expect only_text(tab, ".column-heads :last-child") == "Wet"
+  tab.click("Trimming")
+  expect margin(tab, 10) == ["7.0 cm", "7.6 cm"]
+  expect only_text(tab, ".column-heads :last-child") == "Leather hard"
 }
 
 test "the lid follows the opening" {

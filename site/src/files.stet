@@ -13,7 +13,8 @@ pub fn download_sheet() {
 
 pub fn download_template() {
   plan = desk.plan else return
-  Files.download(File([template(plan)], "{plan.sheet.title()} template.svg"))
+  name = "{plan.sheet.title()} {desk.stage.name} template.svg"
+  Files.download(File([template(plan, desk.stage)], name))
 }
 
 pub fn download_damaged(text: Str) { Files.download(File([text], "Damaged sheets.txt")) }

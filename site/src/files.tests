@@ -1,5 +1,5 @@
 import test_tabs { BrowserTab, css, open_tab }
-import ./reading { cylinder, margin, only_text, retype }
+import ./reading { cup, cylinder, margin, number_in, only_text, retype }
 
 with test_tabs
 
@@ -36,6 +36,32 @@ test "the template is the wet pot at its real size" {
   expect svg.contains(`width="140mm" height="197mm" viewBox="0 -165 140 197"`)
   expect svg.contains(" 125.00,-140.00") and svg.contains(" 15.00,-140.00")
   expect svg.contains("Salt &amp; &lt;pepper&gt;")
+}
+
+test "the template follows the stage, and says which it's for" {
+  tab = reading.open_sheet("# Cup\n{cup}")
+  for stage in ["Throwing", "Trimming"] {
+    for target in [stage, "More", "Download a full-size template"] { tab.click(target) }
+  }
+
+  [thrown, trimmed] = tab.downloads() else panic("there's a template for each stage")
+  expect thrown.name == "Cup throwing template.svg"
+  expect thrown.text().contains(">Throwing: Cup, wet in Harbor Buff<")
+  expect body_in(thrown.text()) == "113.6 mm tall, standing on 102.3 mm"
+
+  expect trimmed.name == "Cup trimming template.svg"
+  expect trimmed.text().contains(">Trimming: Cup, leather hard (estimated) in Harbor Buff<")
+  expect body_in(trimmed.text()) == "108.2 mm tall, standing on 75.7 mm"
+}
+
+fn body_in(svg: Str) -> Text {
+  listed = svg.cut_text(`points="`).1 else panic("a template has a polygon")
+  points =
+    listed.cut('"').0.words().list().map(point => point.split(',').list().map(it => number_in(it)))
+  on_ground = points.filter(it => it[1] == 0.0).map(it => it[0]).sorted()
+  height = -points.map(it => it[1]).sorted()[0]
+  width = on_ground[on_ground.size - 1] - on_ground[0]
+  "{height.to_fixed(1)} mm tall, standing on {width.to_fixed(1)} mm"
 }
 
 fn has_notice(tab: BrowserTab) -> Bool { tab.is_visible("Your saved sheets couldn’t be read.") }

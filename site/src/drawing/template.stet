@@ -1,4 +1,4 @@
-// The wet section at its real size, as an SVG file to print and cut a throwing gauge from.
+// A stage's section at its real size, as an SVG file to print and cut a gauge from.
 import markup
 import ../rules/plan { Plan }
 import ../rules/profile { highest, widest }
@@ -10,14 +10,15 @@ import ./frame { Frame }
 const border = 10.0
 const caption_height = 22.0
 
-pub fn template(plan: Plan) -> Text {
-  body = Stage.throwing.profile(plan.design.pot.body.section(), plan.clay)
-  lid = Stage.throwing.profile(plan.design.pot.lid_section(), plan.clay)
+pub fn template(plan: Plan, stage: Stage) -> Text {
+  body = plan.outline(stage)
+  lid = stage.profile(plan.design.pot.lid_section(), plan.clay)
   width = max(F64(widest(body + lid)) / F64(mm), 100.0) + 2.0 * border
   for_body = Frame { axis: width / 2.0, zero: 0.0, scale: 1.0 / F64(mm) }
-  for_lid = for_body.for_lid(plan, :throwing, gap: border)
+  for_lid = for_body.for_lid(plan, stage, gap: border)
   top = (for_lid.y(highest(lid)) - border).floor()
   height = caption_height + border - top
+  doubt = if stage is :trimming and plan.clay.measured_drying is none { " (estimated)" } else { "" }
 
   file: Html = """
     <svg xmlns="http://www.w3.org/2000/svg" width="{width}mm" height="{height}mm" viewBox="0 {top} {width} {height}">
@@ -26,7 +27,7 @@ pub fn template(plan: Plan) -> Text {
     <polygon points="{for_lid.polygon(lid)}"/>
     </g>
     <g font-family="sans-serif" font-size="3.2">
-    <text x="{border}" y="10">{plan.sheet.title()}, wet in {plan.clay.name}</text>
+    <text x="{border}" y="10">{stage.title}: {plan.sheet.title()}, {stage.state}{doubt} in {plan.clay.name}</text>
     <text x="{border}" y="16">Print at 100%, and check that this bar is 5 cm long.</text>
     <rect x="{border}" y="19" width="50" height="1.5"/>
     </g>

@@ -27,6 +27,8 @@
   text-transform: uppercase;
 }
 .column-heads > :first-child { text-align: start; overflow: hidden; text-overflow: ellipsis }
+/* It takes two lines in the height of one, so that the sheet doesn't move. */
+.column-heads .leather { margin-block: -0.3rem; align-self: center; line-height: 1; letter-spacing: 0; white-space: normal }
 
 /* The field is clear, and its lines are exactly as tall as the margin's rows behind them. */
 .page { position: relative; isolation: isolate; padding-inline-end: calc(2 * var(--figure) + 0.75rem); --code-max-height: none }
@@ -43,11 +45,12 @@
 
 .fired { grid-column: 2 }
 .wet { color: var(--wet); font-weight: 700 }
+.leather { color: var(--leather); font-weight: 700; font-style: italic }
 .remark, .flag { grid-column: 2 / 4 }
 .remark { color: var(--muted-foreground) }
 .unused { color: light-dark(#8a5a00, #e6b450); font-style: italic }
 .flag { display: flex; gap: 0.3rem; align-items: center; justify-content: end; color: var(--problem); font-weight: 700 }
-.stale :is(.fired, .wet, .remark) { opacity: 0.45 }
+.stale :is(.fired, .wet, .leather, .remark) { opacity: 0.45 }
 
 @media (width < 600px) {
   .editor { --figure: 3.6rem }
