@@ -120,6 +120,13 @@ fn nested_sizes(tab: BrowserTab, state: Str) -> List<F64> {
     places[3].push(".step-lid div:nth-child(2) dd")
   }
 
+  if state == "leather" {
+    places[0].push(".trim-rim div:nth-child(1) dd")
+    places[1].push(".trim-lid div:nth-child(1) dd")
+    places[2].push(".trim-rim div:nth-child(2) dd")
+    places[3].push(".trim-lid div:nth-child(2) dd")
+  }
+
   places.map(it => reads(tab, it))
 }
 
@@ -127,11 +134,13 @@ test "the closest lid and flange read smaller than their openings, wherever they
   set_time_limit(120s)
   tab = open_sheet(with_gallery("opening - 1 mm\nflange = opening - 11 mm"))
   tab.click(each("cm", "inches"))
+  (stage, unfired) = each(("Throwing", "wet"), ("Trimming", "leather"))
+  tab.click(stage)
 
   // The steps add up to a sixteenth of an inch.
   for _ in 0..8 {
     retype(tab, "8 cm", "8 cm + 0.2 mm")
-    for state in ["wet", "fired"] {
+    for state in [unfired, "fired"] {
       sizes = nested_sizes(tab, state)
       expect sizes[0] > sizes[1] > sizes[2] > sizes[3]
     }

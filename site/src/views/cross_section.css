@@ -22,3 +22,8 @@ pattern line { stroke: #0006; stroke-width: 1 }
 @media screen and (width < 960px) {
   svg { max-height: max(100dvh - 26rem, 19rem) }
 }
+
+/* This leaves room for both lists on the same sheet of paper. */
+@media print {
+  svg { max-height: 11cm }
+}

@@ -40,5 +40,7 @@ footer { border-top: 1px solid var(--border) }
 
 @media print {
   .explainer { padding: 0 }
+  section, footer { break-inside: avoid; margin-top: 0.8rem }
+  h2 { margin-bottom: 0.4rem }
   .stages, .other-clays { display: none }
 }

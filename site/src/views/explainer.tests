@@ -1,19 +1,58 @@
 import test_tabs { css }
-import ../reading { cylinder, only_text, open_sheet }
+import ../reading { cup, cylinder, only_text, open_sheet }
 import ../rules/plan { dish }
 
 with test_tabs
 
 test "each section lists its wet figures and its notes" {
   tab = open_sheet(cylinder.replace("[rim]", "# Compress the floor.\n[rim]"))
-  expect tab.texts(css(".steps h3")) == ["Clay", "Body", "Rim", "Lid"]
+  expect tab.texts(css(".at-wheel h3")) == ["Clay", "Body", "Floor and depth", "Rim", "Lid"]
   expect tab.texts(css(".step-clay dd")) == ["650 g", "140 g", "7.9 kg", "25%"]
   expect tab.texts(css(".step-body :is(dt, dd, p)"))
     == ["height", "14.0 cm", "base", "11.0 cm", "wall", "5 mm", "Compress the floor."]
+  expect tab.texts(css(".step-floor :is(dt, dd)")) == ["floor", "5 mm", "depth", "13.5 cm"]
+
+  expect tab.texts(css(".at-trimming :is(h3, dd)"))
+    == ["Body", "12.9 cm", "4.6 mm", "4.6 mm", "Rim", "9.2 cm", "Lid", "11.0 cm"]
+  expect tab.is_visible(
+    "All sizes are leather hard, when it has lost an estimated 8%. There’s no foot to cut."
+  )
+}
+
+test "printed from either stage, it has both lists and the drawing that's shown" {
+  tab = open_sheet("{cup}# Burnish it.\n[body]\nfloor = 5 mm")
+  (stage, outline) = each(("Throwing", "wet"), ("Trimming", "leather"))
+  tab.click(stage)
+  tab.set_printing(true)
+  expect tab.is_visible(css(".body .{outline}")) and not tab.is_visible(stage)
+  expect tab.is_visible(css(".at-wheel")) and tab.is_visible(css(".at-trimming"))
+
+  // The wet floor isn't listed, since the foot would be cut right through one that thin.
+  expect tab.texts(css(".at-wheel :is(h3, dt, dd, p)")) == [
+    "Clay", "ball for the pot", "700 g", "allowed for trimming", "25%",
+    "Body", "height", "11.4 cm", "base", "10.2 cm", "wall", "5.7 mm",
+    "Floor and depth", "floor to leave", "14.8 mm", "depth", "9.9 cm",
+    "Rim", "opening", "9.1 cm",
+  ]
+  expect tab.texts(css(".at-trimming :is(h3, dt, dd, p)")) == [
+    "Foot", "foot", "7.6 cm", "inside the ring", "6.3 cm", "depth to cut", "8.7 mm",
+    "ring", "6.5 mm", "Burnish it.",
+    "Body", "height", "10.8 cm", "wall", "5.4 mm", "floor", "5.4 mm",
+    "Rim", "opening", "8.7 cm",
+  ]
+}
+
+test "a sheet that has made up the new names for itself is still drawn" {
+  tab = open_sheet("{cup}depth to cut = 4 mm\n[body]\ndepth = 44 mm\nleather hard = 2 * depth")
+  expect reading.problems(tab).is_empty()
+  expect tab.texts(css(".step-body dd"))[3..] == ["5.0 cm", "10.0 cm"]
+  expect tab.texts(css(".step-floor dd")) == ["14.8 mm", "9.9 cm"]
+  expect tab.texts(css(".trim-foot dd"))[2..] == ["8.7 mm", "6.5 mm", "4.3 mm"]
 }
 
 test "the table says what each clay would take, and switches to one" {
   tab = open_sheet(cylinder)
+  tab.click(each("Throwing", "Trimming"))
 
   // The 138.3 ml of fired clay is 172.0 ml wet, at 1.98 g each and with a quarter added.
   expect tab.texts(css("tr:has(.clay-raku) td"))[1..] == ["7%", "12.0 cm", "8.6 cm", "430 g"]

@@ -6,6 +6,7 @@ dl div { display: flex; justify-content: space-between; gap: 0.5rem; padding-blo
 dt, dd { margin: 0; font-size: inherit }
 dt { color: var(--foreground); font-weight: 400; overflow-wrap: anywhere }
 dd { color: var(--wet); font-weight: 700; white-space: nowrap }
+.at-trimming dd { color: var(--leather); font-style: italic }
 p { margin: 0.4rem 0 0; font: italic 1.1em/1.25 var(--font-heading); overflow-wrap: anywhere }
 
 @media print {

@@ -1,30 +1,64 @@
-// The sheet as it's used at the wheel: each section's wet figures, with its working notes.
+// The sheet as it's used at each stage: each section's figures, with its working notes.
+import ../drawing/callouts { Topic, callouts }
 import ../rules/measures { Section }
 import ../rules/plan { Plan }
+import ../rules/stage { Stage }
 import ../rules/units { Units, percent }
 
-pub view Steps(plan: Plan, units: Units) {
-  <div class="steps">
-    for section in Section.all if plan.sheet.headings.has(section) {
-      <section class="step-{section.name}">
-        <h3>{section.title}</h3>
-        <dl>
-          for (name, figure) in figures(plan, section, units) key name {
-            <div><dt>{name}</dt><dd>{figure}</dd></div>
-          }
-        </dl>
-        notes = plan.sheet.notes_in(section)
-        if not notes.is_empty() { <p>{notes.join(" ")}</p> }
-      </section>
+// The foot isn't cut yet, so the depth and the floor take its place.
+pub view WheelSteps(plan: Plan, units: Units) {
+  <div class="steps at-wheel">
+    for section in Section.all {
+      if section is :foot {
+        rows = label_figures(plan, :throwing, units, it => it is :depth | :floor | :floor_to_leave)
+        <Step class="step-floor" title="Floor and depth" rows={rows} notes={[]}/>
+      } else if plan.sheet.headings.has(section) {
+        rows = if section is :clay { weights(plan, units) } else { line_figures(plan, :throwing, units, section) }
+        <Step class="step-{section.name}" title={section.title} rows={rows} notes={plan.sheet.notes_in(section)}/>
+      }
     }
   </div>
 }
 
-fn figures(plan: Plan, section: Section, units: Units) -> List<(Text, Text)> {
-  if section is :clay { return weights(plan, units) }
+pub view TrimmingSteps(plan: Plan, units: Units) {
+  <div class="steps at-trimming">
+    for section in [Section.foot, :body, :rim, :lid] if plan.sheet.headings.has(section) {
+      rows = label_figures(plan, :trimming, units, it => it.measure.section == section)
+      if section is :foot {
+        <Step class="trim-foot" title={section.title} rows={rows + line_figures(plan, :trimming, units, :foot)} notes={plan.sheet.notes_in(:foot)}/>
+      } else {
+        <Step class="trim-{section.name}" title={section.title} rows={rows} notes={[]}/>
+      }
+    }
+  </div>
+}
+
+view Step(title: Str, rows: [(Text, Text)], notes: [Text], ...section) {
+  <section ...>
+    <h3>{title}</h3>
+    <dl>
+      // A name that the potter has made up may be a label's too, so it can't be the key.
+      for at, (name, figure) in rows key at {
+        <div><dt>{name}</dt><dd>{figure}</dd></div>
+      }
+    </dl>
+    if not notes.is_empty() { <p>{notes.join(" ")}</p> }
+  </section>
+}
+
+fn label_figures(plan: Plan, stage: Stage, units: Units, is_wanted: fn(Topic) -> Bool) -> List<(Text, Text)> {
+  callouts(plan, stage).filter(it => is_wanted(it.topic)).map(it => {
+    (it.topic.title.lower_ascii(), units.length(stage.size(it.fired, plan.clay), it.is_fine))
+  })
+}
+
+// It leaves out the lines that are listed as their labels instead.
+fn line_figures(plan: Plan, stage: Stage, units: Units, section: Section) -> List<(Text, Text)> {
   plan.design.measured.filter(it => it.entry.section == section).filter_map(it => {
     :length(fired) = it.figure else return none
-    some((it.entry.name, units.length(plan.clay.wet(fired), plan.is_fine(it.entry.measure()))))
+    measure = it.entry.measure()
+    if measure is some(:floor | :foot_width | :foot_height) { return none }
+    some((it.entry.name, units.length(stage.size(fired, plan.clay), plan.is_fine(measure))))
   })
 }
 
