@@ -9,32 +9,33 @@ import ../rules/stage { Stage }
 import ../rules/units { Length }
 import ./frame { Frame, Layout, Point }
 
-// Calipers close on the `outside` of a pot, or open against its `inside`. A `plumb` hangs down its middle.
+// Calipers close on the `outside` of a pot, or open against its `inside`. A `plumb` hangs down its
+// middle.
 pub type Gauge = outside | inside | upright | plumb | thickness
 
 // What a label measures. A pot has the label just if its `measure` is more than nothing.
-pub table Topic | title: Str | gauge: Gauge | measure: Measure {
-  lid_width | "Lid" | :outside | :lid_width
-  flange | "Flange" | :outside | :flange
-  opening | "Opening" | :inside | :opening
-  ledge | "Inside the ledge" | :inside | :ledge
-  belly | "Belly" | :outside | :belly
-  base | "Base" | :outside | :base
-  foot_width | "Foot" | :outside | :foot_width
-  inside_ring | "Inside the ring" | :inside | :foot_width
-  depth_to_cut | "Depth to cut" | :thickness | :foot_height
-  height | "Height" | :upright | :height
-  wall | "Wall" | :thickness | :wall
-  floor | "Floor" | :thickness | :floor
-  floor_to_leave | "Floor to leave" | :thickness | :foot_height
-  depth | "Depth" | :plumb | :height
+pub table Topic  | title: Str         | gauge: Gauge | measure: Measure {
+  lid_width      | "Lid"              | :outside     | :lid_width
+  flange         | "Flange"           | :outside     | :flange
+  opening        | "Opening"          | :inside      | :opening
+  ledge          | "Inside the ledge" | :inside      | :ledge
+  belly          | "Belly"            | :outside     | :belly
+  base           | "Base"             | :outside     | :base
+  foot_width     | "Foot"             | :outside     | :foot_width
+  inside_ring    | "Inside the ring"  | :inside      | :foot_width
+  depth_to_cut   | "Depth to cut"     | :thickness   | :foot_height
+  height         | "Height"           | :upright     | :height
+  wall           | "Wall"             | :thickness   | :wall
+  floor          | "Floor"            | :thickness   | :floor
+  floor_to_leave | "Floor to leave"   | :thickness   | :foot_height
+  depth          | "Depth"            | :plumb       | :height
 }
 
 table is_shown(topic: Topic, stage: Stage, has_foot: Bool) -> Bool {
   :belly or :base or :floor_to_leave or :depth | :trimming | _ => false
   :foot_width or :inside_ring or :depth_to_cut | :throwing | _ => false
-  :floor | :throwing | true => false
-  _ | _ | _ => true
+  :floor | :throwing | true                                    => false
+  _      | _         | _                                       => true
 }
 
 // The lines that a label may lead to, with the nearest first.
@@ -92,7 +93,8 @@ fn taken_at(topic: Topic, fired: Length, pot: Pot) -> Ring {
   Ring { height, width }
 }
 
-// `left` and `right` are the callout's two ends on the stage's outline, and `y` is where its words go.
+// `left` and `right` are the callout's two ends on the stage's outline, and `y` is where its words
+// go.
 pub data Label { callout: Callout, left: Point, right: Point, is_on_left: Bool, y: F64 }
 
 // Caliper settings go down the right side, and the others down the left. A compact picture has only

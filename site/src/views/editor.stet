@@ -29,7 +29,9 @@ pub view Editor() {
     <div class="column-heads" aria-hidden="true">
       <span>"Making sheet, in fired sizes"</span>
       <span>"Fired"</span>
-      <span class={desk.stage.class}>if desk.stage is :throwing { "Wet" } else { "Leather hard" }</span>
+      <span class={desk.stage.class}>
+        if desk.stage is :throwing { "Wet" } else { "Leather hard" }
+      </span>
     </div>
     <div class="page">
       <div role="presentation" on.click={follow_caret()}>
@@ -87,7 +89,9 @@ view Figures(entry: Entry, plan: Plan) {
     (some(:length(fired)), _) => {
       is_fine = plan.is_fine(entry.measure())
       <span class="fired">{desk.units.length(fired, is_fine)}</span>
-      <span class={desk.stage.class}>{desk.units.length(desk.stage.size(fired, plan.clay), is_fine)}</span>
+      <span class={desk.stage.class}>
+        {desk.units.length(desk.stage.size(fired, plan.clay), is_fine)}
+      </span>
     }
     (some(:number(share)), "body curve") => <span class="fired">{percent(share)}</span>
     (some(:number(thousandths)), _) => <span class="fired">

@@ -13,8 +13,17 @@ pub view WheelSteps(plan: Plan, units: Units) {
         rows = label_figures(plan, :throwing, units, it => it is :depth | :floor | :floor_to_leave)
         <Step class="step-floor" title="Floor and depth" rows={rows} notes={[]}/>
       } else if plan.sheet.headings.has(section) {
-        rows = if section is :clay { weights(plan, units) } else { line_figures(plan, :throwing, units, section) }
-        <Step class="step-{section.name}" title={section.title} rows={rows} notes={plan.sheet.notes_in(section)}/>
+        rows = if section is :clay {
+          weights(plan, units)
+        } else {
+          line_figures(plan, :throwing, units, section)
+        }
+        <Step
+          class="step-{section.name}"
+          title={section.title}
+          rows={rows}
+          notes={plan.sheet.notes_in(section)}
+        />
       }
     }
   </div>
@@ -25,7 +34,12 @@ pub view TrimmingSteps(plan: Plan, units: Units) {
     for section in [Section.foot, :body, :rim, :lid] if plan.sheet.headings.has(section) {
       rows = label_figures(plan, :trimming, units, it => it.measure.section == section)
       if section is :foot {
-        <Step class="trim-foot" title={section.title} rows={rows + line_figures(plan, :trimming, units, :foot)} notes={plan.sheet.notes_in(:foot)}/>
+        <Step
+          class="trim-foot"
+          title={section.title}
+          rows={rows + line_figures(plan, :trimming, units, :foot)}
+          notes={plan.sheet.notes_in(:foot)}
+        />
       } else {
         <Step class="trim-{section.name}" title={section.title} rows={rows} notes={[]}/>
       }
@@ -46,7 +60,12 @@ view Step(title: Str, rows: [(Text, Text)], notes: [Text], ...section) {
   </section>
 }
 
-fn label_figures(plan: Plan, stage: Stage, units: Units, is_wanted: fn(Topic) -> Bool) -> List<(Text, Text)> {
+fn label_figures(
+  plan: Plan,
+  stage: Stage,
+  units: Units,
+  is_wanted: fn(Topic) -> Bool,
+) -> List<(Text, Text)> {
   callouts(plan, stage).filter(it => is_wanted(it.topic)).map(it => {
     (it.topic.title.lower_ascii(), units.length(stage.size(it.fired, plan.clay), it.is_fine))
   })
