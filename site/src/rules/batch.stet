@@ -10,12 +10,12 @@ pub type PotCount = Int where 1 <= it <= 100_000
 
 pub data Batch { clay: Clay, pots: PotCount = 1 }
 
-pub table Setting | title: Str | example: Str | meaning: Str {
-  name | "name" | "Harbor Buff" | "One of the page’s clays, or your own if you give its shrinkage."
-  shrinkage | "shrinkage" | "12%" | "How much of its wet length the clay has lost once it’s fired."
-  leather_hard | "leather hard" | "5%" | "How much of its wet length the clay has lost by trimming time, up to its shrinkage. It’s 40% of that unless you say."
-  trimming | "trimming" | "25%" | "Clay added to each ball for trimming. It’s 25% unless you say."
-  pots | "pots" | "12" | "How many pots are in the order."
+pub table Setting | title: Str     | example: Str  | meaning: Str {
+  name            | "name"         | "Harbor Buff" | "One of the page’s clays, or your own if you give its shrinkage."
+  shrinkage       | "shrinkage"    | "12%"         | "How much of its wet length the clay has lost once it’s fired."
+  leather_hard    | "leather hard" | "5%"          | "How much of its wet length the clay has lost by trimming time, up to its shrinkage. It’s 40% of that unless you say."
+  trimming        | "trimming"     | "25%"         | "Clay added to each ball for trimming. It’s 25% unless you say."
+  pots            | "pots"         | "12"          | "How many pots are in the order."
 }
 
 pub fn Setting.named(name: Str) -> Setting? { Setting.all.first_where(it => it.title == name) }
@@ -24,11 +24,13 @@ pub fn Setting.named(name: Str) -> Setting? { Setting.all.first_where(it => it.t
 // stock clay's, and there has to be one or the other.
 pub spec fn Batch.is_given_by(self, entries: [Entry]) -> Bool {
   name = entries.first_where(entry => entry.name == "name")?.value else "your clay"
-  @has_settings(entries, Stock.named(name)?.shrinkage else 0) and @has_drying(entries) and match Stock.named(name) {
-    some(stock) => @clay.name == stock.title and @clay.density == stock.density
-    none =>
-      @clay.name == name and @clay.density == 1900 and setting(entries, "shrinkage") is not none
-  }
+  @has_settings(entries, Stock.named(name)?.shrinkage else 0)
+    and @has_drying(entries)
+    and match Stock.named(name) {
+      some(stock) => @clay.name == stock.title and @clay.density == stock.density
+      none =>
+        @clay.name == name and @clay.density == 1900 and setting(entries, "shrinkage") is not none
+    }
 }
 
 spec fn Batch.has_settings(self, entries: [Entry], usual_shrinkage: Int) -> Bool {
@@ -48,6 +50,20 @@ spec fn Batch.has_drying(self, entries: [Entry]) -> Bool {
 
 spec fn setting(entries: [Entry], name: Str) -> Entry? {
   entries.last_where(entry => entry.name == name)
+}
+
+pub spec fn without_leather_hard(entries: [Entry]) -> [Entry] {
+  entries.filter(entry => entry.name != "leather hard")
+}
+
+pub proof fn other_settings_stay(entries: [Entry]) {
+  spec others = without_leather_hard(entries)
+  claim entries.first_where(entry => entry.name == "name")
+    == others.first_where(entry => entry.name == "name")
+  claim setting(entries, "shrinkage") == setting(others, "shrinkage")
+  claim setting(entries, "trimming") == setting(others, "trimming")
+
+  if entries.size > 0 { other_settings_stay(entries[1..]) }
 }
 
 spec fn is_share(share: Int, written: Entry?, usual: Int) -> Bool {
@@ -91,8 +107,11 @@ pub fn Batch.new(entries: [Entry], heading: Int) -> Batch {
 }
 
 fn Batch.apply(edit self, entry: Entry) {
-  named = Setting.named(entry.name)
-    else fail refusal(entry, :unknown, "The clay can have a name, shrinkage, leather hard, trimming and pots.")
+  named = Setting.named(entry.name) else fail refusal(
+    entry,
+    :unknown,
+    "The clay can have a name, shrinkage, leather hard, trimming and pots.",
+  )
   match named {
     :name => if entry.value.is_empty() { fail refusal(entry, :missing, "Give the clay a name.") }
     :shrinkage => @clay.shrinkage = Shrinkage.of(thousandths(entry))

@@ -14,7 +14,7 @@ import ./units { Length, Volume }
 pub type Body {
   pub readonly levels: List<Level>,
   pub readonly thinnest: Length,
-  foot: List<Ring>,
+  pub readonly foot: List<Ring>,
   beside_floor: List<Ring>,
   gallery: List<Level>,
 }
@@ -36,6 +36,7 @@ spec fn outer_rings(levels: [Level]) -> [Ring] { levels.map(level => level.outer
 
 pub fn Body.new(sizes: Sizes) -> Body {
   claim if succeeds { result.thinnest >= min(sizes.get(:wall), sizes.get(:lip)) }
+  claim if succeeds { result.foot == foot(sizes) }
 
   outside = outer_wall(sizes)
   levels = wall_levels(sizes, outside)
@@ -148,7 +149,7 @@ fn wall_levels(sizes: Sizes, outside: [Ring]) -> List<Level> {
   })
 }
 
-fn foot(sizes: Sizes) -> List<Ring> {
+pub fn foot(sizes: Sizes) -> List<Ring> {
   if not sizes.has(:foot_width) { return [] }
 
   (lift, width) = (sizes.get(:foot_height), sizes.get(:foot_width))

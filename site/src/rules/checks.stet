@@ -11,7 +11,15 @@ fn Findings.blame(edit self, measure: Measure, fault: Fault, words: fn(Units) ->
   @flaws.push(Flaw { measure, fault, message: Message.in_units(words) })
 }
 
+// A foot has to be cut from the base, and to have a hollow inside its ring.
+pub spec fn has_sound_foot(sizes: Sizes) -> Bool {
+  not sizes.has(:foot_width)
+    or 2 * sizes.get(:foot_ring) < sizes.get(:foot_width) <= sizes.get(:base)
+}
+
 pub fn conflicts(sizes: Sizes) -> List<Flaw> {
+  claim if result.is_empty() { has_sound_foot(sizes) }
+
   var findings = Findings {}
   findings.check_heights(sizes)
   if findings.flaws.is_empty() { findings.check_belly(sizes) }

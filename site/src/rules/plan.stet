@@ -1,5 +1,5 @@
 // All that a good sheet comes to. The page draws a plan, and nothing else.
-import ./batch { Batch, PotCount }
+import ./batch { Batch, PotCount, other_settings_stay, without_leather_hard }
 import ./calculation { asked_volume, goes_round, marks_every_circle }
 import ./clay { Clay }
 import ./design { Design, holds }
@@ -8,7 +8,7 @@ import ./measures { Measure }
 import ./problem { Problem, Problems, fail_if_any }
 import ./profile { Ring, volume }
 import ./sheet { Entry, Sheet }
-import ./stage { Stage }
+import ./stage { Stage, play_is_kept }
 import ./units { Length, Units, Volume }
 
 pub data Plan { sheet: Sheet, design: Design, clay: Clay, pots: PotCount }
@@ -79,6 +79,22 @@ pub proof fn the_clay_changes_nothing_that_is_fired(sheet: Sheet, other_clay: Li
   }
 }
 
+// Whatever a sheet says about leather hard, or if it says nothing, the pot is thrown just the same.
+pub proof fn leather_hard_changes_nothing_else(sheet: Sheet, other_clay: List<Entry>) {
+  require without_leather_hard(sheet.clay) == without_leather_hard(other_clay)
+  claim if drawn(sheet) is some(before)
+      and drawn(Sheet { ..sheet, clay: other_clay }) is some(after) {
+    identical(before.design, after.design)
+      and before.capacity() == after.capacity()
+      and before.body_ball() == after.body_ball()
+      and before.lid_ball() == after.lid_ball()
+      and every fired: Length { before.clay.wet(fired) == after.clay.wet(fired) }
+  }
+
+  other_settings_stay(sheet.clay)
+  other_settings_stay(other_clay)
+}
+
 // The plan of a sheet, if it has no problems.
 pub fn drawn(sheet: Sheet) -> Plan? {
   some(Plan(sheet)) catch _ { none }
@@ -101,6 +117,23 @@ pub fn Plan.outline(self, stage: Stage) -> List<Ring> {
   stage.profile(if stage is :throwing { pot.thrown_section() } else { pot.body.section() }, @clay)
 }
 
+// The thrown pot stands on a solid disc that's as wide as its base. Once it's leather hard,
+// trimming puts a foot within that disc, and leaves the rest of the outline and all of the inside
+// alone.
+pub proof fn trimming_only_takes_clay_away(plan: Plan) {
+  require plan.fired(:foot_ring) >= 0 and plan.fired(:foot_height) >= 0
+
+  spec uncut = Stage.trimming.profile(plan.design.pot.thrown_section(), plan.clay)
+  spec trimmed = plan.outline(:trimming)
+  spec corners = if plan.has(:foot_width) { 4 } else { 0 }
+  claim uncut[0] == Ring { height: 0, width: plan.clay.leather_hard(plan.fired(:base)) }
+  claim trimmed[corners..] == uncut[1..]
+  claim every ring in trimmed[..corners] {
+    0 <= ring.width <= uncut[0].width
+      and 0 <= ring.height <= plan.clay.leather_hard(plan.fired(:foot_height))
+  }
+}
+
 // Whether a measurement is one that a lid's fit depends on, and so is shown more finely.
 pub fn Plan.is_fine(self, measure: Measure?) -> Bool {
   @has(:lid_width) and measure is some(:opening | :lid_width | :flange)
@@ -108,19 +141,36 @@ pub fn Plan.is_fine(self, measure: Measure?) -> Bool {
 
 // Rounding never hides a lid's play. A flange goes inside the ledge, if there is one, and that's
 // shown as finely as the opening.
-pub proof fn a_lid_reads_smaller_than_its_opening(plan: Plan, units: Units) {
+pub proof fn a_lid_reads_smaller_than_its_opening(plan: Plan, stage: Stage, units: Units) {
   require plan.has(:lid_width)
-  claim if plan.fired(:seat) > 0 { reads_smaller(plan, units, :lid_width, plan.fired(:opening)) }
+  claim if plan.fired(:seat) > 0 {
+    reads_smaller(plan, stage, units, :lid_width, plan.fired(:opening))
+  }
+
   claim if plan.fired(:flange) > 0 {
-    reads_smaller(plan, units, :flange, plan.design.pot.sizes.throat())
+    reads_smaller(plan, stage, units, :flange, plan.design.pot.sizes.throat())
+  }
+
+  if plan.fired(:seat) > 0 {
+    play_is_kept(plan.fired(:lid_width), plan.fired(:opening), plan.clay, stage)
+  }
+
+  if plan.fired(:flange) > 0 {
+    play_is_kept(plan.fired(:flange), plan.design.pot.sizes.throat(), plan.clay, stage)
   }
 }
 
-spec fn reads_smaller(plan: Plan, units: Units, piece: Measure, hole: Length) -> Bool {
+spec fn reads_smaller(
+  plan: Plan,
+  stage: Stage,
+  units: Units,
+  piece: Measure,
+  hole: Length,
+) -> Bool {
   (is_piece_fine, is_hole_fine) = (plan.is_fine(piece), plan.is_fine(:opening))
   units.reading(plan.fired(piece), is_piece_fine) < units.reading(hole, is_hole_fine)
-    and units.reading(plan.wet(piece), is_piece_fine)
-      < units.reading(plan.clay.wet(hole), is_hole_fine)
+    and units.reading(stage.size(plan.fired(piece), plan.clay), is_piece_fine)
+      < units.reading(stage.size(hole, plan.clay), is_hole_fine)
 }
 
 pub fn Plan.capacity(self) -> Volume {

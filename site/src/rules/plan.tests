@@ -1,7 +1,9 @@
 import math { pi }
+import random
 import ./clay { Shrinkage, Stock }
 import ./edits { capacity_entry, with_value }
 import ./problem { Fault }
+import ./profile { highest, widest }
 import ./samples { Sample }
 
 const cylinder =
@@ -266,4 +268,56 @@ test "whatever its foot, a ball is the clay in the pot as it's thrown" (
 
   // A volume is counted in whole cubic millimeters, which weigh up to 0.004 g when they're wet.
   expect -0.004 < F64(plan.body_ball()) - grams < 10.1
+}
+
+// Whether a point is in the clay, going by how often the outline crosses the level beyond it.
+fn is_in_clay(rings: [Ring], height: F64, width: F64) -> Bool {
+  var is_in = false
+  for at in 1..rings.size {
+    (from, to) = (rings[at - 1], rings[at])
+    if (F64(from.height) < height) == (F64(to.height) < height) { continue }
+    along = (height - F64(from.height)) / F64(to.height - from.height)
+    if F64(from.width) + along * F64(to.width - from.width) > width { is_in = not is_in }
+  }
+
+  is_in
+}
+
+test "each point of the thrown clay is either kept or shaded, and no other point is" (seed: u64) {
+  var dice = random.new(seed)
+  (ring, lift, shrinkage) = (1 + dice.below(30), 1 + dice.below(60), dice.below(31))
+  width = 2 * ring + 20 + dice.below(100)
+  plan = Plan(Sheet.read("""
+    [clay]
+    shrinkage = {shrinkage}%
+    leather hard = {dice.below(shrinkage + 1)}%
+    [body]
+    height = {lift + 40 + dice.below(100)} mm
+    base = {width + each(0, 1) * dice.below(80)} mm
+    belly = {40 + dice.below(260)} mm
+    wall = 5 mm
+    [foot]
+    width = {width} mm
+    height = {lift} mm
+    ring = {ring} mm
+    [rim]
+    opening = {30 + dice.below(200)} mm
+    """))
+
+  uncut = Stage.trimming.profile(plan.design.pot.thrown_section(), plan.clay)
+  shaded = plan.design.pot.offcuts().map(rings => Stage.trimming.profile(rings, plan.clay))
+  pieces = shaded + [plan.outline(:trimming)]
+  for _ in 0..200 {
+    (up, across) =
+      (dice.float().powi(2) * F64(highest(uncut)), dice.float() * F64(widest(uncut) + 500))
+    expected = if is_in_clay(uncut, up, across) { 1 } else { 0 }
+    expect pieces.count(rings => is_in_clay(rings, up, across)) == expected
+  }
+
+  // That's the wet outline less what it has lost, give or take their rounding.
+  left = 1.0 - F64(plan.clay.drying()) / 1000.0
+  for at, wet in plan.outline(:throwing) {
+    expect (F64(wet.width) * left - F64(uncut[at].width)).abs() <= 1.0
+    expect (F64(wet.height) * left - F64(uncut[at].height)).abs() <= 1.0
+  }
 }

@@ -1,6 +1,6 @@
 // A fired pot that can be made. Nothing here knows what clay it's made of.
-import ./body { Body, band }
-import ./checks { conflicts }
+import ./body { Body, band, foot }
+import ./checks { conflicts, has_sound_foot }
 import ./clearance { are_apart }
 import ./lid
 import ./message { Message }
@@ -14,6 +14,8 @@ pub data Flaws { all: List<Flaw> }
 pub type Pot { pub readonly sizes: Sizes, pub readonly body: Body }
   // The wall is nowhere thinner than the sheet asks, for the wall or for the lip.
   claim @body.thinnest >= min(@sizes.get(:wall), @sizes.get(:lip))
+  // The foot is the one that the sheet asks for.
+  claim @body.foot == foot(@sizes) and has_sound_foot(@sizes)
   // However steep a lid's dome is, it's nowhere thinner than the sheet asks.
   claim if @sizes.has(:lid_width) {
     are_apart(lid.underside(@sizes), lid.top(@sizes), @sizes.get(:lid_thickness))
@@ -61,6 +63,8 @@ pub fn Pot.new(sizes: Sizes) -> Pot {
 }
 
 fn assemble(sizes: Sizes) -> Pot {
+  proved require has_sound_foot(sizes)
+
   body = Body(sizes)
   if sizes.has(:lid_width) {
     lid.check(sizes)
