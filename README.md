@@ -1,8 +1,8 @@
 # Wet Size Throwing Sheets
 
-Write down the pot that you want out of the kiln, and see what to throw. The page turns a making
-sheet into a cross section of the fired pot inside its wet outline, labeled with caliper settings,
-capacity and the weight of the ball of clay.
+Write down the pot that you want out of the kiln, and see what to throw and what to trim. The page
+turns a making sheet into a cross section of the fired pot inside its wet or leather-hard outline,
+labeled with caliper settings, capacity and the weight of the ball of clay.
 
 It's written in Stet, whose pages are experimental, and it has been tried only in Chromium. It has no
 server, and keeps your sheets in the browser.
@@ -50,8 +50,9 @@ server, and keeps your sheets in the browser.
 - When a button adds a second `height`, say, the lines that followed the first become `body height`.
 - The five clays are made up. For your own, write its `shrinkage` under `[clay]`. A clay button that
   replaces it leaves a note there, such as `# Was Yard clay, shrinkage 13.5%.`
-- The **…** menu prints the drawing with your notes, and downloads the sheet or a full-size template
-  of the wet pot. To bring a sheet back, press **Open** or drop its file on the page.
+- The **…** menu prints the drawing that's shown, with the figures and notes for both stages. It also
+  downloads the sheet or a full-size template. To bring a sheet back, press **Open** or drop its file
+  on the page.
 - If the saved sheets can't be read, the page opens with the samples and a notice. That offers what was
   saved as a download, and keeps it through edits and reloads until it's dismissed.
 
@@ -104,7 +105,8 @@ and the check is never given the clay or the units.
 opening, the inside of the ledge, the lid and the flange are shown to a thirty-second of an inch.
 
 - Proved: once they're rounded, a lid is less than its gallery, and a flange is less than the inside of
-  the ledge, or the opening if there's no ledge. That's wet and fired, in any clay and either units.
+  the ledge, or the opening if there's no ledge. That's wet, leather hard and fired, in any clay and
+  either units.
 - Only tested: the writing out of a rounded size, and that each part of the page shows that one.
 
 **A circular dependency is marked at its own line.**
@@ -129,10 +131,25 @@ tested, against footed cylinders of any size and the jar's drawing.
 **Trimming only takes clay away.** The trimmed outline lies within the thrown one, once that has shrunk
 to leather hard, and they have the same inside.
 
-**A leather-hard size is never under its fired size or over its wet one.** A lid or a flange still
-reads smaller than its opening.
+- Proved: a foot's corners are within a disc as wide as the base and as tall as the foot. Every other
+  point of the trimmed outline, inside and out, is the thrown one's. This takes it that the foot's
+  height and ring aren't negative.
+- Only tested: that the thrown pot has all of that disc, and that the shading is just the clay that's
+  taken away. Both are tried at random points in footed pots of many shapes.
+
+**A leather-hard size is never under its fired size or over its wet one.**
+
+- Proved: that holds before and after rounding, in either units. The size is the exact wet one less
+  the clay's share, to within 0.005 mm. That share is the sheet's, or else 40% of the shrinkage to the
+  nearest tenth of a percent, and is never over the shrinkage.
+- Only tested: that any share up to the shrinkage is accepted, which line is marked, and which size
+  each label gives, such as the depth or the floor to leave.
 
 **Neither the stage nor `leather hard` changes a fired size, a wet size, the capacity or a ball.**
+
+- Proved: two good sheets which differ only in a `leather hard` entry give the same fired pot, wet
+  sizes, capacity and balls.
+- Only tested: that the page shows the same ones at both stages. A plan is never given the stage.
 
 Messages, undo, files and the saving of sheets are only tested.
 
@@ -158,6 +175,16 @@ Messages, undo, files and the saving of sheets are only tested.
   A clay of your own is taken to weigh 1.9 g to a milliliter.
 - A clay's note has the name and the shrinkage as they were written, even if they're marked. A clay
   with no name is noted as "your clay". There's no note for an unchanged stock clay, or a second time.
+- A stock clay with a `leather hard` line is still shown as in use. Even its own button removes that
+  line. A note at the end of the line stays, on a line of its own.
+- While the shrinkage is marked or missing, `leather hard` is marked only if it can't be read. The line
+  that the page offers starts at the estimate.
+- Depth leads to the body's height, and Depth to cut to the foot's. If the sheet has no line for them,
+  Inside the ring leads to the foot's width, Floor to leave to the foot's height, and Trimming's Floor
+  to the wall.
+- On a footed pot, "At the wheel" has the floor to leave in place of the wet floor, which the foot
+  would be cut through. "At trimming" lists the foot's width and height by the names of their labels.
+- A printed drawing is at most 11 cm tall, to leave room for both lists.
 - Dismissing the notice of damaged data erases that data, in every tab. If the sheets are damaged again
   before then, each save has its own download.
 - Every line of a circle is marked, and a line that only waits for one isn't. When two sizes

@@ -166,6 +166,8 @@ test "the guide lists every line that the drawing uses" {
   tab = open_tab("/")
   tab.click("How to write a sheet")
   expect tab.count(css("dialog dt")) == 25
+  expect tab.is_visible(css("dialog dt", text: "leather hard"))
+  expect tab.has_text(css("dialog"), "Trimming shows it leather hard")
   tab.click("Close")
   expect tab.count(css("dialog dt")) == 0
 }

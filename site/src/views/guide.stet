@@ -20,6 +20,7 @@ pub view Guide(on.close) {
       </header>
       <code_view.Lines text={example} language="ini" line_numbers={false}/>
       <Basics/>
+      <Stages/>
       for section in Section.all { <Vocabulary section={section}/> }
     </div>
   </dialog.Sheet>
@@ -38,6 +39,20 @@ view Basics() {
   <p>
     <b>"One size can say “to hold”, "</b>
     "with ml, l or fl oz. It’s then worked out for you, along with all that follow it."
+  </p>
+}
+
+view Stages() {
+  <p>
+    <b>"Throwing shows the wet pot, "</b>
+    "solid from its base straight down. Set a gauge to its depth. On a pot with a foot, the floor "
+    "to leave is the floor plus the foot’s height."
+  </p>
+  <p>
+    <b>"Trimming shows it leather hard, "</b>
+    "and shades the clay to cut away. Its sizes are an estimate until you add a line such as "
+    "“leather hard = 5%” under [clay]. A clay button moves that line into a note. The switch above "
+    "the drawing chooses the stage, and the sheet’s second column and the template follow it."
   </p>
 }
 
