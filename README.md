@@ -44,9 +44,15 @@ server, and keeps your sheets in the browser.
   button removes the line, and keeps it in a note.
 - Pick a line, or a label on the drawing, to adjust it with a slider. Each of the slider's buttons
   goes to the first notch in its direction.
-- The clay and capacity buttons also just rewrite the sheet, so Undo takes any of it back. Each sheet
-  keeps its own Undo until the page is reloaded, or another tab changes that sheet. A deleted sheet is
-  gone once its notice closes.
+- To see what a ball will make, type its weight in **Ball**, such as `600 g`, `1.2 kg` or `1 lb 4 oz`,
+  and press **Fit the pot** or Enter. That's the ball for the pot alone, without its lid. The
+  measurement that the capacity buttons would change gets a size of its own, so that the pot's ball is
+  that weight rounded down to 10 g. Of the neighboring sizes that give a sound pot with that ball, it's
+  the one that uses the most clay. If the weight can't be read, or no sound pot has that ball, a
+  message says so until the field or the sheet changes. The button is off while a line is marked.
+- The clay and capacity buttons, and a fit, also just rewrite the sheet, so Undo takes any of it back.
+  Each sheet keeps its own Undo until the page is reloaded, or another tab changes that sheet. A deleted
+  sheet is gone once its notice closes.
 - When a button adds a second `height`, say, the lines that followed the first become `body height`.
 - The five clays are made up. For your own, write its `shrinkage` under `[clay]`. A clay button that
   replaces it leaves a note there, such as `# Was Yard clay, shrinkage 13.5%.`
@@ -150,6 +156,10 @@ to leather hard, and they have the same inside.
 - Proved: two good sheets which differ only in a `leather hard` entry give the same fired pot, wet
   sizes, capacity and balls.
 - Only tested: that the page shows the same ones at both stages. A plan is never given the stage.
+
+**A fit never gives a pot that needs a heavier ball than was asked for.**
+
+**A fit changes one line of the sheet at most, and leaves no line marked.**
 
 Messages, undo, files and the saving of sheets are only tested.
 
