@@ -10,7 +10,7 @@ pub type Token = number(Number) | name(Text) | operator(Operator) | open | close
 
 const digits = ascii_set("0123456789")
 const decimal_digits = ascii_set("0123456789.,")
-const letters = ascii_set_where(c => c is 'a'..='z')
+pub const letters = ascii_set_where(c => c is 'a'..='z')
 
 const unit_words: List<(Text, Unit)> = [
   ("mm", :mm), ("cm", :cm), ("in", :inch), ("inch", :inch), ("inches", :inch), ("ml", :ml),
@@ -52,7 +52,7 @@ pub fn placed_tokens(text: Str) -> List<(Size, Token)> {
 }
 
 // Text that's pasted from a document often has no-break spaces.
-fn is_gap(symbol: Char) -> Bool { symbol.is_space() or symbol == '\u{a0}' }
+pub fn is_gap(symbol: Char) -> Bool { symbol.is_space() or symbol == '\u{a0}' }
 
 fn is_in_word(symbol: Char) -> Bool {
   if is_gap(symbol) or sign(symbol) is not none { return false }
@@ -72,12 +72,12 @@ fn read_token(edit input: Scanner, next: Char) -> Token {
 
 fn read_number(edit input: Scanner) -> Number {
   start = input.offset()
-  count = eat_fraction(edit input) else read_decimal(edit input)
+  count = eat_fraction_of_unit(edit input) else read_decimal(edit input)
   unit = eat_unit(edit input) else Unit.bare
   Number { count, unit, start, end: input.offset() }
 }
 
-fn read_decimal(edit input: Scanner) -> F64 {
+pub fn read_decimal(edit input: Scanner) -> F64 {
   written = input.eat_while(decimal_digits)
 
   // A comma is a decimal mark, but "1,200" could as well be twelve hundred.
@@ -91,8 +91,19 @@ fn read_decimal(edit input: Scanner) -> F64 {
   }
 }
 
-// Reads "3/16" or "4 1/2", if a unit follows. Otherwise the slash is left to mean division.
-fn eat_fraction(edit input: Scanner) -> F64? {
+// Unless a unit follows, the slash is left to mean division.
+fn eat_fraction_of_unit(edit input: Scanner) -> F64? {
+  var ahead = input
+  count = try eat_fraction(edit ahead)
+  var after = copy ahead
+  if eat_unit(edit after) is none { return none }
+
+  input = ahead
+  count
+}
+
+// Reads "3/16" or "4 1/2".
+pub fn eat_fraction(edit input: Scanner) -> F64? {
   var ahead = input
   var whole = 0.0
   var top = try ahead.eat_while(digits).to_float()
@@ -103,8 +114,7 @@ fn eat_fraction(edit input: Scanner) -> F64? {
 
   if not ahead.eat("/") { return none }
   bottom = try ahead.eat_while(digits).to_float()
-  var after = copy ahead
-  if bottom == 0.0 or eat_unit(edit after) is none { return none }
+  if bottom == 0.0 { return none }
 
   input = ahead
   whole + top / bottom

@@ -14,7 +14,7 @@ pub const ml = 1000
 pub const liter = 1_000_000
 pub const fluid_ounce = 29_574  // This is the US measure.
 
-const grams_per_ounce = 28.349523125
+pub const grams_per_ounce = 28.349523125
 
 // How figures are shown. A sheet can be written in any mix of units, whichever of these is chosen.
 pub table Units | label: Str {
