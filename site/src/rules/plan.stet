@@ -179,8 +179,11 @@ pub fn Plan.capacity(self) -> Volume {
   @design.capacity()
 }
 
+// The clay in the body before any foot is cut, at its fired size.
+pub fn Plan.body_clay(self) -> Volume { volume(@design.pot.thrown_section()) }
+
 // These weights are in grams.
-pub fn Plan.body_ball(self) -> Int { @clay.ball_weight(volume(@design.pot.thrown_section())) }
+pub fn Plan.body_ball(self) -> Int { @clay.ball_weight(@body_clay()) }
 
 pub fn Plan.lid_ball(self) -> Int { @clay.ball_weight(volume(@design.pot.lid_section())) }
 
