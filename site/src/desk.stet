@@ -3,6 +3,7 @@ import json
 import storage
 import extra/undo
 import widgets/toasts
+import ./rules/ball_fit { with_ball }
 import ./rules/calculation { Calculation }
 import ./rules/clay { Stock }
 import ./rules/draft { Draft }
@@ -212,6 +213,14 @@ pub fn ask_for(volume: Volume) {
 
   write(edits.with_value(@draft.text, entry.line, "to hold {@units.volume(volume)}"))
   @current_line = entry.line
+}
+
+// Returns false, and leaves the sheet alone, if there's no fit.
+pub fn fit_to_ball(grams: Int) -> Bool {
+  entry = edits.capacity_entry(@sheet) else return false
+  write(with_ball(@draft.text, grams, @units) else return false)
+  @current_line = entry.line
+  true
 }
 
 pub fn choose_units(chosen: Units) { @shows_inches.set(chosen is :imperial) }

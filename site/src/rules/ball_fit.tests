@@ -11,7 +11,7 @@ fn fitted_plan(text: Str, grams: Int) -> Plan? {
   Plan(Sheet.read(try with_ball(text, grams, :metric)))
 }
 
-fn changed_lines(before: Str, after: Str) -> List<Text> {
+pub fn changed_lines(before: Str, after: Str) -> List<Text> {
   (old_lines, new_lines) = (lines_of(before), lines_of(after))
   expect old_lines.size == new_lines.size
   var changed = List<Text>()

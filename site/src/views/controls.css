@@ -1,8 +1,8 @@
 .controls {
   display: flex;
   flex-wrap: wrap;
-  justify-content: space-between;
-  gap: 0.35rem 0.75rem;
+  align-items: start;
+  gap: 0.35rem 1.5rem;
   padding-block: 0.4rem;
   border-top: 2px solid var(--foreground);
   border-bottom: 1px solid var(--border);

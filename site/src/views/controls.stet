@@ -1,14 +1,16 @@
-// The two things that a potter most often tries: another clay, and another capacity.
+// The things that a potter most often tries: another capacity, another ball and another clay.
 import icons { Icon }
 import ../desk
 import ../rules/batch { Batch }
 import ../rules/clay { Clay, Stock }
 import ../rules/edits { a_little_less, a_little_more }
 import ../rules/units { percent }
+import ./ball_form { BallForm }
 
 pub view Controls() {
   <div class="controls">
     <CapacityStepper/>
+    <BallForm/>
     <ClayPicker/>
   </div>
 }

@@ -1,0 +1,64 @@
+// Sizes the pot for a ball that's already been weighed out.
+import ../desk
+import ../rules/units { Units }
+import ../rules/weight { read_grams }
+
+type Refusal = unreadable | no_pot
+
+// These outlast the view, which starts over with each sheet and when a tablet is turned.
+var weight = ""
+var refusal: Refusal? = none
+
+task forget_refusal {
+  restart on desk.open_id, desk.draft.text
+
+  @refusal = none
+}
+
+fn wording(why: Refusal, units: Units) -> Text {
+  match why {
+    :unreadable =>
+      "That weight can’t be read. Give one above zero, with a unit, as in {example(units)}."
+    :no_pot => "No pot has that ball, with the other sizes on this sheet."
+  }
+}
+
+fn example(units: Units) -> Text { units.either("600 g", "1 lb 4 oz") }
+
+pub view BallForm() {
+  // Until a weight has been tried, the Undo keys are for the typing of it, and not for the sheet.
+  var is_typing = false
+
+  fn fit() {
+    if desk.is_stale { return }
+    @is_typing = false
+    @refusal = match read_grams(@weight) {
+      none => :unreadable
+      some(grams) => if desk.fit_to_ball(grams) { none } else { :no_pot }
+    }
+
+    if @refusal is not none { Window.scroll_into_view("ball-refusal") }
+  }
+
+  <form class="ball-form" on.submit={fit()}>
+    <label for="ball">"Ball"</label>
+    <input
+      id="ball"
+      placeholder={example(desk.units)}
+      autocomplete="off"
+      autocapitalize="off"
+      aria-invalid={@refusal is not none}
+      aria-describedby="ball-refusal"
+      value={edit @weight}
+      on.input={
+        @refusal = none
+        @is_typing = true
+      }
+      on.keydown={if @is_typing and (event.ctrl or event.meta) { event.stop_propagation() }}
+    />
+    <button class="small" disabled={desk.is_stale}>"Fit the pot"</button>
+    <p id="ball-refusal" role="status">
+      if @refusal is some(why) { {wording(why, desk.units)} }
+    </p>
+  </form>
+}
