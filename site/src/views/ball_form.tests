@@ -159,6 +159,6 @@ test "on a phone, the field, the button and the message can be reached, and aren
     expect not tab.overflows_horizontally(css(".ball-form {part}"))
   }
 
-  fit_to(tab, "1 lb 4 oz")
-  expect ball(tab) == "about 560 g" and not tab.overflows_horizontally(field)
+  fit_to(tab, "10 lb 12.5 oz")
+  expect ball(tab) == "about 4.89 kg" and not tab.overflows_horizontally(field)
 }
