@@ -95,3 +95,20 @@ test "any ball that a sample can have is fitted on one line, and no neighbor use
     expect near.body_ball() != plan.body_ball() or near.body_clay() <= plan.body_clay()
   }
 }
+
+// A search goes to the very edge of what can be made, in whichever size it's given.
+test "whichever of a sample's sizes gives way, a fit has just the ball that was asked for" {
+  set_time_limit(120s)
+  sample = each(Sample.jar, Sample.bowl, Sample.caddy, Sample.carafe)
+  fixed = with_ball(sample.text, 800, :metric) else panic("there's no fit")
+  plan = Plan(Sheet.read(fixed))
+  for entry in plan.sheet.measurements {
+    text = with_value(fixed, entry.line, "to hold {Units.metric.volume(plan.capacity())}")
+    own = ball_of(text)?.grams else continue
+    expect fitted_plan(text, own)?.body_ball() == own
+    for grams in [own - 10, own + 10] {
+      fitted = with_ball(text, grams, :imperial) else continue
+      expect Plan(Sheet.read(fitted)).body_ball() == grams and changed_lines(text, fitted).size == 1
+    }
+  }
+}
