@@ -1,12 +1,29 @@
 // Rewrites a sheet so that its pot uses a given ball of clay.
 import ./ball_search { Ball, fullest_length }
-import ./edits { capacity_entry, with_value }
+import ./edits { capacity_entry, differs_only_at, with_value }
 import ./plan { drawn }
 import ./sheet { Sheet }
 import ./units { Length, Units }
 
 // The new size is written in `units`. It's none if a line is marked, or no sound pot has that ball.
 pub fn with_ball(text: Str, grams: Int, units: Units) -> Text? {
+  // No line is marked, and the ball is her weight rounded down to 10 g.
+  claim if result is some(fitted) {
+    drawn(Sheet.read(fitted)) is some(made) and made.body_ball() == grams - grams.floor_mod(10)
+  }
+
+  // She's never short of clay.
+  claim if result is some(fitted) and drawn(Sheet.read(fitted)) is some(made) {
+    made.body_ball() <= grams
+  }
+
+  // The only line that can change is the one that the capacity buttons would.
+  claim if result is some(fitted) {
+    capacity_entry(Sheet.read(text)) is some(free) and differs_only_at(text, fitted, free.line)
+  }
+
+  claim if drawn(Sheet.read(text)) is none { result is none }
+
   plan = try drawn(Sheet.read(text))
   entry = capacity_entry(plan.sheet) else panic("every pot has a height")
   start = plan.figure_for(entry)?.amount() else panic("every measurement has a figure")

@@ -8,13 +8,35 @@ import ./sheet { Entry, Sheet, lines_of }
 import ./tokens { placed_tokens }
 import ./units { Units, Volume, fluid_ounce, ml, percent }
 
+// Whether two texts have as many lines as each other, and all but one are the same.
+pub spec fn differs_only_at(before: Str, after: Str, line: Int) -> Bool {
+  (was, now) = (before.bytes.parts('\n'), after.bytes.parts('\n'))
+  was.size == now.size and every at in 0..was.size { at == line - 1 or was[at] == now[at] }
+}
+
 // Replaces what follows an entry's equals sign, and keeps its note.
 pub fn with_value(text: Str, line: Int, value: Str) -> Text {
+  require not value.has('\n')
+  claim differs_only_at(text, result, line)
+
   var lines = editable_lines(text)
   (content, note) = lines[line - 1].cut('#')
   ending = if note is some(words) { "  #{words}" } else { "" }
   lines[line - 1] = "{content.cut('=').0}= {value}{ending}"
+  proof joined_lines_read_back(lines)
   lines.join("\n")
+}
+
+proof fn joined_lines_read_back(lines: [Text]) {
+  require not lines.is_empty() and every line in lines { not line.has('\n') }
+
+  spec found = lines.join("\n").bytes.parts('\n')
+  claim found.size == lines.size and every at, line in lines { found[at] == line.bytes }
+
+  if lines.size > 1 {
+    joined_lines_read_back(lines[1..])
+    parts_join(lines[0].bytes, '\n', lines[1..].join("\n").bytes)
+  }
 }
 
 // Adds an entry after the last one in its section, and adds the section if there's none.
