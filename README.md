@@ -157,9 +157,20 @@ to leather hard, and they have the same inside.
   sizes, capacity and balls.
 - Only tested: that the page shows the same ones at both stages. A plan is never given the stage.
 
-**A fit never gives a pot that needs a heavier ball than was asked for.**
+**A fit never gives a pot that needs a heavier ball than was asked for.** A search proposes a size,
+and the sheet that has it is read and checked on every call.
+
+- Proved: the ball of a fitted sheet, without its lid, is the grams that were given rounded down to
+  10 g, and so is never more.
+- Only tested: reading those grams from the field, that a size is found when there is one, and that
+  it's the one with the most clay.
 
 **A fit changes one line of the sheet at most, and leaves no line marked.**
+
+- Proved: a fitted sheet has as many lines as before, and all are unchanged but the one that the
+  capacity buttons would change. A sheet with a marked line is never fitted. A fitted one has no marked
+  line, which is checked on every call.
+- Only tested: that the line keeps its name and its note, and that a fit is one step for Undo.
 
 Messages, undo, files and the saving of sheets are only tested.
 
@@ -183,6 +194,17 @@ Messages, undo, files and the saving of sheets are only tested.
 - Capacity is to the gallery, or to the brim if there's none. It doesn't allow for glaze or a flange.
 - A ball has a quarter added for trimming unless the sheet says otherwise, and is rounded up to 10 g.
   A clay of your own is taken to weigh 1.9 g to a milliliter.
+- A weight's numbers are written as a sheet's are, so `1 1/2 lb` and `1,2 kg` are read, and `1,200 g`
+  isn't. Only ounces can follow pounds, and only grams can follow kilograms. A weight under 10 g is
+  read, but no pot has that ball. In inches a ball is still shown rounded up to an ounce.
+- A fit writes its size in the units that are shown, to 0.01 mm, and picks that line. Once it has
+  replaced a `to hold`, the next fit or capacity button chooses a measurement as on any sheet without one.
+- If two separate runs of sizes have the ball, a fit takes the one nearer to the pot's present size.
+  It starts from that size, and from others an eighth apart up to 2 m, so it could miss a separate band
+  of sound pots that's narrower than that. Where a size hardly changes the clay, the outline's rounding
+  can leave another size, more than 0.1 mm away, with a few hundredths of a gram more.
+- The Ball field keeps its weight from one sheet to the next, until a reload. While a weight is being
+  typed, the Undo keys belong to the field. Once it has been tried, they're the sheet's again.
 - A clay's note has the name and the shrinkage as they were written, even if they're marked. A clay
   with no name is noted as "your clay". There's no note for an unchanged stock clay, or a second time.
 - A stock clay with a `leather hard` line is still shown as in use. Even its own button removes that

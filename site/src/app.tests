@@ -168,6 +168,7 @@ test "the guide lists every line that the drawing uses" {
   expect tab.count(css("dialog dt")) == 25
   expect tab.is_visible(css("dialog dt", text: "leather hard"))
   expect tab.has_text(css("dialog"), "Trimming shows it leather hard")
+  expect tab.has_text(css("dialog"), "press “Fit the pot” or Enter")
   tab.click("Close")
   expect tab.count(css("dialog dt")) == 0
 }

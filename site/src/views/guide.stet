@@ -40,6 +40,13 @@ view Basics() {
     <b>"One size can say “to hold”, "</b>
     "with ml, l or fl oz. It’s then worked out for you, along with all that follow it."
   </p>
+  <p>
+    <b>"To see what a ball will make, "</b>
+    "type its weight in Ball, as in 600 g, 1.2 kg or 1 lb 4 oz, and press “Fit the pot” or Enter. "
+    "That’s for the pot without its lid, includes the allowance for trimming, and is rounded down "
+    "to 10 g. The size that the capacity buttons would change is rewritten to use as much of it as "
+    "it can, in place of any “to hold”. Mend any marked line first. Undo takes a fit back."
+  </p>
 }
 
 view Stages() {
