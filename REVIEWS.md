@@ -1,0 +1,88 @@
+# Reviews
+
+## 2027-01-08, at 30cd3ea
+
+### What was tried
+
+- In Chromium, with real keys and clicks: odd weights in both units, fitting twice, the Undo keys, two
+  tabs, deleting a sheet and bringing it back, a reload, full storage, a phone, the printout and the
+  template. The cup was fitted to its lightest and heaviest balls.
+- The proved rules, on the page: a circle, and walls, lids and `leather hard` just past their limits.
+  37 generated sheets each had their clay changed and were given a ball, and each fit was undone. No
+  proved rule was broken.
+- The rules alone, outside the page: fits of about 1,600 generated pots were compared with a sweep of
+  the size that gives way. 3,000 more sheets with extreme sizes gave no panic.
+
+### Bugs, worst first
+
+Each was seen on the built page, except where it says otherwise.
+
+**1. Ctrl+Z in the Ball field undoes typing in the sheet.**
+
+- Input: on the sample jar, type over the 5 of `wall = 5 mm` to make it 6. Click Ball, type `600 g`,
+  and press Ctrl+Z twice.
+- Right answer: the field empties, and the wall stays 6 mm. README.md says that while a weight is being
+  typed, the Undo keys belong to the field.
+- What it did: the second press put the wall back to 5 mm, saved that, and moved the focus into the
+  sheet. With a newly typed note, `# Wax the gallery before glazing.`, it left just `#`, and the next
+  weight went into the sheet as `#1 kg`. The Undo button brings the text back, but only until a reload.
+
+**2. A fit says that no pot has a ball, when one does.**
+
+- Input: fit this bottle to `800 g`.
+
+      [clay]
+      name = Harbor Buff
+      [body]
+      height = 20 cm
+      belly = 12 cm
+      belly height = 8 cm
+      base = 8 cm
+      wall = 5 mm
+      [rim]
+      opening = 6 cm
+      neck = 4 cm
+
+- Right answer: a height of about 12.5 cm. With 12.4 cm or 12.5 cm typed by hand, nothing is marked and
+  the ball reads 800 g. The ticket refuses a fit only if no sound pot has that ball. This isn't the
+  separate band that README.md excuses, since the sweep found the bottle sound from 12.05 cm up.
+- What it did: it said "No pot has that ball, with the other sizes on this sheet."
+- It can also miss the size with the most clay, as seen outside the page. Give the bottle
+  `belly height = 10 cm`, `wall = 8 mm`, `opening = 4 cm` and no neck, and fit it to 1200 g. It got
+  10.115 cm, but 10.427 cm has the same ball and 1.2 g more clay. README.md allows a few hundredths of
+  a gram.
+
+**3. A flange with exactly 1 mm of play is refused at some capacities.**
+
+- Input: in the sample tea caddy, make the wall 6 mm, and replace `neck = 9 mm` with
+  `thickness = 3 mm`. Press "A little less" twice.
+- Right answer: a 380 ml caddy. Its flange is `rim opening - 1 mm`, its shoulder widens below the
+  mouth, and README.md says that a lid with exactly 1 mm is accepted.
+- What it did: it marked line 23, "This flange has 0.99 mm of play in a gap of 5.7 cm. It needs 1 mm."
+  So it did at 300 ml and from 340 to 370 ml, though it draws the same sheet at 250, 280, 390 and
+  400 ml. Fits to `600 g` and `650 g` are refused too, though `550 g` and `700 g` work.
+
+**4. A template's caption is cut off, and loses the clay.**
+
+- Input: give the ticket's cup the title `# Espresso cup for the Ferry Café` and Moon Porcelain. In
+  Trimming, download the full-size template.
+- Right answer: the whole caption. A template is only the right size for one clay, and nothing else on
+  it says which.
+- What it did: the caption ran off the edge at "in Moon P". With the title
+  `# Espresso cup for the counter at the Ferry Café`, it stopped at "leather hard (estima".
+
+### For the owner to decide
+
+README.md names each of these, so they aren't counted as bugs.
+
+- **A second fit can change another measurement.** Take a pot with `height = 11 cm`,
+  `belly = to hold 650 ml`, `base = 66% of belly`, `opening = 70% of belly` and a 5 mm wall, in Harbor
+  Buff. Fitted to `600 g`, it stays 11 cm tall and is 10.2 cm wide. Fitted to `1 kg` first and then to
+  `600 g`, it's 4.7 cm tall and 15.3 cm wide. No message says that the height now gives way. Should
+  the sheet remember which measurement she chose?
+- **In inches, a fitted ball can read heavier than she asked for.** The cup fitted to `12.5 oz` reads
+  "about 13 oz", and fitted to `600 g` it reads "about 1 lb 6 oz", which is 624 g. She has enough clay,
+  but the page seems to say that she hasn't.
+- **Some usual ways to write a weight are refused:** `1,200 g` and `0,750 kg`. So are `1½ lb`,
+  `1 lb, 4 oz` and `1 lb. 4 oz.`, which README.md doesn't mention. The message asks for a weight above
+  zero with a unit, and all of these are.
