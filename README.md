@@ -64,22 +64,28 @@ server, and keeps your sheets in the browser.
 
 ## The rules that it keeps
 
-The proofs are about plain functions, and cover the calls that return. They start from a sheet's
-entries, so sorting the text into those, reading a formula or a percentage, and finding the line that
-a name stands for are only tested. All that the page shows is only tested too, by tests that read its
-figures back and measure its drawing against its own scale bar. The proofs are about sizes before
-they're rounded for showing, except where they say how a size reads.
+What's proved holds for every sheet, and what's only tested has been tried on examples. All the proofs
+share these limits:
+
+- They start once a sheet's text has been sorted into entries, such as `wall = 5 mm`. That sorting,
+  reading a formula or a percentage, and finding the line that a name stands for are only tested.
+- They end at the figures that are worked out. What the page shows is only tested, by reading its
+  figures back and measuring its drawing against its own scale bar.
+- They're about figures before those are rounded for showing, unless they say otherwise.
+- They say that an answer is right, and not that the page always reaches one.
+
+A good sheet is one with no marked line.
 
 **Another clay changes the wet figures, and no fired one.**
 
 - Proved: two good sheets which differ only in their clay entries give the same fired pot and figures,
-  and a good pot is drawn in any good clay. A plan has the clay, trimming and number of pots that its
-  sheet gives, and a shrinkage that's written down comes before a stock clay's. A wet size shrinks
-  back to its fired size in that clay, to within 0.005 mm, and more shrinkage never gives a smaller one.
-- Only tested: that a good clay is accepted, and the clay buttons' rewriting of the text.
+  and a pot that's drawn in one clay is drawn in any other that's accepted. The clay, trimming and
+  number of pots are the sheet's, and a shrinkage that's written down overrides a stock clay's. A wet
+  size shrinks back to its fired size, to within 0.005 mm, and more shrinkage never gives a smaller one.
+- Only tested: which clays are accepted, and the clay buttons' rewriting of the text.
 
-**Capacity comes from the inside profile that's drawn.** `to hold` only steers a search for a size,
-and the pot that it finds is checked on every call.
+**Capacity comes from the inside profile that's drawn.** For `to hold`, a search proposes a size,
+and that pot's capacity is checked on every call.
 
 - Proved: the capacity is worked out from the very points that are the inside of the cross section. A
   sheet that says `to hold`, and is drawn, holds what it asked for or up to 1% more.
@@ -89,10 +95,10 @@ and the pot that it finds is checked on every call.
 **An impossible wall is marked at its own line.** Every pot is checked as it's built, and the proofs
 say what gets past those checks.
 
-- Proved: no wall closes up. From the floor to the rim, every point on the inside of the wall is as
-  far from the outside as the wall or the lip is meant to be thick, whichever is less. That's in any
-  direction, and is never under 1 mm. Each thickness on a drawn sheet is from 1 mm to 3 cm. A lid's
-  dome is nowhere thinner than its sheet says.
+- Proved: no wall closes up. From the floor to the rim, the wall is at least as thick as the sheet's
+  wall or its lip, whichever is less, in whatever direction it's measured. That's never under 1 mm.
+  Each thickness on a drawn sheet is from 1 mm to 3 cm. A lid's dome is nowhere thinner than its sheet
+  says.
 - Only tested: that sound pots are accepted, that a wall or a dome isn't much too thick, that a wall
   has its full thickness below a thinner lip, the drawn floor and foot, the other checks, and which
   line is marked.
@@ -102,8 +108,8 @@ and the check is never given the clay or the units.
 
 - Proved: a lid has at least 1 mm of play across its gallery, and so has a flange, from the mouth down
   to its tip. However far they let the lid slide, its edge rests on at least 1 mm of the ledge or the
-  rim. Nothing stops a lid that has neither, so that one is only proved to cover the opening while
-  it's centered, or within the rim's outer edge.
+  rim. A lid with no gallery and no flange can be pushed right off, so it's only proved to cover the
+  opening while it's centered, or within the rim's outer edge.
 - Only tested: that a lid which fits is accepted, even with exactly 1 mm, which line is marked, and
   that the lid and the ledge are drawn at the sizes that were checked.
 
@@ -118,27 +124,27 @@ opening, the inside of the ledge, the lid and the flange are shown to a thirty-s
 **A circular dependency is marked at its own line.**
 
 - Proved: a sheet with a circle is refused. Each line of the circle is marked, unless one of them is
-  marked for an unknown name, or the sheet has a line that couldn't be taken as an entry. The step that
-  links the names calls no other line circular. Without a circle, each measurement has just one turn,
-  after all that it needs.
+  marked for an unknown name, or the sheet has a line that couldn't be taken as an entry. The check for
+  circles marks no other line. Without a circle, each measurement is worked out after those that it
+  follows.
 - Proved: every measurement on a drawn sheet has a figure, and the sizes that its pot is given are
   those figures.
 - Only tested: that a figure is the right answer to its formula, and that the pot's outline has the
   height and the widths that it was given.
 
-**The last good drawing stays.** It's proved that after any change of text, either that text is the
-one to draw, or there's a problem to show and the plan that's drawn is exactly as it was. That this
-outlasts a reload is only tested.
+**The last good drawing stays.** It's proved that after any change of text, either the new text is
+drawn, or there's a problem to show and the pot that's drawn is exactly as it was. That this outlasts
+a reload is only tested.
 
-**A ball is never less than the clay in the pot as it's thrown.** That's solid from the base straight
-down, since a foot is cut later, and the allowance for trimming is added to all of it. This is only
-tested, against footed cylinders of any size and the jar's drawing.
+**A ball is never less than the clay in the pot as it's thrown.** That pot is solid from the base
+straight down, since a foot is cut later, and the allowance for trimming is added to all of it. This
+is only tested, against footed cylinders of any size and the jar's drawing.
 
 **Trimming only takes clay away.** The trimmed outline lies within the thrown one, once that has shrunk
 to leather hard, and they have the same inside.
 
 - Proved: a foot's corners are within a disc as wide as the base and as tall as the foot. Every other
-  point of the trimmed outline, inside and out, is the thrown one's. This takes it that the foot's
+  point of the trimmed outline, inside and out, is the thrown one's. This assumes that the foot's
   height and ring aren't negative.
 - Only tested: that the thrown pot has all of that disc, and that the shading is just the clay that's
   taken away. Both are tried at random points in footed pots of many shapes.
@@ -146,8 +152,8 @@ to leather hard, and they have the same inside.
 **A leather-hard size is never under its fired size or over its wet one.**
 
 - Proved: that holds before and after rounding, in either units. The size is the exact wet one less
-  the clay's share, to within 0.005 mm. That share is the sheet's, or else 40% of the shrinkage to the
-  nearest tenth of a percent, and is never over the shrinkage.
+  the share that the clay has lost, to within 0.005 mm. That share is the sheet's `leather hard`, or else
+  40% of the shrinkage to the nearest tenth of a percent. It's never over the shrinkage.
 - Only tested: that any share up to the shrinkage is accepted, which line is marked, and which size
   each label gives, such as the depth or the floor to leave.
 
@@ -155,24 +161,27 @@ to leather hard, and they have the same inside.
 
 - Proved: two good sheets which differ only in a `leather hard` entry give the same fired pot, wet
   sizes, capacity and balls.
-- Only tested: that the page shows the same ones at both stages. A plan is never given the stage.
+- Only tested: that the page shows the same ones at both stages.
 
 **A fit never gives a pot that needs a heavier ball than was asked for.** A search proposes a size,
 and the sheet that has it is read and checked on every call.
 
-- Proved: the ball of a fitted sheet, without its lid, is the grams that were given rounded down to
-  10 g, and so is never more.
-- Only tested: reading those grams from the field, that a size is found when there is one, and that
-  it's the one with the most clay.
+- Proved: the page's estimate of a fitted pot's ball, without its lid, is the grams that were given
+  rounded down to 10 g, and so is never more. In inches it's shown rounded up to an ounce, and can then
+  read as more.
+- Only tested: that the estimate is enough clay for the pot, reading the weight from the field, that a
+  size is found when there is one, and that it's the one with the most clay.
 
 **A fit changes one line of the sheet at most, and leaves no line marked.**
 
-- Proved: a fitted sheet has as many lines as before, and all are unchanged but the one that the
-  capacity buttons would change. A sheet with a marked line is never fitted. A fitted one has no marked
-  line, which is checked on every call.
-- Only tested: that the line keeps its name and its note, and that a fit is one step for Undo.
+- Proved: a fitted sheet has as many lines as before, and only the line of the measurement that gives
+  way can differ. A sheet with a marked line is never fitted. A fitted one has no marked line, which is
+  checked on every call.
+- Only tested: which measurement gives way, that its line keeps its name and its note, and that a fit
+  is one step for Undo.
 
-Messages, undo, files and the saving of sheets are only tested.
+Messages, undo, files and the saving of sheets are only tested. REVIEWS.md has cases where something
+that's only tested was found to go wrong.
 
 ## Choices that the brief left open
 
