@@ -86,3 +86,90 @@ README.md names each of these, so they aren't counted as bugs.
 - **Some usual ways to write a weight are refused:** `1,200 g` and `0,750 kg`. So are `1½ lb`,
   `1 lb, 4 oz` and `1 lb. 4 oz.`, which README.md doesn't mention. The message asks for a weight above
   zero with a unit, and all of these are.
+
+## 2027-01-08, a second review, at 0fbc162
+
+The code hasn't changed since the first review, so its bugs are still open. This one looked elsewhere.
+
+### What was tried
+
+All of it was on the built page in Chromium. Touch and phones were emulated.
+
+- 3,780 generated mugs, bowls, plates, jars and bottles were typed in. For the 3,749 that were drawn,
+  the capacity, ball, height, belly and wall were measured from the drawing, and each was asked
+  `to hold` its own capacity by its height and by its opening. Nothing disagreed.
+- 86 random sessions of 45 steps, with buttons, sliders and typing. Each ended with the same figures as
+  a freshly loaded page, and Undo led back to the sample exactly.
+- On each sample: 30 presses of each capacity button in both units, and every line that the page offers.
+- Files that were empty, cut short, doubled, nearly 50 KB or in other encodings, and downloads with
+  signs in the title. Also 150 sheets, blocked storage, a frozen tab, the Back button, dragged and
+  composed text, and printing in dark mode and from a phone. No work was lost, and nothing panicked.
+
+### Bugs, worst first
+
+**1. In inches, the clay for an order isn't enough for its balls.**
+
+- Input: on the sample jar, press "inches", and read the clay under "At the wheel".
+- Right answer: at least 49 lb 8 oz for all 24. The same list has her weigh out 1 lb 12 oz for each pot
+  and 5 oz for each lid, and that's 24 times 33 oz. In grams the three figures do add up.
+- What it did: it said 47 lb 10 oz, there and beside `pots = 24`. After 23 jars, that leaves 3 oz for
+  the last one.
+
+**2. On a touch screen, the slider keeps an old range, and makes the size jump.**
+
+- Input: on a phone, open the ticket's cup, tap the Height label, and drag the slider a little with a
+  finger. Fit the pot to `1.2 kg`, which makes it 20.9 cm tall. Then drag the thumb 18 px to the left.
+- Right answer: a slider centered on 20.9 cm. With a mouse it is, and the same drag gives 17.6 cm.
+- What it did: the slider still ran from 5 to 15 cm, with its thumb at the end. The drag wrote
+  `height = 13.2 cm`, and the slider couldn't go back above 15 cm.
+
+**3. The open sheet's tab can be out of sight.**
+
+- Input: in a window 1280 px wide, start with the samples, and press "Duplicate this sheet" four times.
+- Right answer: the new sheet's tab is shown as the open one. Copies have the same title, so nothing
+  else says which of them she's changing.
+- What it did: the row of tabs didn't move, and none that could be seen was selected. A new sheet's
+  tab stays hidden after a reload too. The row has no scroll bar, and a mouse's wheel doesn't move it,
+  so it takes the keyboard or a sideways scroll to reach the eighth sheet. At 1024 px it's the sixth.
+
+**4. On a phone, a tagine's capacity is written over the ball for its lid.**
+
+- Input: this sheet, on a phone 390 px wide.
+
+      [clay]
+      name = Harbor Buff
+      [body]
+      height = 5 cm
+      base = 22 cm
+      wall = 6 mm
+      [rim]
+      opening = 26 cm
+      ledge = 7 mm
+      seat = 8 mm
+      [lid]
+      width = opening - 2 mm
+      dome = 20 cm
+      knob = 4 cm
+
+- Right answer: both figures can be read, as on a wide screen.
+- What it did: "1674 ml" covered the weight in "and 2.86 kg for the lid". They overlap with a dome of
+  18 cm too, but not with one of 16 cm.
+
+### For the owner to decide
+
+- **A line under the wrong heading is printed as a size to work to.** Give the cup `floor = 10 mm`
+  under `[foot]`. The margin says "not used by anything", but the lists that are printed have no such
+  warning. "At trimming" has both "floor 10.8 mm" and "floor 5.4 mm", and the floor to leave is only
+  enough for the thinner one. Should the lists leave out a line that nothing uses?
+- **A fluid ounce is the US one, and neither the page nor README.md says so.** A British pint, written
+  as `to hold 20 fl oz`, holds 592 ml and not 568 ml.
+- **A clay's name can't have `#` in it,** though many that are sold do. `name = Standard #182` is shown
+  as "Standard". A clay button then leaves `name = Moon Porcelain  #182`, and the note "Was Standard".
+- **The slider turns a line's first number, and not its size.** Pick the jar's Foot in Trimming, and
+  "Increase" makes it narrower, since it's `base - 4 mm`. The jar's Lid gets no slider, though the page
+  says to pick a label for one.
+- **"A little less" can be a sixth less.** It takes 420 ml to 350 ml, though it takes 400 ml to 390 ml.
+- **A sheet that was saved as UTF-16 or Windows-1252 can't be opened.** The jar, with its "Café", gets
+  the message that it "isn't a making sheet".
+- **A phone on its side starts with hardly any of the pot in view.** At 844 by 390 px, the drawing's
+  pane is 80 px tall, and the stage switch takes half of that.
