@@ -148,6 +148,48 @@ test "in the field, the Undo key takes back a fit, but not while a weight is bei
   expect ball(tab) == "about 1000 g"
 }
 
+// These are typed and not pasted, so that the browser keeps its own Undo for them.
+fn press_each(tab: BrowserTab, text: Str) {
+  for letter in text.chars {
+    tab.press(if letter == ' ' { "space" } else { "{letter}" })
+  }
+}
+
+fn thicken_the_wall(tab: BrowserTab) {
+  tab.press_in("Making sheet", "ctrl+home")
+  for _ in 0..12 { tab.press("down") }
+  for _ in "wall = ".chars { tab.press("right") }
+  tab.press("shift+right")
+  tab.press("6")
+}
+
+test "the Undo key empties the field, and goes no further" {
+  set_time_limit(120s)
+  tab = open_tab("/")
+  thicken_the_wall(tab)
+  tab.press("ctrl+end")
+  press_each(tab, "# Wax the gallery.")
+  written = "{Sample.jar.text.replace("wall = 5 mm", "wall = 6 mm")}# Wax the gallery."
+  expect tab.value("Making sheet") == written
+
+  tab.click(field)
+  press_each(tab, "600 g")
+  for _ in 0..10 { tab.press("ctrl+z") }
+  expect tab.value("Making sheet") == written
+  expect tab.value(field) == "" and tab.is_focused(field)
+
+  if each(true, false) {
+    tab.reload()
+  } else {
+    press_each(tab, "1 kg")
+    tab.press("enter")
+    expect ball(tab) == "about 1000 g"
+    tab.press("ctrl+z")
+  }
+
+  expect tab.value("Making sheet") == written
+}
+
 test "on a phone, the field, the button and the message can be reached, and aren't cut off" {
   tab = open_tab("/")
   tab.resize(390, 800)
