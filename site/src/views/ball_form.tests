@@ -1,3 +1,4 @@
+import random
 import test_tabs { BrowserTab, css, open_tab, role }
 import ../reading { cup, drawn_size, number_in, only_text, open_sheet, problems, retype }
 import ../rules/ball_fit { changed_lines }
@@ -188,6 +189,48 @@ test "the Undo key empties the field, and goes no further" {
   }
 
   expect tab.value("Making sheet") == written
+}
+
+type Errand = write_a_note | press_a_button | look_at_another_sheet | turn_the_tablet
+
+fn run_errand(tab: BrowserTab, errand: Errand) {
+  match errand {
+    :write_a_note => {
+      tab.press_in("Making sheet", "ctrl+end")
+      press_each(tab, "# Wax")
+    }
+    :press_a_button => for button in ["Peat Black", "Moon Porcelain", "Undo"] { tab.click(button) }
+    :look_at_another_sheet => for title in ["Tea caddy", "Lidded jar"] { tab.click(title) }
+    :turn_the_tablet => for width in [800, 1280] { tab.resize(width, 800) }
+  }
+}
+
+test "until a weight is tried, no key in its field changes the sheet or moves the focus" (
+  seed: u64,
+) {
+  set_time_limit(120s)
+  var dice = random.new(seed)
+  tab = open_tab("/")
+  run_errand(tab, :write_a_note)
+  tab.press_in(field, "6")
+
+  var errands: List<Errand> = Errand.all
+  dice.shuffle(edit errands)
+  for errand in errands {
+    run_errand(tab, errand)
+    written = tab.value("Making sheet")
+    tab.click(field)
+    var keys: List<Text> = [
+      "ctrl+z", "ctrl+z", "meta+z", "ctrl+shift+z", "ctrl+y", "0", "backspace",
+    ]
+    dice.shuffle(edit keys)
+    for key in keys {
+      for _ in 0..=dice.below(3) {
+        tab.press(key)
+        expect tab.value("Making sheet") == written and tab.is_focused(field)
+      }
+    }
+  }
 }
 
 test "on a phone, the field, the button and the message can be reached, and aren't cut off" {
