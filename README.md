@@ -180,6 +180,9 @@ and the sheet that has it is read and checked on every call.
 - Only tested: which measurement gives way, that its line keeps its name and its note, and that a fit
   is one step for Undo.
 
+**Nothing that's done while typing a weight changes the sheet, until that weight is tried.** This is
+only tested, with the Undo and Redo keys pressed in many orders.
+
 Messages, undo, files and the saving of sheets are only tested. REVIEWS.md has cases where something
 that's only tested was found to go wrong.
 
@@ -212,8 +215,9 @@ that's only tested was found to go wrong.
   It starts from that size, and from others an eighth apart up to 2 m, so it could miss a separate band
   of sound pots that's narrower than that. Where a size hardly changes the clay, the outline's rounding
   can leave another size, more than 0.1 mm away, with a few hundredths of a gram more.
-- The Ball field keeps its weight from one sheet to the next, until a reload. While a weight is being
-  typed, the Undo keys belong to the field. Once it has been tried, they're the sheet's again.
+- The Ball field keeps its weight from one sheet to the next, until a reload. From the first key of a
+  weight until it's tried, the Undo keys in that field take back only its own typing, and none from
+  before the sheet was last typed in. Once it has been tried, they're the sheet's again.
 - A clay's note has the name and the shrinkage as they were written, even if they're marked. A clay
   with no name is noted as "your clay". There's no note for an unchanged stock clay, or a second time.
 - A stock clay with a `leather hard` line is still shown as in use. Even its own button removes that

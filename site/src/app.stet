@@ -1,3 +1,4 @@
+import browser
 import extra/panes { Pane, Panes }
 import widgets/tabs
 import widgets/toasts
@@ -44,10 +45,19 @@ fn undo_by_key(press: KeyEvent) {
   press.prevent_default()
 }
 
+// The browser has one Undo for all of a page's fields. When the one that has the focus has no more
+// typing to take back, its keys or its menu would go on to another's.
+fn refuse_stray_undo(event: Event) {
+  change = event.as<InputEvent>() else return
+  is_stray = change.target?.as<Element>()?.id != document.active_element?.id
+  if is_stray and change.input_type is "historyUndo" | "historyRedo" { change.prevent_default() }
+}
+
 view Page() {
   <div
     class="app"
     on.keydown={undo_by_key(event)}
+    on.beforeinput={refuse_stray_undo(browser.event_of(event.handle) else return)}
     on.drop={for file in event.files { files.open_sheet(file) }}
   >
     <Masthead/>

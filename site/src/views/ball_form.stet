@@ -9,6 +9,9 @@ type Refusal = unreadable | no_pot
 var weight = ""
 var refusal: Refusal? = none
 
+// Until a weight has been tried, the Undo keys are for the typing of it, and not for the sheet.
+var is_typing = false
+
 task forget_refusal {
   restart on desk.open_id, desk.draft.text
 
@@ -26,9 +29,6 @@ fn wording(why: Refusal, units: Units) -> Text {
 fn example(units: Units) -> Text { units.either("600 g", "1 lb 4 oz") }
 
 pub view BallForm() {
-  // Until a weight has been tried, the Undo keys are for the typing of it, and not for the sheet.
-  var is_typing = false
-
   fn fit() {
     if desk.is_stale { return }
     @is_typing = false

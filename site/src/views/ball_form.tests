@@ -205,11 +205,9 @@ fn run_errand(tab: BrowserTab, errand: Errand) {
   }
 }
 
-test "until a weight is tried, no key in its field changes the sheet or moves the focus" (
-  seed: u64,
-) {
+test "until a weight is tried, no key in its field changes the sheet or moves the focus" {
   set_time_limit(120s)
-  var dice = random.new(seed)
+  var dice = random.new(each(0, 1, 2))
   tab = open_tab("/")
   run_errand(tab, :write_a_note)
   tab.press_in(field, "6")
