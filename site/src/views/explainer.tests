@@ -1,5 +1,5 @@
-import test_tabs { css }
-import ../reading { cup, cylinder, only_text, open_sheet }
+import test_tabs { css, open_tab, role }
+import ../reading { cup, cylinder, margin, only_text, open_sheet, retype }
 import ../rules/plan { dish }
 
 with test_tabs
@@ -67,4 +67,26 @@ test "a footed dish's ball is the same wherever it's shown" {
   expect tab.texts(css(".step-clay dd")) == ["2.02 kg", "6.06 kg", "25%"]
   expect only_text(tab, "tr:has(.in-use) td:last-child") == "2.02 kg"
   expect only_text(tab, ".capacity .amount") == "992 ml"
+}
+
+test "in inches, a sample's order takes the balls that are listed, times its pots" {
+  set_time_limit(120s)
+  tab = open_tab("/")
+  expect tab.texts(css(".step-clay dd"))[2] == "21.6 kg" and margin(tab, 6) == ["21.6 kg of clay"]
+
+  tab.click("inches")
+  for (title, line, total) in [
+    ("Noodle bowl", 7, "38 lb"),
+    ("Tea caddy", 6, "13 lb 2 oz"),
+    ("Table carafe", 7, "26 lb 4 oz"),
+    ("Lidded jar", 6, "49 lb 8 oz"),
+  ] {
+    tab.click(role(:tab, title))
+    expect margin(tab, line) == ["{total} of clay"]
+    expect only_text(tab, ".step-clay div:nth-last-child(2) dd") == total
+  }
+
+  retype(tab, "pots = 24", "pots = 1")
+  expect tab.texts(css(".step-clay dd")) == ["1 lb 12 oz", "5 oz", "25%"]
+  expect margin(tab, 6) == ["2 lb 1 oz of clay"]
 }
