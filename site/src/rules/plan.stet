@@ -9,7 +9,7 @@ import ./problem { Problem, Problems, fail_if_any }
 import ./profile { Ring, volume }
 import ./sheet { Entry, Sheet }
 import ./stage { Stage, play_is_kept }
-import ./units { Length, Units, Volume }
+import ./units { Length, Units, Volume, Weight }
 
 pub data Plan { sheet: Sheet, design: Design, clay: Clay, pots: PotCount }
 
@@ -187,7 +187,14 @@ pub fn Plan.body_ball(self) -> Int { @clay.ball_weight(@body_clay()) }
 
 pub fn Plan.lid_ball(self) -> Int { @clay.ball_weight(volume(@design.pot.lid_section())) }
 
-pub fn Plan.order_weight(self) -> Int { (@body_ball() + @lid_ball()) * @pots }
+pub fn Plan.order_weight(self, units: Units) -> Weight {
+  // Once every pot's ball and every lid's has been weighed out as it's shown, nothing is left.
+  spec for_pots = @pots * units.weighed(@body_ball()).count
+  spec for_lids = @pots * units.weighed(@lid_ball()).count
+  claim result.units == units and result.count - for_pots - for_lids == 0
+
+  units.weighed((@body_ball() + @lid_ball()) * @pots)
+}
 
 // An entry is found by its name, since its line may have moved since this plan was made.
 pub fn Plan.figure_for(self, entry: Entry) -> Figure? {

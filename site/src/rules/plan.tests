@@ -1,10 +1,11 @@
 import math { pi }
 import random
 import ./clay { Shrinkage, Stock }
-import ./edits { capacity_entry, with_value }
+import ./edits { capacity_entry, with_clay, with_value }
 import ./problem { Fault }
 import ./profile { highest, widest }
 import ./samples { Sample }
+import ./units { grams_in }
 
 const cylinder =
   "[body]\nheight = 105 mm\nbase = 11 cm\nwall = 5 mm\n[rim]\nopening = 10 cm\n[clay]\n"
@@ -24,7 +25,18 @@ test "a potter's own clay gives the wet sizes and the weights" {
   // The 212.45 ml of fired clay is 414.9 ml wet. That weighs 788.4 g, and 10% more is 867.2 g.
   plan = Plan(Sheet.read("{cylinder}name = Ditch Blue\nshrinkage = 20%\ntrimming = 10%\npots = 3"))
   expect (plan.fired(:opening), plan.wet(:opening)) == (10_000, 12_500)
-  expect (plan.body_ball(), plan.lid_ball(), plan.order_weight()) == (870, 0, 2610)
+  expect (plan.body_ball(), plan.lid_ball(), plan.order_weight(:metric).count) == (870, 0, 2610)
+}
+
+test "as they're written, an order's clay is just enough for its balls" (
+  sample: Sample,
+  stock: Stock,
+  pots: PotCount,
+  shown: Units,
+) {
+  plan = Plan { ..Plan(Sheet.read(with_clay(sample.text, stock))), pots }
+  balls = grams_in(shown.weight(plan.body_ball())) + grams_in(shown.weight(plan.lid_ball()))
+  expect (grams_in(plan.order_weight(shown).text()) - F64(pots) * balls).abs() < 0.001
 }
 
 test "a shrinkage that's written down overrides a stock clay's" {

@@ -117,13 +117,28 @@ pub fn Units.volume(self, volume: Volume, unlike: Volume? = none) -> Text {
   "{decimal(F64(volume) / size, places)} {name}"
 }
 
-pub fn Units.weight(self, grams: Int) -> Text {
-  match self {
-    :metric if grams < 2000 => "{grams} g"
-    :metric => "{decimal(F64(grams) / 1000.0, 2)} kg"
-    :imperial => pounds_and_ounces((F64(grams) / grams_per_ounce).ceil().to_int_clamped())
+// What the potter is told to weigh out, in grams or in ounces.
+pub data Weight { count: Int, units: Units }
+
+// Part of an ounce is rounded up.
+pub fn Units.weighed(self, grams: Int) -> Weight {
+  count = match self {
+    :metric => grams
+    :imperial => (F64(grams) / grams_per_ounce).ceil().to_int_clamped()
+  }
+
+  Weight { count, units: self }
+}
+
+pub fn Weight.text(self) -> Text {
+  match @units {
+    :metric if @count < 2000 => "{@count} g"
+    :metric => "{decimal(F64(@count) / 1000.0, 2)} kg"
+    :imperial => pounds_and_ounces(@count)
   }
 }
+
+pub fn Units.weight(self, grams: Int) -> Text { @weighed(grams).text() }
 
 fn pounds_and_ounces(ounces: Int) -> Text {
   if ounces < 16 { return "{ounces} oz" }

@@ -80,7 +80,7 @@ test "volumes and weights" {
 
 test "a large ball isn't rounded down" { expect Units.metric.weight(2040) == "2.04 kg" }
 
-fn grams_in(shown: Str) -> F64 {
+pub fn grams_in(shown: Str) -> F64 {
   shown.words().list().chunks(2).list().sum(pair => {
     count = pair[0].to_float() else panic("{shown} isn't a weight")
     count * match pair[1] {

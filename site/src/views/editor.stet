@@ -99,7 +99,7 @@ view Figures(entry: Entry, plan: Plan) {
     </span>
     (none, "clay name") => <span class="remark">"shrinks {percent(plan.clay.shrinkage)}"</span>
     (none, "clay pots") => <span class="remark">
-      "{desk.units.weight(plan.order_weight())} of clay"
+      "{plan.order_weight(desk.units).text()} of clay"
     </span>
     else => {}
   }

@@ -88,7 +88,7 @@ fn weights(plan: Plan, units: Units) -> List<(Text, Text)> {
   }
 
   if plan.pots > 1 {
-    rows.push(("for all {plan.pots}", units.weight(plan.order_weight())))
+    rows.push(("for all {plan.pots}", plan.order_weight(units).text()))
   }
 
   rows.push(("allowed for trimming", percent(plan.clay.trimming)))
