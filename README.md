@@ -140,6 +140,13 @@ a reload is only tested.
 straight down, since a foot is cut later, and the allowance for trimming is added to all of it. This
 is only tested, against footed cylinders of any size and the jar's drawing.
 
+**The clay for an order is exactly enough for its balls.**
+
+- Proved: in either units, it's the pot's ball and the lid's, once they're rounded for showing, times
+  the number of pots.
+- Only tested: that a ball is rounded up to the next ounce, the writing out of a weight, and that each
+  part of the page shows that one.
+
 **Trimming only takes clay away.** The trimmed outline lies within the thrown one, once that has shrunk
 to leather hard, and they have the same inside.
 

@@ -193,7 +193,8 @@ pub fn Plan.order_weight(self, units: Units) -> Weight {
   spec for_lids = @pots * units.weighed(@lid_ball()).count
   claim result.units == units and result.count - for_pots - for_lids == 0
 
-  units.weighed((@body_ball() + @lid_ball()) * @pots)
+  (body, lid) = (units.weighed(@body_ball()), units.weighed(@lid_ball()))
+  Weight { count: (body.count + lid.count) * @pots, units }
 }
 
 // An entry is found by its name, since its line may have moved since this plan was made.
