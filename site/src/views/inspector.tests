@@ -1,4 +1,4 @@
-import test_tabs { css, open_tab }
+import test_tabs { BrowserTab, css, open_blank_tab, open_tab, role }
 import ../reading { cup, cylinder, drawn_size, margin, only_text, open_sheet, retype }
 
 with test_tabs
@@ -26,6 +26,46 @@ test "a slider that's dragged too far can be dragged back" {
   tab.point_at("Adjust body wall", track.width - 1.0, track.height / 2.0)
   tab.pointer_up()
   expect margin(tab, 8) == ["9 mm", "11.3 mm"]
+}
+
+const slider = "Adjust body height"
+
+// The slider's lower end, its thumb and its upper end, in notches.
+fn slider_marks(tab: BrowserTab) -> List<Int> {
+  marks: List<Text?> = [
+    tab.attribute(slider, "min"),
+    tab.value(slider),
+    tab.attribute(slider, "max"),
+  ]
+  marks.filter_map(mark => (try mark).to_int())
+}
+
+fn pick_cups_height_on_a_phone() -> BrowserTab {
+  tab = open_blank_tab()
+  tab.add_touch_screen()
+  tab.resize(390, 800)
+  tab.visit("/")
+  retype(tab, tab.value("Making sheet"), cup)
+  tab.tap(css(".callout-height .wet"))
+  tab
+}
+
+// It starts from the middle of the track.
+fn drag_by_finger(tab: BrowserTab, pixels: F64) {
+  track = tab.bounding_box(slider)
+  tab.finger_down(slider, track.width / 2.0, track.height / 2.0)
+  tab.finger_move(slider, track.width / 2.0 + pixels, track.height / 2.0)
+  tab.finger_up()
+}
+
+test "after a drag with a finger, a fit centers the slider on the new height" {
+  tab = pick_cups_height_on_a_phone()
+  drag_by_finger(tab, 30.0)
+  expect slider_marks(tab) is [50, thumb, 150] and thumb > 100
+
+  tab.type(role(:field, "Ball"), "1.2 kg")
+  tab.tap("Fit the pot")
+  expect slider_marks(tab) == [105, 209, 313]
 }
 
 test "the slider follows the caret, and a number that's typed" {
