@@ -1,5 +1,5 @@
-import test_tabs { BrowserTab, css, open_blank_tab, open_tab, role }
-import ../reading { cup, cylinder, drawn_size, margin, only_text, open_sheet, retype }
+import test_tabs { BrowserTab, css, open_blank_tab, open_tab, role, wait }
+import ../reading { cup, cylinder, drawn_size, margin, number_in, only_text, open_sheet, retype }
 
 with test_tabs
 
@@ -66,6 +66,56 @@ test "after a drag with a finger, a fit centers the slider on the new height" {
   tab.type(role(:field, "Ball"), "1.2 kg")
   tab.tap("Fit the pot")
   expect slider_marks(tab) == [105, 209, 313]
+}
+
+type Grip = finger | mouse | arrow_keys
+type Change = undo | undo_and_redo | undo_key | increase | decrease | typing
+
+fn slide(tab: BrowserTab, grip: Grip) {
+  match grip {
+    :finger => drag_by_finger(tab, 30.0)
+    :mouse => {
+      track = tab.bounding_box(slider)
+      tab.point_at(slider, track.width / 2.0, track.height / 2.0)
+      tab.pointer_down()
+      tab.point_at(slider, track.width / 2.0 + 30.0, track.height / 2.0)
+      tab.pointer_up()
+    }
+    :arrow_keys => for _ in 0..3 { tab.press_in(slider, "right") }
+  }
+}
+
+fn make(tab: BrowserTab, change: Change) {
+  match change {
+    :undo => tab.tap("Undo")
+    :undo_and_redo => for button in ["Undo", "Redo"] { tab.tap(button) }
+    :undo_key => tab.press("ctrl+z")
+    :increase => tab.tap("Increase")
+    :decrease => tab.tap("Decrease")
+    :typing => {
+      tab.press_in("Making sheet", "ctrl+home")
+      for key in ["down", "down", "down", "end", "left", "left", "left", "1"] { tab.press(key) }
+    }
+  }
+}
+
+test "the slider's ends stay put as it's moved, and any other change centers it" {
+  set_time_limit(120s)
+  grip = each(Grip.finger, :mouse, :arrow_keys)
+  tab = pick_cups_height_on_a_phone()
+  for change in Change.all {
+    wait(2s)
+    before = slider_marks(tab)
+    slide(tab, grip)
+    expect slider_marks(tab) is [low, thumb, high]
+      and (low, high) == (before[0], before[2])
+      and thumb > before[1]
+
+    make(tab, change)
+    height = number_in(tab.value("Making sheet").lines()[3])
+    middle = (height * 10.0).round().to_int_clamped()
+    expect slider_marks(tab) == [middle - middle / 2, middle, middle + middle / 2]
+  }
 }
 
 test "the slider follows the caret, and a number that's typed" {
