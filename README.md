@@ -43,7 +43,8 @@ server, and keeps your sheets in the browser.
   time, from 0% up to its shrinkage. Without that line, it's estimated as 40% of the shrinkage. A clay
   button removes the line, and keeps it in a note.
 - Pick a line, or a label on the drawing, to adjust it with a slider. Each of the slider's buttons
-  goes to the first notch in its direction.
+  goes to the first notch in its direction. Its ends stay put while it's dragged, and any other change
+  to its number centers it again.
 - To see what a ball will make, type its weight in **Ball**, such as `600 g`, `1.2 kg` or `1 lb 4 oz`,
   and press **Fit the pot** or Enter. That's the ball for the pot alone, without its lid. The
   measurement that the capacity buttons would change gets a size of its own, so that the pot's ball is

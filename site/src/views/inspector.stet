@@ -70,11 +70,26 @@ view MissingParts() {
   </div>
 }
 
+// Where a slider was centered when it began to move, and the value that it last wrote.
+type Hold { center: Int, value: Text }
+
 view Slider(entry: Entry, dial: Dial) {
   // The slider is centered on the line's number, except that its ends stay put while it's in use.
-  var held_center: Int? = none
-  live center = @held_center else dial.notches
+  var hold: Hold? = none
+  live center = if @hold is some(hold) and hold.value == entry.value {
+    hold.center
+  } else {
+    dial.notches
+  }
+
   live reach = max(@center / 2, 10)
+
+  // Otherwise Redo would bring the old ends back with the value.
+  task let_go {
+    restart on entry.value
+
+    if @hold?.value != entry.value { @hold = none }
+  }
 
   fn turn_to(notches: Int) { desk.adjust(entry.line, dial.turned_to(notches)) }
 
@@ -94,10 +109,10 @@ view Slider(entry: Entry, dial: Dial) {
     max={@center + @reach}
     value={dial.notches}
     on.input={
-      @held_center = @center
+      @hold = Hold { center: @hold?.center else dial.notches, value: dial.turned_to(value) }
       turn_to(value)
     }
-    on.blur={@held_center = none}
+    on.blur={@hold = none}
   />
   <button class="small icon" aria-label="Increase" on.click={turn_to(dial.above())}>
     <Icon name={icons.plus}/>
