@@ -2,7 +2,7 @@ import random
 import ../reading { cup }
 import ./clay { Stock }
 import ./edits { with_clay }
-import ./plan { Plan }
+import ./plan { Plan, thin_lipped_caddy }
 import ./samples { Sample }
 import ./sheet { lines_of }
 import ./units { cm, mm }
@@ -60,6 +60,12 @@ test "a lid that follows nothing holds the jar to the few sizes that it fits" {
   }
 
   expect fitted_plan(text, 800)?.fired(:opening) == 82 * mm
+}
+
+test "a flange with exactly a millimeter of play doesn't stop a fit" {
+  (grams, height) = each((600, "10.2 cm"), (650, "10.6 cm"))
+  expect fitted_plan(thin_lipped_caddy, grams).map(it => Units.metric.length(it.fired(:height)))
+    == height
 }
 
 test "a size that takes clay away is made as small as the ball allows" {

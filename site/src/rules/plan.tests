@@ -129,6 +129,16 @@ test "a flange with exactly a millimeter of play fits a rounded pot of any size"
   expect marks(with_value(text, line, "{F64(8000 + Int(extra)) / 100.0} mm")) == []
 }
 
+// A tea caddy whose wall thins toward its lip. Its flange is on line 23.
+pub const thin_lipped_caddy =
+  Sample.caddy.text.replace("wall = 4 mm", "wall = 6 mm").replace("neck = 9 mm", "thickness = 3 mm")
+
+test "under a thin lip, a flange needs a millimeter of play and no more" {
+  text = thin_lipped_caddy.replace("400 ml", "{each(300, 340, 350, 360, 370, 380, 390, 400)} ml")
+  expect marks(text) == []
+  expect marks(text.replace("opening - 1 mm", "opening - 0.99 mm")) == [(23, :fit)]
+}
+
 test "whatever numbers a sample is given, it's drawn or marked" (
   sample: Sample,
   changes: List<(u8, u16)>,
