@@ -2,7 +2,7 @@ import random
 import sim
 import ./clearance { distance, distance_to }
 import ./measures { Measure }
-import ./profile { highest, lowest, volume, widest }
+import ./profile { highest, lowest, rounded, volume, widest }
 
 // A cylinder with an opening of 100 mm, and some other sizes in millimeters.
 fn cylinder_sizes(others: [(Measure, Int)]) -> Sizes {
@@ -81,6 +81,63 @@ test "a lid is accepted just when it has a millimeter of play and of overlap" (w
   } else {
     expect found == [plays[0].0]
   }
+}
+
+// A pot with a shoulder of any shape, or none, whose flange has exactly a millimeter of play.
+fn any_flanged_pot(seed: u64) -> Sizes {
+  var dice = random.new(seed)
+  (wall, throat) = (200 + dice.below(1000), 3000 + dice.below(12_000))
+  (lip, height) = (100 + dice.below(wall), 8000 + dice.below(12_000))
+  ledge = [0, 0, (wall - lip).abs(), dice.below(800)][dice.below(4)]
+  rim = throat + 2 * ledge + 2 * lip
+  given: List<(Measure, Int)> = [
+    (:height, height),
+    (:base, rim),
+    (:belly, rim + dice.below([1, 1000, 12_000, 12_000][dice.below(4)])),
+    (:belly_height, height * (30 + dice.below(45)) / 100),
+    (:curve, 50 * dice.below(21)),
+    (:wall, wall),
+    (:lip, lip),
+    (:neck, dice.below([1, 1, 1500][dice.below(3)])),
+    (:opening, throat + 2 * ledge),
+    (:ledge, ledge),
+    (:lid_width, rim + 500),
+    (:flange, throat - 100),
+  ]
+  Sizes { given: Map.of(given, pair => pair) }
+}
+
+// Whether the pot would be as wide as its mouth to well below its flange, if nothing were rounded.
+// Toward the mouth, the wall eases into the lip's thickness and grows its ledge.
+fn only_widens(sizes: Sizes) -> Bool {
+  (wall, lip, ledge) = (F64(sizes.get(:wall)), F64(sizes.get(:lip)), F64(sizes.get(:ledge)))
+  taper = min(wall + 1.2 * (lip + ledge), F64(sizes.depth()) / 2.0)
+
+  // A ring's sizes have to be whole, so these are scaled up a thousand times.
+  outside =
+    Body(sizes).levels.map(it => Ring { height: 1000 * it.height, width: 1000 * it.outside })
+  for down in 0..=2 * sizes.get(:wall) + 500 by 5 {
+    along = min(F64(down) / taper, 1.0)
+    eased = 3.0 * along.powi(2) - 2.0 * along.powi(3)
+    behind_ledge = F64(sizes.throat()) + 2.0 * ledge * (1.0 - eased)
+    face = Ring {
+      height: 1000 * (sizes.get(:height) - down),
+      width: rounded(1000.0 * behind_ledge),
+    }
+
+    if distance_to(outside, face) / 1000.0 + 0.001 < lip + (wall - lip) * eased { return false }
+  }
+
+  true
+}
+
+test "a millimeter of play is enough in any pot that only widens below its mouth" (seed: u64) {
+  sizes = any_flanged_pot(seed)
+  if only_widens(sizes) { expect flawed(sizes) == [] }
+
+  var tighter = copy sizes
+  tighter.given[:flange] += 1
+  expect flawed(tighter) == [:flange]
 }
 
 test "a lid that nothing holds has to reach past the middle of the lip" {
