@@ -111,8 +111,9 @@ and the check is never given the clay or the units.
   to its tip. However far they let the lid slide, its edge rests on at least 1 mm of the ledge or the
   rim. A lid with no gallery and no flange can be pushed right off, so it's only proved to cover the
   opening while it's centered, or within the rim's outer edge.
-- Only tested: that a lid which fits is accepted, even with exactly 1 mm, which line is marked, and
-  that the lid and the ledge are drawn at the sizes that were checked.
+- Only tested: that a lid which fits is accepted, even with exactly 1 mm, and so is such a flange in
+  any pot that only widens below its mouth. Also which line is marked, and that the lid and the ledge
+  are drawn at the sizes that were checked.
 
 **A lid or a flange reads smaller than the opening that it goes into.** On a pot with a lid, the
 opening, the inside of the ledge, the lid and the flange are shown to a thirty-second of an inch.

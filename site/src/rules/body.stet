@@ -134,8 +134,10 @@ fn wall_levels(sizes: Sizes, outside: [Ring]) -> List<Level> {
   depth = max(min(wall + 1.2 * (lip + ledge), F64(seat - floor) / 2.0), 1.0)
 
   outer = outside.filter(ring => ring.height >= floor)
+
+  // Rounding a thickness up could make the pot narrower than its mouth, and take a flange's play.
   inner = inset(outside, outer.map(ring => ring.height), height => {
-    rounded(mix(wall, lip, swell(seat - height, depth)))
+    rounded(mix(wall, lip, swell(seat - height, depth)).floor())
   })
 
   List.filled_by(outer.size, at => {
