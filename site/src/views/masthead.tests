@@ -1,4 +1,5 @@
-import test_tabs { BrowserTab, css, open_tab }
+import test_tabs { BrowserTab, css, open_tab, role }
+import ../reading { cup }
 
 with test_tabs
 
@@ -45,4 +46,33 @@ test "a mouse's wheel reaches the first sheet, and then the eighth again" {
     tab.click(nth_tab(nth))
     expect is_open_and_in_view(tab, nth)
   }
+}
+
+test "however a sheet becomes the open one, all of its tab is in view" {
+  set_time_limit(120s)
+  tab = open_tab("/")
+  tab.resize(each(390, 1024), 720)
+  duplicate(tab)
+  expect is_open_and_in_view(tab, 5)
+
+  for button in ["More", "Delete this sheet"] { tab.click(button) }
+  expect is_open_and_in_view(tab, 1)
+  tab.click("Bring it back")
+  expect is_open_and_in_view(tab, 5)
+
+  for button in ["New", role(:menuitem, "Plain beaker")] { tab.click(button) }
+  expect is_open_and_in_view(tab, 6)
+  tab.add_file("cup.txt", "text/plain", "# Espresso cup for the counter at the Ferry Café\n{cup}")
+  tab.drop_files("Making sheet", ["cup.txt"])
+  expect is_open_and_in_view(tab, 7)
+  tab.reload()
+  expect is_open_and_in_view(tab, 7)
+
+  tab.focus(nth_tab(7))
+  for nth in 1..=7 {
+    tab.press("right")
+    expect is_open_and_in_view(tab, nth)
+  }
+
+  expect not tab.overflows_horizontally(css("html"))
 }
