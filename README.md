@@ -57,6 +57,8 @@ server, and keeps your sheets in the browser.
 - When a button adds a second `height`, say, the lines that followed the first become `body height`.
 - The five clays are made up. For your own, write its `shrinkage` under `[clay]`. A clay button that
   replaces it leaves a note there, such as `# Was Yard clay, shrinkage 13.5%.`
+- Each sheet has a tab, which comes into view when that sheet is opened and when the page loads. If the
+  tabs don't all fit, their row has a scroll bar, and a mouse's wheel moves it too.
 - The **…** menu prints the drawing that's shown, with the figures and notes for both stages. It also
   downloads the sheet or a full-size template. To bring a sheet back, press **Open** or drop its file
   on the page.

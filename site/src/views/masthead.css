@@ -4,8 +4,13 @@
 
 .shelf, .tools { display: flex; align-items: center; gap: 0.25rem }
 .shelf { flex: 1; min-width: 0; gap: 0 }
-.shelf :global([role=tablist]) { min-width: 0; margin-inline-end: 0.6rem; overflow-x: auto; border: 0; box-shadow: none }
+.shelf :global([role=tablist]) { min-width: 0; margin-inline-end: 0.6rem; overflow-x: auto; scrollbar-width: thin; border: 0; box-shadow: none }
 .tools { margin-inline-start: auto }
+
+/* A page test runs without the capitals, and measures with them. That mustn't resize the tabs' row. */
+@media (width >= 960px) {
+  .name { min-width: 6rem }
+}
 
 @media (width < 960px) {
   .masthead { flex-wrap: wrap; column-gap: 0.25rem }

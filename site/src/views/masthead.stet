@@ -1,4 +1,5 @@
 // The bar along the top, with a tab for each sheet.
+import browser
 import icons { Icon }
 import uploads
 import widgets/tabs
@@ -53,12 +54,21 @@ view Tool(label: Str, children: view(), ...button) {
 view SheetTabs() {
   live ids = desk.all_sheets.sheets.map(saved => saved.id)
 
+  task show_open_tab {
+    restart on desk.open_id
+
+    await next_draw()
+    open_tab = document.query_selector("[role=tab][aria-selected=true]") else return
+    open_tab.scroll_into_view(block: :nearest, inline: :nearest)
+  }
+
   <tabs.Tabs
     id="sheets"
     aria-label="Sheets"
     items={@ids}
     selected={desk.open_id}
     on.select={desk.open(value)}
+    on.wheel={scroll_sideways(browser.event_of(event.handle) else return)}
   >
     view label(id) {
       // The open sheet changes at every key, and its plan has been worked out already.
@@ -69,6 +79,13 @@ view SheetTabs() {
       }
     }
   </tabs.Tabs>
+}
+
+// A plain mouse's wheel only turns up and down. With Ctrl held, it zooms the page.
+fn scroll_sideways(event: Event) {
+  turn = event.as<WheelEvent>() else return
+  if turn.ctrl_key or turn.delta_x.abs() >= turn.delta_y.abs() { return }
+  document.query_selector("[role=tablist]")?.scroll_by(left: turn.delta_y)
 }
 
 view UnitSwitch() {
