@@ -271,3 +271,40 @@ test "a lid's fit is labeled as finely at trimming" {
   tab.click("inches")
   expect tab.texts(fit) == ["3 3/8 in", "3 13/32 in", "2 31/32 in"]
 }
+
+// The cup's wet height, on the drawing, in the margin, in the sentence, in the list and in the
+// table.
+fn wet_heights(tab: BrowserTab) -> List<Text> {
+  [
+    ".callout-height .wet",
+    "#line-4 .wet",
+    ".summary .wet",
+    ".step-body div:first-child dd",
+    "tr:has(.in-use) td:nth-child(3)",
+  ].map(place => only_text(tab, place).replace(" tall", ""))
+}
+
+test "a wet height that's just under halfway to the next step reads as the lower one" {
+  tab = open_sheet(cup.replace("Harbor Buff", "Brickfield Red"))
+  expect wet_heights(tab) == List.filled(5, "11.0 cm")
+
+  // It's 12.4062 in, and halfway to the next sixteenth is 12.40625 in.
+  retype(tab, "Brickfield Red\n[body]\nheight = 10 cm", "Peat Black\n[body]\nheight = 27.1 cm")
+  tab.click("inches")
+  expect wet_heights(tab) == List.filled(5, "12 3/8 in")
+}
+
+test "so do a wall, a floor to leave and a depth to cut" {
+  tab = open_sheet(cup.replace("wall = 5 mm", "wall = 4 mm"))
+  expect tab.texts(css(".callout-wall .wet, #line-6 .wet, .step-body div:last-child dd"))
+    == List.filled(3, "4.5 mm")
+
+  retype(tab, tab.value("Making sheet"), cup.replace("8 mm", "10 mm"))
+  expect tab.texts(css(".callout-floor_to_leave .wet, .step-floor div:first-child dd"))
+    == ["17 mm", "17 mm"]
+
+  retype(tab, tab.value("Making sheet"), "{cup}[clay]\nleather hard = 6%")
+  tab.click("Trimming")
+  places = ".callout-depth_to_cut .leather, #line-11 .leather, .trim-foot div:nth-child(3) dd"
+  expect tab.texts(css(places)) == List.filled(3, "8.5 mm")
+}
