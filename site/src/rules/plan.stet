@@ -9,7 +9,7 @@ import ./problem { Problem, Problems, fail_if_any }
 import ./profile { Ring, volume }
 import ./sheet { Entry, Sheet }
 import ./stage { Stage, play_is_kept }
-import ./units { Length, Units, Volume, Weight }
+import ./units { Exact, Length, Units, Volume, Weight }
 
 pub data Plan { sheet: Sheet, design: Design, clay: Clay, pots: PotCount }
 
@@ -168,9 +168,9 @@ spec fn reads_smaller(
   hole: Length,
 ) -> Bool {
   (is_piece_fine, is_hole_fine) = (plan.is_fine(piece), plan.is_fine(:opening))
-  units.reading(plan.fired(piece), is_piece_fine) < units.reading(hole, is_hole_fine)
-    and units.reading(stage.size(plan.fired(piece), plan.clay), is_piece_fine)
-      < units.reading(stage.size(hole, plan.clay), is_hole_fine)
+  units.reading(Exact(plan.fired(piece)), is_piece_fine) < units.reading(Exact(hole), is_hole_fine)
+    and units.reading(stage.exact_size(plan.fired(piece), plan.clay), is_piece_fine)
+      < units.reading(stage.exact_size(hole, plan.clay), is_hole_fine)
 }
 
 pub fn Plan.capacity(self) -> Volume {

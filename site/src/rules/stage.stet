@@ -1,7 +1,7 @@
 // The two times that a pot is on the wheel, and how large it is at each.
 import ./clay { Clay }
 import ./profile { Ring }
-import ./units { Length, Units, mm }
+import ./units { Exact, Length, Units, cm, inch, mm }
 
 // `class` is how the page styles a stage's figures and outlines.
 pub table Stage | title: Str | state: Str     | class: Literal {
@@ -9,11 +9,41 @@ pub table Stage | title: Str | state: Str     | class: Literal {
   trimming      | "Trimming" | "leather hard" | "leather"
 }
 
+// This is for drawing. A size that's written out starts from `exact_size`.
 pub fn Stage.size(self, fired: Length, clay: Clay) -> Length {
   match self {
     :throwing => clay.wet(fired)
     :trimming => clay.leather_hard(fired)
   }
+}
+
+pub fn Stage.exact_size(self, fired: Length, clay: Clay) -> Exact { Exact(@size(fired, clay)) }
+
+// A size reads as the step that's nearest to the true one, and a half goes up.
+pub proof fn a_size_reads_as_the_nearest_step(
+  fired: Length,
+  clay: Clay,
+  stage: Stage,
+  units: Units,
+  is_fine: Bool,
+) {
+  require fired >= 0
+
+  // The true size is `grown / left`.
+  spec grown = fired * if stage is :throwing { 1000 } else { 1000 - clay.drying() }
+  spec left = 1000 - clay.shrinkage
+
+  // There are `marks` of a reading in a `whole`, and `step` of them between two that are shown.
+  spec marks = if units is :metric { 10 } else { 32 }
+  spec whole = if units is :metric { mm } else { inch }
+  spec step = match units {
+    :metric => if grown < 2 * cm * left { 1 } else { 10 }
+    :imperial => if is_fine or grown < inch * left { 1 } else { 2 }
+  }
+
+  spec count = units.reading(stage.exact_size(fired, clay), is_fine)
+  claim count % step == 0
+  claim (2 * count - step) * whole * left <= 2 * marks * grown < (2 * count + step) * whole * left
 }
 
 // Clay never seems to grow as it dries, even once its sizes are rounded for showing.
@@ -24,9 +54,9 @@ pub proof fn leather_hard_reads_between_fired_and_wet(
   is_fine: Bool,
 ) {
   require fired >= 0
-  claim units.reading(fired, is_fine)
-    <= units.reading(Stage.trimming.size(fired, clay), is_fine)
-    <= units.reading(Stage.throwing.size(fired, clay), is_fine)
+  claim units.reading(Exact(fired), is_fine)
+    <= units.reading(Stage.trimming.exact_size(fired, clay), is_fine)
+    <= units.reading(Stage.throwing.exact_size(fired, clay), is_fine)
 }
 
 // A millimeter of play in the fired pot is at least that at either stage.

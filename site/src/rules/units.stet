@@ -3,6 +3,13 @@
 // A length is counted in hundredths of a millimeter.
 pub type Length = Int
 
+// A length that needn't be whole, such as a wet one. It's `amount` divided by `parts`.
+pub data Exact { amount: Int, parts: Int = 1 } where parts > 0
+
+pub fn Exact.new(length: Length) -> Exact { Exact { amount: length } }
+
+fn Exact.is_under(self, limit: Length) -> Bool { @amount.abs() < limit * @parts }
+
 // A volume is counted in cubic millimeters.
 pub type Volume = Int
 
@@ -37,12 +44,12 @@ pub fn decimal(number: F64, places: u8) -> Text {
 // What a length reads as, in tenths of a millimeter or thirty-seconds of an inch. A ruler has
 // sixteenths, but a wall needs thirty-seconds for its shrinkage to show, and a size that `is_fine`
 // needs them for its play.
-pub fn Units.reading(self, length: Length, is_fine: Bool) -> Int {
+pub fn Units.reading(self, size: Exact, is_fine: Bool) -> Int {
   match self {
-    :metric if length.abs() < 2 * cm => nearest(10 * length, mm)
-    :metric => 10 * nearest(length, mm)
-    :imperial if is_fine or length.abs() < inch => nearest(32 * length, inch)
-    :imperial => 2 * nearest(16 * length, inch)
+    :metric if size.is_under(2 * cm) => nearest(10 * size.amount, mm * size.parts)
+    :metric => 10 * nearest(size.amount, mm * size.parts)
+    :imperial if is_fine or size.is_under(inch) => nearest(32 * size.amount, inch * size.parts)
+    :imperial => 2 * nearest(16 * size.amount, inch * size.parts)
   }
 }
 
@@ -52,9 +59,13 @@ fn nearest(amount: Int, step: Int) -> Int {
 }
 
 pub fn Units.length(self, length: Length, is_fine: Bool = false) -> Text {
-  count = @reading(length, is_fine)
+  @size(Exact(length), is_fine)
+}
+
+pub fn Units.size(self, size: Exact, is_fine: Bool = false) -> Text {
+  count = @reading(size, is_fine)
   match self {
-    :metric if length.abs() < 2 * cm => "{decimal(F64(count) / 10.0, 1)} mm"
+    :metric if size.is_under(2 * cm) => "{decimal(F64(count) / 10.0, 1)} mm"
     :metric => "{(F64(count) / 100.0).to_fixed(1)} cm"
     :imperial => "{if count < 0 { "-" } else { "" }}{inches(count.abs())} in"
   }
@@ -78,8 +89,8 @@ fn inches(count: Int) -> Text {
 // A length in a message. It's rounded, unless it would then read as nothing, or as the length that
 // it's compared with.
 pub fn Units.compared(self, length: Length, other: Length) -> Text {
-  count = @reading(length, is_fine: true)
-  is_clear = count != 0 and count != @reading(other, is_fine: true)
+  count = @reading(Exact(length), is_fine: true)
+  is_clear = count != 0 and count != @reading(Exact(other), is_fine: true)
   if is_clear { @length(length, is_fine: true) } else { @exactly(length) }
 }
 

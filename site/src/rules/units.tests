@@ -46,7 +46,7 @@ test "a length is written as its reading, which is the nearest mark" (
   is_fine: Bool,
 ) {
   written = lengths_in(shown.length(Int(length).abs(), is_fine))[0]
-  count = shown.reading(length, is_fine).abs()
+  count = shown.reading(Exact(length), is_fine).abs()
   expect (written - F64(count) * if shown is :metric { 0.1 } else { 25.4 / 32.0 }).abs() < 1e-9
 
   mark = if shown is :metric { 1.0 } else if is_fine { 25.4 / 32.0 } else { 25.4 / 16.0 }

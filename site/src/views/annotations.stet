@@ -120,7 +120,7 @@ view Caption(label: Label, plan: Plan, stage: Stage, units: Units, layout: Layou
     />
     <text class="title" y="-9">{label.callout.topic.title}</text>
     <text class={stage.class} y={if layout is :wide { 10 } else { 7 }}>
-      {units.length(stage.size(fired, plan.clay), is_fine)}
+      {units.size(stage.exact_size(fired, plan.clay), is_fine)}
     </text>
     if layout is :wide and label.callout.topic is not :floor_to_leave {
       <text class="fired" y="23">"fires to {units.length(fired, is_fine)}"</text>

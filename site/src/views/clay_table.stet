@@ -3,7 +3,9 @@ import fields
 import extra/data_table { column }
 import ../desk
 import ../rules/clay { Stock }
+import ../rules/measures { Measure }
 import ../rules/plan { Plan }
+import ../rules/stage { Stage }
 import ../rules/units { percent }
 
 data Row { stock: Stock, shrinkage: Int, height: Int, opening: Int, ball: Int }
@@ -18,6 +20,12 @@ fn row_for(stock: Stock, plan: Plan) -> Row {
     opening: other.wet(:opening),
     ball: other.body_ball(),
   }
+}
+
+// A row's own sizes have been rounded, and are only for sorting.
+fn wet_size(plan: Plan, stock: Stock, measure: Measure) -> Text {
+  wet = Stage.throwing.exact_size(plan.fired(measure), plan.clay.swapped_for(stock))
+  desk.units.size(wet, plan.is_fine(measure))
 }
 
 pub view ClayTable(plan: Plan) {
@@ -36,8 +44,8 @@ pub view ClayTable(plan: Plan) {
       match field {
         "stock" => <ClayName stock={row.stock} is_used={plan.clay.is_stock(row.stock)}/>
         "shrinkage" => "{percent(row.shrinkage)}"
-        "height" => "{desk.units.length(row.height)}"
-        "opening" => "{desk.units.length(row.opening, plan.is_fine(:opening))}"
+        "height" => "{wet_size(plan, row.stock, :height)}"
+        "opening" => "{wet_size(plan, row.stock, :opening)}"
         else => "{desk.units.weight(row.ball)}"
       }
     }
