@@ -160,6 +160,13 @@ to leather hard, and they have the same inside.
 - Only tested: that the thrown pot has all of that disc, and that the shading is just the clay that's
   taken away. Both are tried at random points in footed pots of many shapes.
 
+**A wet or leather-hard size reads as the step that's nearest to the exact one.** A step is 1 mm, or
+0.1 mm under 2 cm. In inches it's a sixteenth, or a thirty-second under an inch and for a lid's fit.
+
+- Proved: in any clay and either units, the size is worked out from its fired one and rounded to that
+  step, and a half goes up. That's for a size that isn't negative.
+- Only tested: the writing out of a rounded size, and that each part of the page shows that one.
+
 **A leather-hard size is never under its fired size or over its wet one.**
 
 - Proved: that holds before and after rounding, in either units. The size is the exact wet one less
@@ -201,7 +208,9 @@ that's only tested was found to go wrong.
 
 - Shrinkage is a share of the wet size, is the same in every direction, and is taken to a tenth of a
   percent, up to 30%. A fired measurement can't name the clay.
-- A wall can be from 1 mm to 3 cm thick, and any other size can be up to 2 m.
+- A wall can be from 1 mm to 3 cm thick, and any other size can be up to 2 m. A fired size is taken to
+  the nearest 0.01 mm, so `3/16 in` is 4.76 mm, and its wet and leather-hard sizes start from that. A
+  name of your own can be negative, and then a half is rounded away from zero.
 - A wall is measured square to its surface. One that flares turns upright just under its lip or
   gallery, so that it keeps both its thickness and its opening. If the belly is too near the top to
   leave room for that, the wall is marked, or the lip if that's thinner. Beside a sharp waist, a wall

@@ -8,7 +8,7 @@ import ./measures { Measure }
 import ./problem { Problem, Problems, fail_if_any }
 import ./profile { Ring, volume }
 import ./sheet { Entry, Sheet }
-import ./stage { Stage, play_is_kept }
+import ./stage { Stage, play_shows }
 import ./units { Exact, Length, Units, Volume, Weight }
 
 pub data Plan { sheet: Sheet, design: Design, clay: Clay, pots: PotCount }
@@ -88,6 +88,7 @@ pub proof fn leather_hard_changes_nothing_else(sheet: Sheet, other_clay: List<En
       and before.capacity() == after.capacity()
       and before.body_ball() == after.body_ball()
       and before.lid_ball() == after.lid_ball()
+      and before.clay.shrinkage == after.clay.shrinkage
       and every fired: Length { before.clay.wet(fired) == after.clay.wet(fired) }
   }
 
@@ -152,11 +153,11 @@ pub proof fn a_lid_reads_smaller_than_its_opening(plan: Plan, stage: Stage, unit
   }
 
   if plan.fired(:seat) > 0 {
-    play_is_kept(plan.fired(:lid_width), plan.fired(:opening), plan.clay, stage)
+    play_shows(plan.fired(:lid_width), plan.fired(:opening), plan.clay, stage, units)
   }
 
   if plan.fired(:flange) > 0 {
-    play_is_kept(plan.fired(:flange), plan.design.pot.sizes.throat(), plan.clay, stage)
+    play_shows(plan.fired(:flange), plan.design.pot.sizes.throat(), plan.clay, stage, units)
   }
 }
 

@@ -1,7 +1,9 @@
 // The two times that a pot is on the wheel, and how large it is at each.
 import ./clay { Clay }
 import ./profile { Ring }
-import ./units { Exact, Length, Units, cm, inch, mm }
+import ./units {
+  Exact, Length, Units, a_larger_size_never_reads_smaller, a_millimeter_always_shows, cm, inch, mm,
+}
 
 // `class` is how the page styles a stage's figures and outlines.
 pub table Stage | title: Str | state: Str     | class: Literal {
@@ -17,7 +19,11 @@ pub fn Stage.size(self, fired: Length, clay: Clay) -> Length {
   }
 }
 
-pub fn Stage.exact_size(self, fired: Length, clay: Clay) -> Exact { Exact(@size(fired, clay)) }
+// Showing a size rounds it, and to round it here as well could put it a step out.
+pub fn Stage.exact_size(self, fired: Length, clay: Clay) -> Exact {
+  lost = if self is :throwing { 0 } else { clay.drying() }
+  Exact { amount: fired * (1000 - lost), parts: 1000 - clay.shrinkage }
+}
 
 // A size reads as the step that's nearest to the true one, and a half goes up.
 pub proof fn a_size_reads_as_the_nearest_step(
@@ -54,14 +60,30 @@ pub proof fn leather_hard_reads_between_fired_and_wet(
   is_fine: Bool,
 ) {
   require fired >= 0
-  claim units.reading(Exact(fired), is_fine)
-    <= units.reading(Stage.trimming.exact_size(fired, clay), is_fine)
-    <= units.reading(Stage.throwing.exact_size(fired, clay), is_fine)
+
+  spec leather = Stage.trimming.exact_size(fired, clay)
+  spec wet = Stage.throwing.exact_size(fired, clay)
+  claim units.reading(Exact(fired), is_fine) <= units.reading(leather, is_fine)
+  claim units.reading(leather, is_fine) <= units.reading(wet, is_fine)
+
+  a_larger_size_never_reads_smaller(Exact(fired), leather, units, is_fine)
+  a_larger_size_never_reads_smaller(leather, wet, units, is_fine)
 }
 
 // A millimeter of play in the fired pot is at least that at either stage.
 pub proof fn play_is_kept(piece: Length, hole: Length, clay: Clay, stage: Stage) {
   claim if hole - piece >= 1 * mm { stage.size(hole, clay) - stage.size(piece, clay) >= 1 * mm }
+}
+
+// That play still shows once the sizes are rounded.
+pub proof fn play_shows(piece: Length, hole: Length, clay: Clay, stage: Stage, units: Units) {
+  require hole - piece >= 1 * mm
+  claim units.reading(Exact(piece), is_fine: true) < units.reading(Exact(hole), is_fine: true)
+  claim units.reading(stage.exact_size(piece, clay), is_fine: true)
+    < units.reading(stage.exact_size(hole, clay), is_fine: true)
+
+  a_millimeter_always_shows(Exact(piece), Exact(hole), units)
+  a_millimeter_always_shows(stage.exact_size(piece, clay), stage.exact_size(hole, clay), units)
 }
 
 pub fn Stage.ring(self, fired: Ring, clay: Clay) -> Ring {

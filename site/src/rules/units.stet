@@ -1,5 +1,7 @@
 // Lengths and volumes are whole numbers, so that the rules about them can be proved exactly.
 
+part proofs/units
+
 // A length is counted in hundredths of a millimeter.
 pub type Length = Int
 
