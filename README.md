@@ -34,7 +34,8 @@ server, and keeps your sheets in the browser.
     width = rim opening - 1.5 mm
 
 - Every size is a fired size, and can follow another. One can say `to hold`, and is worked out for
-  you. The **?** button lists all that a sheet can say.
+  you. A fluid ounce is the US one, of 29.57 ml. The **?** button lists all that a sheet can say.
+- `#` starts a note, even in a clay's name. So `name = Standard #182` names the clay "Standard".
 - The switch above the drawing chooses a stage. **Throwing** shows the wet pot, solid from its base
   straight down, with its depth and the floor to leave. **Trimming** shows it leather hard, and shades
   the clay to cut away. The sheet's second column and the template follow the stage. It's remembered

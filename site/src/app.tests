@@ -169,6 +169,8 @@ test "the guide lists every line that the drawing uses" {
   expect tab.is_visible(css("dialog dt", text: "leather hard"))
   expect tab.has_text(css("dialog"), "Trimming shows it leather hard")
   expect tab.has_text(css("dialog"), "press “Fit the pot” or Enter")
+  expect tab.has_text(css("dialog"), "A fluid ounce is the US one.")
+  expect tab.has_text(css("dialog"), "Whatever follows # is a working note, even in a clay’s name.")
   tab.click("Close")
   expect tab.count(css("dialog dt")) == 0
 }

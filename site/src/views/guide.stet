@@ -29,7 +29,8 @@ pub view Guide(on.close) {
 view Basics() {
   <p>
     <b>"Every size is a fired size, "</b>
-    "in mm, cm or in. Whatever follows # is a working note, and the first note is the title."
+    "in mm, cm or in. Whatever follows # is a working note, even in a clay’s name. The first note "
+    "is the title."
   </p>
   <p>
     <b>"One size can follow another. "</b>
@@ -38,7 +39,8 @@ view Basics() {
   </p>
   <p>
     <b>"One size can say “to hold”, "</b>
-    "with ml, l or fl oz. It’s then worked out for you, along with all that follow it."
+    "with ml, l or fl oz. It’s then worked out for you, along with all that follow it. A fluid "
+    "ounce is the US one."
   </p>
   <p>
     <b>"To see what a ball will make, "</b>
