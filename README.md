@@ -49,9 +49,16 @@ server, and keeps your sheets in the browser.
 - To see what a ball will make, type its weight in **Ball**, such as `600 g`, `1.2 kg` or `1 lb 4 oz`,
   and press **Fit the pot** or Enter. That's the ball for the pot alone, without its lid. The
   measurement that the capacity buttons would change gets a size of its own, so that the pot's ball is
-  that weight rounded down to 10 g. Of the neighboring sizes that give a sound pot with that ball, it's
-  the one that uses the most clay. If the weight can't be read, or no sound pot has that ball, a
+  that weight rounded down to 10 g. Of the neighboring sizes that give a sound pot with that ball, it
+  looks for the one that uses the most clay. If the weight can't be read, or no such pot is found, a
   message says so until the field or the sheet changes. The button is off while a line is marked.
+- A fit can miss where the clay falls and then rises with the size, as it does with the height of a
+  bottle whose shoulder is nearly flat. A pot that it gives always has the right ball, but:
+  - It can say that no pot has the ball when one does. REVIEWS.md has a bottle that's refused 800 g,
+    though it has that ball at 12.5 cm tall. Typing a height by hand still works.
+  - It can pass over a size that uses more clay, by anything under the 10 g that a ball is rounded to.
+    Nothing limits how far away that size is. In another bottle there, it's 3 mm taller and uses 1.2 g
+    more, and a sweep of 150 bottles found one that was 2 cm away and used 9 g more.
 - The clay and capacity buttons, and a fit, also just rewrite the sheet, so Undo takes any of it back.
   Each sheet keeps its own Undo until the page is reloaded, or another tab changes that sheet. A deleted
   sheet is gone once its notice closes.
@@ -188,8 +195,9 @@ and the sheet that has it is read and checked on every call.
 - Proved: the page's estimate of a fitted pot's ball, without its lid, is the grams that were given
   rounded down to 10 g, and so is never more. In inches it's shown rounded up to an ounce, and can then
   read as more.
-- Only tested: that the estimate is enough clay for the pot, reading the weight from the field, that a
-  size is found when there is one, and that it's the one with the most clay.
+- Only tested: that the estimate is enough clay for the pot, and reading the weight from the field.
+  Also that a size is found when there is one, and that it's the one with the most clay, though neither
+  always holds where the clay falls and then rises with the size.
 
 **A fit changes one line of the sheet at most, and leaves no line marked.**
 
@@ -203,7 +211,8 @@ and the sheet that has it is read and checked on every call.
 only tested, with the Undo and Redo keys pressed in many orders.
 
 Messages, undo, files and the saving of sheets are only tested. REVIEWS.md has cases where something
-that's only tested was found to go wrong.
+that's only tested was found to go wrong. Of its bugs, three are still there: a fit can miss, a long
+caption on a template is cut off, and on a phone a tagine's capacity covers the weight of its lid's ball.
 
 ## Choices that the brief left open
 
@@ -234,8 +243,8 @@ that's only tested was found to go wrong.
   replaced a `to hold`, the next fit or capacity button chooses a measurement as on any sheet without one.
 - If two separate runs of sizes have the ball, a fit takes the one nearer to the pot's present size.
   It starts from that size, and from others an eighth apart up to 2 m, so it could miss a separate band
-  of sound pots that's narrower than that. Where a size hardly changes the clay, the outline's rounding
-  can leave another size, more than 0.1 mm away, with a few hundredths of a gram more.
+  of sound pots that's narrower than that. Even where the clay only rises with a size, if it hardly
+  changes, the outline's rounding can leave another size with a few hundredths of a gram more.
 - The Ball field keeps its weight from one sheet to the next, until a reload. From the first key of a
   weight until it's tried, the Undo keys in that field take back only its own typing, and none from
   before the sheet was last typed in. Once it has been tried, they're the sheet's again.
