@@ -1,9 +1,7 @@
 // The two times that a pot is on the wheel, and how large it is at each.
 import ./clay { Clay }
 import ./profile { Ring }
-import ./units {
-  Exact, Length, Units, a_larger_size_never_reads_smaller, a_millimeter_always_shows, cm, inch, mm,
-}
+import ./units { Exact, Length, Units, a_larger_size_never_reads_smaller, cm, inch, mm }
 
 // `class` is how the page styles a stage's figures and outlines.
 pub table Stage | title: Str | state: Str     | class: Literal {
@@ -81,9 +79,6 @@ pub proof fn play_shows(piece: Length, hole: Length, clay: Clay, stage: Stage, u
   claim units.reading(Exact(piece), is_fine: true) < units.reading(Exact(hole), is_fine: true)
   claim units.reading(stage.exact_size(piece, clay), is_fine: true)
     < units.reading(stage.exact_size(hole, clay), is_fine: true)
-
-  a_millimeter_always_shows(Exact(piece), Exact(hole), units)
-  a_millimeter_always_shows(stage.exact_size(piece, clay), stage.exact_size(hole, clay), units)
 }
 
 pub fn Stage.ring(self, fired: Ring, clay: Clay) -> Ring {

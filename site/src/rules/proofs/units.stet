@@ -1,10 +1,5 @@
 part of units
 
-pub proof fn a_millimeter_always_shows(less: Exact, more: Exact, units: Units) {
-  require less.parts == more.parts and more.amount - less.amount >= mm * less.parts
-  claim units.reading(less, is_fine: true) < units.reading(more, is_fine: true)
-}
-
 pub proof fn a_larger_size_never_reads_smaller(
   less: Exact,
   more: Exact,
@@ -23,8 +18,6 @@ pub proof fn a_larger_size_never_reads_smaller(
   prove if less.is_under(inch) { count_of(less, 32, inch) <= 32 }
   prove if not more.is_under(inch) { count_of(more, 16, inch) >= 16 }
 
-  reading_is_a_count(less, units, is_fine)
-  reading_is_a_count(more, units, is_fine)
   rounding_keeps_order(less, more, 10, mm)
   rounding_keeps_order(less, more, 1, mm)
   rounding_keeps_order(less, more, 32, inch)
@@ -36,39 +29,12 @@ spec fn count_of(size: Exact, marks: Int, whole: Int) -> Int {
   (marks * size.amount + whole * size.parts / 2) / (whole * size.parts)
 }
 
-proof fn reading_is_a_count(size: Exact, units: Units, is_fine: Bool) {
-  require size.amount >= 0
-  claim units.reading(size, is_fine) == match units {
-    :metric if size.is_under(2 * cm) => count_of(size, 10, mm)
-    :metric => 10 * count_of(size, 1, mm)
-    :imperial if is_fine or size.is_under(inch) => count_of(size, 32, inch)
-    :imperial => 2 * count_of(size, 16, inch)
-  }
-}
-
 proof fn rounding_keeps_order(less: Exact, more: Exact, marks: Int, whole: Int) {
   require less.amount >= 0 and less.amount * more.parts <= more.amount * less.parts
   require marks > 0 and (whole == mm or whole == inch)
   claim count_of(less, marks, whole) <= count_of(more, marks, whole)
 
-  // These are the halfway points under the one and over the other, doubled.
+  // Both sizes are at or past the halfway point under the lesser one's count. `low` is twice that.
   spec low = (2 * count_of(less, marks, whole) - 1) * whole
-  spec high = (2 * count_of(more, marks, whole) + 1) * whole
-  prove more.amount >= 0
   prove low * less.parts <= 2 * marks * less.amount
-  prove 2 * marks * more.amount < high * more.parts
-  bounds_keep_order(
-    2 * marks * less.amount,
-    less.parts,
-    2 * marks * more.amount,
-    more.parts,
-    low,
-    high,
-  )
-}
-
-// If low ≤ a/p ≤ b/q < high, then low < high.
-proof fn bounds_keep_order(a: Int, p: Int, b: Int, q: Int, low: Int, high: Int) {
-  require p > 0 and q > 0 and low * p <= a and a * q <= b * p and b < high * q
-  claim low < high
 }
