@@ -1,7 +1,7 @@
 import test_tabs { css, open_tab }
 import ./reading {
-  cup, cylinder, drawn_size, drawn_volume, margin, only_text, open_sheet, problems, retype, tumbler,
-  with_gallery,
+  cup, cylinder, titled_cup, drawn_size, drawn_volume, margin, only_text, open_sheet, problems,
+  retype, tumbler, with_gallery,
 }
 
 with test_tabs
@@ -55,6 +55,12 @@ test "the sheet's second column follows the stage, and its heading says which" {
   tab.click("Trimming")
   expect margin(tab, 10) == ["7.0 cm", "7.6 cm"]
   expect only_text(tab, ".column-heads :last-child") == "Leather hard"
+}
+
+test "a negative size of one's own has its half rounded away from zero" {
+  text = titled_cup.replace("name = Harbor Buff", "shrinkage = 20%")
+  tab = open_sheet(text.replace("10 cm", "10 cm + cut\ncut = -0.2 mm"))
+  expect problems(tab).is_empty() and margin(tab, 6) == ["-0.2 mm", "-0.3 mm"]
 }
 
 test "the lid follows the opening" {

@@ -1,5 +1,5 @@
 import test_tabs { BrowserTab, css, open_tab }
-import ./reading { cup, cylinder, margin, number_in, only_text, retype }
+import ./reading { titled_cup, cylinder, margin, number_in, only_text, retype }
 
 with test_tabs
 
@@ -39,7 +39,7 @@ test "the template is the wet pot at its real size" {
 }
 
 test "the template follows the stage, and says which it's for" {
-  tab = reading.open_sheet("# Cup\n{cup}")
+  tab = reading.open_sheet(titled_cup)
   for stage in ["Throwing", "Trimming"] {
     for target in [stage, "More", "Download a full-size template"] { tab.click(target) }
   }
@@ -52,6 +52,12 @@ test "the template follows the stage, and says which it's for" {
   expect trimmed.name == "Cup trimming template.svg"
   expect trimmed.text().contains(">Trimming: Cup, leather hard (estimated) in Harbor Buff<")
   expect body_in(trimmed.text()) == "108.2 mm tall, standing on 75.7 mm"
+}
+
+test "a template isn't called estimated once its clay has been measured at leather hard" {
+  tab = reading.open_sheet(titled_cup.replace("[body]", "leather hard = 6%\n[body]"))
+  for target in ["Trimming", "More", "Download a full-size template"] { tab.click(target) }
+  expect tab.downloads()[0].text().contains(">Trimming: Cup, leather hard in Harbor Buff<")
 }
 
 fn body_in(svg: Str) -> Text {

@@ -91,6 +91,9 @@ pub const tumbler = """
 // The tumbler with a foot, whose width is on line 10.
 pub const cup = "{tumbler}[foot]\nwidth = 7 cm\nheight = 8 mm\nring = 6 mm\n"
 
+// Its title moves each of the cup's lines down by one.
+pub const titled_cup = "# Cup\n{cup}"
+
 // The lid's width is on line 12.
 pub fn with_gallery(lid: Str) -> Text { "{tumbler}ledge = 5 mm\nseat = 7 mm\n[lid]\nwidth = {lid}" }
 

@@ -149,6 +149,21 @@ test "in the field, the Undo key takes back a fit, but not while a weight is bei
   expect ball(tab) == "about 1000 g"
 }
 
+test "the Undo and Redo keys work on a fit, and the field keeps its weight until a reload" {
+  tab = open_tab("/")
+  tab.type(field, "1 kg")
+  tab.press_in(field, "enter")
+  tab.press("ctrl+z")
+  expect ball(tab) == "about 780 g"
+  tab.press("ctrl+y")
+  expect ball(tab) == "about 1000 g"
+
+  tab.click(role(:tab, "Tea caddy"))
+  expect tab.value(field) == "1 kg"
+  tab.reload()
+  expect tab.value(field) == ""
+}
+
 // These are typed and not pasted, so that the browser keeps its own Undo for them.
 fn press_each(tab: BrowserTab, text: Str) {
   for letter in text.chars {

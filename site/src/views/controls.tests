@@ -1,6 +1,6 @@
 import test_tabs { css, open_tab }
 import ../reading {
-  cylinder, drawn_size, drawn_volume, margin, number_in, only_text, open_sheet, retype,
+  cylinder, drawn_size, drawn_volume, margin, number_in, only_text, open_sheet, retype, titled_cup,
 }
 
 with test_tabs
@@ -75,4 +75,14 @@ test "a stock clay that's been measured is still in use, and no line inherits th
 
   tab.click("Peat Black")
   expect tab.count(css(".adjust")) == 0
+}
+
+test "# starts a note in a clay's name, and a clay button leaves that note on its line" {
+  tab = open_sheet(titled_cup.replace("Harbor Buff", "Standard #182\nshrinkage = 12%"))
+  expect only_text(tab, ".summary").starts_with("Throw it 11.4 cm tall in Standard.")
+
+  tab.click("Peat Black")
+  clay = "Peat Black  #182\nshrinkage = 14%\n# Was Standard, shrinkage 12%."
+  expect tab.value("Making sheet") == titled_cup.replace("Harbor Buff", clay)
+  expect only_text(tab, ".summary").starts_with("Throw it 11.6 cm tall in Peat Black.")
 }

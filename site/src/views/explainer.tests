@@ -61,6 +61,14 @@ test "the table says what each clay would take, and switches to one" {
   expect only_text(tab, ".in-use button") == "Gritstone Raku"
 }
 
+test "the table's second sort by wet height puts the tallest first" {
+  tab = open_tab("/")
+  for _ in 0..2 { tab.click("Wet height") }
+  expect tab.texts(css(".other-clays td:nth-child(3)"))
+    == ["13.3 cm", "12.8 cm", "12.5 cm", "12.2 cm", "11.8 cm"]
+  expect tab.texts(css(".clay-name button"))[0] == "Moon Porcelain"
+}
+
 test "a footed dish's ball is the same wherever it's shown" {
   tab = open_sheet("{dish}[foot]\nwidth = 12 cm\nheight = 1 cm\n[clay]\npots = 3")
   expect only_text(tab, ".balls .wet") == "about 2.02 kg"

@@ -1,5 +1,8 @@
 import test_tabs { BrowserTab, css, open_blank_tab, open_tab, role, wait }
-import ../reading { cup, cylinder, drawn_size, margin, number_in, only_text, open_sheet, retype }
+import ../rules/samples { Sample }
+import ../reading {
+  cup, cylinder, drawn_size, margin, number_in, only_text, open_sheet, retype, titled_cup,
+}
 
 with test_tabs
 
@@ -213,4 +216,18 @@ test "a label leads to the nearest related line that the sheet has" {
   retype(tab, "ring = 6 mm", "[body]\nfloor = 6 mm")
   tab.click(css(".callout-{label} .title"))
   expect tab.is_visible("Adjust {with_floor}") and tab.count(css(".callout-{label}.current")) == 1
+}
+
+test "the number of pots goes up by a whole pot, and the clay for the order follows" {
+  tab = open_tab("/")
+  tab.click(css("#line-6 .remark"))
+  tab.click("Increase")
+  expect tab.value("Making sheet") == Sample.jar.text.replace("pots = 24", "pots = 25")
+  expect margin(tab, 6) == ["22.5 kg of clay"]
+}
+
+test "a clay's name has no slider, even with a number in it" {
+  tab = open_sheet(titled_cup.replace("Harbor Buff", "Body 182\nshrinkage = 12%"))
+  tab.click(css("#line-3 .remark"))
+  expect tab.texts(css(".adjust > *")) == ["Clay name"]
 }
