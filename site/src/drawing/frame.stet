@@ -2,7 +2,7 @@
 import ../rules/plan { Plan }
 import ../rules/profile { Ring, highest, lowest, widest }
 import ../rules/stage { Stage }
-import ../rules/units { Length }
+import ../rules/units { Drawn, Length }
 
 // The lid is drawn lifted off, by this much, so that the gallery shows.
 const lid_gap = 26.0
@@ -25,17 +25,20 @@ pub fn Frame.for_body(layout: Layout, scale: F64) -> Frame {
 }
 
 pub fn Frame.for_lid(self, plan: Plan, stage: Stage, gap: F64 = lid_gap) -> Frame {
-  rim = stage.size(plan.fired(:height), plan.clay)
-  clearance = rim - stage.size(lowest(plan.design.pot.lid_section()), plan.clay)
-  Frame { ..self, zero: @y(clearance) - gap }
+  rim = stage.drawn_size(plan.fired(:height), plan.clay)
+  clearance = rim - stage.drawn_size(lowest(plan.design.pot.lid_section()), plan.clay)
+  Frame { ..self, zero: @unfired_y(clearance) - gap }
 }
 
 // The top of the unfired lid, or of the gap where one would be.
 pub fn Frame.summit(self, plan: Plan, stage: Stage) -> F64 {
-  @for_lid(plan, stage).y(stage.size(highest(plan.design.pot.lid_section()), plan.clay))
+  @for_lid(plan, stage)
+    .unfired_y(stage.drawn_size(highest(plan.design.pot.lid_section()), plan.clay))
 }
 
 pub fn Frame.y(self, height: Length) -> F64 { @zero - F64(height) * @scale }
+
+pub fn Frame.unfired_y(self, height: Drawn) -> F64 { @y(Int(height)) }
 
 pub fn Frame.left(self, ring: Ring) -> Point {
   Point { x: @axis - F64(ring.width) * @scale / 2.0, y: @y(ring.height) }

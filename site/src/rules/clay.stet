@@ -1,6 +1,6 @@
 // Clays, and the arithmetic that goes from a fired size back to a wet one.
 import math { pi }
-import ./units { Length, Volume, ml }
+import ./units { Drawn, Length, Volume, ml }
 
 // How much of its wet length a clay has lost once it's fired, in thousandths.
 pub type Shrinkage = Int where 0 <= it <= 300
@@ -67,15 +67,15 @@ pub fn Clay.is_stock(self, stock: Stock) -> Bool {
   Clay { ..self, measured_drying: none } == @swapped_for(stock)
 }
 
-// Shrinkage is a share of the wet size. So 12% calls for dividing by 0.88, and adding 12% to the
-// fired size would leave the pot too small.
-pub fn Clay.wet(self, fired: Length) -> Length {
-  // What's thrown at this size shrinks to the fired one, to within half of a Length's unit.
-  claim (result * (1000 - @shrinkage) - fired * 1000).abs() <= 500
-  claim if fired >= 0 { result >= fired }
+// How large a fired size is drawn when it's wet. Shrinkage is a share of the wet size, so 12% calls
+// for dividing by 0.88, and adding 12% to the fired size would leave the pot too small.
+pub fn Clay.wet(self, fired: Length) -> Drawn {
+  // What's drawn at this size shrinks to the fired one, to within half of a Length's unit.
+  claim (Int(result) * (1000 - @shrinkage) - fired * 1000).abs() <= 500
+  claim if fired >= 0 { Int(result) >= fired }
 
   left = 1000 - @shrinkage
-  (fired * 1000 + left / 2).floor_div(left)
+  Drawn((fired * 1000 + left / 2).floor_div(left))
 }
 
 pub proof fn more_shrinkage_is_never_thrown_smaller(less: Clay, more: Clay, fired: Length) {
@@ -83,21 +83,22 @@ pub proof fn more_shrinkage_is_never_thrown_smaller(less: Clay, more: Clay, fire
   claim less.wet(fired) <= more.wet(fired)
 }
 
-// A lid that clears its opening when they're fired also clears it on the wheel.
+// A lid that clears its opening when they're fired is also drawn clear of it when they're wet.
 pub proof fn what_fits_fired_fits_wet(clay: Clay, lid: Length, opening: Length) {
   require lid < opening
   claim clay.wet(lid) < clay.wet(opening)
 }
 
-// It's worked out from the fired size. Shrinking the wet one would round twice, which could take
-// away some of a lid's play.
-pub fn Clay.leather_hard(self, fired: Length) -> Length {
+// How large a fired size is drawn when it's leather hard. Shrinking the drawn wet size would round
+// twice, which could take away some of a lid's play.
+pub fn Clay.leather_hard(self, fired: Length) -> Drawn {
   // It's the exact wet size less the drying, to within half of a Length's unit.
-  claim 2 * (result * (1000 - @shrinkage) - fired * (1000 - @drying())).abs() <= 1000 - @shrinkage
-  claim if fired >= 0 { fired <= result <= @wet(fired) }
+  claim 2 * (Int(result) * (1000 - @shrinkage) - fired * (1000 - @drying())).abs()
+    <= 1000 - @shrinkage
+  claim if fired >= 0 { Drawn(fired) <= result <= @wet(fired) }
 
   left = 1000 - @shrinkage
-  (fired * (1000 - @drying()) + left / 2).floor_div(left)
+  Drawn((fired * (1000 - @drying()) + left / 2).floor_div(left))
 }
 
 // The grams to weigh out for a piece that has this much clay in it once it's fired. It's rounded up

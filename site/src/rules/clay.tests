@@ -9,7 +9,7 @@ test "a wet size is the fired one divided by what's left, and not the shrinkage 
 test "a leather-hard size is the wet one less what has been lost by then" {
   (measured, foot) = each((0, 7955), (60, 7477), (120, 7000))
   expect Clay { name: "Test", shrinkage: 120, measured_drying: measured }.leather_hard(7 * cm)
-    == foot
+    == Drawn(foot)
 }
 
 test "unless it's measured, that's 40% of the shrinkage, to the nearest tenth of a percent" {

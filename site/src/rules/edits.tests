@@ -69,7 +69,7 @@ test "no line that's offered for the clay changes what's thrown or trimmed" {
     expect offered.size == 4
     for (name, value) in offered {
       after = Plan(Sheet.read(with_entry(text, :clay, name, value)))
-      expect after.wet(:height) == before.wet(:height)
+      expect after.clay.wet(after.fired(:height)) == before.clay.wet(before.fired(:height))
       expect after.body_ball() == before.body_ball()
       expect after.clay.drying() == before.clay.drying()
     }

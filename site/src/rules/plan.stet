@@ -105,13 +105,6 @@ pub fn Plan.has(self, measure: Measure) -> Bool { @design.pot.sizes.has(measure)
 
 pub fn Plan.fired(self, measure: Measure) -> Length { @design.pot.sizes.get(measure) }
 
-pub fn Plan.wet(self, measure: Measure) -> Length {
-  // In this plan's clay, it shrinks back to the fired size.
-  claim (result * (1000 - @clay.shrinkage) - @fired(measure) * 1000).abs() <= 500
-
-  @clay.wet(@fired(measure))
-}
-
 // The body as it comes off the wheel at a stage, at the size that it is then.
 pub fn Plan.outline(self, stage: Stage) -> List<Ring> {
   pot = @design.pot
@@ -127,11 +120,11 @@ pub proof fn trimming_only_takes_clay_away(plan: Plan) {
   spec uncut = Stage.trimming.profile(plan.design.pot.thrown_section(), plan.clay)
   spec trimmed = plan.outline(:trimming)
   spec corners = if plan.has(:foot_width) { 4 } else { 0 }
-  claim uncut[0] == Ring { height: 0, width: plan.clay.leather_hard(plan.fired(:base)) }
+  claim uncut[0] == Ring { height: 0, width: Int(plan.clay.leather_hard(plan.fired(:base))) }
   claim trimmed[corners..] == uncut[1..]
   claim every ring in trimmed[..corners] {
     0 <= ring.width <= uncut[0].width
-      and 0 <= ring.height <= plan.clay.leather_hard(plan.fired(:foot_height))
+      and 0 <= ring.height <= Int(plan.clay.leather_hard(plan.fired(:foot_height)))
   }
 }
 

@@ -24,7 +24,7 @@ test "every sample can be made" {
 test "a potter's own clay gives the wet sizes and the weights" {
   // The 212.45 ml of fired clay is 414.9 ml wet. That weighs 788.4 g, and 10% more is 867.2 g.
   plan = Plan(Sheet.read("{cylinder}name = Ditch Blue\nshrinkage = 20%\ntrimming = 10%\npots = 3"))
-  expect (plan.fired(:opening), plan.wet(:opening)) == (10_000, 12_500)
+  expect (plan.fired(:opening), plan.clay.wet(plan.fired(:opening))) == (10_000, 12_500)
   expect (plan.body_ball(), plan.lid_ball(), plan.order_weight(:metric).count) == (870, 0, 2610)
 }
 

@@ -1,7 +1,7 @@
 // The two times that a pot is on the wheel, and how large it is at each.
 import ./clay { Clay }
 import ./profile { Ring }
-import ./units { Exact, Length, Units, a_larger_size_never_reads_smaller, cm, inch, mm }
+import ./units { Drawn, Exact, Length, Units, a_larger_size_never_reads_smaller, cm, inch, mm }
 
 // `class` is how the page styles a stage's figures and outlines.
 pub table Stage | title: Str | state: Str     | class: Literal {
@@ -9,15 +9,18 @@ pub table Stage | title: Str | state: Str     | class: Literal {
   trimming      | "Trimming" | "leather hard" | "leather"
 }
 
-// This is for drawing. A size that's written out starts from `exact_size`.
-pub fn Stage.size(self, fired: Length, clay: Clay) -> Length {
-  match self {
-    :throwing => clay.wet(fired)
-    :trimming => clay.leather_hard(fired)
-  }
+// A caliper setting, or any other size at this stage, as the potter reads it.
+pub fn Stage.written_size(
+  self,
+  fired: Length,
+  clay: Clay,
+  units: Units,
+  is_fine: Bool = false,
+) -> Text {
+  units.size(@exact_size(fired, clay), is_fine)
 }
 
-// Showing a size rounds it, and to round it here as well could put it a step out.
+// It isn't rounded, so that a size is rounded just once, as it's written.
 pub fn Stage.exact_size(self, fired: Length, clay: Clay) -> Exact {
   lost = if self is :throwing { 0 } else { clay.drying() }
   Exact { amount: fired * (1000 - lost), parts: 1000 - clay.shrinkage }
@@ -68,12 +71,7 @@ pub proof fn leather_hard_reads_between_fired_and_wet(
   a_larger_size_never_reads_smaller(leather, wet, units, is_fine)
 }
 
-// A millimeter of play in the fired pot is at least that at either stage.
-pub proof fn play_is_kept(piece: Length, hole: Length, clay: Clay, stage: Stage) {
-  claim if hole - piece >= 1 * mm { stage.size(hole, clay) - stage.size(piece, clay) >= 1 * mm }
-}
-
-// That play still shows once the sizes are rounded.
+// A millimeter of play still shows in the sizes that are written, fired or at either stage.
 pub proof fn play_shows(piece: Length, hole: Length, clay: Clay, stage: Stage, units: Units) {
   require hole - piece >= 1 * mm
   claim units.reading(Exact(piece), is_fine: true) < units.reading(Exact(hole), is_fine: true)
@@ -81,8 +79,23 @@ pub proof fn play_shows(piece: Length, hole: Length, clay: Clay, stage: Stage, u
     < units.reading(stage.exact_size(hole, clay), is_fine: true)
 }
 
+pub fn Stage.drawn_size(self, fired: Length, clay: Clay) -> Drawn {
+  match self {
+    :throwing => clay.wet(fired)
+    :trimming => clay.leather_hard(fired)
+  }
+}
+
+// A millimeter of play in the fired pot is drawn as at least that at either stage.
+pub proof fn play_is_kept(piece: Length, hole: Length, clay: Clay, stage: Stage) {
+  claim if hole - piece >= 1 * mm {
+    Int(stage.drawn_size(hole, clay)) - Int(stage.drawn_size(piece, clay)) >= 1 * mm
+  }
+}
+
+// A stage's outline is made of drawn sizes, so no figure is to be read off it.
 pub fn Stage.ring(self, fired: Ring, clay: Clay) -> Ring {
-  Ring { height: @size(fired.height, clay), width: @size(fired.width, clay) }
+  Ring { height: Int(@drawn_size(fired.height, clay)), width: Int(@drawn_size(fired.width, clay)) }
 }
 
 pub fn Stage.profile(self, fired: [Ring], clay: Clay) -> List<Ring> {

@@ -4,7 +4,7 @@ import ./units { lengths_in }
 test "a size that's just halfway between two steps goes up" {
   clay = Clay { name: "Test", shrinkage: 200, measured_drying: 0 }
   (fired, written) = each((8040, "10.1 cm"), (8039, "10.0 cm"), (404, "5.1 mm"), (403, "5 mm"))
-  expect Units.metric.size(each(Stage.throwing, :trimming).exact_size(fired, clay)) == written
+  expect each(Stage.throwing, :trimming).written_size(fired, clay, :metric) == written
 }
 
 test "as it's written, every size is within half a step of the true one" (
@@ -25,7 +25,7 @@ test "as it's written, every size is within half a step of the true one" (
       :imperial => if is_fine or true_mm < 25.4 { 25.4 / 32.0 } else { 25.4 / 16.0 }
     }
 
-    written = lengths_in(shown.size(stage.exact_size(fired, clay), is_fine))[0]
+    written = lengths_in(stage.written_size(fired, clay, shown, is_fine))[0]
     expect (written - true_mm).abs() < step / 2.0 + 1e-9
   }
 }

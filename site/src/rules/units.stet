@@ -12,6 +12,10 @@ pub fn Exact.new(length: Length) -> Exact { Exact { amount: length } }
 
 fn Exact.is_under(self, limit: Length) -> Bool { @amount.abs() < limit * @parts }
 
+// A wet or leather-hard length that has been rounded for the drawing. Writing it out would round it
+// again, which could put it a step off, so it can't be passed as a Length.
+pub type Drawn = distinct Int
+
 // A volume is counted in cubic millimeters.
 pub type Volume = Int
 

@@ -16,10 +16,10 @@ pub view Annotations(
   top: F64,
 ) {
   pot = plan.design.pot
-  width = stage.size(widest(pot.body.section() + pot.lid_section()), plan.clay)
+  width = stage.drawn_size(widest(pot.body.section() + pot.lid_section()), plan.clay)
   reach = F64(width) * frame.scale / 2.0
-  rim = frame.y(stage.size(plan.fired(:height), plan.clay))
-  floor = frame.y(stage.size(pot.sizes.floor_height(), plan.clay))
+  rim = frame.unfired_y(stage.drawn_size(plan.fired(:height), plan.clay))
+  floor = frame.unfired_y(stage.drawn_size(pot.sizes.floor_height(), plan.clay))
 
   <text class="heading" x={layout.labels_at} y={top + 14.0}>"Caliper settings"</text>
   for label in labels(plan, stage, frame, layout) key label.callout.topic {
@@ -120,7 +120,7 @@ view Caption(label: Label, plan: Plan, stage: Stage, units: Units, layout: Layou
     />
     <text class="title" y="-9">{label.callout.topic.title}</text>
     <text class={stage.class} y={if layout is :wide { 10 } else { 7 }}>
-      {units.size(stage.exact_size(fired, plan.clay), is_fine)}
+      {stage.written_size(fired, plan.clay, units, is_fine)}
     </text>
     if layout is :wide and label.callout.topic is not :floor_to_leave {
       <text class="fired" y="23">"fires to {units.length(fired, is_fine)}"</text>

@@ -8,24 +8,20 @@ import ../rules/plan { Plan }
 import ../rules/stage { Stage }
 import ../rules/units { percent }
 
+// What each column is sorted by. The more that a clay shrinks, the larger it's thrown, so the two
+// sizes go by the shrinkage.
 data Row { stock: Stock, shrinkage: Int, height: Int, opening: Int, ball: Int }
 Row is fields.Fields
 
 fn row_for(stock: Stock, plan: Plan) -> Row {
-  other = Plan { ..plan, clay: plan.clay.swapped_for(stock) }
-  Row {
-    stock,
-    shrinkage: stock.shrinkage,
-    height: other.wet(:height),
-    opening: other.wet(:opening),
-    ball: other.body_ball(),
-  }
+  shrinkage = stock.shrinkage
+  ball = Plan { ..plan, clay: plan.clay.swapped_for(stock) }.body_ball()
+  Row { stock, shrinkage, height: shrinkage, opening: shrinkage, ball }
 }
 
-// A row's own sizes have been rounded, and are only for sorting.
 fn wet_size(plan: Plan, stock: Stock, measure: Measure) -> Text {
-  wet = Stage.throwing.exact_size(plan.fired(measure), plan.clay.swapped_for(stock))
-  desk.units.size(wet, plan.is_fine(measure))
+  clay = plan.clay.swapped_for(stock)
+  Stage.throwing.written_size(plan.fired(measure), clay, desk.units, plan.is_fine(measure))
 }
 
 pub view ClayTable(plan: Plan) {

@@ -90,7 +90,7 @@ view Figures(entry: Entry, plan: Plan) {
       is_fine = plan.is_fine(entry.measure())
       <span class="fired">{desk.units.length(fired, is_fine)}</span>
       <span class={desk.stage.class}>
-        {desk.units.size(desk.stage.exact_size(fired, plan.clay), is_fine)}
+        {desk.stage.written_size(fired, plan.clay, desk.units, is_fine)}
       </span>
     }
     (some(:number(share)), "body curve") => <span class="fired">{percent(share)}</span>

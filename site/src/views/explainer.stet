@@ -67,7 +67,7 @@ view StageSwitch() {
 }
 
 view Headline(plan: Plan) {
-  height = desk.units.size(desk.stage.exact_size(plan.fired(:height), plan.clay))
+  height = desk.stage.written_size(plan.fired(:height), plan.clay, desk.units)
   fired = desk.units.length(plan.fired(:height))
 
   <header>

@@ -67,7 +67,7 @@ fn label_figures(
   is_wanted: fn(Topic) -> Bool,
 ) -> List<(Text, Text)> {
   callouts(plan, stage).filter(it => is_wanted(it.topic)).map(it => {
-    (it.topic.title.lower_ascii(), units.size(stage.exact_size(it.fired, plan.clay), it.is_fine))
+    (it.topic.title.lower_ascii(), stage.written_size(it.fired, plan.clay, units, it.is_fine))
   })
 }
 
@@ -77,7 +77,7 @@ fn line_figures(plan: Plan, stage: Stage, units: Units, section: Section) -> Lis
     :length(fired) = it.figure else return none
     measure = it.entry.measure()
     if measure is some(:floor | :foot_width | :foot_height) { return none }
-    some((it.entry.name, units.size(stage.exact_size(fired, plan.clay), plan.is_fine(measure))))
+    some((it.entry.name, stage.written_size(fired, plan.clay, units, plan.is_fine(measure))))
   })
 }
 
