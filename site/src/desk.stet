@@ -201,7 +201,7 @@ fn go_to_end_of(section: Section) {
 
 pub fn switch_clay(stock: Stock) {
   // That line is about to go, and the next one mustn't get its slider.
-  if @sheet.clay_entry("leather hard")?.line == @current_line { @current_line = 0 }
+  if @sheet.clay_entry(:leather_hard)?.line == @current_line { @current_line = 0 }
   write(edits.with_clay(@draft.text, stock))
 }
 

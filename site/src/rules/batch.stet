@@ -1,29 +1,21 @@
 // The [clay] section of a sheet: what the pots are made of, and how many there are.
-import ./clay { Allowance, Clay, Shrinkage, Stock }
+import ./clay { Allowance, Clay, Shrinkage, Stock, unnamed_clay, usual_density, usual_trimming }
 import ./message { Message }
 import ./problem { Fault, Problem, fail_if_any }
+import ./settings { Setting }
 import ./sheet { Entry }
 import ./tokens { tokenize }
 import ./units { percent }
 
 pub type PotCount = Int where 1 <= it <= 100_000
 
-pub data Batch { clay: Clay, pots: PotCount = 1 }
-
-pub table Setting | title: Str     | example: Str  | meaning: Str {
-  name            | "name"         | "Harbor Buff" | "One of the page’s clays, or your own if you give its shrinkage."
-  shrinkage       | "shrinkage"    | "12%"         | "How much of its wet length the clay has lost once it’s fired."
-  leather_hard    | "leather hard" | "5%"          | "How much of its wet length the clay has lost by trimming time, up to its shrinkage. It’s 40% of that unless you say."
-  trimming        | "trimming"     | "25%"         | "Clay added to each ball for trimming. It’s 25% unless you say."
-  pots            | "pots"         | "12"          | "How many pots are in the order."
-}
-
-pub fn Setting.named(name: Str) -> Setting? { Setting.all.first_where(it => it.title == name) }
+pub data Batch { clay: Clay, pots: PotCount }
 
 // Whether a batch is the one that some entries give. A shrinkage that's written down comes before a
-// stock clay's, and there has to be one or the other.
+// stock clay's, and there has to be one or the other. It spells out each line's name, so that it
+// checks the table of settings too.
 pub spec fn Batch.is_given_by(self, entries: [Entry]) -> Bool {
-  name = entries.first_where(entry => entry.name == "name")?.value else "your clay"
+  name = setting(entries, "name")?.value else "your clay"
   @has_settings(entries, Stock.named(name)?.shrinkage else 0)
     and @has_drying(entries)
     and match Stock.named(name) {
@@ -49,7 +41,7 @@ spec fn Batch.has_drying(self, entries: [Entry]) -> Bool {
 }
 
 spec fn setting(entries: [Entry], name: Str) -> Entry? {
-  entries.last_where(entry => entry.name == name)
+  entries.first_where(entry => entry.name == name)
 }
 
 pub spec fn without_leather_hard(entries: [Entry]) -> [Entry] {
@@ -58,8 +50,7 @@ pub spec fn without_leather_hard(entries: [Entry]) -> [Entry] {
 
 pub proof fn other_settings_stay(entries: [Entry]) {
   spec others = without_leather_hard(entries)
-  claim entries.first_where(entry => entry.name == "name")
-    == others.first_where(entry => entry.name == "name")
+  claim setting(entries, "name") == setting(others, "name")
   claim setting(entries, "shrinkage") == setting(others, "shrinkage")
   claim setting(entries, "trimming") == setting(others, "trimming")
 
@@ -71,69 +62,81 @@ spec fn is_share(share: Int, written: Entry?, usual: Int) -> Bool {
   thousandths(entry) returns given and given == share
 }
 
-// `heading` is the line to mark if the section says too little.
+// `heading` is the line to mark if the section says too little. A setting has one entry at most,
+// since Sheet.read marks a line that repeats one, and leaves it out.
 pub fn Batch.new(entries: [Entry], heading: Int) -> Batch {
   claim if succeeds { result.is_given_by(entries) }
 
-  name = entries.first_where(entry => entry.name == "name")
-  var batch = Batch { clay: Clay { name: name?.value else "your clay", shrinkage: 0 } }
-  var problems = List<Problem>()
-  if Stock.named(batch.clay.name) is some(stock) {
-    batch.clay = batch.clay.swapped_for(stock)
-  } else if not entries.any(entry => entry.name == "shrinkage") {
-    message =
-      Message("Pick one of the page’s clays, or add a line such as “shrinkage = 12%” under [clay].")
-    problems.push(Problem { line: name?.line else heading, fault: :missing, message })
-  }
+  var problems = entries.filter(entry => entry.setting() is none).map(entry => unknown(entry))
+  named = entry_of(entries, :name)
+  name = named?.value else unnamed_clay
+  stock = Stock.named(name)
 
-  spec start = batch.clay
-  for at, entry in entries {
-    invariant if problems.is_empty() { batch.has_settings(entries[..at], start.shrinkage) }
-
-    batch.apply(entry) catch problem { problems.push(problem) }
-  }
-
-  if entries.last_where(entry => entry.name == "leather hard") is some(measured) {
-    has_shrinkage = match entries.last_where(entry => entry.name == "shrinkage") {
-      some(written) => not problems.any(problem => problem.line == written.line)
-      none => Stock.named(batch.clay.name) is not none
-    }
-
-    batch.apply_drying(measured, has_shrinkage) catch problem { problems.push(problem) }
+  shrinkage = unless_marked(edit problems, () => read_shrinkage(entries, stock, heading))
+  drying = unless_marked(edit problems, () => read_drying(entries, shrinkage))
+  trimming = unless_marked(edit problems, () => read_trimming(entries))
+  pots = unless_marked(edit problems, () => read_pots(entries))
+  if named is some(entry) and name.is_empty() {
+    problems.push(refusal(entry, :missing, "Give the clay a name."))
   }
 
   fail_if_any(problems)
-  batch
+  clay = Clay {
+    name: stock?.title else name,
+    shrinkage: shrinkage else panic("a clay with no shrinkage is marked"),
+    measured_drying: drying,
+    density: stock?.density else usual_density,
+    trimming: trimming else usual_trimming,
+  }
+
+  Batch { clay, pots: pots else 1 }
 }
 
-fn Batch.apply(edit self, entry: Entry) {
-  named = Setting.named(entry.name) else fail refusal(
-    entry,
-    :unknown,
-    "The clay can have a name, shrinkage, leather hard, trimming and pots.",
-  )
-  match named {
-    :name => if entry.value.is_empty() { fail refusal(entry, :missing, "Give the clay a name.") }
-    :shrinkage => @clay.shrinkage = Shrinkage.of(thousandths(entry))
-      else fail refusal(entry, :size, "Shrinkage can be from 0% to 30%.")
-    :leather_hard => return  // It waits for the shrinkage, which may be on a later line.
-    :trimming => @clay.trimming = Allowance.of(thousandths(entry))
-      else fail refusal(entry, :size, "Trimming can add from 0% to 200%.")
-    :pots => @pots = pot_count(entry.value)
-      else fail refusal(entry, :size, "Give a whole number of pots, from 1 to 100000.")
+// A setting with a mistake is marked and has no value, and the others are still read.
+fn unless_marked<T: Owned>(edit problems: List<Problem>, read_it: fn() -> T? fails Problem) -> T? {
+  read_it() catch problem {
+    problems.push(problem)
+    none
   }
+}
+
+fn entry_of(entries: [Entry], wanted: Setting) -> Entry? {
+  entries.first_where(entry => entry.name == wanted.title)
+}
+
+fn read_shrinkage(entries: [Entry], stock: Stock?, heading: Int) -> Shrinkage? {
+  if entry_of(entries, :shrinkage) is some(entry) {
+    return Shrinkage.of(thousandths(entry))
+      else fail refusal(entry, :size, "Shrinkage can be from 0% to 30%.")
+  }
+
+  if stock is some(known) { return known.shrinkage }
+  message =
+    Message("Pick one of the page’s clays, or add a line such as “shrinkage = 12%” under [clay].")
+  fail Problem { line: entry_of(entries, :name)?.line else heading, fault: :missing, message }
 }
 
 // A shrinkage that's marked or missing sets no limit, so that one mistake doesn't mark two lines.
-fn Batch.apply_drying(edit self, entry: Entry, has_shrinkage: Bool) {
-  limit = if has_shrinkage { " of {percent(@clay.shrinkage)}" } else { "" }
+fn read_drying(entries: [Entry], shrinkage: Shrinkage?) -> Shrinkage? {
+  entry = try entry_of(entries, :leather_hard)
+  limit = if shrinkage is some(known) { " of {percent(known)}" } else { "" }
   words = "Give a percentage, from 0% up to the clay’s shrinkage{limit}."
   share = thousandths(entry) catch _ { fail refusal(entry, :unreadable, words) }
-  if 0 <= share <= @clay.shrinkage {
-    @clay.measured_drying = share
-  } else if has_shrinkage {
-    fail refusal(entry, :size, words)
-  }
+  most = try shrinkage
+  if not 0 <= share <= most { fail refusal(entry, :size, words) }
+  share
+}
+
+fn read_trimming(entries: [Entry]) -> Allowance? {
+  entry = try entry_of(entries, :trimming)
+  Allowance.of(thousandths(entry))
+    else fail refusal(entry, :size, "Trimming can add from 0% to 200%.")
+}
+
+fn read_pots(entries: [Entry]) -> PotCount? {
+  entry = try entry_of(entries, :pots)
+  pot_count(entry.value)
+    else fail refusal(entry, :size, "Give a whole number of pots, from 1 to 100000.")
 }
 
 fn pot_count(written: Str) -> PotCount? { PotCount.of(try written.to_int()) }
@@ -148,6 +151,10 @@ pub fn thousandths(entry: Entry) -> Int {
   }
 
   fail refusal(entry, :unreadable, "Write this as a percentage, such as 12%.")
+}
+
+fn unknown(entry: Entry) -> Problem {
+  refusal(entry, :unknown, "The clay can have a name, shrinkage, leather hard, trimming and pots.")
 }
 
 fn refusal(entry: Entry, fault: Fault, words: Str) -> Problem {

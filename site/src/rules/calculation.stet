@@ -7,6 +7,7 @@ import ./formula { Formula, parse, work_out }
 import ./message { Message }
 import ./problem { Fault, Problem }
 import ./quantity { Mistake, Quantity }
+import ./settings { Setting }
 import ./sheet { Entry }
 import ./units { Length, Volume }
 
@@ -216,7 +217,8 @@ pub fn look_up(entries: [Entry], from: Entry, name: Str) -> Size {
 }
 
 fn unknown(name: Str) -> Text {
-  if name.starts_with("clay ") or name is "shrinkage" | "leather hard" | "trimming" {
+  if name.starts_with("clay ")
+      or Setting.named(name) is some(:shrinkage | :leather_hard | :trimming) {
     return "A fired measurement can’t depend on the clay. Shrinkage is allowed for in the wet figures."
   }
 

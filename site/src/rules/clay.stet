@@ -26,13 +26,18 @@ pub fn Stock.named(name: Str) -> Stock? {
   Stock.all.first_where(stock => stock.title.equals_no_case_ascii(name))
 }
 
+// A clay has these unless its sheet, or the stock clay that it names, gives others.
+pub const unnamed_clay = "your clay"
+pub const usual_density = 1900
+pub const usual_trimming = 250
+
 // `measured_drying` is how much of its wet length it has lost at leather hard, if the sheet says.
 pub data Clay {
   name: Text,
   shrinkage: Shrinkage,
   measured_drying: Shrinkage? = none,
-  density: Size = 1900,
-  trimming: Allowance = 250,
+  density: Size = usual_density,
+  trimming: Allowance = usual_trimming,
 } where (measured_drying else 0) <= shrinkage
 
 // How much of its wet length a clay has lost at leather hard, in thousandths.

@@ -25,10 +25,10 @@ table notch_of(unit: Unit) -> F64 {
 }
 
 pub fn Dial.of(entry: Entry) -> Dial? {
-  if entry.full_name() == "clay name" { return none }
+  if entry.setting() is some(:name) { return none }
   found = tokenize(entry.value) catch _ { return none }
   some(:number(number)) = found.first_where(token => token is :number(_)) else return none
-  notch = if entry.full_name() == "clay pots" { 1.0 } else { notch_of(number.unit) }
+  notch = if entry.setting() is some(:pots) { 1.0 } else { notch_of(number.unit) }
 
   // Division would leave a number such as 0.3 cm just short of its notch.
   position = (number.count / notch).round_to(8)

@@ -1,9 +1,10 @@
 // The changes that the page's controls make to a sheet. The text is the only record of a pot, so
 // each control rewrites a line of it, and leaves the rest as the potter wrote it.
-import ./batch { Batch, Setting, thousandths }
+import ./batch { Batch, thousandths }
 import ./calculation { Calculation, look_up }
-import ./clay { Stock }
+import ./clay { Stock, unnamed_clay }
 import ./measures { Measure, Section }
+import ./settings { Setting }
 import ./sheet { Entry, Sheet, lines_of }
 import ./tokens { placed_tokens }
 import ./units { Units, Volume, fluid_ounce, ml, percent }
@@ -139,19 +140,19 @@ fn editable_lines(text: Str) -> List<Text> { lines_of(text).map(line => "{line}"
 pub fn with_clay(text: Str, stock: Stock) -> Text {
   written = Sheet.read(text)
   var changed: Text = text
-  if written.clay_entry("shrinkage") is some(entry) {
+  if written.clay_entry(:shrinkage) is some(entry) {
     changed = with_value(changed, entry.line, percent(stock.shrinkage))
   }
 
-  changed = match written.clay_entry("name") {
+  changed = match written.clay_entry(:name) {
     some(entry) => with_value(changed, entry.line, stock.title)
-    none => with_entry(changed, :clay, "name", stock.title)
+    none => with_entry(changed, :clay, Setting.name.title, stock.title)
   }
 
   // A line that's said twice would come into force once the first had gone.
   var measured = List<Text>()
-  while Sheet.read(changed).clay_entry("leather hard") is some(entry) {
-    if not entry.value.is_empty() { measured.push("leather hard {entry.value}") }
+  while Sheet.read(changed).clay_entry(:leather_hard) is some(entry) {
+    if not entry.value.is_empty() { measured.push("{entry.name} {entry.value}") }
     changed = without_entry(changed, entry)
   }
 
@@ -172,19 +173,23 @@ fn without_entry(text: Str, entry: Entry) -> Text {
 
 // A sheet's clay as the potter wrote it. It's none if a clay button could bring it back.
 fn own_clay(written: Sheet, take measured: List<Text>) -> Text? {
-  given = written.clay.filter(entry => not entry.value.is_empty())
-  name = given.first_where(entry => entry.name == "name")?.value
+  name = filled_in(written, :name)?.value
   stock = Stock.named(name else "")
-  if given.first_where(entry => entry.name == "shrinkage") is some(shrinkage) {
+  if filled_in(written, :shrinkage) is some(shrinkage) {
     is_unchanged = (stock is some(it) and thousandths(shrinkage) == it.shrinkage) catch _ { false }
-    if not is_unchanged { measured.insert(0, "shrinkage {shrinkage.value}") }
+    if not is_unchanged { measured.insert(0, "{shrinkage.name} {shrinkage.value}") }
   }
 
   if measured.is_empty() {
     return if stock is none { name } else { none }
   }
 
-  "{name else "your clay"}, {measured.join(", ")}"
+  "{name else unnamed_clay}, {measured.join(", ")}"
+}
+
+fn filled_in(written: Sheet, setting: Setting) -> Entry? {
+  entry = try written.clay_entry(setting)
+  if entry.value.is_empty() { none } else { entry }
 }
 
 // Adds a note after the clay's last entry, unless it's there already.

@@ -136,7 +136,7 @@ test "whatever clay buttons are pressed, a clay of one's own is noted once, and 
     var text = "[clay]\n{clay}\n{rest}\n[rim]"
     for stock in presses { text = with_clay(text, stock) }
     expect Sheet.read(text).notes_in(:clay) == notes
-    expect Sheet.read(text).clay_entry("leather hard") is none
+    expect Sheet.read(text).clay_entry(:leather_hard) is none
   }
 }
 

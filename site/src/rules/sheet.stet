@@ -2,6 +2,7 @@
 import ./measures { Measure, Section, example_in }
 import ./message { Message }
 import ./problem { Fault, Problem }
+import ./settings { Setting }
 import ./tokens { tokenize }
 
 // A line such as "wall = 5 mm". `value` is what follows the equals sign, less any note.
@@ -9,6 +10,11 @@ pub data Entry { line: Int, section: Section, name: Text, value: Text }
 
 // It's none for a name that the potter has made up, to use in other formulas.
 pub fn Entry.measure(self) -> Measure? { Measure.named(@section, @name) }
+
+// It's none outside [clay], where a setting's name is just one that the potter has made up.
+pub fn Entry.setting(self) -> Setting? {
+  if @section is :clay { Setting.named(@name) } else { none }
+}
 
 pub fn Entry.full_name(self) -> Text { "{@section.name} {@name}" }
 
@@ -133,6 +139,6 @@ pub fn Sheet.entry_for(self, measure: Measure) -> Entry? {
   @measurements.first_where(entry => entry.measure() == measure)
 }
 
-pub fn Sheet.clay_entry(self, name: Str) -> Entry? {
-  @clay.first_where(entry => entry.name == name)
+pub fn Sheet.clay_entry(self, setting: Setting) -> Entry? {
+  @clay.first_where(entry => entry.name == setting.title)
 }

@@ -37,6 +37,14 @@ test "a name is used once in each section" {
     == [(6, :repeated)]
 }
 
+test "a clay's setting that's said twice is marked, and only its first line is kept" (
+  setting: Setting,
+) {
+  text = "[clay]\n{setting.title} = 1\n[body]\n[clay]\n{setting.title} = 2"
+  expect faults(text) == [(5, :repeated)]
+  expect Sheet.read(text).clay.map(entry => (entry.line, entry.setting())) == [(2, some(setting))]
+}
+
 test "any text can be read" (text: Text) {
   expect not Sheet.read("[body]\n{text}=\n[{text}").title().is_empty()
 }

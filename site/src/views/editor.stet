@@ -85,7 +85,7 @@ view Margin() {
 }
 
 view Figures(entry: Entry, plan: Plan) {
-  match (plan.figure_for(entry), entry.full_name()) {
+  match (plan.figure_for(entry), entry.setting()) {
     (some(:length(fired)), _) => {
       is_fine = plan.is_fine(entry.measure())
       <span class="fired">{desk.units.length(fired, is_fine)}</span>
@@ -93,12 +93,14 @@ view Figures(entry: Entry, plan: Plan) {
         {desk.stage.written_size(fired, plan.clay, desk.units, is_fine)}
       </span>
     }
-    (some(:number(share)), "body curve") => <span class="fired">{percent(share)}</span>
+    (some(:number(share)), _) if entry.measure() is some(:curve) => <span class="fired">
+      {percent(share)}
+    </span>
     (some(:number(thousandths)), _) => <span class="fired">
       {decimal(F64(thousandths) / 1000.0, 3)}
     </span>
-    (none, "clay name") => <span class="remark">"shrinks {percent(plan.clay.shrinkage)}"</span>
-    (none, "clay pots") => <span class="remark">
+    (none, some(:name)) => <span class="remark">"shrinks {percent(plan.clay.shrinkage)}"</span>
+    (none, some(:pots)) => <span class="remark">
       "{plan.order_weight(desk.units).text()} of clay"
     </span>
     else => {}

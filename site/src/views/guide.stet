@@ -1,8 +1,8 @@
 // How to write a sheet. The lists come from the same tables that the sheet is read by.
 import extra/code_view
 import widgets/dialog
-import ../rules/batch { Setting }
 import ../rules/measures { Measure, Section, meaning }
+import ../rules/settings { Setting }
 
 const example = """
   [body]

@@ -1,7 +1,6 @@
 // The tray under the sheet, which adjusts and explains the current line.
 import icons { Icon }
 import ../desk
-import ../rules/batch { Setting }
 import ../rules/dial { Dial }
 import ../rules/edits { additions }
 import ../rules/measures { Section, meaning }
@@ -45,7 +44,7 @@ view Welcome() {
 
 fn explanation(entry: Entry) -> Text {
   if entry.measure() is some(measure) { return meaning(measure) }
-  if entry.section is :clay and Setting.named(entry.name) is some(it) { return it.meaning }
+  if entry.setting() is some(setting) { return setting.meaning }
   "This is a name of your own. It changes the drawing only if another line uses it."
 }
 
