@@ -6,9 +6,12 @@ import widgets/toasts
 import ./rules/ball_fit { with_ball }
 import ./rules/calculation { Calculation }
 import ./rules/clay { Stock }
+import ./rules/clay_switch { with_clay }
 import ./rules/draft { Draft }
 import ./rules/edits
+import ./rules/giving_way { capacity_entry }
 import ./rules/measures { Measure, Section }
+import ./rules/offers { with_part }
 import ./rules/sheet { Sheet, lines_of }
 import ./rules/shelf { Saved, Shelf }
 import ./rules/stage { Stage }
@@ -191,7 +194,7 @@ pub fn add_entry(section: Section, name: Str, value: Str) {
 }
 
 pub fn add_part(section: Section) {
-  write(edits.with_part(@draft.text, section))
+  write(with_part(@draft.text, section))
   go_to_end_of(section)
 }
 
@@ -202,11 +205,11 @@ fn go_to_end_of(section: Section) {
 pub fn switch_clay(stock: Stock) {
   // That line is about to go, and the next one mustn't get its slider.
   if @sheet.clay_entry(:leather_hard)?.line == @current_line { @current_line = 0 }
-  write(edits.with_clay(@draft.text, stock))
+  write(with_clay(@draft.text, stock))
 }
 
 pub fn ask_for(volume: Volume) {
-  entry = edits.capacity_entry(@sheet) else return
+  entry = capacity_entry(@sheet) else return
   if @calculation.request is none {
     toasts.show("The {entry.name} on line {entry.line} now follows the capacity.")
   }
@@ -217,7 +220,7 @@ pub fn ask_for(volume: Volume) {
 
 // Returns false, and leaves the sheet alone, if there's no fit.
 pub fn fit_to_ball(grams: Int) -> Bool {
-  entry = edits.capacity_entry(@sheet) else return false
+  entry = capacity_entry(@sheet) else return false
   write(with_ball(@draft.text, grams, @units) else return false)
   @current_line = entry.line
   true

@@ -1,6 +1,7 @@
 // Rewrites a sheet so that its pot uses a given ball of clay.
 import ./ball_search { Ball, fullest_length }
-import ./edits { capacity_entry, differs_only_at, with_value }
+import ./edits { differs_only_at, with_value }
+import ./giving_way { capacity_entry }
 import ./plan { drawn }
 import ./sheet { Sheet }
 import ./units { Length, Units }

@@ -1,7 +1,7 @@
 import random
 import ../reading { cup }
 import ./clay { Stock }
-import ./edits { with_clay }
+import ./clay_switch { with_clay }
 import ./plan { Plan, thin_lipped_caddy }
 import ./samples { Sample }
 import ./sheet { lines_of }

@@ -1,7 +1,9 @@
 import math { pi }
 import random
 import ./clay { Shrinkage, Stock }
-import ./edits { capacity_entry, with_clay, with_value }
+import ./clay_switch { with_clay }
+import ./edits { with_value }
+import ./giving_way { capacity_entry }
 import ./problem { Fault }
 import ./profile { highest, widest }
 import ./samples { Sample }

@@ -3,7 +3,7 @@ import icons { Icon }
 import ../desk
 import ../rules/batch { Batch }
 import ../rules/clay { Clay, Stock }
-import ../rules/edits { a_little_less, a_little_more }
+import ../rules/capacity_steps { a_little_less, a_little_more }
 import ../rules/units { percent }
 import ./ball_form { BallForm }
 

@@ -3,7 +3,6 @@ import browser
 import icons { Icon }
 import extra/code_view { CodeField }
 import ../desk
-import ../rules/edits { through_change }
 import ../rules/plan { Plan }
 import ../rules/sheet { Entry, lines_of }
 import ../rules/units { decimal, percent }
@@ -50,6 +49,19 @@ pub view Editor() {
       <Margin/>
     </div>
   </div>
+}
+
+// The new text, as far as the end of what has changed in it.
+fn through_change(before: Str, after: Str) -> Text {
+  most = min(before.size, after.size)
+  var same_start = 0, same_end = 0
+  while same_start < most and before[same_start] == after[same_start] { same_start += 1 }
+  while same_start + same_end < most
+      and before[before.size - 1 - same_end] == after[after.size - 1 - same_end] {
+    same_end += 1
+  }
+
+  after.first_bytes(after.size - same_end)
 }
 
 fn follow_caret() {

@@ -2,7 +2,7 @@
 import icons { Icon }
 import ../desk
 import ../rules/dial { Dial }
-import ../rules/edits { additions }
+import ../rules/offers { additions }
 import ../rules/measures { Section, meaning }
 import ../rules/sheet { Entry }
 import ./problems { ProblemList }
