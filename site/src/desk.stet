@@ -9,7 +9,7 @@ import ./rules/clay { Stock }
 import ./rules/clay_switch { with_clay }
 import ./rules/draft { Draft }
 import ./rules/edits
-import ./rules/giving_way { capacity_entry }
+import ./rules/giving_way { entry_that_gives_way }
 import ./rules/measures { Measure, Section }
 import ./rules/offers { with_part }
 import ./rules/sheet { Sheet, lines_of }
@@ -209,7 +209,7 @@ pub fn switch_clay(stock: Stock) {
 }
 
 pub fn ask_for(volume: Volume) {
-  entry = capacity_entry(@sheet) else return
+  entry = entry_that_gives_way(@sheet) else return
   if @calculation.request is none {
     toasts.show("The {entry.name} on line {entry.line} now follows the capacity.")
   }
@@ -220,7 +220,7 @@ pub fn ask_for(volume: Volume) {
 
 // Returns false, and leaves the sheet alone, if there's no fit.
 pub fn fit_to_ball(grams: Int) -> Bool {
-  entry = capacity_entry(@sheet) else return false
+  entry = entry_that_gives_way(@sheet) else return false
   write(with_ball(@draft.text, grams, @units) else return false)
   @current_line = entry.line
   true

@@ -1,7 +1,7 @@
 // Rewrites a sheet so that its pot uses a given ball of clay.
 import ./ball_search { Ball, fullest_length }
 import ./edits { differs_only_at, with_value }
-import ./giving_way { capacity_entry }
+import ./giving_way { entry_that_gives_way }
 import ./plan { drawn }
 import ./sheet { Sheet }
 import ./units { Length, Units }
@@ -18,15 +18,16 @@ pub fn with_ball(text: Str, grams: Int, units: Units) -> Text? {
     made.body_ball() <= grams
   }
 
-  // The only line that can change is the one that the capacity buttons would.
+  // The only line that can change is the one that gives way, as it does for the capacity buttons.
   claim if result is some(fitted) {
-    capacity_entry(Sheet.read(text)) is some(free) and differs_only_at(text, fitted, free.line)
+    entry_that_gives_way(Sheet.read(text)) is some(free)
+      and differs_only_at(text, fitted, free.line)
   }
 
   claim if drawn(Sheet.read(text)) is none { result is none }
 
   plan = try drawn(Sheet.read(text))
-  entry = capacity_entry(plan.sheet) else panic("every pot has a height")
+  entry = entry_that_gives_way(plan.sheet) else panic("every pot has a height")
   start = plan.figure_for(entry)?.amount() else panic("every measurement has a figure")
   wanted = grams.floor_div(10) * 10
 

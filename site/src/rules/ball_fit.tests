@@ -84,7 +84,7 @@ test "any ball that a sample can have is fitted on one line, and no neighbor use
   set_time_limit(120s)
   var rng = random.new(seed)
   text = with_clay(sample.text, stock)
-  entry = capacity_entry(Sheet.read(text)) else panic("a sample has a size that gives way")
+  entry = entry_that_gives_way(Sheet.read(text)) else panic("a sample has a size that gives way")
   other = Plan(Sheet.read(with_value(text, entry.line, "{60 + rng.below(600)} mm")))
   grams = other.body_ball() + rng.below(10)
 

@@ -1,6 +1,6 @@
 // Finds the length at which a pot makes the most of a ball. The clay may fall as well as rise with
 // that length, and only a narrow band of lengths may give a sound pot.
-import ./search { rungs }
+import ./rungs { rungs }
 import ./units { Length, Volume, mm }
 
 // A ball is rounded up, so many lengths have the same `grams`, and `clay` tells them apart.
@@ -25,8 +25,12 @@ pub fn fullest_length(grams: Int, start: Length, ball_at: fn(Length) -> Ball?) -
   var lengths = (rungs + [0, start]).sorted()
   lengths.dedup()
   var trials = lengths.map(length => Trial { length, ball: ball_at(length) })
+
+  // A turn only shows between sound trials, and a narrow band has too few until it has its edges.
   add_edges(edit trials, grams, ball_at)
   add_turns(edit trials, ball_at)
+
+  // A turn can have another verdict than its neighbors, which makes new edges to find.
   add_edges(edit trials, grams, ball_at)
 
   (low, high) = try runs(trials, grams).min_by(((from, to)) => max(from - start, start - to))

@@ -31,6 +31,13 @@ test "a peak or a dip between two rungs is found" {
   expect fullest_length(600, 100, length => ball_of(5950 + (length - 100_000).abs())) == 99_950
 }
 
+test "a peak is found in a band of sound pots that has no rung in it" {
+  expect not rungs.any(rung => 6190 <= rung <= 6350)
+  expect fullest_length(600, 6250, length => {
+    if 6190 <= length <= 6350 { ball_of(5950 - 10 * (length - 6280).abs()) } else { none }
+  }) == 6280
+}
+
 test "a length that makes no difference is left as it is" {
   expect fullest_length(600, 1234, _ => ball_of(5950)) == 1234
 }

@@ -255,12 +255,12 @@ fn circles(entries: [Entry], needs: [List<Size>], order: [Size]) -> List<Problem
   problems
 }
 
-// `fitted` is the length to try for the measurement that says "to hold".
-pub fn Calculation.answers(self, fitted: Length?) -> Answers {
+// `tried` is the length to give the measurement that says "to hold".
+pub fn Calculation.answers(self, tried: Length?) -> Answers {
   claim result.values.size == @entries.size and result.problems.starts_with(@problems)
 
   // If nothing is marked, every entry has a value.
-  claim if result.problems.is_empty() and (fitted is not none or @request is none) {
+  claim if result.problems.is_empty() and (tried is not none or @request is none) {
     every value in result.values { value is not none }
   }
 
@@ -268,14 +268,14 @@ pub fn Calculation.answers(self, fitted: Length?) -> Answers {
   var problems = copy @problems
   for turn, position in @order {
     invariant values.size == @cells.size and problems.starts_with(@problems)
-    invariant if problems.is_empty() and (fitted is not none or @request is none) {
+    invariant if problems.is_empty() and (tried is not none or @request is none) {
       every earlier in @order[..turn] { values[earlier] is not none }
     }
 
     cell = @cells[position]
     values[position] = match cell.formula {
       none => none
-      some(:to_hold(_)) => fitted.map(length => Quantity { amount: F64(length), kind: :length })
+      some(:to_hold(_)) => tried.map(length => Quantity { amount: F64(length), kind: :length })
       some(:sum(steps)) => work_out(steps, name => values[try cell.links.get(name)]) catch mistake {
         problems.push(Problem {
           line: @entries[position].line,

@@ -2,8 +2,8 @@ import ./sheet { Sheet }
 
 fn calculate(text: Str) -> Calculation { Calculation(Sheet.read(text).measurements) }
 
-fn millimeters(text: Str, fitted: Length? = none) -> List<F64?> {
-  calculate(text).answers(fitted).values.map(value => value.map(found => found.amount / 100.0))
+fn millimeters(text: Str, tried: Length? = none) -> List<F64?> {
+  calculate(text).answers(tried).values.map(value => value.map(found => found.amount / 100.0))
 }
 
 fn problems(text: Str) -> List<Problem> { calculate(text).answers(none).problems }
@@ -21,10 +21,10 @@ test "a name in the same section comes before one elsewhere" {
     == ["Say which height: “body height” or “foot height”."]
 }
 
-test "what follows a fitted measurement waits for it" {
+test "what follows a measurement that says “to hold” waits for its length" {
   text = "[body]\nheight = to hold 1 l\nbase = height / 2"
   expect millimeters(text) == [none, none] and problems(text).is_empty()
-  expect millimeters(text, fitted: 9000) == [90.0, 45.0]
+  expect millimeters(text, tried: 9000) == [90.0, 45.0]
 }
 
 test "each line of a circle is marked, and a line that only waits for it isn't" {

@@ -89,7 +89,7 @@ fn Findings.check_foot(edit self, sizes: Sizes) {
   if width > base {
     @blame(
       :foot_width,
-      :fit,
+      :mismatch,
       units => "The foot is cut from the base, which is only {units.compared(base, width)}.",
     )
   } else if 2 * ring >= width {

@@ -1,12 +1,13 @@
 // The fired half of a sheet: from its measurements to a pot. It's never given the clay.
 import ./body { rough_capacity }
 import ./calculation { Calculation, Request, asked_volume, goes_round, marks_every_circle }
+import ./capacity_search { CapacitySearch }
 import ./figure { Figure, is_a_thickness }
 import ./measures { Measure, Section, example_in }
 import ./message { Message }
 import ./pot { Pot }
 import ./problem { Problem, Problems, fail_if_any }
-import ./search { Search, rungs }
+import ./rungs { rungs }
 import ./sheet { Entry }
 import ./sizes { Flaw, Sizes, largest_size }
 import ./units { Length, Volume, cm }
@@ -50,7 +51,7 @@ pub fn Design.new(headings: Map<Section, Int>, measurements: [Entry]) -> Design 
   calculation = Calculation(measurements)
   fail_if_any(omissions(headings, measurements) + measure_all(calculation, none).1)
   if calculation.request is some(request) {
-    fit(calculation, request)
+    build_to_hold(calculation, request)
   } else {
     build(calculation, none)
   }
@@ -71,13 +72,13 @@ fn omissions(headings: Map<Section, Int>, measurements: [Entry]) -> List<Problem
     })
 }
 
-fn measure_all(calculation: Calculation, fitted: Length?) -> (List<Measured>, List<Problem>) {
+fn measure_all(calculation: Calculation, tried: Length?) -> (List<Measured>, List<Problem>) {
   claim result.1.starts_with(calculation.problems)
-  claim if result.1.is_empty() and (fitted is not none or calculation.request is none) {
+  claim if result.1.is_empty() and (tried is not none or calculation.request is none) {
     result.0.map(it => it.entry) == calculation.entries
   }
 
-  answers = calculation.answers(fitted)
+  answers = calculation.answers(tried)
   var measured = List<Measured>()
   var problems = answers.problems
   for at, entry in calculation.entries {
@@ -93,12 +94,12 @@ fn measure_all(calculation: Calculation, fitted: Length?) -> (List<Measured>, Li
   (measured, problems)
 }
 
-fn build(calculation: Calculation, fitted: Length?) -> Design {
-  claim if succeeds and (fitted is not none or calculation.request is none) {
+fn build(calculation: Calculation, tried: Length?) -> Design {
+  claim if succeeds and (tried is not none or calculation.request is none) {
     result.entries() == calculation.entries
   }
 
-  (measured, problems) = measure_all(calculation, fitted)
+  (measured, problems) = measure_all(calculation, tried)
   fail_if_any(problems)
 
   known = measured.filter_map(item => some((try item.entry.measure(), item.figure.amount())))
@@ -117,11 +118,12 @@ fn at_its_line(flaw: Flaw, entries: [Entry]) -> Problem {
   Problem { line: entry.line, fault: flaw.fault, message: flaw.message }
 }
 
-fn fit(calculation: Calculation, request: Request) -> Design {
+// Searches for the length of the measurement that says "to hold", and builds the pot that has it.
+fn build_to_hold(calculation: Calculation, request: Request) -> Design {
   claim if succeeds { result.entries() == calculation.entries }
   claim if succeeds { holds(result.capacity(), request.volume) }
 
-  var search = Search()
+  var search = CapacitySearch()
   var lengths = List<Length>()
   while search.next_crossing(request.volume, it => capacity_at(calculation, it)) is some(length) {
     lengths.push(length)
@@ -167,9 +169,9 @@ fn walls_beyond(calculation: Calculation, length: Length) -> List<Problem> {
 
 // The search passes through sizes that make no sense, so each is held to what can be drawn. The
 // size that it settles on is then built and checked like any other.
-fn capacity_at(calculation: Calculation, fitted: Length) -> Volume {
+fn capacity_at(calculation: Calculation, tried: Length) -> Volume {
   var given = Map<Measure, Int>()
-  for at, found in calculation.answers(fitted).values {
+  for at, found in calculation.answers(tried).values {
     measure = calculation.entries[at].measure() else continue
     value = found else return 0
     amount = Figure(value, none).amount() catch _ { return 0 }

@@ -27,7 +27,7 @@ test "a height is found for the capacity that's asked for" {
   expect pot.body.capacity() == 1_000_047
 }
 
-test "a measurement that takes room away can be fitted too" {
+test "a measurement that takes room away can say “to hold”" {
   // Half a liter is 63.662 mm deep, which leaves 16.338 mm of the height for the floor.
   pot = design_of(cylinder.replace("105 mm", "80 mm\nfloor = to hold 500 ml")).pot
   expect pot.sizes.get(:floor) == 1633
@@ -56,9 +56,9 @@ test "a pot that can be made at only one size isn't drawn with the wrong capacit
 }
 
 test "a fault that no size would mend isn't blamed on the capacity" {
-  fitted = cylinder.replace("105 mm", "to hold 1 l")
-  expect marks("{fitted}\nledge = 6 cm") == [(7, :wall)]
-  expect marks("{fitted}\nneck = height + 2") == [(7, :unreadable)]
+  asking = cylinder.replace("105 mm", "to hold 1 l")
+  expect marks("{asking}\nledge = 6 cm") == [(7, :wall)]
+  expect marks("{asking}\nneck = height + 2") == [(7, :unreadable)]
 }
 
 test "an impossible wall is marked at its own line" {

@@ -5,7 +5,7 @@ import ./sheet { Entry, Sheet }
 
 // It's the one that says "to hold". If none does, it's a main size that follows no other, so that
 // the pot keeps the proportions that it was given.
-pub fn capacity_entry(written: Sheet) -> Entry? {
+pub fn entry_that_gives_way(written: Sheet) -> Entry? {
   calculation = Calculation(written.measurements)
   if calculation.request is some(request) { return written.measurements[request.position] }
 

@@ -1,8 +1,8 @@
 import ./samples { Sample }
 
 test "a capacity changes the measurement that the others follow" {
-  expect capacity_entry(Sheet.read(Sample.beaker.text))?.name == "height"
-  expect capacity_entry(Sheet.read(Sample.bowl.text))?.name == "opening"
-  expect capacity_entry(Sheet.read(Sample.bowl.text.replace("to hold 1.1 l", "17 cm")))?.name
+  expect entry_that_gives_way(Sheet.read(Sample.beaker.text))?.name == "height"
+  expect entry_that_gives_way(Sheet.read(Sample.bowl.text))?.name == "opening"
+  expect entry_that_gives_way(Sheet.read(Sample.bowl.text.replace("to hold 1.1 l", "17 cm")))?.name
     == "opening"
 }

@@ -29,7 +29,7 @@ pub fn check(sizes: Sizes) {
       "A lid of {lid} would fall through a gap of {gap}{needs}. Widen it, or the rim’s ledge."
     })
 
-    fail Flaw { measure: :lid_width, fault: :fit, message }
+    fail Flaw { measure: :lid_width, fault: :mismatch, message }
   }
 
   if flange > 0 and flange <= 2 * sizes.get(:lid_thickness) {

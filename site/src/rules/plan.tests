@@ -3,7 +3,7 @@ import random
 import ./clay { Shrinkage, Stock }
 import ./clay_switch { with_clay }
 import ./edits { with_value }
-import ./giving_way { capacity_entry }
+import ./giving_way { entry_that_gives_way }
 import ./problem { Fault }
 import ./profile { highest, widest }
 import ./samples { Sample }
@@ -119,7 +119,7 @@ test "the sample jar's lid needs a millimeter of play, and a millimeter of its l
       "1.5 mm",
       each("0 mm", "0.99 mm", "4.01 mm", "4.9 mm", "5 mm", "9.9 mm"),
     )
-  ) == [(28, :fit)]
+  ) == [(28, :mismatch)]
 }
 
 test "a flange with exactly a millimeter of play fits a rounded pot of any size" (extra: u16) {
@@ -138,7 +138,7 @@ pub const thin_lipped_caddy =
 test "under a thin lip, a flange needs a millimeter of play and no more" {
   text = thin_lipped_caddy.replace("400 ml", "{each(300, 340, 350, 360, 370, 380, 390, 400)} ml")
   expect marks(text) == []
-  expect marks(text.replace("opening - 1 mm", "opening - 0.99 mm")) == [(23, :fit)]
+  expect marks(text.replace("opening - 1 mm", "opening - 0.99 mm")) == [(23, :mismatch)]
 }
 
 test "whatever numbers a sample is given, it's drawn or marked" (
@@ -163,7 +163,7 @@ test "whatever numbers a sample is given, it's drawn or marked" (
 
 test "a sample holds whatever it's asked to, to a thousandth" (sample: Sample, extra: u16) {
   asked = 200 + Int(extra) / 16
-  entry = capacity_entry(Sheet.read(sample.text)) else panic("a sample has a main size")
+  entry = entry_that_gives_way(Sheet.read(sample.text)) else panic("a sample has a main size")
   plan = Plan(Sheet.read(with_value(sample.text, entry.line, "to hold {asked} ml")))
   expect asked * 1000 <= plan.capacity() <= asked * 1001
 }

@@ -83,7 +83,7 @@ fn gap_for_flange(sizes: Sizes, body: Body) -> Length {
   if tip <= sizes.floor_height() {
     fail Flaw {
       measure: :flange,
-      fault: :fit,
+      fault: :mismatch,
       message: Message("This flange would stand on the floor."),
     }
   }
@@ -98,12 +98,12 @@ fn check_play(sizes: Sizes, flange_gap: Length) {
   var all = List<Flaw>()
   if sizes.get(:seat) > 0 and opening - width < least_play {
     message = too_tight("lid", width, "an opening", opening)
-    all.push(Flaw { measure: :lid_width, fault: :fit, message })
+    all.push(Flaw { measure: :lid_width, fault: :mismatch, message })
   }
 
   if flange > 0 and flange_gap - flange < least_play {
     message = too_tight("flange", flange, "a gap", flange_gap)
-    all.push(Flaw { measure: :flange, fault: :fit, message })
+    all.push(Flaw { measure: :flange, fault: :mismatch, message })
   }
 
   if not all.is_empty() { fail Flaws { all } }
@@ -152,7 +152,7 @@ fn check_slide(sizes: Sizes, flange_gap: Length) {
     "With {slide} of play, the lid can slide until one edge {outcome}. It needs {needed} of overlap. Widen it, or {other}."
   })
 
-  fail Flaw { measure, fault: :fit, message }
+  fail Flaw { measure, fault: :mismatch, message }
 }
 
 // A lid that nothing holds only has to cover its pot while it's within the rim.
@@ -162,7 +162,7 @@ fn check_loose_lid(sizes: Sizes) {
   message = Message.in_units(
     units => "With {units.compared(play, 0)} of play, the lid can slide until one edge drops in. Widen it."
   )
-  fail Flaw { measure: :lid_width, fault: :fit, message }
+  fail Flaw { measure: :lid_width, fault: :mismatch, message }
 }
 
 // The body's outline before its foot is cut, when it's solid from its base straight down.

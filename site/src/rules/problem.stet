@@ -9,7 +9,7 @@ pub table Fault | label: Str {
   circular      | "circular"
   wall          | "impossible wall"
   size          | "impossible size"
-  fit           | "won’t fit"
+  mismatch      | "won’t fit"
   capacity      | "out of reach"
 }
 

@@ -1,30 +1,16 @@
 // Finds the length at which a pot holds what's been asked for.
-import ./sizes { largest_size }
-import ./units { Length, Volume, mm }
-
-// The lengths to try first, which grow by an eighth each time.
-pub const rungs = ladder()
-
-fn ladder() -> List<Length> {
-  var lengths = List<Length>()
-  var length = 1 * mm
-  while length < largest_size {
-    lengths.push(length)
-    length += length / 8
-  }
-
-  lengths + [largest_size]
-}
+import ./rungs { rungs }
+import ./units { Length, Volume }
 
 // How far up the rungs a search has got. The first length that it finds is usually the one.
-pub type Search { rung: Size = 0 }
+pub type CapacitySearch { rung: Size = 0 }
 
-pub fn Search.new() -> Search { Search {} }
+pub fn CapacitySearch.new() -> CapacitySearch { CapacitySearch {} }
 
 // The next length at which the capacity just reaches `target`. A thicker wall holds less, and a
 // formula can do anything, so the capacity may fall as well as rise. `capacity_at` gives 0 if it
 // can't tell.
-pub fn Search.next_crossing(
+pub fn CapacitySearch.next_crossing(
   edit self,
   target: Volume,
   capacity_at: fn(Length) -> Volume,
