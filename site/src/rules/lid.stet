@@ -1,9 +1,7 @@
-// A lid, which either drops into a gallery or rests on top of the rim.
+// The outline of a lid, which either drops into a gallery or rests on top of the rim.
 import ./body { band }
-import ./clearance { are_apart, pinch }
-import ./message { Message }
 import ./profile { Ring, rounded }
-import ./sizes { Flaw, Sizes, least_overlap }
+import ./sizes { Sizes }
 import ./units { Length }
 
 // A knob's outline above the dome. Each height and width is a percentage of the knob's width.
@@ -13,48 +11,6 @@ const knob_outline = [
 ]
 
 const dome_steps = 24
-
-// Fails unless a lid of these sizes can be made, and will sit on its pot.
-pub fn check(sizes: Sizes) {
-  claim if succeeds {
-    are_apart(underside(sizes), top(sizes), sizes.get(:lid_thickness))
-  }
-
-  (width, flange, throat) = (sizes.get(:lid_width), sizes.get(:flange), sizes.throat())
-  if width <= throat {
-    is_held = sizes.get(:seat) > 0 or flange > 0
-    message = Message.in_units(units => {
-      (lid, gap) = (units.compared(width, throat), units.compared(throat, width))
-      needs = if is_held { ", and needs {units.exactly(least_overlap)} of overlap" } else { "" }
-      "A lid of {lid} would fall through a gap of {gap}{needs}. Widen it, or the rim’s ledge."
-    })
-
-    fail Flaw { measure: :lid_width, fault: :mismatch, message }
-  }
-
-  if flange > 0 and flange <= 2 * sizes.get(:lid_thickness) {
-    message = Message.in_units(
-      units => "A flange this narrow would be solid, as the lid is {units.compared(sizes.get(:lid_thickness), flange / 2)} thick."
-    )
-    fail Flaw { measure: :flange, fault: :wall, message }
-  }
-
-  if sizes.get(:knob) >= width {
-    fail Flaw {
-      measure: :knob,
-      fault: :size,
-      message: Message("The knob has to be narrower than the lid."),
-    }
-  }
-
-  // The underside is shaped in floating point, so it's this exact check that the claim rests on.
-  if pinch(underside(sizes), top(sizes), sizes.get(:lid_thickness)) is not none {
-    message = Message.in_units(
-      units => "This dome can’t stay {units.length(sizes.get(:lid_thickness))} thick. Lower it."
-    )
-    fail Flaw { measure: :dome, fault: :wall, message }
-  }
-}
 
 // How far the flange hangs below the seat.
 pub fn flange_depth(sizes: Sizes) -> Length {

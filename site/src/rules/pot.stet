@@ -3,13 +3,10 @@ import ./body { Body, band, foot }
 import ./checks { conflicts, has_sound_foot }
 import ./clearance { are_apart }
 import ./lid
-import ./message { Message }
-import ./profile { Ring, is_within, width_at }
-import ./sizes { Flaw, Sizes, least_overlap, least_play }
+import ./lid_checks { check_lid }
+import ./profile { Ring, is_within }
+import ./sizes { Flaw, Flaws, Sizes }
 import ./units { Length, mm }
-import ./measures { Measure }
-
-pub data Flaws { all: List<Flaw> }
 
 pub type Pot { pub readonly sizes: Sizes, pub readonly body: Body }
   // The wall is nowhere thinner than the sheet asks, for the wall or for the lip.
@@ -66,103 +63,8 @@ fn assemble(sizes: Sizes) -> Pot {
   proved require has_sound_foot(sizes)
 
   body = Body(sizes)
-  if sizes.has(:lid_width) {
-    lid.check(sizes)
-    gap = gap_for_flange(sizes, body)
-    check_play(sizes, gap)
-    check_slide(sizes, gap)
-  }
-
+  if sizes.has(:lid_width) { check_lid(sizes, body) }
   Pot { sizes, body }
-}
-
-// The narrowest that the pot is beside its lid's flange: at the mouth, at the flange's tip, or
-// anywhere between.
-fn gap_for_flange(sizes: Sizes, body: Body) -> Length {
-  tip = sizes.seat_height() - lid.flange_depth(sizes)
-  if tip <= sizes.floor_height() {
-    fail Flaw {
-      measure: :flange,
-      fault: :mismatch,
-      message: Message("This flange would stand on the floor."),
-    }
-  }
-
-  between = body.levels.filter(level => level.height >= tip).map(level => level.inside).min()
-    else panic("a wall reaches its seat")
-  min(min(sizes.throat(), width_at(body.hollow(), tip)), between)
-}
-
-fn check_play(sizes: Sizes, flange_gap: Length) {
-  (width, opening, flange) = (sizes.get(:lid_width), sizes.get(:opening), sizes.get(:flange))
-  var all = List<Flaw>()
-  if sizes.get(:seat) > 0 and opening - width < least_play {
-    message = too_tight("lid", width, "an opening", opening)
-    all.push(Flaw { measure: :lid_width, fault: :mismatch, message })
-  }
-
-  if flange > 0 and flange_gap - flange < least_play {
-    message = too_tight("flange", flange, "a gap", flange_gap)
-    all.push(Flaw { measure: :flange, fault: :mismatch, message })
-  }
-
-  if not all.is_empty() { fail Flaws { all } }
-}
-
-fn too_tight(piece: Str, width: Length, hole: Str, room: Length) -> Message {
-  Message.in_units(units => {
-    (place, needed) = ("{hole} of {units.compared(room, width)}", units.exactly(least_play))
-    if width > room {
-      size = units.compared(width, room)
-      "A {piece} of {size} won’t go into {place}. It needs {needed} of play."
-    } else {
-      play = units.compared(room - width, least_play)
-      "This {piece} has {play} of play in {place}. It needs {needed}."
-    }
-  })
-}
-
-// A lid that's pushed to one side loses all of its play from the other.
-fn check_slide(sizes: Sizes, flange_gap: Length) {
-  (width, flange) = (sizes.get(:lid_width), sizes.get(:flange))
-  (has_gallery, has_flange) = (sizes.get(:seat) > 0, flange > 0)
-  play = match (has_gallery, has_flange) {
-    (true, true) => min(sizes.get(:opening) - width, flange_gap - flange)
-    (true, false) => sizes.get(:opening) - width
-    (false, true) => flange_gap - flange
-    (false, false) => return check_loose_lid(sizes)
-  }
-
-  overlap = (width - play - sizes.throat()) / 2
-  if overlap >= least_overlap { return }
-  (measure, other) = if has_gallery {
-    (Measure.lid_width, "the rim’s ledge")
-  } else {
-    (Measure.flange, "its flange")
-  }
-
-  message = Message.in_units(units => {
-    (slide, needed) = (units.compared(play, least_play), units.exactly(least_overlap))
-    outcome = if overlap > 0 {
-      "rests on only {units.compared(overlap, least_overlap)}"
-    } else {
-      "drops in"
-    }
-
-    "With {slide} of play, the lid can slide until one edge {outcome}. It needs {needed} of overlap. Widen it, or {other}."
-  })
-
-  fail Flaw { measure, fault: :mismatch, message }
-}
-
-// A lid that nothing holds only has to cover its pot while it's within the rim.
-fn check_loose_lid(sizes: Sizes) {
-  play = sizes.rim_width() - sizes.get(:lid_width)
-  if sizes.get(:lid_width) - play > sizes.throat() { return }
-  message = Message.in_units(
-    units => "With {units.compared(play, 0)} of play, the lid can slide until one edge drops in. Widen it."
-  )
-  fail Flaw { measure: :lid_width, fault: :mismatch, message }
 }
 
 // The body's outline before its foot is cut, when it's solid from its base straight down.

@@ -18,6 +18,8 @@ pub data Sizes { given: Map<Measure, Int> }
 // Why some sizes can't be made into a pot, and which measurement is to blame.
 pub data Flaw { measure: Measure, fault: Fault, message: Message }
 
+pub data Flaws { all: List<Flaw> }
+
 pub fn Sizes.has(self, measure: Measure) -> Bool { @given.has(measure) }
 
 pub fn Sizes.get(self, measure: Measure) -> Int {
