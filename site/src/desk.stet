@@ -1,30 +1,22 @@
-// The page's state: the sheet that's open, and the line that's being looked at.
-import json
+// The page's state: the saved sheets, the open one with its history, and how that's shown.
 import storage
 import extra/undo
 import widgets/toasts
-import ./rules/ball_fit { with_ball }
 import ./rules/calculation { Calculation }
-import ./rules/clay { Stock }
-import ./rules/clay_switch { with_clay }
 import ./rules/draft { Draft }
-import ./rules/edits
-import ./rules/giving_way { entry_that_gives_way }
-import ./rules/measures { Measure, Section }
-import ./rules/offers { with_part }
+import ./rules/measures { Measure }
 import ./rules/sheet { Sheet, lines_of }
 import ./rules/shelf { Saved, Shelf }
 import ./rules/stage { Stage }
-import ./rules/units { Units, Volume }
+import ./rules/units { Units }
 
-live stored = storage.slot("shelf", Shelf.of_samples(), on.outside_change: catch_up())
+pub const shelf_key = "shelf"
+
+// Only rescue.stet has any need of the slot itself. Others read `all_sheets`.
+pub live stored = storage.slot(shelf_key, Shelf.of_samples(), on.outside_change: catch_up())
 live last_opened = storage.slot("last-opened", 0)
 live shows_inches = storage.slot("shows-inches", false)
 live shows_trimming = storage.slot("shows-trimming", false)
-live other_tabs = storage.watch("shelf", on.outside_change: look_for_damage())
-
-// Each shelf that was saved and couldn't be read.
-pub var damaged = find_damaged()
 
 pub live all_sheets = @stored.value
 pub var open_id = @all_sheets.find_or_first(@last_opened.value).id
@@ -87,36 +79,6 @@ pub fn open(id: Int) {
 
 // The sheet that's open may have been deleted, or changed in another tab.
 fn catch_up() { open(@open_id) }
-
-// A shelf that can't be read stays where it is until the next save, which moves it to one of these.
-fn unread_keys() -> List<Text> {
-  Storage.keys(:local).filter(it => it.starts_with("shelf.unread"))
-}
-
-fn find_damaged() -> List<Text> {
-  var keys = unread_keys()
-  if @stored.is_unreadable { keys.push("shelf") }
-  keys.filter_map(it => Storage.get(:local, it))
-}
-
-// The slot may not have heard of the change yet.
-fn look_for_damage() {
-  @stored.read_again()
-  @damaged = find_damaged()
-}
-
-pub fn discard_damaged() {
-  for name in unread_keys() { _ = Storage.set(:local, name, none) }
-
-  // The slot won't save a value that hasn't changed, so a damaged shelf is replaced here. If
-  // there's no room for that, it's just removed.
-  @stored.read_again()
-  if @stored.is_unreadable and not Storage.set(:local, "shelf", json.encode(@all_sheets)) {
-    _ = Storage.set(:local, "shelf", none)
-  }
-
-  look_for_damage()
-}
 
 pub fn add_sheet(text: Str, good_text: Text? = none) {
   open(@stored.change(it => it.add(text, good_text else text)))
@@ -184,46 +146,6 @@ fn show(text: Str) {
 
   saved = as_saved()
   @stored.change(it => it.put(saved))
-}
-
-pub fn adjust(line: Int, value: Str) { keep_writing(edits.with_value(@draft.text, line, value)) }
-
-pub fn add_entry(section: Section, name: Str, value: Str) {
-  write(edits.with_entry(@draft.text, section, name, value))
-  go_to_end_of(section)
-}
-
-pub fn add_part(section: Section) {
-  write(with_part(@draft.text, section))
-  go_to_end_of(section)
-}
-
-fn go_to_end_of(section: Section) {
-  if @sheet.entries_in(section).last() is some(entry) { go_to_line(entry.line) }
-}
-
-pub fn switch_clay(stock: Stock) {
-  // That line is about to go, and the next one mustn't get its slider.
-  if @sheet.clay_entry(:leather_hard)?.line == @current_line { @current_line = 0 }
-  write(with_clay(@draft.text, stock))
-}
-
-pub fn ask_for(volume: Volume) {
-  entry = entry_that_gives_way(@sheet) else return
-  if @calculation.request is none {
-    toasts.show("The {entry.name} on line {entry.line} now follows the capacity.")
-  }
-
-  write(edits.with_value(@draft.text, entry.line, "to hold {@units.volume(volume)}"))
-  @current_line = entry.line
-}
-
-// Returns false, and leaves the sheet alone, if there's no fit.
-pub fn fit_to_ball(grams: Int) -> Bool {
-  entry = entry_that_gives_way(@sheet) else return false
-  write(with_ball(@draft.text, grams, @units) else return false)
-  @current_line = entry.line
-  true
 }
 
 pub fn choose_units(chosen: Units) { @shows_inches.set(chosen is :imperial) }

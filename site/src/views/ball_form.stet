@@ -1,4 +1,5 @@
 // Sizes the pot for a ball that's already been weighed out.
+import ../commands
 import ../desk
 import ../rules/units { Units }
 import ../rules/weight { read_grams }
@@ -34,7 +35,7 @@ pub view BallForm() {
     @is_typing = false
     @refusal = match read_grams(@weight) {
       none => :unreadable
-      some(grams) => if desk.fit_to_ball(grams) { none } else { :no_pot }
+      some(grams) => if commands.fit_to_ball(grams) { none } else { :no_pot }
     }
 
     if @refusal is not none { Window.scroll_into_view("ball-refusal") }

@@ -1,6 +1,7 @@
 // What the same fired pot would take in each of the page's clays.
 import fields
 import extra/data_table { column }
+import ../commands
 import ../desk
 import ../rules/clay { Stock }
 import ../rules/measures { Measure }
@@ -51,7 +52,7 @@ pub view ClayTable(plan: Plan) {
 view ClayName(stock: Stock, is_used: Bool) {
   <span class="clay-name" class.in-use={is_used}>
     <span class="swatch clay-{stock.name}"></span>
-    <button class="link" aria-label="Use {stock.title}" on.click={desk.switch_clay(stock)}>
+    <button class="link" aria-label="Use {stock.title}" on.click={commands.switch_clay(stock)}>
       {stock.title}
     </button>
     <small class="muted">

@@ -1,5 +1,6 @@
 // The things that a potter most often tries: another capacity, another ball and another clay.
 import icons { Icon }
+import ../commands
 import ../desk
 import ../rules/batch { Batch }
 import ../rules/clay { Clay, Stock }
@@ -21,10 +22,10 @@ view CapacityStepper() {
 
   <div class="group" role="group" aria-label="Capacity">
     <span class="name">"Capacity"</span>
-    <button class="small" disabled={@less is none} on.click={desk.ask_for(@less else return)}>
+    <button class="small" disabled={@less is none} on.click={commands.ask_for(@less else return)}>
       <Icon name={icons.minus}/>"A little less"
     </button>
-    <button class="small" disabled={@more is none} on.click={desk.ask_for(@more else return)}>
+    <button class="small" disabled={@more is none} on.click={commands.ask_for(@more else return)}>
       <Icon name={icons.plus}/>"A little more"
     </button>
   </div>
@@ -42,7 +43,7 @@ view ClayPicker() {
         aria-label={stock.title}
         aria-pressed={@chosen?.is_stock(stock) else false}
         data-tip="{stock.title}, which shrinks {percent(stock.shrinkage)}"
-        on.click={desk.switch_clay(stock)}
+        on.click={commands.switch_clay(stock)}
       >
         <span class="swatch clay-{stock.name}"></span>
         {percent(stock.shrinkage)}

@@ -1,5 +1,6 @@
 // The tray under the sheet, which adjusts and explains the current line.
 import icons { Icon }
+import ../commands
 import ../desk
 import ../rules/dial { Dial }
 import ../rules/offers { additions }
@@ -64,7 +65,9 @@ view Sources(line: Int) {
 view MissingParts() {
   <div class="additions">
     for section in Section.all if section.is_optional() and not desk.sheet.headings.has(section) {
-      <button class="small" on.click={desk.add_part(section)}>"Give it a {section.name}"</button>
+      <button class="small" on.click={commands.add_part(section)}>
+        "Give it a {section.name}"
+      </button>
     }
   </div>
 }
@@ -90,7 +93,7 @@ view Slider(entry: Entry, dial: Dial) {
     if @hold?.value != entry.value { @hold = none }
   }
 
-  fn turn_to(notches: Int) { desk.adjust(entry.line, dial.turned_to(notches)) }
+  fn turn_to(notches: Int) { commands.adjust(entry.line, dial.turned_to(notches)) }
 
   <button
     class="small icon"
@@ -128,7 +131,7 @@ view Additions(section: Section) {
         <button
           class="small"
           aria-label="Add {name}"
-          on.click={desk.add_entry(section, name, example)}
+          on.click={commands.add_entry(section, name, example)}
         >
           {name}
         </button>
