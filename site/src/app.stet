@@ -5,6 +5,7 @@ import widgets/toasts
 import widgets/tooltips
 import ./desk
 import ./files
+import ./undo_keys
 import ./views/damage_notice { DamageNotice }
 import ./views/editor { Editor }
 import ./views/explainer { Explainer }
@@ -33,31 +34,11 @@ task follow_window {
   }
 }
 
-// The field's own Undo knows nothing of what the buttons have changed, so the page takes its keys.
-fn undo_by_key(press: KeyEvent) {
-  if press.alt or not (press.ctrl or press.meta) { return }
-  match (press.key.lower_ascii(), press.shift) {
-    ("z", false) => desk.step_back()
-    ("z", true) | ("y", false) => desk.step_forward()
-    else => return
-  }
-
-  press.prevent_default()
-}
-
-// The browser has one Undo for all of a page's fields. When the one that has the focus has no more
-// typing to take back, its keys or its menu would go on to another's.
-fn refuse_stray_undo(event: Event) {
-  change = event.as<InputEvent>() else return
-  is_stray = change.target?.as<Element>()?.id != document.active_element?.id
-  if is_stray and change.input_type is "historyUndo" | "historyRedo" { change.prevent_default() }
-}
-
 view Page() {
   <div
     class="app"
-    on.keydown={undo_by_key(event)}
-    on.beforeinput={refuse_stray_undo(browser.event_of(event.handle) else return)}
+    on.keydown={undo_keys.give_to_sheet(event)}
+    on.beforeinput={undo_keys.refuse_stray_undo(browser.event_of(event.handle) else return)}
     on.drop={for file in event.files { files.open_sheet(file) }}
   >
     <Masthead/>

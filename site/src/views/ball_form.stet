@@ -3,15 +3,13 @@ import ../commands
 import ../desk
 import ../rules/units { Units }
 import ../rules/weight { read_grams }
+import ../undo_keys
 
 type Refusal = unreadable | no_pot
 
 // These outlast the view, which starts over with each sheet and when a tablet is turned.
 var weight = ""
 var refusal: Refusal? = none
-
-// Until a weight has been tried, the Undo keys are for the typing of it, and not for the sheet.
-var is_typing = false
 
 task forget_refusal {
   restart on desk.open_id, desk.draft.text
@@ -32,7 +30,7 @@ fn example(units: Units) -> Text { units.either("600 g", "1 lb 4 oz") }
 pub view BallForm() {
   fn fit() {
     if desk.is_stale { return }
-    @is_typing = false
+    undo_keys.note_weight_tried()
     @refusal = match read_grams(@weight) {
       none => :unreadable
       some(grams) => if commands.fit_to_ball(grams) { none } else { :no_pot }
@@ -53,9 +51,9 @@ pub view BallForm() {
       value={edit @weight}
       on.input={
         @refusal = none
-        @is_typing = true
+        undo_keys.note_weight_typed()
       }
-      on.keydown={if @is_typing and (event.ctrl or event.meta) { event.stop_propagation() }}
+      on.keydown={undo_keys.keep_for_weight(event)}
     />
     <button class="small" disabled={desk.is_stale}>"Fit the pot"</button>
     <p id="ball-refusal" role="status">
