@@ -1,8 +1,6 @@
 import test_tabs { css, open_tab }
-import ./reading {
-  cup, cylinder, titled_cup, drawn_size, drawn_volume, margin, only_text, open_sheet, problems,
-  retype, tumbler, with_gallery,
-}
+import ./testing/page { drawn_size, drawn_volume, margin, only_text, open_sheet, problems, retype }
+import ./testing/sheets { cup, test_jar, titled_cup, tumbler, with_gallery }
 
 with test_tabs
 
@@ -17,7 +15,7 @@ test "the page opens on a jar that holds what its sheet asks for" {
 }
 
 test "every figure for a cylinder agrees with the arithmetic" {
-  tab = open_sheet(cylinder)
+  tab = open_sheet(test_jar)
   expect only_text(tab, "h1") == "Test jar"
   expect only_text(tab, ".summary")
     == "Throw it 14.0 cm tall in your clay. It shrinks 20%, and leaves the kiln at 11.2 cm."
@@ -40,7 +38,7 @@ test "every figure for a cylinder agrees with the arithmetic" {
 }
 
 test "the drawing is true to its scale bar" {
-  tab = open_sheet(cylinder)
+  tab = open_sheet(test_jar)
   expect drawn_size(tab, ".body .fired") == "8.8 × 11.2"
   expect drawn_size(tab, ".body .wet") == "11.0 × 14.0"
   expect drawn_size(tab, ".contents") == "8.0 × 10.8"
@@ -64,14 +62,14 @@ test "a negative size of one's own has its half rounded away from zero" {
 }
 
 test "the lid follows the opening" {
-  tab = open_sheet(cylinder)
+  tab = open_sheet(test_jar)
   retype(tab, "opening = 8 cm", "opening = 10 cm")
   expect margin(tab, 12) == ["11.6 cm", "14.5 cm"]
   expect drawn_size(tab, ".lid .fired") == "11.6 × 0.4"
 }
 
 test "an impossible wall is marked at its line, and the last good drawing stays" {
-  tab = open_sheet(cylinder)
+  tab = open_sheet(test_jar)
   retype(
     tab,
     "11.2 cm\nbase = rim opening + 2 * wall\nwall = 4 mm",
@@ -87,7 +85,7 @@ test "an impossible wall is marked at its line, and the last good drawing stays"
 }
 
 test "a circle is marked at each of its lines, and there's a way back" {
-  tab = open_sheet(cylinder)
+  tab = open_sheet(test_jar)
   retype(tab, "opening = 8 cm", "opening = lid width")
   expect tab.count(css("li.problem")) == 2
   expect margin(tab, 10) == ["circular"] and margin(tab, 12) == ["circular"]
@@ -96,7 +94,7 @@ test "a circle is marked at each of its lines, and there's a way back" {
   tab.click("Line 10")
   expect tab.is_focused("Making sheet") and tab.count(css("#line-10.current")) == 1
   tab.click("Back to the last good sheet")
-  expect tab.value("Making sheet") == cylinder
+  expect tab.value("Making sheet") == test_jar
 }
 
 test "a lid that could slide off its ledge is marked, and the jar stays" {
@@ -142,7 +140,7 @@ test "a flange that would jam, or let its lid tip in, is marked" {
 }
 
 test "a misspelled name is pointed out" {
-  expect margin(open_sheet("{cylinder}\nnob = 2 cm"), 13) == ["not used by anything"]
+  expect margin(open_sheet("{test_jar}\nnob = 2 cm"), 13) == ["not used by anything"]
 }
 
 test "a phone shows the whole drawing above the sheet" {
@@ -155,7 +153,7 @@ test "a phone shows the whole drawing above the sheet" {
 }
 
 test "the margin's rows stay level with the sheet's lines" {
-  tab = open_sheet(cylinder + "\n".repeat(100))
+  tab = open_sheet(test_jar + "\n".repeat(100))
   (field, last) = (tab.bounding_box("Making sheet"), tab.bounding_box(css("#line-112")))
   expect 0.0 <= field.y + field.height - (last.y + last.height) <= 8.0
 }

@@ -1,13 +1,12 @@
 import json
 import test_tabs { BrowserTab, css, open_tab, role, wait }
-import ./reading {
-  cup, cylinder, drawn_size, margin, only_text, open_sheet, retype, tumbler, with_gallery,
-}
+import ./testing/page { drawn_size, margin, only_text, open_sheet, retype }
+import ./testing/sheets { cup, test_jar, tumbler, with_gallery }
 
 with test_tabs
 
 test "each sheet keeps its own text and drawing, through a reload" {
-  tab = open_sheet(cylinder)
+  tab = open_sheet(test_jar)
   retype(tab, "wall = 4 mm", "wall = 0 mm")
   tab.click(role(:tab, "Noodle bowl"))
   tab.reload()
@@ -33,7 +32,7 @@ test "a sheet that was saved with a lid that has no play opens, and can be mende
 }
 
 test "a duplicate is changed without changing its original" {
-  tab = open_sheet(cylinder)
+  tab = open_sheet(test_jar)
   tab.click("More")
   tab.click("Duplicate this sheet")
   retype(tab, "Test jar", "Second jar")
@@ -44,12 +43,12 @@ test "a duplicate is changed without changing its original" {
 }
 
 test "a deleted sheet can be brought back, and the last one can't be deleted" {
-  tab = open_sheet(cylinder)
+  tab = open_sheet(test_jar)
   tab.click("More")
   tab.click("Delete this sheet")
   expect only_text(tab, "h1") == "Noodle bowl"
   tab.click("Bring it back")
-  expect tab.value("Making sheet") == cylinder and tab.texts(role(:tab))[0] == "Test jar"
+  expect tab.value("Making sheet") == test_jar and tab.texts(role(:tab))[0] == "Test jar"
 
   for _ in 0..3 {
     tab.click("More")
@@ -62,7 +61,7 @@ test "a deleted sheet can be brought back, and the last one can't be deleted" {
 
 test "two tabs share their sheets, and neither loses the other's work" {
   set_time_limit(120s)
-  first = open_sheet(cylinder)
+  first = open_sheet(test_jar)
   second = open_tab("/")
   retype(second, "11.2 cm", "12 cm")
   expect margin(first, 6) == ["12.0 cm", "15.0 cm"]
@@ -78,38 +77,38 @@ test "work goes on when the browser has no room to save it" {
   set_time_limit(120s)
   tab = open_tab("/")
   tab.set_storage_full(true)
-  tab.type("Making sheet", cylinder)
+  tab.type("Making sheet", test_jar)
   tab.click(role(:tab, "Noodle bowl"))
   tab.click(role(:tab, "Test jar"))
-  expect tab.value("Making sheet") == cylinder
+  expect tab.value("Making sheet") == test_jar
 }
 
 test "a burst of typing is one step to undo, and so is each button" {
-  tab = open_sheet(cylinder)
+  tab = open_sheet(test_jar)
   wait(2s)
   for key in ["+", "2", "m", "m"] { tab.press(key) }
   tab.click("Peat Black")
   tab.click("Peat Black")
 
   tab.click("Undo")
-  expect tab.value("Making sheet") == "{cylinder}+2mm"
+  expect tab.value("Making sheet") == "{test_jar}+2mm"
   tab.press_in("Making sheet", "ctrl+z")
-  expect tab.value("Making sheet") == cylinder and margin(tab, 12) == ["9.6 cm", "12.0 cm"]
+  expect tab.value("Making sheet") == test_jar and margin(tab, 12) == ["9.6 cm", "12.0 cm"]
   tab.click("Redo")
   expect margin(tab, 12) == ["9.8 cm", "12.3 cm"]
 }
 
 test "an undo leaves the caret where the change was" {
-  tab = open_sheet(cylinder)
+  tab = open_sheet(test_jar)
   wait(2s)
   retype(tab, "pots = 10", "pots = 25")
   tab.press("ctrl+z")
   tab.press("0")
-  expect tab.value("Making sheet") == cylinder.replace("pots = 10", "pots = 100")
+  expect tab.value("Making sheet") == test_jar.replace("pots = 10", "pots = 100")
 }
 
 test "one sheet's changes can't be undone into another" {
-  tab = open_sheet(cylinder)
+  tab = open_sheet(test_jar)
   expect tab.is_enabled("Undo")
   tab.click(role(:tab, "Tea caddy"))
   tab.press("ctrl+z")
@@ -117,10 +116,10 @@ test "one sheet's changes can't be undone into another" {
 }
 
 test "figures can be shown in inches, which leaves the sheet as it's written" {
-  tab = open_sheet(cylinder)
+  tab = open_sheet(test_jar)
   tab.click("inches")
   tab.reload()
-  expect margin(tab, 10) == ["3 5/32 in", "3 15/16 in"] and tab.value("Making sheet") == cylinder
+  expect margin(tab, 10) == ["3 5/32 in", "3 15/16 in"] and tab.value("Making sheet") == test_jar
   expect only_text(tab, ".capacity .amount") == "18.4 fl oz" and tab.is_visible("about 1 lb 7 oz")
   expect drawn_size(tab, ".body .wet") == "4.3 × 5.5"
   tab.click("A little more")
@@ -128,7 +127,7 @@ test "figures can be shown in inches, which leaves the sheet as it's written" {
 }
 
 test "a clay of one's own can be got back after a look at another sheet" {
-  own = cylinder.replace("20%", "13.7%\nname = Ditch Blue")
+  own = test_jar.replace("20%", "13.7%\nname = Ditch Blue")
   tab = open_sheet(own)
   tab.click("Peat Black")
   tab.click(role(:tab, "Tea caddy"))
@@ -156,10 +155,10 @@ test "a clay of one's own is left in a note, which outlasts a reload" {
     == tumbler.replace("Harbor Buff", "Peat Black\nshrinkage = 14%\n{note}")
 }
 
-type Errand = look_at_another | start_another | duplicate_it | delete_it
+type Departure = look_at_another | start_another | duplicate_it | delete_it
 
-fn leave_and_come_back(tab: BrowserTab, errand: Errand) {
-  presses: List<Text> = match errand {
+fn leave_and_come_back(tab: BrowserTab, departure: Departure) {
+  presses: List<Text> = match departure {
     :look_at_another => [role(:tab, "Tea caddy")]
     :start_another => ["New", role(:menuitem, "Plain beaker")]
     :duplicate_it => ["More", "Duplicate this sheet"]
@@ -172,8 +171,8 @@ fn leave_and_come_back(tab: BrowserTab, errand: Errand) {
 
 test "however a sheet is left, each of its versions can be got back" {
   set_time_limit(120s)
-  errand = each(Errand.look_at_another, :start_another, :duplicate_it, :delete_it)
-  tab = open_sheet(cylinder)
+  departure = each(Departure.look_at_another, :start_another, :duplicate_it, :delete_it)
+  tab = open_sheet(test_jar)
   wait(2s)
   retype(tab, "wall = 4 mm", "wall = 4\n# A note that's only in this version.")
   var versions: List<Text> = [tab.value("Making sheet")]
@@ -183,7 +182,7 @@ test "however a sheet is left, each of its versions can be got back" {
   }
 
   tab.click("Undo")
-  leave_and_come_back(tab, errand)
+  leave_and_come_back(tab, departure)
   expect tab.is_enabled("Redo")
   tab.click("Redo")
   for version in reverse versions {
@@ -194,7 +193,7 @@ test "however a sheet is left, each of its versions can be got back" {
 
 test "Undo never erases what another tab has written, whether or not its sheet is open here" {
   set_time_limit(120s)
-  first = open_sheet(cylinder)
+  first = open_sheet(test_jar)
   second = open_tab("/")
   first.click(role(:tab, each("Test jar", "Tea caddy")))
   retype(second, "11.2 cm", "12 cm")

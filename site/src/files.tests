@@ -1,11 +1,13 @@
 import test_tabs { BrowserTab, css, open_tab }
-import ./reading { titled_cup, cylinder, margin, number_in, only_text, retype }
+import ./testing/figures { number_in }
+import ./testing/page { margin, only_text, open_sheet, retype }
+import ./testing/sheets { test_jar, titled_cup }
 
 with test_tabs
 
 test "a sheet that's downloaded can be opened in another browser" {
   set_time_limit(120s)
-  first = reading.open_sheet(cylinder)
+  first = open_sheet(test_jar)
   first.click("More")
   first.click("Download this sheet")
   file = first.downloads()[0]
@@ -14,7 +16,7 @@ test "a sheet that's downloaded can be opened in another browser" {
   second = open_tab("/", browser: "studio")
   second.add_file(file.name, "text/plain", "\u{feff}{file.text().replace("\n", "\r\n")}")
   second.drop_files("Making sheet", [file.name])
-  expect second.value("Making sheet") == cylinder and margin(second, 6) == ["11.2 cm", "14.0 cm"]
+  expect second.value("Making sheet") == test_jar and margin(second, 6) == ["11.2 cm", "14.0 cm"]
 }
 
 test "a file that isn't a sheet gets a sentence, and no drawing" {
@@ -27,7 +29,7 @@ test "a file that isn't a sheet gets a sentence, and no drawing" {
 }
 
 test "the template is the wet pot at its real size" {
-  tab = reading.open_sheet(cylinder.replace("Test jar", "Salt & <pepper>"))
+  tab = open_sheet(test_jar.replace("Test jar", "Salt & <pepper>"))
   tab.click("More")
   tab.click("Download a full-size template")
   svg = tab.downloads()[0].text()
@@ -39,7 +41,7 @@ test "the template is the wet pot at its real size" {
 }
 
 test "the template follows the stage, and says which it's for" {
-  tab = reading.open_sheet(titled_cup)
+  tab = open_sheet(titled_cup)
   for stage in ["Throwing", "Trimming"] {
     for target in [stage, "More", "Download a full-size template"] { tab.click(target) }
   }
@@ -55,7 +57,7 @@ test "the template follows the stage, and says which it's for" {
 }
 
 test "a template isn't called estimated once its clay has been measured at leather hard" {
-  tab = reading.open_sheet(titled_cup.replace("[body]", "leather hard = 6%\n[body]"))
+  tab = open_sheet(titled_cup.replace("[body]", "leather hard = 6%\n[body]"))
   for target in ["Trimming", "More", "Download a full-size template"] { tab.click(target) }
   expect tab.downloads()[0].text().contains(">Trimming: Cup, leather hard in Harbor Buff<")
 }
@@ -142,7 +144,7 @@ test "a notice that's dismissed at once stays away, whether or not there's room 
 
 test "a notice comes to every open tab, and dismissing it in one loses no sheet" {
   set_time_limit(180s)
-  first = reading.open_sheet(cylinder)
+  first = open_sheet(test_jar)
   second = open_tab("/")
   first.store(:local, "shelf", "torn")
   if each(false, true) { first.click("Peat Black") }

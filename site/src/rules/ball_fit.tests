@@ -1,25 +1,14 @@
 import random
-import ../reading { cup }
+import ../testing/sheets { changed_lines, cup, thin_lipped_caddy }
 import ./clay { Stock }
 import ./clay_switch { with_clay }
-import ./plan { Plan, thin_lipped_caddy }
+import ./plan { Plan }
 import ./samples { Sample }
 import ./sheet { lines_of }
 import ./units { cm, mm }
 
 fn fitted_plan(text: Str, grams: Int) -> Plan? {
   Plan(Sheet.read(try with_ball(text, grams, :metric)))
-}
-
-pub fn changed_lines(before: Str, after: Str) -> List<Text> {
-  (old_lines, new_lines) = (lines_of(before), lines_of(after))
-  expect old_lines.size == new_lines.size
-  var changed = List<Text>()
-  for at, line in new_lines {
-    if line != old_lines[at] { changed.push(line) }
-  }
-
-  changed
 }
 
 test "the cup is as tall as its ball allows" {

@@ -1,20 +1,16 @@
 import random
+import ../testing/shapes { distance, distance_to, sizes_from_mm }
 import ./checks { conflicts }
-import ./clearance { distance, distance_to }
 import ./profile { highest, lowest, widest }
 
-pub fn in_mm(sizes: [(Measure, Int)]) -> Sizes {
-  Sizes { given: Map.of(sizes, ((measure, size)) => (measure, size * units.mm)) }
-}
-
 test "a cylinder holds πr²h, and its clay is the difference of two" {
-  body = Body(in_mm([(:height, 105), (:base, 110), (:wall, 5), (:opening, 100)]))
+  body = Body(sizes_from_mm([(:height, 105), (:base, 110), (:wall, 5), (:opening, 100)]))
   expect body.capacity() == 785_398
   expect volume(body.section()) == 212_450
 }
 
 test "a pot with a gallery is filled only to its seat, and a foot lifts its floor" {
-  body = Body(in_mm([
+  body = Body(sizes_from_mm([
     (:height, 125), (:base, 110), (:wall, 5), (:opening, 100), (:seat, 10), (:foot_width, 90),
     (:foot_height, 10),
   ]))
@@ -25,14 +21,14 @@ test "a pot with a gallery is filled only to its seat, and a foot lifts its floo
 test "a wall that leans keeps its thickness, measured square to its surface" {
   // This cone leans at 45 degrees up to its lip, which is upright for 2.08 mm. A level cut through
   // it is √2 times 5 mm, rounded up.
-  var sizes = in_mm([(:base, 60), (:wall, 5), (:opening, 250), (:curve, 0)])
+  var sizes = sizes_from_mm([(:base, 60), (:wall, 5), (:opening, 250), (:curve, 0)])
   sizes.given[:height] = 10_208
   leaning = Body(sizes).levels.filter(level => level.height <= 10_000)
   expect leaning.size > 50 and leaning.all(level => level.outside - level.inside == 1415)
 }
 
 test "the section has the sizes that were asked for" (height: u8, belly: u8, opening: u8) {
-  sizes = in_mm([
+  sizes = sizes_from_mm([
     (:height, 40 + Int(height)),
     (:base, 50),
     (:belly, 300 + Int(belly)),
@@ -51,7 +47,7 @@ test "the section has the sizes that were asked for" (height: u8, belly: u8, ope
 }
 
 test "a wall that meets itself at a waist is refused" {
-  sizes = in_mm([(:height, 100), (:base, 90), (:belly, 30), (:wall, 16), (:opening, 60)])
+  sizes = sizes_from_mm([(:height, 100), (:base, 90), (:belly, 30), (:wall, 16), (:opening, 60)])
   expect Body(sizes) fails Flaw { measure: :wall, fault: :wall, .. }
 }
 
@@ -69,7 +65,7 @@ fn thinnest(sizes: Sizes) -> F64 {
 }
 
 fn curved(sizes: [(Measure, Int)], percent: Int) -> Sizes {
-  var made = in_mm(sizes)
+  var made = sizes_from_mm(sizes)
   made.given[:curve] = 10 * percent
   made
 }

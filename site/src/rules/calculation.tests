@@ -6,7 +6,7 @@ fn millimeters(text: Str, tried: Length? = none) -> List<F64?> {
   calculate(text).answers(tried).values.map(value => value.map(found => found.amount / 100.0))
 }
 
-fn problems(text: Str) -> List<Problem> { calculate(text).answers(none).problems }
+fn problems_of_formulas(text: Str) -> List<Problem> { calculate(text).answers(none).problems }
 
 test "the lid follows the opening, wherever each is written" {
   text = "[lid]\nwidth = rim opening - play\nplay = 2 mm\n[rim]\nopening = 8 cm"
@@ -17,24 +17,26 @@ test "the lid follows the opening, wherever each is written" {
 test "a name in the same section comes before one elsewhere" {
   text = "[body]\nheight = 9 cm\nwall = 4 mm\n[foot]\nheight = 6 mm\nring = height + wall"
   expect millimeters(text) == [90.0, 4.0, 6.0, 10.0]
-  expect problems("{text}\n[rim]\nneck = height / 9").map(problem => problem.message.words(:metric))
+  expect problems_of_formulas("{text}\n[rim]\nneck = height / 9")
+      .map(problem => problem.message.words(:metric))
     == ["Say which height: “body height” or “foot height”."]
 }
 
 test "what follows a measurement that says “to hold” waits for its length" {
   text = "[body]\nheight = to hold 1 l\nbase = height / 2"
-  expect millimeters(text) == [none, none] and problems(text).is_empty()
+  expect millimeters(text) == [none, none] and problems_of_formulas(text).is_empty()
   expect millimeters(text, tried: 9000) == [90.0, 45.0]
 }
 
 test "each line of a circle is marked, and a line that only waits for it isn't" {
-  found = problems("[rim]\nopening = lid width\n[lid]\nwidth = opening\nknob = width / 4")
+  found =
+    problems_of_formulas("[rim]\nopening = lid width\n[lid]\nwidth = opening\nknob = width / 4")
   expect found.map(problem => (problem.line, problem.fault)) == [(2, :circular), (4, :circular)]
   expect found[0].message.words(:metric).contains("rim opening → lid width → rim opening")
 }
 
 test "a fired measurement can't name the clay" {
-  found = problems(
+  found = problems_of_formulas(
     "[clay]\nshrinkage = 12%\n[body]\nheight = 90 cm * {each("shrinkage", "leather hard")}"
   )
   expect found is [Problem { line: 4, fault: :unknown, .. }]
@@ -42,7 +44,7 @@ test "a fired measurement can't name the clay" {
 }
 
 test "only one measurement can ask for a capacity" {
-  expect problems("[body]\nheight = to hold 1 l\nbase = to hold 2 l")
+  expect problems_of_formulas("[body]\nheight = to hold 1 l\nbase = to hold 2 l")
     is [Problem { line: 3, fault: :repeated, .. }]
 }
 

@@ -1,12 +1,11 @@
+import ../testing/figures { lengths_in }
+import ../testing/sheets { problems_in }
 import ./measures { Measure }
-import ./plan { Plan }
 import ./samples { Sample }
-import ./sheet { Sheet }
-import ./units { Length, lengths_in }
+import ./units { Length }
 
 fn messages(text: Str, shown: Units) -> List<Text> {
-  _ = Plan(Sheet.read(text)) catch found { return found.all.map(it => "{it.message.words(shown)}") }
-  []
+  problems_in(text).map(it => "{it.message.words(shown)}")
 }
 
 // The millimeters in the one message that a cylinder gets, once it's given some other sizes.
@@ -16,13 +15,13 @@ fn figures(shown: Units, others: [(Measure, Length)]) -> List<F64> {
   ]
   lines = Map
     .of(plain + others, pair => pair)
-    .map((measure, size) => "[{measure.section.name}]\n{measure.title} = {in_mm(size)} mm\n")
+    .map((measure, size) => "[{measure.section.name}]\n{measure.title} = {to_mm(size)} mm\n")
   [message] = messages("[clay]\nshrinkage = 12%\n{lines.join("")}", shown)
     else panic("there isn't just one message")
   lengths_in(message)
 }
 
-fn in_mm(length: Length) -> F64 { F64(length) / 100.0 }
+fn to_mm(length: Length) -> F64 { F64(length) / 100.0 }
 
 // A limit may be on either side of where figures get coarser, and is missed by under a millimeter.
 type Limit = Int where 1500 <= it <= 2900
@@ -48,7 +47,7 @@ test "a size reads as beyond another that limits it" (limit: Limit, miss: Miss, 
   expect 2.0 * wall[0] >= wall[1]
 
   // These give only the limit, to be compared with the line that's marked.
-  written = in_mm(over)
+  written = to_mm(over)
   expect figures(shown, [(:base, limit), (:foot_width, over), (:foot_height, 500)])[0] < written
   expect figures(shown, [(:height, limit), (:foot_width, 9000), (:foot_height, over)])[0] < written
   expect figures(shown, [(:height, limit), (each(Measure.seat, :neck), over - 500)])[0] < written
@@ -73,7 +72,7 @@ test "a lid reads as not fitting, and is told how much it needs" (
   expect [wide, tight, tipping, narrow, flange].all(it => (it[2] - 1.0).abs() < 0.005)
 
   solid = figures(shown, [(:lid_width, 9000), (:lid_thickness, limit), (:flange, 2 * limit - miss)])
-  expect 2.0 * solid[0] >= in_mm(2 * limit - miss)
+  expect 2.0 * solid[0] >= to_mm(2 * limit - miss)
 }
 
 fn has_metric_figure(message: Str) -> Bool {

@@ -1,5 +1,7 @@
 import math { pi }
 import random
+import ../testing/figures { grams_in }
+import ../testing/sheets { dish, marks, thin_lipped_caddy }
 import ./clay { Shrinkage, Stock }
 import ./clay_switch { with_clay }
 import ./edits { with_value }
@@ -7,15 +9,10 @@ import ./giving_way { entry_that_gives_way }
 import ./problem { Fault }
 import ./profile { highest, widest }
 import ./samples { Sample }
-import ./units { grams_in }
 
-const cylinder =
+// A cylinder's sheet, up to the heading of its clay. What's added starts on line 8.
+const up_to_clay =
   "[body]\nheight = 105 mm\nbase = 11 cm\nwall = 5 mm\n[rim]\nopening = 10 cm\n[clay]\n"
-
-fn marks(text: Str) -> List<(Int, Fault)> {
-  _ = Plan(Sheet.read(text)) catch problems { return problems.all.map(it => (it.line, it.fault)) }
-  []
-}
 
 test "every sample can be made" {
   for sample in Sample.all {
@@ -25,7 +22,8 @@ test "every sample can be made" {
 
 test "a potter's own clay gives the wet sizes and the weights" {
   // The 212.45 ml of fired clay is 414.9 ml wet. That weighs 788.4 g, and 10% more is 867.2 g.
-  plan = Plan(Sheet.read("{cylinder}name = Ditch Blue\nshrinkage = 20%\ntrimming = 10%\npots = 3"))
+  plan =
+    Plan(Sheet.read("{up_to_clay}name = Ditch Blue\nshrinkage = 20%\ntrimming = 10%\npots = 3"))
   expect (plan.fired(:opening), plan.clay.wet(plan.fired(:opening))) == (10_000, 12_500)
   expect (plan.body_ball(), plan.lid_ball(), plan.order_weight(:metric).count) == (870, 0, 2610)
 }
@@ -42,7 +40,7 @@ test "as they're written, an order's clay is just enough for its balls" (
 }
 
 test "a shrinkage that's written down overrides a stock clay's" {
-  expect Plan(Sheet.read("{cylinder}shrinkage = 13.5%\nname = peat black")).clay
+  expect Plan(Sheet.read("{up_to_clay}shrinkage = 13.5%\nname = peat black")).clay
     == Clay { name: "Peat Black", shrinkage: 135, density: 1920 }
 }
 
@@ -54,23 +52,23 @@ test "each stock clay is planned with its own figures" {
     ("Peat Black", 140, 1920),
     ("Moon Porcelain", 170, 1820),
   )
-  clay = Plan(Sheet.read("{cylinder}name = {name}")).clay
+  clay = Plan(Sheet.read("{up_to_clay}name = {name}")).clay
   expect clay.name == name and clay.shrinkage == shrinkage and clay.density == density
 }
 
 test "every shrinkage is read as it's written" {
   for tenths in 0..=300 {
-    expect Plan(Sheet.read("{cylinder}shrinkage = {tenths / 10}.{tenths % 10}%")).clay.shrinkage
+    expect Plan(Sheet.read("{up_to_clay}shrinkage = {tenths / 10}.{tenths % 10}%")).clay.shrinkage
       == tenths
   }
 }
 
 test "mistakes about the clay are marked" {
-  expect marks(cylinder) == [(7, :missing)]
-  expect marks("{cylinder}name = Ditch Blue") == [(8, :missing)]
-  expect marks("{cylinder}shrinkage = {each("31%", "100%")}") == [(8, :size)]
-  expect marks("{cylinder}shrinkage = {each("12", "-5%", "")}") == [(8, :unreadable)]
-  expect marks("{cylinder}shrinkage = 9%\npots = 0\ncolor = red") == [(9, :size), (10, :unknown)]
+  expect marks(up_to_clay) == [(7, :missing)]
+  expect marks("{up_to_clay}name = Ditch Blue") == [(8, :missing)]
+  expect marks("{up_to_clay}shrinkage = {each("31%", "100%")}") == [(8, :size)]
+  expect marks("{up_to_clay}shrinkage = {each("12", "-5%", "")}") == [(8, :unreadable)]
+  expect marks("{up_to_clay}shrinkage = 9%\npots = 0\ncolor = red") == [(9, :size), (10, :unknown)]
 }
 
 test "leather hard can be up to the shrinkage, whichever is written first" (
@@ -79,7 +77,8 @@ test "leather hard can be up to the shrinkage, whichever is written first" (
 ) {
   (limit, measured) =
     ("shrinkage = {F64(shrinkage) / 10.0}%", "leather hard = {F64(drying) / 10.0}%")
-  (text, line) = each(("{cylinder}{limit}\n{measured}", 9), ("{cylinder}{measured}\n{limit}", 8))
+  (text, line) =
+    each(("{up_to_clay}{limit}\n{measured}", 9), ("{up_to_clay}{measured}\n{limit}", 8))
   if drying <= shrinkage {
     expect Plan(Sheet.read(text)).clay.measured_drying == drying
   } else {
@@ -89,12 +88,12 @@ test "leather hard can be up to the shrinkage, whichever is written first" (
 
 test "leather hard is taken to the nearest tenth of a percent" {
   (written, drying) = each(("0%", 0), ("5.54%", 55), ("5.55 %", 56), ("12%", 120), ("12.04%", 120))
-  text = "{cylinder}name = Harbor Buff\nLeather  Hard = {written}"
+  text = "{up_to_clay}name = Harbor Buff\nLeather  Hard = {written}"
   expect Plan(Sheet.read(text)).clay.drying() == drying
 }
 
 test "a mistake in leather hard is marked at that line alone" {
-  buff = "{cylinder}name = Harbor Buff\n"
+  buff = "{up_to_clay}name = Harbor Buff\n"
   expect marks("{buff}leather hard = {each("12.1%", "31%")}") == [(9, :size)]
   expect marks("{buff}leather hard = {each("-1%", "5", "5 mm", "")}") == [(9, :unreadable)]
   expect marks("{buff}leather_hard = 5%") == [(9, :unknown)]
@@ -103,9 +102,9 @@ test "a mistake in leather hard is marked at that line alone" {
 
 test "leather hard isn't blamed for a shrinkage that's marked or missing" {
   name = each("", "name = Gritstone Raku")
-  expect marks("{cylinder}shrinkage = 40%\nleather hard = {each(6, 9)}%\n{name}") == [(8, :size)]
-  expect marks("{cylinder}name = Yard clay\nleather hard = 6%") == [(8, :missing)]
-  expect marks("{cylinder}shrinkage = 40%\nleather hard = 6") == [(8, :size), (9, :unreadable)]
+  expect marks("{up_to_clay}shrinkage = 40%\nleather hard = {each(6, 9)}%\n{name}") == [(8, :size)]
+  expect marks("{up_to_clay}name = Yard clay\nleather hard = 6%") == [(8, :missing)]
+  expect marks("{up_to_clay}shrinkage = 40%\nleather hard = 6") == [(8, :size), (9, :unreadable)]
 }
 
 test "a line that can't be read isn't also reported by the lines that need it" {
@@ -130,10 +129,6 @@ test "a flange with exactly a millimeter of play fits a rounded pot of any size"
   line = Sheet.read(text).entry_for(:height)?.line else panic("a sample has a height")
   expect marks(with_value(text, line, "{F64(8000 + Int(extra)) / 100.0} mm")) == []
 }
-
-// A tea caddy whose wall thins toward its lip. Its flange is on line 23.
-pub const thin_lipped_caddy =
-  Sample.caddy.text.replace("wall = 4 mm", "wall = 6 mm").replace("neck = 9 mm", "thickness = 3 mm")
 
 test "under a thin lip, a flange needs a millimeter of play and no more" {
   text = thin_lipped_caddy.replace("400 ml", "{each(300, 340, 350, 360, 370, 380, 390, 400)} ml")
@@ -214,7 +209,7 @@ fn linked_sheet(links: [(Name, Name)]) -> Text {
       + links.filter(link => link.0 == name).map(link => " + {link.1.name}").join("")
   })
 
-  "{cylinder}shrinkage = 10%\n[rim]\n{lines.join("\n")}"
+  "{up_to_clay}shrinkage = 10%\n[rim]\n{lines.join("\n")}"
 }
 
 fn leads_back(links: [(Name, Name)], start: Name) -> Bool {
@@ -247,10 +242,8 @@ test "however lines are linked, just the circles are marked, or else each has it
 }
 
 test "a circle through a line with an unknown name is marked at that name" {
-  expect marks("{cylinder}shrinkage = 10%\n[rim]\nash = elm\nelm = ash + oak") == [(11, :unknown)]
+  expect marks("{up_to_clay}shrinkage = 10%\n[rim]\nash = elm\nelm = ash + oak") == [(11, :unknown)]
 }
-
-pub const dish = "[clay]\nname = Harbor Buff\n[rim]\nopening = 19 cm\n[body]\nheight = 5 cm\nbase = 20 cm\nwall = 5 mm\n"
 
 test "a dish's ball has the whole disc that its foot is cut from" {
   text = "{dish}[foot]\nwidth = {each(20, 12)} cm\nheight = 1 cm\nring = 5 mm\n"

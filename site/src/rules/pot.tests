@@ -1,16 +1,16 @@
 import random
 import sim
-import ./clearance { distance, distance_to }
+import ../testing/shapes { distance, distance_to, sizes_from_mm }
 import ./measures { Measure }
 import ./profile { highest, lowest, rounded, volume, widest }
 
 // A cylinder with an opening of 100 mm, and some other sizes in millimeters.
 fn cylinder_sizes(others: [(Measure, Int)]) -> Sizes {
   plain: List<(Measure, Int)> = [(:height, 105), (:base, 110), (:wall, 5), (:opening, 100)]
-  Sizes { given: Map.of(plain + others, ((measure, size)) => (measure, size * 100)) }
+  sizes_from_mm(plain + others)
 }
 
-fn cylinder(others: [(Measure, Int)]) -> Pot { Pot(cylinder_sizes(others)) }
+fn cylinder_pot(others: [(Measure, Int)]) -> Pot { Pot(cylinder_sizes(others)) }
 
 fn blamed(others: [(Measure, Int)]) -> List<Measure> { flawed(cylinder_sizes(others)) }
 
@@ -20,12 +20,12 @@ fn flawed(sizes: Sizes) -> List<Measure> {
 }
 
 test "a flat lid is a disk" {
-  expect volume(cylinder([(:ledge, 5), (:seat, 6), (:lid_width, 99)]).lid_section()) == 38_488
-  expect cylinder([]).lid_section().is_empty()
+  expect volume(cylinder_pot([(:ledge, 5), (:seat, 6), (:lid_width, 99)]).lid_section()) == 38_488
+  expect cylinder_pot([]).lid_section().is_empty()
 }
 
 test "a lid has its flange, its dome and its knob" {
-  rings = cylinder([(:lid_width, 112), (:flange, 98), (:dome, 10), (:knob, 25)]).lid_section()
+  rings = cylinder_pot([(:lid_width, 112), (:flange, 98), (:dome, 10), (:knob, 25)]).lid_section()
   expect (lowest(rings), highest(rings), widest(rings)) == (-1000, 3300, 11_200)
   expect rings.has(Ring { height: -1000, width: 9800 })
 }
@@ -167,7 +167,7 @@ fn thinnest_of_dome(pot: Pot) -> F64 {
 }
 
 test "a tall dome on a narrow ledge keeps its thickness" {
-  expect thinnest_of_dome(cylinder([(:ledge, 2), (:seat, 6), (:lid_width, 99), (:dome, 40)]))
+  expect thinnest_of_dome(cylinder_pot([(:ledge, 2), (:seat, 6), (:lid_width, 99), (:dome, 40)]))
     >= 500.0
 }
 
@@ -209,7 +209,7 @@ test "a lid of any shape is accepted, and has the thickness that was asked for" 
 
 test "the thinnest lid keeps its millimeter, however steep its dome is" {
   thin: List<(Measure, Int)> = [(:ledge, 2), (:seat, 6), (:lid_width, 99), (:lid_thickness, 1)]
-  pot = cylinder(thin + [(Measure.dome, each(0, 10, 30, 100)), (Measure.knob, each(0, 20))])
+  pot = cylinder_pot(thin + [(Measure.dome, each(0, 10, 30, 100)), (Measure.knob, each(0, 20))])
   expect thinnest_of_dome(pot) >= 100.0
 }
 

@@ -1,5 +1,5 @@
+import ../testing/figures { lengths_in }
 import ./clay { Shrinkage }
-import ./units { lengths_in }
 
 test "a size that's just halfway between two steps goes up" {
   clay = Clay { name: "Test", shrinkage: 200, measured_drying: 0 }

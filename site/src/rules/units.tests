@@ -1,3 +1,5 @@
+import ../testing/figures { grams_in, lengths_in }
+
 test "a thin length is in millimeters, and a long one in centimeters" {
   expect Units.metric.length(568) == "5.7 mm"
   expect Units.metric.length(10 * mm) == "10 mm"
@@ -13,32 +15,6 @@ test "inches are the fractions on a ruler" {
   expect Units.imperial.length(inch - 1) == "1 in"
   expect Units.imperial.length(-635) == "-1/4 in"
 }
-
-// Each length that some words give, in millimeters.
-pub fn lengths_in(text: Str) -> List<F64> {
-  var found = List<F64>()
-  var count: F64? = none
-  for word in text.words() {
-    (top, bottom) = word.cut('/')
-    if top.to_float() is some(number) {
-      count = (count else 0.0) + number / (bottom?.to_float() else 1.0)
-    } else if count.take() is some(total) {
-      found.push(
-        total * match word.first_bytes(2) {
-          "mm" => 1.0
-          "cm" => 10.0
-          "in" => 25.4
-          else => panic("{word} isn't a unit of length")
-        }
-      )
-    }
-  }
-
-  // Rounding takes away only the error of floating point.
-  found.map(it => it.round_to(9))
-}
-
-expect lengths_in("0.975 in, 3 1/2 in and 8.0 cm.") == [24.765, 88.9, 80.0]
 
 test "a length is written as its reading, which is the nearest mark" (
   length: i16,
@@ -79,19 +55,6 @@ test "volumes and weights" {
 }
 
 test "a large ball isn't rounded down" { expect Units.metric.weight(2040) == "2.04 kg" }
-
-pub fn grams_in(shown: Str) -> F64 {
-  shown.words().list().chunks(2).list().sum(pair => {
-    count = pair[0].to_float() else panic("{shown} isn't a weight")
-    count * match pair[1] {
-      "g" => 1.0
-      "kg" => 1000.0
-      "oz" => 28.349523125
-      "lb" => 453.59237
-      else => panic("{shown} isn't a weight")
-    }
-  })
-}
 
 test "a weight that's shown is enough clay, and under an ounce too much" (tens: u16, shown: Units) {
   grams = 10 * Int(tens)

@@ -1,9 +1,10 @@
 import math { pi }
 import test_tabs { BrowserTab, css, open_tab, role }
-import ../reading {
-  cup, drawn_size, drawn_volume, number_in, only_text, open_sheet, problems, retype, with_gallery,
+import ../testing/figures { lengths_in, number_in }
+import ../testing/page {
+  drawn_size, drawn_volume, only_text, open_sheet, problems, retype, scale_of,
 }
-import ../rules/units { lengths_in }
+import ../testing/sheets { cup, test_jar, with_gallery }
 
 with test_tabs
 
@@ -12,14 +13,14 @@ fn jaw_gap(tab: BrowserTab, name: Str) -> Text {
   [left, right] = ["x1", "x2"].map(
     end => number_in(tab.attribute(css(".callout-{name} .span"), end) else "")
   ) else panic("a span has two ends")
-  "{((right - left) * reading.scale_of(tab)).to_fixed(1)} cm"
+  "{((right - left) * scale_of(tab)).to_fixed(1)} cm"
 }
 
 // How far above the ground a callout's jaws are drawn, in centimeters.
 fn jaw_height(tab: BrowserTab, name: Str) -> Text {
   ground = number_in((tab.attribute(css(".ground"), "d") else "").words().list()[2])
   jaws = number_in(tab.attribute(css(".callout-{name} .span"), "y1") else "")
-  ((ground - jaws) * reading.scale_of(tab)).to_fixed(2)
+  ((ground - jaws) * scale_of(tab)).to_fixed(2)
 }
 
 test "each caliper setting says, and spans, its wet width" {
@@ -81,7 +82,7 @@ test "the jar's ball is the wet clay that's drawn, and a quarter more" {
 }
 
 test "a plate's capacity is written clear of it" {
-  tab = open_sheet(reading.cylinder.replace("11.2 cm", "12 mm"))
+  tab = open_sheet(test_jar.replace("11.2 cm", "12 mm"))
   expect not tab.bounding_box(css(".capacity")).overlaps(tab.bounding_box(css(".body .wet")))
 }
 

@@ -1,8 +1,9 @@
 import random
 import test_tabs { BrowserTab, css, open_tab, role }
-import ../reading { cup, drawn_size, number_in, only_text, open_sheet, problems, retype }
-import ../rules/ball_fit { changed_lines }
 import ../rules/samples { Sample }
+import ../testing/figures { number_in }
+import ../testing/page { drawn_size, only_text, open_sheet, problems, retype }
+import ../testing/sheets { changed_lines, cup }
 
 with test_tabs
 

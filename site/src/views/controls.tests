@@ -1,12 +1,12 @@
 import test_tabs { css, open_tab }
-import ../reading {
-  cylinder, drawn_size, drawn_volume, margin, number_in, only_text, open_sheet, retype, titled_cup,
-}
+import ../testing/figures { number_in }
+import ../testing/page { drawn_size, drawn_volume, margin, only_text, open_sheet, retype }
+import ../testing/sheets { test_jar, titled_cup }
 
 with test_tabs
 
 test "another clay changes the wet figures, and no fired one" {
-  tab = open_sheet(cylinder)
+  tab = open_sheet(test_jar)
   fired = tab.texts(css(".margin .fired, .callout .fired, .capacity"))
   tab.click("Moon Porcelain")
 
@@ -34,7 +34,7 @@ test "a little more capacity redraws the jar and its lid, at the same scale" {
 }
 
 test "a sheet with a fixed height can be asked for less" {
-  tab = open_sheet(cylinder)
+  tab = open_sheet(test_jar)
   tab.click("A little less")
   expect tab.is_visible("The height on line 6 now follows the capacity.")
 
@@ -43,7 +43,7 @@ test "a sheet with a fixed height can be asked for less" {
 }
 
 test "a half-written request isn't overwritten, but one that's out of reach can be stepped back" {
-  tab = open_sheet(cylinder.replace("11.2 cm", "to hold 9"))
+  tab = open_sheet(test_jar.replace("11.2 cm", "to hold 9"))
   expect tab.is_disabled("A little more")
   retype(tab, "to hold 9", "to hold 11 l")
   expect margin(tab, 6) == ["out of reach"]
@@ -53,13 +53,13 @@ test "a half-written request isn't overwritten, but one that's out of reach can 
 
 test "a clay's button is pressed just when the figures are that clay's" {
   (shrinkage, pressed) = each(("17%", 1), ("12%", 0))
-  tab = open_sheet(cylinder.replace("20%", "{shrinkage}\nname = Moon Porcelain"))
+  tab = open_sheet(test_jar.replace("20%", "{shrinkage}\nname = Moon Porcelain"))
   expect tab.count(css(".controls [aria-pressed=true]")) == pressed
   expect tab.count(css(".in-use")) == pressed
 }
 
 test "the slider stays with its measurement as a clay's note comes and goes" {
-  tab = open_sheet(cylinder)
+  tab = open_sheet(test_jar)
   tab.click(css(".callout-wall .wet"))
   for button in ["Peat Black", "Undo"] {
     tab.click(button)
@@ -68,7 +68,7 @@ test "the slider stays with its measurement as a clay's note comes and goes" {
 }
 
 test "a stock clay that's been measured is still in use, and no line inherits the slider" {
-  tab = open_sheet(cylinder.replace("shrinkage = 20%", "name = Harbor Buff\nleather hard = 6%"))
+  tab = open_sheet(test_jar.replace("shrinkage = 20%", "name = Harbor Buff\nleather hard = 6%"))
   for _ in 0..9 { tab.press("up") }
   expect tab.is_visible("Adjust clay leather hard")
   expect only_text(tab, ".in-use button") == "Harbor Buff"

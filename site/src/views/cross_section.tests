@@ -1,6 +1,7 @@
 import math { pi }
 import test_tabs { css, open_tab, role }
-import ../reading { cup, drawn_size, drawn_volume, footprint, only_text, open_sheet, retype }
+import ../testing/page { drawn_size, drawn_volume, footprint, only_text, open_sheet, retype }
+import ../testing/sheets { cup, test_jar }
 
 with test_tabs
 
@@ -47,7 +48,7 @@ test "the carafe has no foot to cut" {
 }
 
 test "a lid is drawn leather hard too" {
-  tab = open_sheet(reading.cylinder)
+  tab = open_sheet(test_jar)
   tab.click("Trimming")
 
   // It has lost 8% of 12 cm.

@@ -1,11 +1,11 @@
 import test_tabs { css, open_tab, role }
-import ../reading { cup, cylinder, margin, only_text, open_sheet, retype }
-import ../rules/plan { dish }
+import ../testing/page { margin, only_text, open_sheet, problems, retype }
+import ../testing/sheets { cup, dish, test_jar }
 
 with test_tabs
 
 test "each section lists its wet figures and its notes" {
-  tab = open_sheet(cylinder.replace("[rim]", "# Compress the floor.\n[rim]"))
+  tab = open_sheet(test_jar.replace("[rim]", "# Compress the floor.\n[rim]"))
   expect tab.texts(css(".at-wheel h3")) == ["Clay", "Body", "Floor and depth", "Rim", "Lid"]
   expect tab.texts(css(".step-clay dd")) == ["650 g", "140 g", "7.9 kg", "25%"]
   expect tab.texts(css(".step-body :is(dt, dd, p)"))
@@ -44,14 +44,14 @@ test "printed from either stage, it has both lists and the drawing that's shown"
 
 test "a sheet that has made up the new names for itself is still drawn" {
   tab = open_sheet("{cup}depth to cut = 4 mm\n[body]\ndepth = 44 mm\nleather hard = 2 * depth")
-  expect reading.problems(tab).is_empty()
+  expect problems(tab).is_empty()
   expect tab.texts(css(".step-body dd"))[3..] == ["5.0 cm", "10.0 cm"]
   expect tab.texts(css(".step-floor dd")) == ["14.8 mm", "9.9 cm"]
   expect tab.texts(css(".trim-foot dd"))[2..] == ["8.7 mm", "6.5 mm", "4.3 mm"]
 }
 
 test "the table says what each clay would take, and switches to one" {
-  tab = open_sheet(cylinder)
+  tab = open_sheet(test_jar)
   tab.click(each("Throwing", "Trimming"))
 
   // The 138.3 ml of fired clay is 172.0 ml wet, at 1.98 g each and with a quarter added.

@@ -1,13 +1,13 @@
 import test_tabs { BrowserTab, css, open_blank_tab, open_tab, role, wait }
 import ../rules/samples { Sample }
-import ../reading {
-  cup, cylinder, drawn_size, margin, number_in, only_text, open_sheet, retype, titled_cup,
-}
+import ../testing/figures { number_in }
+import ../testing/page { drawn_size, margin, only_text, open_sheet, retype }
+import ../testing/sheets { cup, test_jar, titled_cup }
 
 with test_tabs
 
 test "a label on the drawing leads to its line, which can be adjusted" {
-  tab = open_sheet(cylinder)
+  tab = open_sheet(test_jar)
   tab.click(css(".callout-lid_width .wet"))
   expect tab.count(css("#line-12.current")) == 1 and tab.count(css("#line-10.source")) == 1
 
@@ -18,7 +18,7 @@ test "a label on the drawing leads to its line, which can be adjusted" {
 }
 
 test "a slider that's dragged too far can be dragged back" {
-  tab = open_sheet(cylinder)
+  tab = open_sheet(test_jar)
   tab.click(css(".callout-wall .wet"))
   track = tab.bounding_box("Adjust body wall")
   tab.point_at("Adjust body wall", track.width * 0.45, track.height / 2.0)
@@ -122,7 +122,7 @@ test "the slider's ends stay put as it's moved, and any other change centers it"
 }
 
 test "the slider follows the caret, and a number that's typed" {
-  tab = open_sheet(cylinder)
+  tab = open_sheet(test_jar)
   retype(tab, "16 mm", "90 mm")
   expect tab.value("Adjust lid width") == "180"
   tab.press("up")
@@ -132,7 +132,7 @@ test "the slider follows the caret, and a number that's typed" {
 }
 
 test "a section offers the measurements that it doesn't have yet" {
-  tab = open_sheet(cylinder)
+  tab = open_sheet(test_jar)
   expect tab.texts(css(".additions button")) == ["thickness", "dome", "knob", "flange"]
   tab.click("Add dome")
   expect drawn_size(tab, ".lid .fired") == "9.6 × 1.4"
@@ -140,7 +140,7 @@ test "a section offers the measurements that it doesn't have yet" {
 }
 
 test "a line leads to the measurements that it follows" {
-  tab = open_sheet(cylinder)
+  tab = open_sheet(test_jar)
   tab.click("rim opening")
   expect tab.count(css("#line-10.current")) == 1
 }
@@ -155,7 +155,7 @@ test "a pot that has no lid is offered one" {
 }
 
 test "a click picks a line, in the margin or in the text" {
-  tab = open_sheet(cylinder)
+  tab = open_sheet(test_jar)
   tab.click(css("#line-8 .wet"))
   expect tab.is_visible("Adjust body wall")
 
@@ -166,7 +166,7 @@ test "a click picks a line, in the margin or in the text" {
 }
 
 test "adding a shrinkage line leaves the wet figures as they were" {
-  tab = open_sheet(cylinder.replace("shrinkage = 20%", "name = Moon Porcelain"))
+  tab = open_sheet(test_jar.replace("shrinkage = 20%", "name = Moon Porcelain"))
   tab.click(css("#line-3 .remark"))
   tab.click("Add shrinkage")
   expect tab.value("Making sheet").contains("shrinkage = 17%")
@@ -184,18 +184,18 @@ test "the carafe can be given a foot, though its neck follows “height”" {
 }
 
 test "a section that's taken up again has its own heading and additions" {
-  tab = open_sheet("{cylinder}\n[rim]\n")
+  tab = open_sheet("{test_jar}\n[rim]\n")
   expect tab.texts(css(".additions button")) == ["thickness", "neck", "ledge", "seat"]
   expect tab.count(css("#line-13.heading")) == 1
 }
 
 test "from between two notches, each button goes to the first in its direction" {
-  tab = open_sheet(cylinder.replace("4 mm", "5/32 in"))
+  tab = open_sheet(test_jar.replace("4 mm", "5/32 in"))
   tab.click(css(".callout-wall .wet"))
   (button, walls) = each(("Increase", ["3/16 in", "1/4 in"]), ("Decrease", ["1/8 in", "1/16 in"]))
   for wall in walls {
     tab.click(button)
-    expect tab.value("Making sheet") == cylinder.replace("4 mm", wall)
+    expect tab.value("Making sheet") == test_jar.replace("4 mm", wall)
   }
 }
 

@@ -1,5 +1,5 @@
 import test_tabs { BrowserTab, css, open_tab, role }
-import ../reading { cup }
+import ../testing/sheets { cup }
 
 with test_tabs
 

@@ -1,5 +1,6 @@
 import test_tabs
-import ../reading { only_text, open_sheet, problems, retype, titled_cup, tumbler, with_gallery }
+import ../testing/page { only_text, open_sheet, problems, retype }
+import ../testing/sheets { titled_cup, tumbler, with_gallery }
 
 with test_tabs
 

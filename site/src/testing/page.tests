@@ -1,15 +1,34 @@
-// Helpers that read a page back, and measure its drawing without any help from the page's own code.
+// Works the page, reads it back, and measures its drawing without any help from the page's code.
 import math { pi }
 import test_tabs { BrowserTab, css, open_tab }
+import ./figures { number_in }
 
-pub fn number_in(text: Str) -> F64 {
-  text.words().list().filter_map(word => word.to_float()).first() else panic("no number in {text}")
+fn paste_over(tab: BrowserTab, text: Str) {
+  tab.press_in("Making sheet", "ctrl+a")
+  tab.paste("Making sheet", text)
+}
+
+pub fn open_sheet(text: Str) -> BrowserTab {
+  tab = open_tab("/")
+  paste_over(tab, text)
+  tab
+}
+
+pub fn retype(tab: BrowserTab, from: Str, to: Str) {
+  text = tab.value("Making sheet")
+  if not text.contains(from) { panic("the sheet doesn't have {from}") }
+  paste_over(tab, text.replace(from, to))
 }
 
 pub fn only_text(tab: BrowserTab, selector: Str) -> Text {
   [text] = tab.texts(css(selector)) else panic("there isn't just one {selector}")
   text
 }
+
+pub fn margin(tab: BrowserTab, line: Int) -> List<Text> { tab.texts(css("#line-{line} > span")) }
+
+// Each problem's line, and then its message.
+pub fn problems(tab: BrowserTab) -> List<Text> { tab.texts(css(".problems li > *")) }
 
 // The centimeters that one of the drawing's units stands for, going by its scale bar.
 pub fn scale_of(tab: BrowserTab) -> F64 {
@@ -57,64 +76,3 @@ pub fn drawn_volume(tab: BrowserTab, selector: Str) -> F64 {
 
   total.abs()
 }
-
-// A jar whose figures are easy to work out by hand. It's a plain cylinder, and its wet sizes are a
-// quarter larger than its fired ones.
-pub const cylinder = """
-  # Test jar
-  [clay]
-  shrinkage = 20%
-  pots = 10
-  [body]
-  height = 11.2 cm
-  base = rim opening + 2 * wall
-  wall = 4 mm
-  [rim]
-  opening = 8 cm
-  [lid]
-  width = rim opening + 16 mm
-  """
-
-// A cylinder in a stock clay, with no lid. It ends under [rim], so what's added starts on line 9.
-pub const tumbler = """
-  [clay]
-  name = Harbor Buff
-  [body]
-  height = 10 cm
-  base = 9 cm
-  wall = 5 mm
-  [rim]
-  opening = 8 cm
-
-  """
-
-// The tumbler with a foot, whose width is on line 10.
-pub const cup = "{tumbler}[foot]\nwidth = 7 cm\nheight = 8 mm\nring = 6 mm\n"
-
-// Its title moves each of the cup's lines down by one.
-pub const titled_cup = "# Cup\n{cup}"
-
-// The lid's width is on line 12.
-pub fn with_gallery(lid: Str) -> Text { "{tumbler}ledge = 5 mm\nseat = 7 mm\n[lid]\nwidth = {lid}" }
-
-fn paste_over(tab: BrowserTab, text: Str) {
-  tab.press_in("Making sheet", "ctrl+a")
-  tab.paste("Making sheet", text)
-}
-
-pub fn open_sheet(text: Str) -> BrowserTab {
-  tab = open_tab("/")
-  paste_over(tab, text)
-  tab
-}
-
-pub fn retype(tab: BrowserTab, from: Str, to: Str) {
-  text = tab.value("Making sheet")
-  if not text.contains(from) { panic("the sheet doesn't have {from}") }
-  paste_over(tab, text.replace(from, to))
-}
-
-pub fn margin(tab: BrowserTab, line: Int) -> List<Text> { tab.texts(css("#line-{line} > span")) }
-
-// Each problem's line, and then its message.
-pub fn problems(tab: BrowserTab) -> List<Text> { tab.texts(css(".problems li > *")) }
