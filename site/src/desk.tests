@@ -1,6 +1,8 @@
 import json
 import test_tabs { BrowserTab, css, open_tab, role, wait }
-import ./testing/page { drawn_size, margin, only_text, open_sheet, retype }
+import ./testing/page {
+  choose_from_more, drawn_size, margin, only_text, open_more_menu, open_sheet, retype,
+}
 import ./testing/sheets { cup, test_jar, tumbler, with_gallery }
 
 with test_tabs
@@ -33,8 +35,7 @@ test "a sheet that was saved with a lid that has no play opens, and can be mende
 
 test "a duplicate is changed without changing its original" {
   tab = open_sheet(test_jar)
-  tab.click("More")
-  tab.click("Duplicate this sheet")
+  choose_from_more(tab, "Duplicate this sheet")
   retype(tab, "Test jar", "Second jar")
   tab.click("New")
   tab.click(role(:menuitem, "Plain beaker"))
@@ -44,18 +45,13 @@ test "a duplicate is changed without changing its original" {
 
 test "a deleted sheet can be brought back, and the last one can't be deleted" {
   tab = open_sheet(test_jar)
-  tab.click("More")
-  tab.click("Delete this sheet")
+  choose_from_more(tab, "Delete this sheet")
   expect only_text(tab, "h1") == "Noodle bowl"
   tab.click("Bring it back")
   expect tab.value("Making sheet") == test_jar and tab.texts(role(:tab))[0] == "Test jar"
 
-  for _ in 0..3 {
-    tab.click("More")
-    tab.click("Delete this sheet")
-  }
-
-  tab.click("More")
+  for _ in 0..3 { choose_from_more(tab, "Delete this sheet") }
+  open_more_menu(tab)
   expect tab.count(role(:tab)) == 1 and tab.is_disabled("Delete this sheet")
 }
 
@@ -158,14 +154,16 @@ test "a clay of one's own is left in a note, which outlasts a reload" {
 type Departure = look_at_another | start_another | duplicate_it | delete_it
 
 fn leave_and_come_back(tab: BrowserTab, departure: Departure) {
-  presses: List<Text> = match departure {
-    :look_at_another => [role(:tab, "Tea caddy")]
-    :start_another => ["New", role(:menuitem, "Plain beaker")]
-    :duplicate_it => ["More", "Duplicate this sheet"]
-    :delete_it => ["More", "Delete this sheet", "Bring it back"]
+  match departure {
+    :look_at_another => tab.click(role(:tab, "Tea caddy"))
+    :start_another => for target in ["New", role(:menuitem, "Plain beaker")] { tab.click(target) }
+    :duplicate_it => choose_from_more(tab, "Duplicate this sheet")
+    :delete_it => {
+      choose_from_more(tab, "Delete this sheet")
+      tab.click("Bring it back")
+    }
   }
 
-  for target in presses { tab.click(target) }
   tab.click(css("[role=tab]:first-child"))
 }
 

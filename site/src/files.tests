@@ -1,6 +1,6 @@
 import test_tabs { BrowserTab, css, open_tab }
 import ./testing/figures { number_in }
-import ./testing/page { margin, only_text, open_sheet, retype }
+import ./testing/page { choose_from_more, margin, only_text, open_sheet, retype }
 import ./testing/sheets { test_jar, titled_cup }
 
 with test_tabs
@@ -8,8 +8,7 @@ with test_tabs
 test "a sheet that's downloaded can be opened in another browser" {
   set_time_limit(120s)
   first = open_sheet(test_jar)
-  first.click("More")
-  first.click("Download this sheet")
+  choose_from_more(first, "Download this sheet")
   file = first.downloads()[0]
   expect file.name == "Test jar.txt"
 
@@ -30,8 +29,7 @@ test "a file that isn't a sheet gets a sentence, and no drawing" {
 
 test "the template is the wet pot at its real size" {
   tab = open_sheet(test_jar.replace("Test jar", "Salt & <pepper>"))
-  tab.click("More")
-  tab.click("Download a full-size template")
+  choose_from_more(tab, "Download a full-size template")
   svg = tab.downloads()[0].text()
 
   // The lid is 120 mm wide. The rim's corners are 110 mm apart, and 140 mm above the ground.
@@ -43,7 +41,8 @@ test "the template is the wet pot at its real size" {
 test "the template follows the stage, and says which it's for" {
   tab = open_sheet(titled_cup)
   for stage in ["Throwing", "Trimming"] {
-    for target in [stage, "More", "Download a full-size template"] { tab.click(target) }
+    tab.click(stage)
+    choose_from_more(tab, "Download a full-size template")
   }
 
   [thrown, trimmed] = tab.downloads() else panic("there's a template for each stage")
@@ -58,7 +57,8 @@ test "the template follows the stage, and says which it's for" {
 
 test "a template isn't called estimated once its clay has been measured at leather hard" {
   tab = open_sheet(titled_cup.replace("[body]", "leather hard = 6%\n[body]"))
-  for target in ["Trimming", "More", "Download a full-size template"] { tab.click(target) }
+  tab.click("Trimming")
+  choose_from_more(tab, "Download a full-size template")
   expect tab.downloads()[0].text().contains(">Trimming: Cup, leather hard in Harbor Buff<")
 }
 
@@ -130,7 +130,7 @@ test "damaged data is kept when the browser has no room for a copy of it" {
   expect rescued(tab) == ["torn"]
 }
 
-test "a notice that's dismissed at once stays away, whether or not there's room to save" {
+test "a notice of damage that's dismissed at once stays away, even with no room to save" {
   set_time_limit(120s)
   tab = open_tab("/")
   tab.store(:local, "shelf", "torn", is_heard: false)
@@ -142,7 +142,7 @@ test "a notice that's dismissed at once stays away, whether or not there's room 
   expect not has_notice(tab)
 }
 
-test "a notice comes to every open tab, and dismissing it in one loses no sheet" {
+test "a notice of damage comes to every open tab, and dismissing it in one loses no sheet" {
   set_time_limit(180s)
   first = open_sheet(test_jar)
   second = open_tab("/")

@@ -34,7 +34,7 @@ test "a sheet with a marked line isn't fitted, even if a fit would mend it" {
   expect with_ball(cup.replace(from, to), 600, :metric) is none
 }
 
-test "the size is written in the units that are shown, and keeps its note" {
+test "a fitted size is written in the units that are shown, and keeps its note" {
   text = cup.replace("10 cm", "to hold 400 ml  # Stack two high.")
   (units, size) = each((Units.metric, "8.0 cm"), (Units.imperial, "3.1496 in"))
   expect with_ball(text, 600, units) == text.replace("to hold 400 ml", size)

@@ -12,7 +12,7 @@ test "a leather-hard size is the wet one less what has been lost by then" {
     == Drawn(foot)
 }
 
-test "unless it's measured, that's 40% of the shrinkage, to the nearest tenth of a percent" {
+test "the loss at leather hard is estimated as 40% of the shrinkage, to a tenth of a percent" {
   (shrinkage, estimate) = each((0, 0), (120, 48), (121, 48), (122, 49), (135, 54), (300, 120))
   expect Clay { name: "Test", shrinkage }.drying() == estimate
 }

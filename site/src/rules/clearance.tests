@@ -15,7 +15,7 @@ test "lines that cross have no gap, however far apart their ends are" {
   expect pinch(line((0, 0), (900, 900)), line((900, 0), (0, 900)), 1) is not none
 }
 
-test "the largest pot doesn't overflow" {
+test "the search for a pinch doesn't overflow on the largest pot" {
   expect pinch(line((0, 0), (0, 200_000)), line((103_000, 0), (103_000, 200_000)), 3000) is none
 }
 

@@ -213,7 +213,7 @@ test "the thinnest lid keeps its millimeter, however steep its dome is" {
   expect thinnest_of_dome(pot) >= 100.0
 }
 
-test "a lid's other parts have to fit too" {
+test "a flange or a knob that has no room is blamed" {
   expect blamed([(:lid_width, 112), (:flange, each(10, 101))]) == [:flange]
   expect blamed([(:lid_width, 112), (:flange, 98), (:height, 14)]) == [:flange]
   expect blamed([(:lid_width, 112), (:flange, 99), (:base, 40), (:curve, 0)]) == [:flange]

@@ -43,7 +43,7 @@ test "a message has more places only where it needs them" {
   expect Units.metric.volume(2 * liter + 1, unlike: 2 * liter - 1) == "2.000001 liters"
 }
 
-test "volumes and weights" {
+test "a volume or a weight is written in the unit that suits its size" {
   expect Units.metric.volume(650_400) == "650 ml"
   expect Units.metric.volume(2_500_000) == "2.5 liters"
   expect Units.imperial.volume(355 * ml) == "12 fl oz"

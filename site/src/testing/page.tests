@@ -20,6 +20,13 @@ pub fn retype(tab: BrowserTab, from: Str, to: Str) {
   paste_over(tab, text.replace(from, to))
 }
 
+pub fn open_more_menu(tab: BrowserTab) { tab.click("More") }
+
+pub fn choose_from_more(tab: BrowserTab, item: Str) {
+  open_more_menu(tab)
+  tab.click(item)
+}
+
 pub fn only_text(tab: BrowserTab, selector: Str) -> Text {
   [text] = tab.texts(css(selector)) else panic("there isn't just one {selector}")
   text

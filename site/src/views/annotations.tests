@@ -263,7 +263,7 @@ test "a clay button takes the old clay's leather hard away, and one Undo brings 
   expect tab.value("Making sheet") == measured
 }
 
-test "a lid's fit is labeled as finely at trimming" {
+test "in Trimming, a lid and its opening are labeled to a thirty-second of an inch" {
   tab = open_sheet("{cup}[rim]\nledge = 5 mm\nseat = 7 mm\n[lid]\nwidth = 79 mm")
   expect only_text(tab, ".callout-depth .wet") == "9.9 cm"
   tab.click("Trimming")
@@ -295,7 +295,7 @@ test "a wet height that's just under halfway to the next step reads as the lower
   expect wet_heights(tab) == List.filled(5, "12 3/8 in")
 }
 
-test "so do a wall, a floor to leave and a depth to cut" {
+test "a wall, a floor to leave and a depth to cut are rounded down from just under halfway" {
   tab = open_sheet(cup.replace("wall = 5 mm", "wall = 4 mm"))
   expect tab.texts(css(".callout-wall .wet, #line-6 .wet, .step-body div:last-child dd"))
     == List.filled(3, "4.5 mm")

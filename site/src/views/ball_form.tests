@@ -106,7 +106,7 @@ test "a weight that's refused says why, and changes nothing" {
   }
 }
 
-test "a message stays until the field or the sheet changes" {
+test "the message about a refused weight stays until the field or the sheet changes" {
   tab = open_sheet(cup)
   fit_to(tab, "200 g")
   for button in ["Trimming", "inches"] { tab.click(button) }
@@ -127,7 +127,7 @@ test "a message stays until the field or the sheet changes" {
   }
 }
 
-test "while a line is marked, the button is off and Enter does nothing" {
+test "while a line is marked, “Fit the pot” is off and Enter in Ball does nothing" {
   tab = open_sheet(cup)
   retype(tab, "wall = 5 mm", "wall = 0.5 mm")
   marked = tab.value("Making sheet")
@@ -137,7 +137,7 @@ test "while a line is marked, the button is off and Enter does nothing" {
   expect tab.value("Making sheet") == marked and ball(tab) == "about 700 g"
 }
 
-test "in the field, the Undo key takes back a fit, but not while a weight is being typed" {
+test "in Ball, the Undo key takes back a fit, but not while a weight is being typed" {
   tab = open_tab("/")
   tab.type(field, "1 kg")
   tab.press_in(field, "enter")
@@ -180,7 +180,7 @@ fn thicken_the_wall(tab: BrowserTab) {
   tab.press("6")
 }
 
-test "the Undo key empties the field, and goes no further" {
+test "the Undo key empties Ball, and leaves the sheet's typing alone" {
   set_time_limit(120s)
   tab = open_tab("/")
   thicken_the_wall(tab)
@@ -247,7 +247,7 @@ test "until a weight is tried, no key in its field changes the sheet or moves th
   }
 }
 
-test "on a phone, the field, the button and the message can be reached, and aren't cut off" {
+test "on a phone, Ball's field, button and message can be reached, and aren't cut off" {
   tab = open_tab("/")
   tab.resize(390, 800)
   fit_to(tab, "600")

@@ -47,7 +47,7 @@ test "the carafe has no foot to cut" {
   expect tab.texts(css(".key text")) == ["Leather hard, trimmed", "Fired", "No foot to cut"]
 }
 
-test "a lid is drawn leather hard too" {
+test "Trimming draws a lid at its leather-hard size" {
   tab = open_sheet(test_jar)
   tab.click("Trimming")
 

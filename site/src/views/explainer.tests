@@ -19,7 +19,7 @@ test "each section lists its wet figures and its notes" {
   )
 }
 
-test "printed from either stage, it has both lists and the drawing that's shown" {
+test "a printout from either stage has both lists and the drawing that's shown" {
   tab = open_sheet("{cup}# Burnish it.\n[body]\nfloor = 5 mm")
   (stage, outline) = each(("Throwing", "wet"), ("Trimming", "leather"))
   tab.click(stage)
@@ -42,7 +42,7 @@ test "printed from either stage, it has both lists and the drawing that's shown"
   ]
 }
 
-test "a sheet that has made up the new names for itself is still drawn" {
+test "a name of one's own can be “depth”, “depth to cut” or “leather hard”" {
   tab = open_sheet("{cup}depth to cut = 4 mm\n[body]\ndepth = 44 mm\nleather hard = 2 * depth")
   expect problems(tab).is_empty()
   expect tab.texts(css(".step-body dd"))[3..] == ["5.0 cm", "10.0 cm"]
@@ -50,7 +50,7 @@ test "a sheet that has made up the new names for itself is still drawn" {
   expect tab.texts(css(".trim-foot dd"))[2..] == ["8.7 mm", "6.5 mm", "4.3 mm"]
 }
 
-test "the table says what each clay would take, and switches to one" {
+test "the table of clays says what each would take, and switches to one" {
   tab = open_sheet(test_jar)
   tab.click(each("Throwing", "Trimming"))
 
@@ -61,7 +61,7 @@ test "the table says what each clay would take, and switches to one" {
   expect only_text(tab, ".in-use button") == "Gritstone Raku"
 }
 
-test "the table's second sort by wet height puts the tallest first" {
+test "a second press of “Wet height” sorts the clays with the tallest first" {
   tab = open_tab("/")
   for _ in 0..2 { tab.click("Wet height") }
   expect tab.texts(css(".other-clays td:nth-child(3)"))

@@ -189,7 +189,7 @@ test "a section that's taken up again has its own heading and additions" {
   expect tab.count(css("#line-13.heading")) == 1
 }
 
-test "from between two notches, each button goes to the first in its direction" {
+test "from between two notches, each of the slider's buttons goes to the first on its side" {
   tab = open_sheet(test_jar.replace("4 mm", "5/32 in"))
   tab.click(css(".callout-wall .wet"))
   (button, walls) = each(("Increase", ["3/16 in", "1/4 in"]), ("Decrease", ["1/8 in", "1/16 in"]))

@@ -1,4 +1,5 @@
 import test_tabs { BrowserTab, css, open_tab, role }
+import ../testing/page { choose_from_more }
 import ../testing/sheets { cup }
 
 with test_tabs
@@ -17,14 +18,10 @@ fn is_open_and_in_view(tab: BrowserTab, nth: Int) -> Bool {
   tab.attribute(nth_tab(nth), "aria-selected") == "true" and is_in_view(tab, nth)
 }
 
-fn duplicate(tab: BrowserTab) {
-  for button in ["More", "Duplicate this sheet"] { tab.click(button) }
-}
-
 fn with_four_copies() -> BrowserTab {
   tab = open_tab("/")
   tab.resize(1280, 720)
-  for _ in 0..4 { duplicate(tab) }
+  for _ in 0..4 { choose_from_more(tab, "Duplicate this sheet") }
   tab
 }
 
@@ -52,10 +49,10 @@ test "however a sheet becomes the open one, all of its tab is in view" {
   set_time_limit(120s)
   tab = open_tab("/")
   tab.resize(each(390, 1024), 720)
-  duplicate(tab)
+  choose_from_more(tab, "Duplicate this sheet")
   expect is_open_and_in_view(tab, 5)
 
-  for button in ["More", "Delete this sheet"] { tab.click(button) }
+  choose_from_more(tab, "Delete this sheet")
   expect is_open_and_in_view(tab, 1)
   tab.click("Bring it back")
   expect is_open_and_in_view(tab, 5)
