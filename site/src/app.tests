@@ -14,6 +14,38 @@ test "the page opens on a jar that holds what its sheet asks for" {
   ]
 }
 
+test "the first sheet in README.md gives the figures that are listed there" {
+  tab = open_sheet("""
+    # Lidded jar
+
+    [clay]
+    name = Harbor Buff
+
+    [body]
+    height = to hold 650 ml
+    belly = 105% of height
+    base = 66% of belly
+    wall = 5 mm  # Keep it even.
+
+    [rim]
+    opening = 70% of belly
+    ledge = 5 mm
+    seat = 7 mm
+
+    [lid]
+    width = rim opening - 1.5 mm
+    """)
+
+  expect tab.texts(css(".capacity .amount, .balls text:not(.heading)"))
+    == ["650 ml", "about 710 g", "and 90 g for the lid"]
+  labels = ":is(.callout-height, .callout-wall, .callout-lid_width, .callout-opening)"
+  expect tab.texts(css("{labels} .wet")) == ["12.3 cm", "5.7 mm", "8.9 cm", "9.0 cm"]
+  expect tab.texts(css("{labels} .fired"))
+    == ["10.8 cm", "5 mm", "7.8 cm", "8.0 cm"].map(size => "fires to {size}")
+  tab.click("Trimming")
+  expect tab.texts(css("{labels} .leather")) == ["11.7 cm", "5.4 mm", "8.4 cm", "8.6 cm"]
+}
+
 test "every figure for a cylinder agrees with the arithmetic" {
   tab = open_sheet(test_jar)
   expect only_text(tab, "h1") == "Test jar"
