@@ -1,4 +1,4 @@
-// Whether a lid can be made, and will sit on its pot. The claims that this keeps are on Pot.
+// Whether a lid can be made, and will sit on its pot. The claims on Pot rest on this.
 import ./body { Body }
 import ./clearance { are_apart, pinch }
 import ./lid
@@ -21,9 +21,27 @@ fn Hold.play(self) -> Length { @room - @width }
 
 // It stops at the first check that fails, so that one mistake isn't marked several times.
 pub fn check_lid(sizes: Sizes, body: Body) {
-  claim if succeeds { sizes.get(:lid_width) > sizes.throat() }
   claim if succeeds {
     are_apart(lid.underside(sizes), lid.top(sizes), sizes.get(:lid_thickness))
+  }
+
+  // These give the prover what the checks come to, so that it needn't search through all of them.
+  spec width = sizes.get(:lid_width)
+  spec hole = sizes.get(:opening) - 2 * sizes.get(:ledge)
+  spec has_gallery = sizes.get(:seat) > 0
+  spec has_flange = sizes.get(:flange) > 0
+  spec lid_play = sizes.get(:opening) - width
+  spec flange_play = gap_for_flange(sizes, body) - sizes.get(:flange)
+  spec most_play = width - hole - 2 * least_overlap
+  claim if succeeds { width > hole }
+  claim if succeeds and has_gallery { lid_play >= least_play }
+  claim if succeeds and has_flange { flange_play >= least_play }
+  claim if succeeds {
+    if has_gallery or has_flange {
+      (has_gallery and lid_play <= most_play) or (has_flange and flange_play <= most_play)
+    } else {
+      lid_play + 2 * sizes.get(:lip) < width - hole
+    }
   }
 
   holds = holds_of(sizes, body)
