@@ -85,11 +85,11 @@ smaller, and that a leather-hard size is within 0.005 mm of the exact one. Which
 is only tested.
 
 **A leather-hard size lies between the fired and the wet one.** That's proved both as it's drawn and
-as it's read. So is the share of its wet length that the clay has lost by then, which is never over
-the shrinkage. It's the sheet's own, as in `leather hard = 5%` under `[clay]`, or else 40% of the
-shrinkage to the nearest tenth of a percent. It's also proved that this line changes no fired size,
-wet size, capacity or ball on a good sheet. It's only tested that the choice of stage doesn't either,
-and that any share from 0% up to the shrinkage is accepted.
+as it's read. By then the clay has lost a share of its wet length, which a sheet can give under
+`[clay]`, as in `leather hard = 5%`. It's proved that the share is that one, or else 40% of the
+shrinkage to the nearest tenth of a percent, and is never over the shrinkage. It's also proved that
+this line changes no fired size, wet size, capacity or ball on a good sheet. It's only tested that the
+choice of stage doesn't either, and that any share from 0% up to the shrinkage is accepted.
 
 **Capacity comes from the inside that's drawn.** It's proved to be worked out from those very points,
 though the formula for a volume is only tested. A sheet that says `to hold`, and is drawn, holds what
